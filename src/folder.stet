@@ -1,0 +1,13 @@
+// The folder that a ring lives in.
+import error
+import io
+import system
+import ./plan { Logger }
+
+pub data Folder { top: Path }
+
+pub fn Folder.read_plan(self) -> List<Logger> {
+  path: Path = "{@top}/ring.json"
+  source = io.read(path)
+  plan.parse(source) catch e { fail error.other(system.unquoted_line("{path}: {e}")) }
+}
