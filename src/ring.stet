@@ -1,0 +1,88 @@
+// The members, in prerequisite order, and who watches whom. The ring is the members that should
+// have a wrapper. It isn't stored, so it closes by itself around one that leaves.
+import ./member { Member }
+import ./plan { Logger, Name }
+
+pub data StillInRing { name: Name }
+
+StillInRing is Shown {
+  fn text(self) -> Text { "stop {@name} before you take it out of ring.json" }
+}
+
+pub fn position_of(members: [Member], name: Str) -> Size? {
+  members.find_where(member => member.name() == name)
+}
+
+// Returns the members for a plan that may have been edited. Each one keeps its record.
+pub fn adopt(members: [Member], loggers: [Logger]) -> List<Member> {
+  for member in members {
+    if member.state.is_in_ring() and not loggers.any(logger => logger.name == member.name()) {
+      fail StillInRing { name: member.logger.name }
+    }
+  }
+
+  loggers.map(logger => adopt_one(members, logger))
+}
+
+fn adopt_one(members: [Member], logger: Logger) -> Member {
+  at = position_of(members, logger.name) else return Member(logger)
+  members[at].with_settings(logger)
+}
+
+// How far round the ring it is from one position to another.
+spec fn distance(size: Int, from: Int, to: Int) -> Int {
+  if to > from { to - from } else { to - from + size }
+}
+
+// Returns the member whose lock `watcher` waits on, or none if it has no neighbor.
+pub fn watched_by(members: [Member], watcher: Size) -> Size? {
+  require watcher < members.size
+
+  claim if result is some(next) {
+    next < members.size and next != watcher and members[next].state.is_in_ring()
+  }
+
+  claim every other in 0..members.size {
+    if other != watcher and members[other].state.is_in_ring() {
+      result is some(next)
+        and distance(members.size, watcher, next) <= distance(members.size, watcher, other)
+    }
+  }
+
+  for at in watcher + 1..members.size {
+    invariant every skipped in watcher + 1..at { not members[skipped].state.is_in_ring() }
+
+    if members[at].state.is_in_ring() { return at }
+  }
+
+  for at in 0..watcher {
+    invariant every skipped in 0..at { not members[skipped].state.is_in_ring() }
+
+    if members[at].state.is_in_ring() { return at }
+  }
+
+  none
+}
+
+// Whatever set of wrappers has died, if one survives then some survivor is watching a dead one.
+// This walks the ring from a survivor to find it.
+pub fn witness_of_a_crash(members: [Member], is_alive: [Bool], survivor: Size, dead: Size) -> Size {
+  require is_alive.size == members.size and survivor < members.size and dead < members.size
+  require members[survivor].state.is_in_ring() and is_alive[survivor]
+  require members[dead].state.is_in_ring() and not is_alive[dead]
+
+  claim terminates
+  claim never panics
+  claim result < members.size and members[result].state.is_in_ring() and is_alive[result]
+  claim watched_by(members, result) is some(fallen) and not is_alive[fallen]
+
+  var watcher = survivor
+  loop {
+    invariant watcher < members.size and members[watcher].state.is_in_ring() and is_alive[watcher]
+    decreases distance(members.size, watcher, dead)
+
+    next = watched_by(members, watcher) else panic("the dead member is in the ring")
+    if not is_alive[next] { return watcher }
+    watcher = next
+  }
+}
