@@ -11,3 +11,7 @@ pub fn Folder.read_plan(self) -> List<Logger> {
   source = io.read(path)
   plan.parse(source) catch e { fail error.other(system.unquoted_line("{path}: {e}")) }
 }
+
+pub fn Folder.records(self) -> Path { "{@top}/records.json" }
+
+pub fn Folder.history(self) -> Path { "{@top}/history.log" }

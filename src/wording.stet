@@ -1,0 +1,34 @@
+// How events read in the history.
+import unix
+import ./member { Cause, Event, Member }
+
+pub fn of_cause(cause: Cause) -> Text {
+  match cause {
+    :exit_code(code) => "exit code {code}"
+    :signal(number) => {
+      kind = unix.SignalKind.of_number(number) else return "signal {number}"
+      "SIG{kind.name.upper_ascii()}"
+    }
+    :cannot_start(why) => "can't start it: {why}"
+    :wrapper_died => "its wrapper died"
+    :wrapper_signaled => "its wrapper was told to exit"
+  }
+}
+
+// `member` is as the event left it.
+pub fn of_event(event: Event, member: Member) -> Text {
+  match event {
+    :start => "rejoined the ring"
+    :outage => "found down, with the whole ring"
+    :stop => "stopped"
+    :resume => "resumed, with a full allowance"
+    :launch => "starting"
+    :ready(pid) => "running as process {pid}"
+    :steady => "ran steadily, so its allowance is full again"
+    :exit(cause) => "exited as planned ({of_cause(cause)})"
+    :crash(cause) if member.state is :given_up => "crashed ({of_cause(cause)}), given up"
+    :crash(cause) => {
+      "crashed ({of_cause(cause)}), restart {member.restarts_used} of {member.logger.restarts}"
+    }
+  }
+}
