@@ -1,0 +1,102 @@
+// What a wrapper should do next about its own logger. It compares the records with what it sees,
+// so a step that fails is simply chosen again.
+must only panic explicitly
+
+import ./member { Cause, Event, Member, Pid }
+import ./plan { Name }
+
+// The wrapper's own logger. `age` is how long it has been that way.
+pub type Process =
+  | absent(age: Duration, last_end: Cause)
+  | alive(age: Duration, pid: Pid)
+  | stopping
+
+// What a waiting logger depends on.
+pub data Surroundings {
+  running_needs: List<Name> = [],
+  has_earlier_copy: Bool = false,  // Some process still holds the logger's lock.
+}
+
+pub data Sight {
+  process: Process,
+  is_told_to_exit: Bool = false,
+  surroundings: Surroundings = Surroundings {},
+}
+
+pub type Step = wait | record(Event) | launch | stop_logger | leave
+
+pub type Holdup = earlier_copy | need(Name)
+
+// Why a waiting logger can't be started yet.
+pub fn holdup(member: Member, surroundings: Surroundings) -> Holdup? {
+  if surroundings.has_earlier_copy { return :earlier_copy }
+  :need(try member.logger.needs.first_where(need => not surroundings.running_needs.has(need)))
+}
+
+// `member` is none if the logger has been taken out of the records.
+pub fn next_step(member: Member?, sight: Sight) -> Step {
+  // A logger is started exactly when it's wanted, no copy of it is left, all that it needs is
+  // running, and any pause before a restart is over.
+  claim (result is :launch)
+    == (member is some(own)
+      and own.state is :waiting
+      and not sight.is_told_to_exit
+      and sight.process is :absent(age, _)
+      and (own.restarts_used == 0 or age >= own.logger.pause_seconds)
+      and not sight.surroundings.has_earlier_copy
+      and own.logger.needs.all(need => sight.surroundings.running_needs.has(need)))
+
+  // A wrapper never walks away from a logger, or from a place in the ring.
+  claim if result is :leave {
+    sight.process is :absent(_, _) and not (member is some(own) and own.state.is_in_ring())
+  }
+
+  // A logger that should be running is left alone.
+  claim if result is :stop_logger { not (member is some(own) and own.state.is_started()) }
+
+  // A wrapper never acts as the operator, and refills the allowance only after a steady run.
+  claim result is not :record(:resume | :start | :outage | :stop)
+  claim if result is :record(:steady) {
+    member is some(own) and sight.process is :alive(age, _) and age >= own.logger.steady_seconds
+  }
+
+  own = member else return wind_down(sight.process)
+  if sight.is_told_to_exit { return :record(:exit(:wrapper_signaled)) }
+
+  match own.state {
+    :waiting => while_waiting(own, sight)
+    :starting | :running(_) => while_started(own, sight.process)
+    :exited | :stopped | :given_up => wind_down(sight.process)
+  }
+}
+
+fn while_waiting(member: Member, sight: Sight) -> Step {
+  match sight.process {
+    :alive(_, _) => :stop_logger  // It was stopped and resumed before its wrapper looked.
+    :stopping => :wait
+    :absent(age, _) => {
+      is_pausing = member.restarts_used > 0 and age < member.logger.pause_seconds
+      if is_pausing or holdup(member, sight.surroundings) is not none { :wait } else { :launch }
+    }
+  }
+}
+
+fn while_started(member: Member, process: Process) -> Step {
+  match process {
+    :absent(_, cause) => :record(if cause is :exit_code(0) { :exit(cause) } else { :crash(cause) })
+    :stopping => :wait
+    :alive(age, pid) if member.state is :starting => {
+      if age >= member.logger.ready_seconds { :record(:ready(pid)) } else { :wait }
+    }
+    :alive(age, _) => {
+      is_steady = age >= member.logger.steady_seconds
+      if is_steady and member.restarts_used > 0 { :record(:steady) } else { :wait }
+    }
+  }
+}
+
+table wind_down(process: Process) -> Step {
+  :absent(_, _) => :leave
+  :alive(_, _)  => :stop_logger
+  :stopping     => :wait
+}
