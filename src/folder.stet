@@ -15,3 +15,12 @@ pub fn Folder.read_plan(self) -> List<Logger> {
 pub fn Folder.records(self) -> Path { "{@top}/records.json" }
 
 pub fn Folder.history(self) -> Path { "{@top}/history.log" }
+
+pub fn Folder.locks(self) -> Path { "{@top}/locks" }
+
+// This makes the folder if it's missing, since clearing out logs is a usual way to free up a disk.
+pub fn Folder.make_logs(self) -> Path {
+  logs: Path = "{@top}/logs"
+  io.make_folders(logs, durable: false)
+  logs
+}

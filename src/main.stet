@@ -2,25 +2,30 @@
 import cli
 import io
 import ./folder { Folder }
+import ./operator
+import ./plan { Name }
+import ./wrapper
 
 // Keeps the loggers in FOLDER/ring.json alive, by having their wrappers watch each other.
 type Action =
   | check(folder: cli.File)  // check ring.json, and print the order that loggers start in
+  | start(folder: cli.File)  // start every logger that wasn't stopped or given up on
+  | wrap(folder: cli.File, name: Name)  // be one logger's wrapper (the ring runs this itself)
 
 Action is cli.Cli
 
-fn check(folder: Folder) -> u8 {
-  for logger in folder.read_plan() { Console.print(logger.name) }
-  0
-}
+fn folder_at(top: cli.File) -> Folder { Folder { top: top.path() } }
 
-fn perform(action: Action) -> u8 {
+fn perform(action: Action) {
   match action {
-    :check(top) => check(Folder { top: top.path() })
+    :check(top) => for logger in folder_at(top).read_plan() { Console.print(logger.name) }
+    :start(top) => operator.start(folder_at(top))
+    :wrap(top, name) => wrapper.serve(folder_at(top), name)
   }
 }
 
 fn main() -> u8 {
   action = cli.read<Action>("logring") catch e { return cli.report(e) }
-  perform(action) catch e { io.report(1, "logring: {e}") }
+  perform(action) catch e { return io.report(1, "logring: {e}") }
+  0
 }

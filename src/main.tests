@@ -1,5 +1,6 @@
 // These tests run the real main on a simulated machine.
-import server/scenarios { CommandResult, run_command, write_file }
+import exec { Script }
+import server/scenarios { CommandResult, read_file, run_command, wait, write_file }
 
 with scenarios
 
@@ -11,8 +12,36 @@ const plant = """
   ]}
   """
 
+// Each logger runs all season, unless the scene gives it another script.
 fn with_plant(scene: fn()) {
-  scenarios.run(main, autostart: false, files: [("plant/ring.json", plant)], scene)
+  files: [(Str, [u8])] = [("plant/ring.json", plant)]
+  scenarios.run(main, autostart: false, files: files, other_programs: _ => main(), () => {
+    for name in ["bus", "dryer", "silo"] {
+      Exec.register("log-{name}", Script { steps: [:sleep(1000h)] })
+    }
+
+    scene()
+  })
+}
+
+fn succeeds_quietly(arguments: Str) { expect run_command(arguments) == CommandResult {} }
+
+fn start_plant() {
+  succeeds_quietly("start plant")
+  wait(3s)
+}
+
+// The loggers that have been started so far, in order.
+fn launches() -> List<Text> {
+  Exec.calls.filter_map(words => Text(try words[0].strip_prefix("log-")))
+}
+
+fn launches_of(name: Str) -> Int { launches().count(launched => launched == name) }
+
+// The history's lines that have this text, without their times.
+fn history_with(text: Str) -> List<Text> {
+  history = read_file("plant/history.log") else panic("there's no history")
+  history.lines().filter(line => line.contains(text)).map(line => Text(line[25..]))
 }
 
 test "check prints the order, or says what's wrong" {
@@ -27,5 +56,66 @@ test "check prints the order, or says what's wrong" {
 
     expect run_command("check nowhere").exit_code == 1
     expect run_command("check").exit_code == 2
+  })
+}
+
+test "a logger waits until what it needs has been running for a while" {
+  with_plant(() => {
+    succeeds_quietly("start plant")
+    wait(900ms)
+    expect launches().sorted() == ["bus", "silo"]
+    wait(600ms)
+    expect launches()[2..] == ["dryer"]
+  })
+}
+
+test "starting a ring that's running starts nothing twice" {
+  with_plant(() => {
+    start_plant()
+    start_plant()
+    succeeds_quietly("start plant")
+    expect run_command("wrap plant bus").exit_code == 1
+    expect launches().size == 3
+  })
+}
+
+test "a logger that keeps crashing is given up on, and start leaves it so" {
+  with_plant(() => {
+    Exec.register("log-silo", Script { code: 3 })
+    start_plant()
+    wait(5s)
+    expect history_with("crashed") == [
+      "silo: crashed (exit code 3), restart 1 of 2 [silo]",
+      "silo: crashed (exit code 3), restart 2 of 2 [silo]",
+      "silo: crashed (exit code 3), given up [silo]",
+    ]
+    expect run_command("start plant") == CommandResult { stdout: "silo stays given up\n" }
+    wait(3s)
+    expect launches_of("silo") == 3
+  })
+}
+
+test "a logger that exits as planned is left alone until the next start" {
+  with_plant(() => {
+    Exec.register_once("log-silo", Script { code: 0 })
+    start_plant()
+    expect history_with("exited") == ["silo: exited as planned (exit code 0) [silo]"]
+    expect launches_of("silo") == 1
+    start_plant()
+    expect launches_of("silo") == 2
+  })
+}
+
+test "crashes that come after steady runs never use up the allowance" {
+  with_plant(() => {
+    write_file(
+      "plant/ring.json",
+      plant.replace(`"restarts": 2`, `"restarts": 1, "steady_seconds": 2`),
+    )
+    Exec.register("log-silo", Script { steps: [:sleep(3s)], code: 1 })
+    start_plant()
+    wait(11s)
+    expect history_with("crashed")
+      == List.filled(3, Text("silo: crashed (exit code 1), restart 1 of 1 [silo]"))
   })
 }

@@ -46,6 +46,18 @@ pub fn print_history(folder: Folder) {
   history.read_with(max_bytes: saved.history_size, piece => io.write_stdout(piece))
 }
 
+// The members as they were last read. It's cheap to refresh when nothing has changed.
+pub type View { source: List<u8>? = none, pub readonly members: List<Member> = [] }
+
+pub fn View.new() -> View { View {} }
+
+pub fn View.refresh(edit self, folder: Folder) {
+  source = read_source(folder)
+  if source == @source { return }
+  @members = if source is some(bytes) { decode(folder, bytes).members } else { [] }
+  @source = source
+}
+
 // The sole right to change the records, which lasts until it's dropped.
 pub type Turn {
   _lock: io.Lock,

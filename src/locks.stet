@@ -1,0 +1,59 @@
+// Each member has two locks. Its wrapper holds one for as long as it lives. The other is shared
+// with the logger and all that it starts, so it lasts until they're gone, even if the wrapper dies
+// first.
+//
+// Only `create` makes the files. If a wrapper made one that had been removed, it could lock the new
+// file while a logger still held the old one.
+import io
+import unix
+import ./duty { Surroundings }
+import ./folder { Folder }
+import ./member { Member }
+import ./ring
+
+pub type Holder = wrapper | logger
+
+// A look at a lock holds it for an instant, so whoever takes it has to be a little patient.
+const patience = 1s
+
+fn path_of(folder: Folder, name: Str, holder: Holder) -> Path {
+  file_name = "{name}.{holder.name}"
+  "{folder.locks()}/{file_name}"
+}
+
+pub fn create(folder: Folder, name: Str) {
+  io.make_folders(folder.locks())
+  for holder in Holder.all { _ = io.open_to_write(path_of(folder, name, holder)) }
+}
+
+// The lock lasts until every copy of the file is closed. Fails with `busy` if it's held.
+pub fn acquire(folder: Folder, name: Str, holder: Holder) -> io.File {
+  claim if succeeds { io.File.lock(_, _, false) returned _ }
+
+  file = io.open_to_write(path_of(folder, name, holder), create: false)
+  file.lock(patience)
+  file
+}
+
+// This asks for a shared lock, so that two who look at once don't take each other for the holder.
+pub fn is_held(folder: Folder, name: Str, holder: Holder) -> Bool {
+  file = io.open(path_of(folder, name, holder))
+  file.lock(0s, shared: true) catch io.Error { reason: :busy, .. } { return true }
+  false
+}
+
+// The records still say that a logger is running until its crash has been noticed.
+fn is_really_running(folder: Folder, member: Member) -> Bool {
+  member.state is :running(pid)
+    and is_held(folder, member.name(), :wrapper)
+    and unix.Machine.process(pid) is not :failed(:missing)
+}
+
+pub fn surroundings_of(folder: Folder, members: [Member], member: Member) -> Surroundings {
+  Surroundings {
+    running_needs: member.logger.needs.filter(need => {
+      ring.position_of(members, need) is some(at) and is_really_running(folder, members[at])
+    }),
+    has_earlier_copy: is_held(folder, member.name(), :logger),
+  }
+}

@@ -1,0 +1,78 @@
+// Finds the members whose wrappers are gone, and starts new ones.
+import error
+import exec
+import io
+import system
+import tasks
+import ./folder { Folder }
+import ./locks
+import ./member { Member }
+import ./records { Turn }
+
+const startup_limit = 10s
+
+// A free lock is a crash only if the member should be in the ring. A wrapper that leaves as planned
+// has it on record before it lets go.
+pub fn has_fallen(folder: Folder, member: Member) -> Bool {
+  member.state.is_in_ring() and not locks.is_held(folder, member.name(), :wrapper)
+}
+
+// The wrappers that this process has started. They don't depend on it.
+pub type Repairer { started: List<exec.ChildId> = [] }
+
+pub fn Repairer.new() -> Repairer { Repairer {} }
+
+// Goes through the members in prerequisite order. One that can't be repaired doesn't hold up the
+// others, and is reported at the end.
+pub fn Repairer.repair_ring(edit self, folder: Folder, edit turn: Turn) {
+  var problems = List<Text>()
+  for at in 0..turn.members.size {
+    _ = @repair_member(folder, edit turn, at) catch e {
+      problems.push("can't repair {turn.members[at].name()}: {e}")
+    }
+  }
+
+  if turn.has_news() { turn.save() }
+  if not problems.is_empty() { fail error.other(system.unquoted_line(problems.join("; "))) }
+}
+
+fn Repairer.repair_member(edit self, folder: Folder, edit turn: Turn, at: Size) {
+  if not has_fallen(folder, turn.members[at]) { return }
+
+  // This costs nothing if its logger wasn't started.
+  turn.record(at, :crash(:wrapper_died))
+  if turn.members[at].state is :given_up { return }
+
+  @start_wrapper(folder, turn.members[at].name())
+  turn.note(at, "has a new wrapper")
+}
+
+// Returns once the wrapper holds its lock, so that nobody takes it for fallen in the next turn.
+fn Repairer.start_wrapper(edit self, folder: Folder, name: Str) {
+  options = exec.Start {
+    argv0: "logring",
+    group: :new_session,
+    output: :file("{folder.make_logs()}/{name}.wrapper.log", :append),
+    error: :same_as_output,
+  }
+
+  // /proc/self/exe still works after the program's file has been replaced.
+  top = io.real_path(folder.top)
+  command: Command = "/proc/self/exe wrap {exec.any_argument(top)} {exec.any_argument(name)}"
+  wrapper = match exec.start_detached(command, options) {
+    :started(child) => child
+    :not_runnable => fail error.other("its wrapper can't be run")
+    :failed(reason) => fail error.other("its wrapper didn't start: {reason}")
+  }
+
+  @started.push(wrapper)
+  deadline = Clock.monotonic() + startup_limit
+  while not locks.is_held(folder, name, :wrapper) {
+    if Exec.has_ended(wrapper) {
+      fail error.other("its wrapper quit, and its log may say why")
+    }
+
+    if Clock.monotonic() >= deadline { fail error.other("its wrapper hasn't taken its lock") }
+    _ = tasks.sleep(2ms)
+  }
+}

@@ -1,0 +1,76 @@
+// One run of a logger, as a child of its wrapper.
+import exec
+import io
+import ./duty { Process }
+import ./folder { Folder }
+import ./member { Cause, Pid }
+import ./plan { Logger }
+
+pub type Run {
+  child: exec.Child,
+  pid: Pid,
+  _lock: io.File,
+  started: MonotonicTime,
+  grace: Duration,
+  kill_at: MonotonicTime? = none,
+}
+
+pub data CannotStart { why: Text }
+
+pub fn Run.start(folder: Folder, logger: Logger, take lock: io.File) -> Run {
+  :ok(lock_copy) = Exec.from_file(lock.handle, 0)
+    else fail CannotStart { why: "its lock can't be passed on" }
+
+  logs = folder.make_logs() catch e { fail CannotStart { why: e.unquoted() } }
+
+  // In a tree, whatever the logger has started ends when it does, and all of it ends if the wrapper
+  // dies. The lock stays held until then, even if the logger closes its own copy.
+  options = exec.Start {
+    folder: folder.top.any_links(),
+    output: :file("{logs}/{logger.name}.log", :append),
+    error: :same_as_output,
+    extra_fds: [lock_copy.id()],
+    group: :tree(0s),
+    parent_death_signal: :term,
+    ends_group: :after(logger.stop_seconds),
+  }
+
+  [program, ..] = logger.command else panic("a command has a program")
+  child = match exec.start(exec.any_program(program, logger.command[1..]), options) {
+    :started(started) => started
+    :not_runnable => fail CannotStart { why: "it isn't a program" }
+    :failed(reason) => fail CannotStart { why: "{reason}" }
+  }
+
+  pid = Pid.of(Exec.pid(child)) else panic("a child has an id until it's waited for")
+  Run { child, pid, _lock: lock, started: Clock.monotonic(), grace: logger.stop_seconds }
+}
+
+pub fn Run.process(self) -> Process {
+  if @kill_at is none { :alive(Clock.monotonic() - @started, @pid) } else { :stopping }
+}
+
+// This doesn't wait, so that the wrapper goes on watching its neighbor.
+pub fn Run.ask_to_stop(edit self) {
+  if @kill_at is not none { return }
+  @kill_at = Clock.monotonic() + @grace
+  _ = Exec.signal(@child, :term, true)  // If that fails, it has ended or will be killed.
+}
+
+// Returns how the logger ended, or none if it hasn't. Kills one that has had its time to stop.
+pub fn Run.check_for_end(self) -> Cause? {
+  end = if Exec.has_ended(@child) {
+    exec.wait_for_end(@child)
+  } else if @kill_at is some(deadline) and Clock.monotonic() >= deadline {
+    exec.stop(@child, :kill, 0s)
+  } else {
+    return none
+  }
+
+  match end {
+    :exited(code) => :exit_code(code)
+    :killed(signal) => :signal(signal)
+    :timed_out => none
+    :gone => panic("a run is dropped once it has ended")
+  }
+}
