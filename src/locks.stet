@@ -35,6 +35,17 @@ pub fn acquire(folder: Folder, name: Str, holder: Holder) -> io.File {
   file
 }
 
+// Writes this process's id in a lock that it holds. That's only for people, so a full disk mustn't
+// stop the wrapper.
+pub fn sign(lock: io.File) {
+  _ = {
+    lock.resize(0)
+    lock.write_at(0, "{unix.Process.pid()}\n")
+  } catch e {
+    Log.line("can't note the wrapper's process id: {e}")
+  }
+}
+
 // This asks for a shared lock, so that two who look at once don't take each other for the holder.
 pub fn is_held(folder: Folder, name: Str, holder: Holder) -> Bool {
   file = io.open(path_of(folder, name, holder))

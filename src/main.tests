@@ -1,6 +1,9 @@
 // These tests run the real main on a simulated machine.
 import exec { Script }
-import server/scenarios { CommandResult, read_file, run_command, wait, write_file }
+import unix
+import server/scenarios {
+  CommandResult, main_host, power_loss, read_file, run_command, set_disk_fault, wait, write_file,
+}
 
 with scenarios
 
@@ -29,6 +32,15 @@ fn succeeds_quietly(arguments: Str) { expect run_command(arguments) == CommandRe
 fn start_plant() {
   succeeds_quietly("start plant")
   wait(3s)
+}
+
+fn wrapper_of(name: Str) -> Int {
+  read_file("plant/locks/{name}.wrapper")?.trim().to_int() else panic("it has had no wrapper")
+}
+
+fn signal_wrapper(name: Str, kind: unix.SignalKind) {
+  pid = wrapper_of(name)
+  expect main_host().run_function(() => unix.ProcessControl.signal(pid, kind)) == :done
 }
 
 // The loggers that have been started so far, in order.
@@ -117,5 +129,81 @@ test "crashes that come after steady runs never use up the allowance" {
     wait(11s)
     expect history_with("crashed")
       == List.filled(3, Text("silo: crashed (exit code 1), restart 1 of 1 [silo]"))
+  })
+}
+
+test "neighbors restart a killed wrapper's logger, from one allowance" {
+  with_plant(() => {
+    start_plant()
+    signal_wrapper("silo", :kill)
+    wait(3s)
+
+    // Now silo's watcher falls with it, and the one before that takes over.
+    for name in ["dryer", "silo"] { signal_wrapper(name, :kill) }
+    wait(3s)
+    signal_wrapper("silo", :kill)
+    wait(3s)
+    expect history_with("silo: crashed") == [
+      "silo: crashed (its wrapper died), restart 1 of 2 [dryer]",
+      "silo: crashed (its wrapper died), restart 2 of 2 [bus]",
+      "silo: crashed (its wrapper died), given up [dryer]",
+    ]
+    expect launches_of("silo") == 3
+
+    // The ring has closed around silo, so dryer watches bus.
+    signal_wrapper("bus", :kill)
+    wait(1s)
+    expect history_with("bus: crashed")
+      == ["bus: crashed (its wrapper died), restart 1 of 5 [dryer]"]
+  })
+}
+
+test "the last wrapper restarts the others in prerequisite order" {
+  with_plant(() => {
+    start_plant()
+    for name in ["dryer", "bus"] { signal_wrapper(name, :kill) }
+    wait(1900ms)
+    expect launches()[3..] == ["bus"]
+    wait(1s)
+    expect launches()[3..] == ["bus", "dryer"]
+  })
+}
+
+test "a wrapper that's told to exit isn't restarted, and the ring closes" {
+  with_plant(() => {
+    start_plant()
+    signal_wrapper("dryer", :term)
+    wait(3s)
+    signal_wrapper("silo", :kill)
+    wait(3s)
+    expect history_with("exited")
+      == ["dryer: exited as planned (its wrapper was told to exit) [dryer]"]
+    expect history_with("crashed") == ["silo: crashed (its wrapper died), restart 1 of 2 [bus]"]
+    expect launches_of("dryer") == 1
+  })
+}
+
+test "a power cut spends no allowance" {
+  with_plant(() => {
+    start_plant()
+    power_loss()
+    start_plant()
+    expect history_with("found down").size == 3 and history_with("crashed").is_empty()
+    expect launches().size == 6
+  })
+}
+
+test "on a full disk the loggers run on, and a restart waits until it can be recorded" {
+  with_plant(() => {
+    start_plant()
+    set_disk_fault(:full)
+    signal_wrapper("silo", :kill)
+    wait(5s)
+    expect launches().size == 3
+
+    set_disk_fault(:ok)
+    wait(3s)
+    expect launches()[3..] == ["silo"]
+    expect history_with("crashed").size == 1
   })
 }

@@ -30,8 +30,18 @@ fn begin_with_plan(folder: Folder) -> Turn {
     }
   }
 
+  record_any_outage(folder, edit turn)
   turn.adopt(loggers)
   turn
+}
+
+// A power cut isn't the loggers' fault, so it doesn't spend their allowances.
+fn record_any_outage(folder: Folder, edit turn: Turn) {
+  for member in turn.members {
+    if member.state.is_in_ring() and not repair.has_fallen(folder, member) { return }
+  }
+
+  for at in 0..turn.members.size { turn.record(at, :outage) }
 }
 
 fn bring_up(folder: Folder, edit turn: Turn) {

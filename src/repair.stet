@@ -22,6 +22,13 @@ pub type Repairer { started: List<exec.ChildId> = [] }
 
 pub fn Repairer.new() -> Repairer { Repairer {} }
 
+// Collects the wrappers that have ended, which would otherwise stay as zombies all season.
+pub fn Repairer.reap(edit self) {
+  while @started.find_where(wrapper => Exec.has_ended(wrapper)) is some(at) {
+    _ = exec.wait_for_end(@started.remove(at))
+  }
+}
+
 // Goes through the members in prerequisite order. One that can't be repaired doesn't hold up the
 // others, and is reported at the end.
 pub fn Repairer.repair_ring(edit self, folder: Folder, edit turn: Turn) {

@@ -1,4 +1,4 @@
-// A wrapper holds its own lock and runs its logger.
+// A wrapper holds its own lock, runs its logger, and waits on its neighbor's lock.
 import io
 import sockets
 import system
@@ -8,10 +8,14 @@ import ./folder { Folder }
 import ./locks
 import ./member { Cause, Member }
 import ./records { Turn, View }
+import ./repair { Repairer }
 import ./ring
 import ./run { CannotStart, Run }
 
+// A wait for a lock is a series of tries, so one tick serves for the lock, the records and the
+// child.
 const tick = 100ms
+const patrol_interval = 10s
 const turn_patience = 5s
 const retry_pause = 1s
 
@@ -25,15 +29,26 @@ type Wrapper {
   last_end: Cause = :wrapper_died,
   idle_since: MonotonicTime,
   is_told_to_exit: Bool = false,
-  last_complaint: Text = "",
+  repairer: Repairer = Repairer(),
+  next_patrol: MonotonicTime,
+  known_problems: List<Text> = [],  // These have been logged.
 }
 
 pub fn serve(folder: Folder, name: Str) {
   sockets.receive_signals([:term, :int], signals => {
     lock = locks.acquire(folder, name, :wrapper)
-    var wrapper = Wrapper { folder, name, lock, idle_since: Clock.monotonic() }
+    locks.sign(lock)
+    now = Clock.monotonic()
+    var wrapper = Wrapper {
+      folder,
+      name,
+      lock,
+      idle_since: now,
+      next_patrol: now + patrol_interval,
+    }
+
     loop {
-      pause = wrapper.try_round()
+      pause = wrapper.round()
       if wrapper.lock is none { return }
       if signals.next(wait: pause) is not none { wrapper.begin_exit() }
     }
@@ -42,19 +57,54 @@ pub fn serve(folder: Folder, name: Str) {
 
 // Returns how long to wait before the next round. No failure ends a wrapper, since its logger would
 // end too, and a full disk may well have room later.
-fn Wrapper.try_round(edit self) -> Duration {
-  @round() catch e {
-    complaint = "{e}"
-    if complaint != @last_complaint {
-      Log.line(system.unquoted_line("{time.format_ms(Clock.now())} {complaint}"))
-    }
-
-    @last_complaint = complaint
-    return retry_pause
+fn Wrapper.round(edit self) -> Duration {
+  @repairer.reap()
+  if @run is some(run) and run.check_for_end() is some(cause) {
+    @run = none
+    @end_run(cause)
   }
 
-  @last_complaint.clear()
-  tick
+  var problems = List<Text>()
+  _ = {
+    @view.refresh(@folder)
+
+    // Watching comes first, so that a wrapper that's about to leave still repairs the ring.
+    _ = @watch_ring() catch e { problems.push("{e}") }
+    @tend_logger()
+  } catch e {
+    problems.push("{e}")
+  }
+
+  for problem in problems {
+    if not @known_problems.has(problem) {
+      Log.line(system.unquoted_line("{time.format_ms(Clock.now())} {problem}"))
+    }
+  }
+
+  @known_problems = problems
+  if @known_problems.is_empty() { tick } else { retry_pause }
+}
+
+fn Wrapper.watch_ring(edit self) {
+  // If a lock can't be looked at, the repair says so, and goes on to the members beyond it.
+  if not (@sees_a_fall() catch _ { true }) { return }
+  var turn = Turn.begin(@folder, @name, turn_patience)
+  @repairer.repair_ring(@folder, edit turn)
+}
+
+// Looks at the neighbor's lock, and now and then at all of them, because a wrapper that's frozen
+// keeps its lock but doesn't watch.
+fn Wrapper.sees_a_fall(edit self) -> Bool {
+  if Clock.monotonic() >= @next_patrol {
+    @next_patrol = Clock.monotonic() + patrol_interval
+    for member in @view.members {
+      if repair.has_fallen(@folder, member) { return true }
+    }
+  }
+
+  at = ring.position_of(@view.members, @name) else return false
+  neighbor = ring.watched_by(@view.members, at) else return false
+  repair.has_fallen(@folder, @view.members[neighbor])
 }
 
 // The logger is stopped at once, even if the records can't be written.
@@ -68,13 +118,7 @@ fn Wrapper.stop_logger(edit self) {
 }
 
 // Most rounds find nothing to do, and so take no turn.
-fn Wrapper.round(edit self) {
-  if @run is some(run) and run.check_for_end() is some(cause) {
-    @run = none
-    @end_run(cause)
-  }
-
-  @view.refresh(@folder)
+fn Wrapper.tend_logger(edit self) {
   match @next_step(@view.members) {
     :wait => {}
     :stop_logger => @stop_logger()
