@@ -1,15 +1,14 @@
 // The folder that a ring lives in.
-import error
 import io
-import system
 import ./plan { Logger }
+import ./problem
 
 pub data Folder { top: Path }
 
 pub fn Folder.read_plan(self) -> List<Logger> {
   path: Path = "{@top}/ring.json"
   source = io.read(path)
-  plan.parse(source) catch e { fail error.other(system.unquoted_line("{path}: {e}")) }
+  plan.parse(source) catch e { fail problem.of("{path}: {e}") }
 }
 
 pub fn Folder.records(self) -> Path { "{@top}/records.json" }

@@ -2,7 +2,7 @@
 import cli
 import io
 import ./folder { Folder }
-import ./operator
+import ./operator { Selection }
 import ./plan { Name }
 import ./wrapper
 
@@ -10,9 +10,22 @@ import ./wrapper
 type Action =
   | check(folder: cli.File)  // check ring.json, and print the order that loggers start in
   | start(folder: cli.File)  // start every logger that wasn't stopped or given up on
+  | stop(folder: cli.File, names: List<Name>, Scope)  // stop loggers until they're resumed
+  | resume(folder: cli.File, names: List<Name>, Scope)  // start loggers again, with full allowances
   | wrap(folder: cli.File, name: Name)  // be one logger's wrapper (the ring runs this itself)
 
 Action is cli.Cli
+
+data Scope {
+  all: Bool,  // every logger
+}
+
+Scope is cli.Cli
+
+fn select(names: [Name], scope: Scope) -> Selection {
+  if names.is_empty() != scope.all { fail cli.invalid("logring", "give either names or --all") }
+  if scope.all { :all } else { :named(names) }
+}
 
 fn folder_at(top: cli.File) -> Folder { Folder { top: top.path() } }
 
@@ -20,12 +33,19 @@ fn perform(action: Action) {
   match action {
     :check(top) => for logger in folder_at(top).read_plan() { Console.print(logger.name) }
     :start(top) => operator.start(folder_at(top))
+    :stop(top, names, scope) => operator.stop(folder_at(top), select(names, scope))
+    :resume(top, names, scope) => operator.resume(folder_at(top), select(names, scope))
     :wrap(top, name) => wrapper.serve(folder_at(top), name)
   }
 }
 
 fn main() -> u8 {
-  action = cli.read<Action>("logring") catch e { return cli.report(e) }
-  perform(action) catch e { return io.report(1, "logring: {e}") }
+  perform(cli.read<Action>("logring")) catch e {
+    return match e {
+      cli.Error(usage) => cli.report(usage)
+      else => io.report(1, "logring: {e}")
+    }
+  }
+
   0
 }

@@ -2,7 +2,8 @@
 import exec { Script }
 import unix
 import server/scenarios {
-  CommandResult, main_host, power_loss, read_file, run_command, set_disk_fault, wait, write_file,
+  CommandResult, main_host, power_loss, read_file, run_command, set_disk_fault, start_command, wait,
+  write_file,
 }
 
 with scenarios
@@ -205,5 +206,104 @@ test "on a full disk the loggers run on, and a restart waits until it can be rec
     wait(3s)
     expect launches()[3..] == ["silo"]
     expect history_with("crashed").size == 1
+  })
+}
+
+test "a stopped logger stays stopped through crashes, starts and a power cut" {
+  with_plant(() => {
+    start_plant()
+    succeeds_quietly("stop plant silo")
+    signal_wrapper("dryer", :kill)
+    wait(12s)
+    succeeds_quietly("wrap plant silo")
+    power_loss()
+    expect run_command("start plant") == CommandResult { stdout: "silo stays stopped\n" }
+    wait(3s)
+    expect launches_of("silo") == 1
+
+    succeeds_quietly("resume plant silo")
+    wait(1s)
+    expect launches_of("silo") == 2
+  })
+}
+
+test "a stopped prerequisite holds up a restart, and isn't started for it" {
+  with_plant(() => {
+    start_plant()
+    succeeds_quietly("stop plant bus")
+    signal_wrapper("dryer", :kill)
+    wait(5s)
+    expect launches().size == 3
+
+    succeeds_quietly("resume plant --all")
+    wait(3s)
+    expect launches()[3..] == ["bus", "dryer"]
+  })
+}
+
+test "a logger that ignores SIGTERM is killed when its time is up" {
+  with_plant(() => {
+    Exec.register("log-silo", Script { steps: [:sleep(1000h)], ignores_signals: true })
+    start_plant()
+    stopping = start_command("stop plant --all")
+    expect stopping.wait_for_exit(9s) is none
+    expect stopping.wait_for_exit(2s) == 0
+  })
+}
+
+test "resume takes up a mended command, and gives a new allowance" {
+  with_plant(() => {
+    Exec.register("log-broken", Script { runnable: false })
+    write_file("plant/ring.json", plant.replace("log-silo", "log-broken"))
+    start_plant()
+    expect history_with("given up")
+      == ["silo: crashed (can't start it: it isn't a program), given up [silo]"]
+
+    write_file("plant/ring.json", plant)
+    succeeds_quietly("resume plant silo")
+    wait(2s)
+    signal_wrapper("silo", :kill)
+    wait(2s)
+    expect history_with("died") == ["silo: crashed (its wrapper died), restart 1 of 2 [dryer]"]
+  })
+}
+
+test "an edit to ring.json does nothing until start or resume" {
+  with_plant(() => {
+    start_plant()
+    write_file("plant/ring.json", "half an edit")
+    signal_wrapper("silo", :kill)
+    wait(2s)
+    expect launches_of("silo") == 2
+    expect run_command("start plant").exit_code == 1
+    succeeds_quietly("stop plant --all")
+  })
+}
+
+test "a command that's wrong changes nothing" {
+  with_plant(() => {
+    expect run_command("stop plant --all")
+      == CommandResult { exit_code: 1, stderr: "logring: there are no loggers to stop in plant\n" }
+    start_plant()
+    expect run_command("stop plant silo sylo")
+      == CommandResult { exit_code: 1, stderr: "logring: no logger is named sylo\n" }
+    expect run_command("stop plant").exit_code == 2
+    expect run_command("stop plant silo --all").exit_code == 2
+    expect history_with("stopped").is_empty()
+  })
+}
+
+test "a logger that's resumed while it's stopping is started once it has ended" {
+  with_plant(() => {
+    Exec.register("log-silo", Script { steps: [:sleep(1000h)], ignores_signals: true })
+    start_plant()
+    stopping = start_command("stop plant silo")
+    wait(1s)
+    succeeds_quietly("resume plant silo")
+    expect stopping.wait_for_exit(1s) == 0
+    wait(8s)
+    expect launches_of("silo") == 1
+    wait(2s)
+    expect launches_of("silo") == 2
   })
 }

@@ -1,12 +1,21 @@
 // The commands that change a ring.
+import tasks
 import ./folder { Folder }
 import ./locks
-import ./records { Turn }
+import ./member { Member }
+import ./plan { Name }
+import ./problem
+import ./records { Turn, View }
 import ./repair { Repairer }
 import ./ring
 
 // No logger can have this name, since it has a space.
 const actor = "the operator"
+
+// How long past a logger's `stop_seconds` to wait for it to be gone.
+const stop_margin = 10s
+
+pub type Selection = all | named(List<Name>)
 
 pub fn start(folder: Folder) {
   var turn = begin_with_plan(folder)
@@ -16,6 +25,60 @@ pub fn start(folder: Folder) {
   for member in turn.members {
     if member.state is :stopped { Console.print("{member.name()} stays stopped") }
     if member.state is :given_up { Console.print("{member.name()} stays given up") }
+  }
+}
+
+pub fn resume(folder: Folder, selection: Selection) {
+  var turn = begin_with_plan(folder)
+  for at in selection.positions_in(turn.members) { turn.record(at, :resume) }
+  bring_up(folder, edit turn)
+}
+
+// Returns once the loggers have ended. Their wrappers see the stop in the records, and end them.
+pub fn stop(folder: Folder, selection: Selection) {
+  stopped = record_stops(folder, selection)
+  began = Clock.monotonic()
+  var view = View()
+  for member in stopped {
+    while is_still_stopping(folder, edit view, member.name()) {
+      if Clock.monotonic() - began > member.logger.stop_seconds + stop_margin {
+        fail problem.of("the stop is on record, but {member.name()} hasn't ended")
+      }
+
+      _ = tasks.sleep(20ms)
+    }
+  }
+}
+
+// It's no use waiting for a logger that someone else has resumed meanwhile.
+fn is_still_stopping(folder: Folder, edit view: View, name: Str) -> Bool {
+  view.refresh(folder)
+  if view.members.any(member => member.name() == name and member.state.is_in_ring()) {
+    return false
+  }
+
+  locks.is_held(folder, name, :wrapper) or locks.is_held(folder, name, :logger)
+}
+
+// This doesn't read ring.json, so that a mistake there can't keep anyone from stopping a logger.
+fn record_stops(folder: Folder, selection: Selection) -> List<Member> {
+  var turn = Turn.begin(folder, actor, forever)
+  if turn.members.is_empty() {
+    fail problem.of("there are no loggers to stop in {folder.top}")
+  }
+
+  positions = selection.positions_in(turn.members)
+  for at in positions { turn.record(at, :stop) }
+  turn.save()
+  positions.map(at => turn.members[at])
+}
+
+fn Selection.positions_in(self, members: [Member]) -> List<Size> {
+  match self {
+    :all => List.filled_by(members.size, at => Size(at))
+    :named(names) => names.map(name => {
+      ring.position_of(members, name) else fail problem.of("no logger is named {name}")
+    })
   }
 }
 

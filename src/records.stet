@@ -6,11 +6,11 @@
 import error
 import io
 import json { Json }
-import system
 import time
 import ./folder { Folder }
 import ./member { Event, Member }
 import ./plan { Logger }
+import ./problem
 import ./ring
 import ./wording
 
@@ -24,15 +24,13 @@ fn read_source(folder: Folder) -> List<u8>? {
 }
 
 fn decode(folder: Folder, source: [u8]) -> Saved {
-  json.decode_saved<Saved>(source) catch e {
-    fail error.other(system.unquoted_line("{folder.records()} is damaged: {e}"))
-  }
+  json.decode_saved<Saved>(source) catch e { fail problem.of("{folder.records()} is damaged: {e}") }
 }
 
 fn load(folder: Folder) -> Saved? { decode(folder, try read_source(folder)) }
 
 fn not_started(folder: Folder) -> error.Error {
-  error.other(system.unquoted_line("no ring has been started in {folder.top}"))
+  problem.of("no ring has been started in {folder.top}")
 }
 
 pub fn read_members(folder: Folder) -> List<Member> {

@@ -1,12 +1,11 @@
 // Finds the members whose wrappers are gone, and starts new ones.
-import error
 import exec
 import io
-import system
 import tasks
 import ./folder { Folder }
 import ./locks
 import ./member { Member }
+import ./problem
 import ./records { Turn }
 
 const startup_limit = 10s
@@ -40,7 +39,7 @@ pub fn Repairer.repair_ring(edit self, folder: Folder, edit turn: Turn) {
   }
 
   if turn.has_news() { turn.save() }
-  if not problems.is_empty() { fail error.other(system.unquoted_line(problems.join("; "))) }
+  if not problems.is_empty() { fail problem.of(problems.join("; ")) }
 }
 
 fn Repairer.repair_member(edit self, folder: Folder, edit turn: Turn, at: Size) {
@@ -68,18 +67,16 @@ fn Repairer.start_wrapper(edit self, folder: Folder, name: Str) {
   command: Command = "/proc/self/exe wrap {exec.any_argument(top)} {exec.any_argument(name)}"
   wrapper = match exec.start_detached(command, options) {
     :started(child) => child
-    :not_runnable => fail error.other("its wrapper can't be run")
-    :failed(reason) => fail error.other("its wrapper didn't start: {reason}")
+    :not_runnable => fail problem.of("its wrapper can't be run")
+    :failed(reason) => fail problem.of("its wrapper didn't start: {reason}")
   }
 
   @started.push(wrapper)
   deadline = Clock.monotonic() + startup_limit
   while not locks.is_held(folder, name, :wrapper) {
-    if Exec.has_ended(wrapper) {
-      fail error.other("its wrapper quit, and its log may say why")
-    }
+    if Exec.has_ended(wrapper) { fail problem.of("its wrapper quit, and its log may say why") }
 
-    if Clock.monotonic() >= deadline { fail error.other("its wrapper hasn't taken its lock") }
+    if Clock.monotonic() >= deadline { fail problem.of("its wrapper hasn't taken its lock") }
     _ = tasks.sleep(2ms)
   }
 }
