@@ -46,6 +46,11 @@ pub fn sign(lock: io.File) {
   }
 }
 
+// Returns the process id of the wrapper that last signed its lock.
+pub fn signer_of(folder: Folder, name: Str) -> Int? {
+  io.read_text(path_of(folder, name, :wrapper)).trim().to_int()
+}
+
 // This asks for a shared lock, so that two who look at once don't take each other for the holder.
 pub fn is_held(folder: Folder, name: Str, holder: Holder) -> Bool {
   file = io.open(path_of(folder, name, holder))

@@ -307,3 +307,61 @@ test "a logger that's resumed while it's stopping is started once it has ended" 
     expect launches_of("silo") == 2
   })
 }
+
+// The status table's rows, with single spaces, and with a # for each process id.
+fn status_is(exit_code: Int, rows: [Str]) {
+  status = run_command("status plant")
+  found = status.stdout.lines()[1..].map(line => {
+    line.words().map(word => if (word.to_int() else 0) > 1000 { "#" } else { word }).join(" ")
+  })
+
+  expect found.join("\n") == rows.join("\n")
+  expect status.exit_code == exit_code
+}
+
+test "status shows restarts, and who has been given up on" {
+  with_plant(() => {
+    expect run_command("status plant")
+      == CommandResult { exit_code: 1, stderr: "logring: no ring has been started in plant\n" }
+
+    Exec.register_once("log-silo", Script { code: 3 })
+    start_plant()
+    status_is(0, [
+      "bus running # # dryer 0 of 5 used 0",
+      "dryer running # # silo 0 of 2 used 0",
+      "silo running # # bus 1 of 2 used 1 last crash: exit code 3",
+    ])
+
+    Exec.register("log-silo", Script { code: 4 })
+    succeeds_quietly("stop plant bus")
+    signal_wrapper("silo", :kill)
+    wait(3s)
+    status_is(3, [
+      "bus stopped - - - 0 of 5 used 0",
+      "dryer running # # - 0 of 2 used 0",
+      "silo given-up - - - 2 of 2 used 2 last crash: exit code 4",
+    ])
+    expect run_command("history plant").stdout == read_file("plant/history.log")
+  })
+}
+
+test "status goes by the locks, and says what a logger is waiting for" {
+  with_plant(() => {
+    start_plant()
+    succeeds_quietly("stop plant bus")
+    power_loss()
+    status_is(3, [
+      "bus stopped - - - 0 of 5 used 0",
+      "dryer down - - - 0 of 2 used 0 it has no wrapper",
+      "silo down - - - 0 of 2 used 0 it has no wrapper",
+    ])
+
+    expect run_command("start plant").exit_code == 0
+    wait(2s)
+    status_is(3, [
+      "bus stopped - - - 0 of 5 used 0",
+      "dryer waiting - # silo 0 of 2 used 0 needs bus",
+      "silo running # # dryer 0 of 2 used 0",
+    ])
+  })
+}

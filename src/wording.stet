@@ -1,6 +1,15 @@
-// How events read in the history.
+// How events and states read in the history and in the status table.
 import unix
-import ./member { Cause, Event, Member }
+import ./member { Cause, Event, Member, State }
+
+pub table of_state(state: State) -> Str {
+  :waiting    => "waiting"
+  :starting   => "starting"
+  :running(_) => "running"
+  :exited     => "exited"
+  :stopped    => "stopped"
+  :given_up   => "given-up"
+}
 
 pub fn of_cause(cause: Cause) -> Text {
   match cause {

@@ -1,0 +1,67 @@
+// The status table. It takes no turn, so it works even if the records can't be changed.
+import io
+import unicode
+import ./duty
+import ./folder { Folder }
+import ./locks
+import ./member { Member }
+import ./records
+import ./repair
+import ./ring
+import ./wording
+
+const headings: List<Text> = [
+  "LOGGER", "STATE", "PID", "WRAPPER", "WATCHES", "ALLOWANCE", "RESTARTS", "NOTE",
+]
+
+// Returns whether every logger is running, apart from those that were meant to end.
+pub fn print(folder: Folder) -> Bool {
+  members = records.read_members(folder)
+  var rows: List<List<Text>> = [headings]
+  var is_well = true
+  for at, member in members {
+    is_down = repair.has_fallen(folder, member)
+    if is_down or member.state is :waiting | :given_up { is_well = false }
+    rows.push(row_of(folder, members, at, is_down))
+  }
+
+  io.write_stdout(unicode.format_table(rows, []))
+  is_well
+}
+
+fn row_of(folder: Folder, members: [Member], at: Size, is_down: Bool) -> List<Text> {
+  member = members[at]
+  var pid = "-", wrapper = "-", neighbor = "-"
+  if member.state.is_in_ring() and not is_down {
+    if member.state is :running(running) { pid = "{running}" }
+    if locks.signer_of(folder, member.name()) is some(signer) { wrapper = "{signer}" }
+    if ring.watched_by(members, at) is some(next) { neighbor = members[next].name() }
+  }
+
+  [
+    member.name(),
+    if is_down { "down" } else { wording.of_state(member.state) },
+    pid,
+    wrapper,
+    neighbor,
+    "{member.restarts_used} of {member.logger.restarts} used",
+    "{member.restarts_ever}",
+    if is_down { "it has no wrapper" } else { note_on(folder, members, member) },
+  ]
+}
+
+fn note_on(folder: Folder, members: [Member], member: Member) -> Text {
+  surroundings = locks.surroundings_of(folder, members, member)
+  if member.state is :waiting and duty.holdup(member, surroundings) is some(holdup) {
+    return match holdup {
+      :earlier_copy => "an earlier copy still holds its lock"
+      :need(name) => "needs {name}"
+    }
+  }
+
+  if surroundings.has_earlier_copy and not member.state.is_in_ring() {
+    return "it hasn't ended yet"
+  }
+
+  if member.last_crash is some(cause) { "last crash: {wording.of_cause(cause)}" } else { "" }
+}
