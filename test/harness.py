@@ -1,0 +1,119 @@
+"""What the scripts share: a ring of real processes, run by the built program, $PROGRAM."""
+import contextlib
+import json
+import os
+import signal
+import subprocess
+import time
+
+PROGRAM = os.path.abspath(os.environ["PROGRAM"])
+
+
+def until(what, condition, seconds=30):
+    deadline = time.monotonic() + seconds
+    while not condition():
+        assert time.monotonic() < deadline, f"gave up waiting until {what}"
+        time.sleep(0.05)
+
+
+def kill(pid, kind=signal.SIGKILL):
+    with contextlib.suppress(ProcessLookupError):
+        os.kill(pid, kind)
+
+
+def stat_of(pid):
+    """Returns a process's state letter and its parent, or None if it's gone."""
+    try:
+        with open(f"/proc/{pid}/stat") as stat:
+            state, parent = stat.read().rsplit(")", 1)[1].split()[:2]
+        return state, int(parent)
+    except OSError:
+        return None
+
+
+def is_alive(pid):
+    stat = stat_of(pid)
+    return stat is not None and stat[0] != "Z"
+
+
+def all_pids():
+    return [int(name) for name in os.listdir("/proc") if name.isdigit()]
+
+
+def logger(name, script="exec sleep 300", **settings):
+    """A logger that notes its start, and notes an overlap if an earlier copy has its own lock."""
+    prelude = f"exec 9>{name}.own; flock -n 9 || echo {name} >>overlaps; echo {name} >>starts; "
+    quick = {"ready_seconds": 0.2, "pause_seconds": 0, "stop_seconds": 1}
+    return {"name": name, "command": ["sh", "-c", prelude + script], **quick, **settings}
+
+
+class Ring:
+    """Starts a ring in a new folder, and leaves none of its processes behind."""
+
+    def __init__(self, folder, loggers):
+        self.folder = os.path.realpath(folder)
+        os.mkdir(self.folder)
+        with open(f"{self.folder}/ring.json", "w") as plan:
+            json.dump({"loggers": loggers}, plan)
+
+    def __enter__(self):
+        return self
+
+    def __exit__(self, failure, *_):
+        if failure:
+            print("\n".join(self.lines("history.log")[-40:]))
+        overlaps = self.lines("overlaps")
+        with contextlib.suppress(FileNotFoundError):
+            os.remove(f"{self.folder}/records.json")
+        try:
+            until("removing the records has ended the ring", lambda: not self.processes(), 15)
+        finally:
+            for pid in self.processes():
+                kill(pid)
+        assert not overlaps, f"started twice at once: {overlaps}"
+
+    def run(self, command, *words, codes=(0,)):
+        done = subprocess.run(
+            [PROGRAM, command, ".", *words], cwd=self.folder, capture_output=True, text=True
+        )
+        assert done.returncode in codes, (command, words, done)
+        return done.stdout
+
+    def processes(self):
+        """The wrappers, the loggers and all that they started, which work in the ring's folder."""
+        found = []
+        for pid in all_pids():
+            with contextlib.suppress(OSError):
+                if os.readlink(f"/proc/{pid}/cwd") == self.folder:
+                    found.append(pid)
+        return found
+
+    def status(self):
+        heading, *rows = self.run("status", codes=(0, 3)).splitlines()
+        return {row.split()[0]: dict(zip(heading.lower().split()[:5], row.split()), row=row) for row in rows}
+
+    def state(self, name):
+        return self.status()[name]["state"]
+
+    def pid(self, name, column="pid"):
+        return int(self.status()[name][column])
+
+    def lines(self, name):
+        try:
+            with open(f"{self.folder}/{name}") as file:
+                return file.read().splitlines()
+        except FileNotFoundError:
+            return []
+
+    def history_with(self, text):
+        return [line.split(" ", 1)[1] for line in self.run("history").splitlines() if text in line]
+
+    def until_running(self, starts=0, seconds=30):
+        """Waits until there have been that many starts, and every logger in the ring is running."""
+
+        def is_settled():
+            states = {row["state"] for row in self.status().values()}
+            return not states & {"waiting", "starting", "down"}
+
+        until(f"there are {starts} starts", lambda: len(self.lines("starts")) >= starts, seconds)
+        until("the loggers are running", is_settled, seconds)

@@ -1,0 +1,90 @@
+#!/usr/bin/env python3
+"""Real signals, locks and process trees, which the simulated machine doesn't have."""
+import os
+import signal
+import time
+
+from harness import Ring, all_pids, is_alive, kill, logger, stat_of, until
+
+# One survivor brings back a chain of prerequisites in order, and leaves no zombies.
+chain = [logger("c", needs=["b"]), logger("b", needs=["a"]), logger("a"), logger("x")]
+with Ring("chain", [{**each, "ready_seconds": 0.5} for each in chain]) as ring:
+    ring.run("start")
+    ring.until_running(4)
+    survivor = ring.pid("x", "wrapper")
+    for starts in (7, 10):
+        wrappers = [ring.pid(name, "wrapper") for name in "abc"]
+        for kind in (signal.SIGSTOP, signal.SIGKILL):  # So that none of them repairs another.
+            for pid in wrappers:
+                kill(pid, kind)
+        ring.until_running(starts)
+        assert ring.lines("starts")[-3:] == ["a", "b", "c"]
+    until("zombies are reaped", lambda: ("Z", survivor) not in map(stat_of, all_pids()))
+
+    # Here the loggers crash, and their wrappers live.
+    for pid in [ring.pid(name) for name in "abc"]:
+        kill(pid)
+    ring.until_running(13)
+    assert ring.lines("starts")[-3:] == ["a", "b", "c"]
+    assert ring.history_with("b: crashed")[-1] == "b: crashed (SIGKILL), restart 3 of 5 [b]"
+
+# A dead wrapper's logger gets time to flush, and is gone before its next start. So is one that
+# ignores SIGTERM, closes the lock that it was given, and has a helper in another session.
+flushes = "trap 'sleep 0.3; echo flushed; exit 0' TERM; sleep 300 & wait"
+stubborn = "exec 3>&-; trap '' TERM; setsid sleep 300 & exec sleep 300"
+loggers = [logger("tidy", flushes, stop_seconds=5), logger("stubborn", stubborn), logger("x")]
+with Ring("trees", loggers) as ring:
+    ring.run("start")
+    ring.until_running(3)
+    for name in ("tidy", "stubborn"):
+        kill(ring.pid(name, "wrapper"))
+    ring.until_running(5)
+    assert ring.lines("logs/tidy.log") == ["flushed"]
+
+    kill(ring.pid("stubborn"))
+    ring.until_running(6)
+    ring.run("stop", "--all")
+    assert ring.lines("logs/tidy.log") == ["flushed"] * 2
+    until("nothing is left", lambda: not ring.processes(), 3)
+
+# If the process that tracks a logger's tree is killed, a helper may live on. It holds off a restart.
+with Ring("stray", [logger("a", "sleep 300 & echo $! >helper; wait")]) as ring:
+    ring.run("start")
+    ring.until_running(1)
+    until("the helper has started", lambda: ring.lines("helper"))
+    helper = int(ring.lines("helper")[0])
+    kill(stat_of(ring.pid("a"))[1])
+    until("it's held up", lambda: "an earlier copy" in ring.status()["a"]["row"])
+    time.sleep(0.5)
+    assert ring.lines("starts") == ["a"] and is_alive(helper)
+    kill(helper)
+    ring.until_running(2)
+
+# A frozen wrapper doesn't hide its neighbor's crash.
+with Ring("frozen", [logger(name) for name in "abc"]) as ring:
+    ring.run("start")
+    ring.until_running(3)
+    time.sleep(0.5)  # Its last turn is over by now.
+    frozen = ring.pid("a", "wrapper")
+    kill(frozen, signal.SIGSTOP)
+    kill(ring.pid("b", "wrapper"))
+    ring.until_running(4)
+    kill(frozen, signal.SIGCONT)
+    assert ring.history_with("crashed") == ["b: crashed (its wrapper died), restart 1 of 5 [c]"]
+
+# Planned ends, a missing program, and logs that were cleared out.
+loggers = [logger("done", "exit 0"), logger("told"), logger("x")]
+with Ring("ends", loggers + [{**logger("typo", restarts=1), "command": ["./missing"]}]) as ring:
+    ring.run("start")
+    ring.until_running(3)
+    kill(ring.pid("told", "wrapper"), signal.SIGTERM)
+    until("it has exited", lambda: ring.state("told") == "exited")
+    os.rename(f"{ring.folder}/logs", f"{ring.folder}/old-logs")
+    kill(ring.pid("x"))
+    ring.until_running(4)
+    states = {name: row["state"] for name, row in ring.status().items()}
+    assert states == {"done": "exited", "told": "exited", "x": "running", "typo": "given-up"}
+    assert ring.history_with("given up") == [
+        "typo: crashed (can't start it: no such file or folder), given up [typo]"
+    ]
+    ring.run("status", codes=(3,))
