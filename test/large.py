@@ -1,0 +1,34 @@
+#!/usr/bin/env python3
+"""One survivor brings back a ring that's much larger than a plant's."""
+import os
+import signal
+import time
+
+from harness import Ring, kill, logger, until
+
+SIZE = int(os.environ.get("RING_SIZE", 100))
+
+loggers = [logger(f"n{at}", needs=["n0"] if at else []) for at in range(SIZE)]
+with Ring("large", loggers) as ring:
+    began = time.monotonic()
+    ring.run("start")
+    ring.until_running(SIZE, seconds=120)
+    print(f"started in {time.monotonic() - began:.1f} s")
+
+    # All are frozen first, or a wrapper would begin repairs while others were still dying.
+    *doomed, survivor = [int(row["wrapper"]) for row in ring.status().values()]
+    for pid in doomed + [survivor]:
+        kill(pid, signal.SIGSTOP)
+    for pid in doomed:
+        kill(pid)
+    until("they're dead", lambda: sum(row["state"] == "down" for row in ring.status().values()) == SIZE - 1)
+
+    began = time.monotonic()
+    kill(survivor, signal.SIGCONT)
+    ring.until_running(2 * SIZE - 1, seconds=120)
+    print(f"repaired in {time.monotonic() - began:.1f} s")
+
+    assert ring.lines("starts")[SIZE] == "n0"
+    assert len(ring.history_with(f"restart 1 of 5 [n{SIZE - 1}]")) == SIZE - 1
+    ring.run("stop", "--all")
+    assert len(ring.lines("starts")) == 2 * SIZE - 1
