@@ -1,5 +1,6 @@
 // These tests run the real main on a simulated machine.
 import exec { Script }
+import tasks
 import unix
 import server/scenarios {
   CommandResult, main_host, power_loss, read_file, run_command, set_disk_fault, start_command, wait,
@@ -363,5 +364,50 @@ test "status goes by the locks, and says what a logger is waiting for" {
       "dryer waiting - # silo 0 of 2 used 0 needs bus",
       "silo running # # dryer 0 of 2 used 0",
     ])
+  })
+}
+
+test "whatever fails in a repair or a stop, the records hold and the ring comes back" {
+  set_time_limit(120s)
+  with_plant(() => {
+    start_plant()
+    signal_wrapper("silo", :kill)
+    stop = simulate(() => {
+      result = run_command("stop plant dryer")
+      wait(1500ms)
+      result
+    })
+
+    launches_at_stop = launches_of("dryer")
+
+    expect run_command("start plant").exit_code == 0
+    wait(5s)
+    status = run_command("status plant").stdout
+    if stop.exit_code == 0 {
+      expect status.contains("stopped") and launches_of("dryer") == launches_at_stop
+    }
+
+    for name in ["bus", "dryer", "silo"] {
+      expect launches_of(name) <= history_with("{name}: starting").size
+    }
+
+    expect status.count("running") + status.count("stopped") == 3
+  })
+}
+
+test "a stop that races with a start and a repair wins" {
+  set_time_limit(120s)
+  with_plant(() => {
+    start_plant()
+    signal_wrapper("silo", :kill)
+    commands: [Str] = ["start plant", "stop plant silo", "start plant"]
+    results = simulate(only: [], () => tasks.map(commands, command => run_command(command)))
+    expect results.all(result => result.exit_code == 0)
+
+    launches_at_stop = launches_of("silo")
+    wait(5s)
+    expect launches_of("silo") == launches_at_stop
+    expect history_with("silo: crashed").size <= 1
+    expect run_command("start plant").stdout == "silo stays stopped\n"
   })
 }
