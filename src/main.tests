@@ -3,8 +3,8 @@ import exec { Script }
 import tasks
 import unix
 import server/scenarios {
-  CommandResult, main_host, power_loss, read_file, run_command, set_disk_fault, start_command, wait,
-  write_file,
+  CommandResult, main_host, power_loss, read_file, remove_file, run_command, set_disk_fault,
+  start_command, wait, write_file,
 }
 
 with scenarios
@@ -409,5 +409,35 @@ test "a stop that races with a start and a repair wins" {
     expect launches_of("silo") == launches_at_stop
     expect history_with("silo: crashed").size <= 1
     expect run_command("start plant").stdout == "silo stays stopped\n"
+  })
+}
+
+test "damaged records leave the loggers running, and removing them ends the ring" {
+  with_plant(() => {
+    start_plant()
+    write_file("plant/records.json", "\{")
+    wait(3s)
+    expect run_command("start plant").stderr.contains("plant/records.json is damaged")
+    expect read_file("plant/logs/bus.wrapper.log")?.count("is damaged") == 1
+    expect Exec.signals.is_empty()
+
+    remove_file("plant/records.json")
+    wait(3s)
+    expect Exec.signals == [:term, :term, :term]
+    start_plant()
+    expect launches().size == 6
+  })
+}
+
+test "a lock file that was removed doesn't let a second copy start" {
+  with_plant(() => {
+    start_plant()
+    for holder in ["wrapper", "logger"] { remove_file("plant/locks/dryer.{holder}") }
+    expect run_command("start plant").exit_code == 1
+
+    // The rest of the ring is still repaired.
+    signal_wrapper("silo", :kill)
+    wait(4s)
+    expect launches()[3..] == ["silo"]
   })
 }

@@ -22,7 +22,10 @@ pub fn start(folder: Folder) {
   for at in 0..turn.members.size { turn.record(at, :start) }
   bring_up(folder, edit turn)
 
-  for member in turn.members {
+  // The turn ends first, or a terminal that's paused would hold up the whole ring.
+  members = copy turn.members
+  _ = take turn
+  for member in members {
     if member.state is :stopped { Console.print("{member.name()} stays stopped") }
     if member.state is :given_up { Console.print("{member.name()} stays given up") }
   }

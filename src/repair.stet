@@ -57,6 +57,7 @@ fn Repairer.repair_member(edit self, folder: Folder, edit turn: Turn, at: Size) 
 fn Repairer.start_wrapper(edit self, folder: Folder, name: Str) {
   options = exec.Start {
     argv0: "logring",
+    folder: folder.top.any_links(),  // So that it doesn't keep the operator's own folder in use.
     group: :new_session,
     output: :file("{folder.make_logs()}/{name}.wrapper.log", :append),
     error: :same_as_output,

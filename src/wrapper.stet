@@ -7,6 +7,7 @@ import ./duty { Process, Sight, Step, Surroundings }
 import ./folder { Folder }
 import ./locks
 import ./member { Cause, Member }
+import ./problem
 import ./records { Turn, View }
 import ./repair { Repairer }
 import ./ring
@@ -85,10 +86,16 @@ fn Wrapper.round(edit self) -> Duration {
   if @known_problems.is_empty() { tick } else { retry_pause }
 }
 
+fn Wrapper.begin_turn(self) -> Turn {
+  Turn.begin(@folder, @name, turn_patience) catch io.Error { reason: :busy, .. } {
+    fail problem.of("waiting for another process to finish with the records")
+  }
+}
+
 fn Wrapper.watch_ring(edit self) {
   // If a lock can't be looked at, the repair says so, and goes on to the members beyond it.
   if not (@sees_a_fall() catch _ { true }) { return }
-  var turn = Turn.begin(@folder, @name, turn_patience)
+  var turn = @begin_turn()
   @repairer.repair_ring(@folder, edit turn)
 }
 
@@ -144,7 +151,7 @@ fn Wrapper.next_step(self, members: [Member]) -> Step {
 }
 
 fn Wrapper.take_turn(edit self) {
-  var turn = Turn.begin(@folder, @name, turn_patience)
+  var turn = @begin_turn()
 
   // The step is chosen again, since the records may have changed before the turn began.
   match @next_step(turn.members) {
