@@ -18,6 +18,8 @@ const stop_margin = 10s
 pub type Selection = all | named(List<Name>)
 
 pub fn start(folder: Folder) {
+  claim before Turn.record(_, _, event) { event is not :resume | :steady }
+
   var turn = begin_with_plan(folder)
   for at in 0..turn.members.size { turn.record(at, :start) }
   bring_up(folder, edit turn)

@@ -15,6 +15,15 @@ pub fn position_of(members: [Member], name: Str) -> Size? {
 
 // Returns the members for a plan that may have been edited. Each one keeps its record.
 pub fn adopt(members: [Member], loggers: [Logger]) -> List<Member> {
+  claim if succeeds {
+    result.size == loggers.size and every at, logger in loggers {
+      if position_of(members, logger.name) is some(was) {
+        result[at].state == members[was].state
+          and result[at].restarts_used == members[was].restarts_used
+      }
+    }
+  }
+
   for member in members {
     if member.state.is_in_ring() and not loggers.any(logger => logger.name == member.name()) {
       fail StillInRing { name: member.logger.name }

@@ -36,6 +36,10 @@ type Wrapper {
 }
 
 pub fn serve(folder: Folder, name: Str) {
+  claim before Turn.record(_, _, event) { event is not :resume | :start | :outage | :stop }
+  claim never uses Turn.adopt
+  claim never uses Run.start except [Wrapper.launch]
+
   sockets.receive_signals([:term, :int], signals => {
     lock = locks.acquire(folder, name, :wrapper)
     locks.sign(lock)
