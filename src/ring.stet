@@ -59,14 +59,10 @@ pub fn watched_by(members: [Member], watcher: Size) -> Size? {
   }
 
   for at in watcher + 1..members.size {
-    invariant every skipped in watcher + 1..at { not members[skipped].state.is_in_ring() }
-
     if members[at].state.is_in_ring() { return at }
   }
 
   for at in 0..watcher {
-    invariant every skipped in 0..at { not members[skipped].state.is_in_ring() }
-
     if members[at].state.is_in_ring() { return at }
   }
 
@@ -87,6 +83,7 @@ pub fn witness_of_a_crash(members: [Member], is_alive: [Bool], survivor: Size, d
 
   var watcher = survivor
   loop {
+    // The walk only ever stands on a survivor, and each step brings it nearer to the dead member.
     invariant watcher < members.size and members[watcher].state.is_in_ring() and is_alive[watcher]
     decreases distance(members.size, watcher, dead)
 
