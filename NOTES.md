@@ -18,3 +18,25 @@
 4. A logger's restart allowance is the same whichever neighbor does the restarting.
 5. A logger isn't started until the loggers that it needs are running.
 6. The records show every restart, and every logger that was given up on.
+
+## Other rules
+- A wrapper looks at its neighbor's lock every 100 ms, and at every lock every 10 s, in case another
+  wrapper is frozen. A logger that hangs without exiting isn't noticed.
+- A wrapper's death counts as a crash of its logger, which gets SIGTERM and then SIGKILL. It costs no
+  allowance if the logger was still waiting to start. A logger that can't be run has crashed too.
+- If `start` or `resume` finds no wrapper alive, as after a power cut, no allowance is spent or refilled.
+- Whatever a logger has started is ended with it. A logger gets its lock as descriptor 3, and a process
+  that somehow lives on with that holds off the restart, which `status` says.
+- A logger waits for as long as one of its `needs` is stopped, exited or given up on. Only its own
+  `needs` count, and not theirs. `stop` doesn't stop dependents, and ends all that it names at once.
+- `start` and `resume` return once the wrappers are up. They refuse a ring.json that has a mistake, or
+  that leaves out a logger that's still in the ring. A logger that's left out loses its record.
+- A changed command is used at the logger's next start, and nothing is restarted for it.
+- A new wrapper has the environment of the wrapper or command that started it.
+- While the records can't be saved, loggers run on, restarts wait, and `stop` fails. That's so on a full
+  disk, or if the records are damaged. A process that's frozen while it changes them holds up restarts
+  and commands too, until it's continued or killed. SIGTERM to a wrapper still ends its logger.
+- Removing records.json ends the ring, and forgets the stops and the counts. It's the way to recover
+  from damaged records.
+- If a lock file of a logger in the ring is removed, whatever needs that lock fails, and names
+  the missing file. To mend that, `stop` it, see that it has ended, and `resume` it.
