@@ -40,10 +40,18 @@ pub type Member {
 pub Member is Json
 
 // Whether a member in this state should have a wrapper.
-pub fn State.is_in_ring(self) -> Bool { self is :waiting | :starting | :running(_) }
+pub fn State.is_in_ring(self) -> Bool {
+  claim result == (self is not :exited | :stopped | :given_up)
+
+  self is :waiting | :starting | :running(_)
+}
 
 // Whether a member in this state should have a logger.
-pub fn State.is_started(self) -> Bool { self is :starting | :running(_) }
+pub fn State.is_started(self) -> Bool {
+  claim result == (self is not :waiting | :exited | :stopped | :given_up)
+
+  self is :starting | :running(_)
+}
 
 pub fn Member.new(logger: Logger) -> Member { Member { logger } }
 
@@ -53,6 +61,7 @@ pub fn Member.name(self) -> Str { @logger.name }
 pub fn Member.with_settings(self, logger: Logger) -> Member {
   claim result.logger == logger
   claim result.state == @state and result.restarts_used == @restarts_used
+  claim result.restarts_ever == @restarts_ever
 
   Member { ..self, logger }
 }
@@ -86,6 +95,33 @@ pub fn Member.after(self, event: Event) -> Member {
   }
 
   claim if event is :crash(_) and @state is not :starting | :running(_) { result == self }
+
+  // Only two things refill the allowance: a steady run, and resuming a logger that's out of the
+  // ring.
+  spec is_refill = (event is :steady and @state is :running(_))
+    or (event is :resume and @state is :exited | :stopped | :given_up)
+  claim if is_refill { result.restarts_used == 0 } else { result.restarts_used >= @restarts_used }
+
+  // Only a restart spends the allowance or adds to the total, and nothing lowers the total.
+  spec is_restart = event is :crash(_) and @state != result.state and result.state is :waiting
+  claim if not is_restart {
+    result.restarts_used <= @restarts_used and result.restarts_ever == @restarts_ever
+  }
+
+  // Only a crash gives up on a logger, and only a launch starts one.
+  claim if result.state is :given_up { @state is :given_up or event is :crash(_) }
+  claim (result.state is :starting and @state is not :starting)
+    == (event is :launch and @state is :waiting)
+
+  // It counts as running only once its wrapper has said so.
+  claim if result.state is :running(pid) {
+    @state == result.state or (@state is :starting and event == :ready(pid))
+  }
+
+  // A started logger's record asks for another start only after a crash or an outage.
+  claim if result.state is :waiting and @state is :starting | :running(_) {
+    event is :crash(_) | :outage
+  }
 
   match event {
     :start if @state is :exited => Member { ..self, state: :waiting }

@@ -26,6 +26,12 @@ test "resume refills the allowance only of a logger that has left the ring" {
   expect played(1, [:launch, crash, :launch, :resume]).restarts_used == 1
 }
 
+test "start doesn't refill the allowance of a logger that had exited" {
+  member = played(1, [:launch, crash, :launch, :exit(:exit_code(0)), :start])
+  expect (member.state, member.restarts_used) == (:waiting, 1)
+  expect member.after(:launch).after(crash).state == :given_up
+}
+
 test "an outage neither spends the allowance nor refills it" {
   member = played(1, [:launch, crash, :launch, :outage])
   expect (member.state, member.restarts_used) == (:waiting, 1)

@@ -10,6 +10,11 @@ StillInRing is Shown {
 }
 
 pub fn position_of(members: [Member], name: Str) -> Size? {
+  claim match result {
+    some(at) => at < members.size and members[at].logger.name == name
+    none => every member in members { member.logger.name != name }
+  }
+
   members.find_where(member => member.name() == name)
 }
 
@@ -17,11 +22,18 @@ pub fn position_of(members: [Member], name: Str) -> Size? {
 pub fn adopt(members: [Member], loggers: [Logger]) -> List<Member> {
   claim if succeeds {
     result.size == loggers.size and every at, logger in loggers {
-      if position_of(members, logger.name) is some(was) {
-        result[at].state == members[was].state
-          and result[at].restarts_used == members[was].restarts_used
-      }
+      result[at].logger == logger
+        and if position_of(members, logger.name) is some(was) {
+          result[at].state == members[was].state
+            and result[at].restarts_used == members[was].restarts_used
+            and result[at].restarts_ever == members[was].restarts_ever
+        }
     }
+  }
+
+  // A plan is refused exactly when it would drop a member that should be running.
+  claim fails == any member in members {
+    member.state.is_in_ring() and every logger in loggers { logger.name != member.logger.name }
   }
 
   for member in members {
