@@ -51,14 +51,67 @@ pub fn next_step(member: Member?, sight: Sight) -> Step {
     sight.process is :absent(_, _) and not (member is some(own) and own.state.is_in_ring())
   }
 
+  // A started logger that has ended is reported at once, as a crash unless its exit code was 0.
+  claim if member is some(own)
+      and own.state is :starting | :running(_)
+      and sight.process is :absent(_, cause)
+      and not sight.is_told_to_exit {
+    if cause == :exit_code(0) {
+      result == :record(:exit(cause))
+    } else {
+      result == :record(:crash(cause))
+    }
+  }
+
+  // A wrapper that's told to exit puts that on record, so that nobody takes it for a crash.
+  claim if member is not none and sight.is_told_to_exit {
+    result == :record(:exit(:wrapper_signaled))
+  }
+
+  // Nothing else is reported as an end, so a live logger is never charged or written off.
+  claim if result is :record(:crash(cause)) {
+    sight.process is :absent(_, end) and end == cause and cause != :exit_code(0)
+  }
+
+  claim if result is :record(:exit(_)) {
+    sight.is_told_to_exit or sight.process is :absent(_, :exit_code(0))
+  }
+
+  // A live logger is ended if its record doesn't say that it's started, as after a stop. A wrapper
+  // that's told to exit has asked it to end already.
+  claim if sight.process is :alive(_, _) and not sight.is_told_to_exit {
+    (result is :stop_logger) == not (member is some(own) and own.state is :starting | :running(_))
+  }
+
+  // Once that logger has ended, the wrapper leaves, which is what `stop` waits for.
+  claim if sight.process is :absent(_, _) and not sight.is_told_to_exit {
+    (result is :leave) == not (member is some(own) and own.state.is_in_ring())
+  }
+
   // A logger that should be running is left alone.
   claim if result is :stop_logger { not (member is some(own) and own.state.is_started()) }
 
-  // A wrapper never acts as the operator, and refills the allowance only after a steady run.
-  claim result is not :record(:resume | :start | :outage | :stop)
-  claim if result is :record(:steady) {
-    member is some(own) and sight.process is :alive(age, _) and age >= own.logger.steady_seconds
-  }
+  // A logger counts as running exactly when it has lived for `ready_seconds`.
+  claim (result is :record(:ready(_)))
+    == (member is some(own)
+      and own.state is :starting
+      and not sight.is_told_to_exit
+      and sight.process is :alive(age, _)
+      and age >= own.logger.ready_seconds)
+
+  claim if result is :record(:ready(pid)) { sight.process is :alive(_, seen) and seen == pid }
+
+  // A wrapper never acts as the operator, and records a launch only by making it.
+  claim result is not :record(:resume | :start | :outage | :stop | :launch)
+
+  // It refills a spent allowance exactly when the logger has run steadily.
+  claim (result is :record(:steady))
+    == (member is some(own)
+      and own.state is :running(_)
+      and own.restarts_used > 0
+      and not sight.is_told_to_exit
+      and sight.process is :alive(age, _)
+      and age >= own.logger.steady_seconds)
 
   own = member else return wind_down(sight.process)
   if sight.is_told_to_exit { return :record(:exit(:wrapper_signaled)) }
