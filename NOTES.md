@@ -22,6 +22,8 @@
 ## Other rules
 - A wrapper looks at its neighbor's lock every 100 ms, and at every lock every 10 s, in case another
   wrapper is frozen. A logger that hangs without exiting isn't noticed.
+- A wrapper that leaves looks at every lock first, and repairs what has fallen. If that repair fails,
+  it says so in its log and leaves anyway, so that `stop` and a shutdown aren't held up.
 - A wrapper's death counts as a crash of its logger, which gets SIGTERM and then SIGKILL. It costs no
   allowance if the logger was still waiting to start. A logger that can't be run has crashed too.
 - If `start` or `resume` finds no wrapper alive, as after a power cut, no allowance is spent or refilled.

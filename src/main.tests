@@ -1,10 +1,11 @@
 // These tests run the real main on a simulated machine.
 import exec { Script }
+import io
 import tasks
 import unix
 import server/scenarios {
-  CommandResult, main_host, power_loss, read_file, remove_file, run_command, set_disk_fault,
-  start_command, wait, write_file,
+  CommandResult, main_host, power_loss, process_with_pid, read_file, remove_file, run_command,
+  set_disk_fault, start_command, wait, write_file,
 }
 
 with scenarios
@@ -43,6 +44,18 @@ fn wrapper_of(name: Str) -> Int {
 fn signal_wrapper(name: Str, kind: unix.SignalKind) {
   pid = wrapper_of(name)
   expect main_host().run_function(() => unix.ProcessControl.signal(pid, kind)) == :done
+}
+
+// A frozen wrapper keeps its lock, and notices nothing.
+fn freeze_wrapper(name: Str) { process_with_pid(wrapper_of(name)).signal(:stop) }
+
+fn thaw_wrapper(name: Str) { process_with_pid(wrapper_of(name)).signal(:cont) }
+
+// Keeps every wrapper and command from taking a turn while `work` runs.
+fn while_the_records_are_busy(work: fn()) {
+  lock = main_host().run_function(() => io.lock("plant/") catch e { panic("{e}") })
+  work()
+  _ = take lock
 }
 
 // The loggers that have been started so far, in order.
@@ -439,5 +452,52 @@ test "a lock file that was removed doesn't let a second copy start" {
     signal_wrapper("silo", :kill)
     wait(4s)
     expect launches()[3..] == ["silo"]
+  })
+}
+
+// Leaves bus alone in the ring. silo has been stopped too, but it ignores SIGTERM, so its wrapper
+// stays for one more second.
+fn stop_all_but_bus() {
+  Exec.register("log-silo", Script { steps: [:sleep(1000h)], ignores_signals: true })
+  start_plant()
+  _ = start_command("stop plant dryer silo")
+  wait(9s)
+}
+
+test "the last wrapper repairs a crash that comes in its last round" {
+  with_plant(() => {
+    stop_all_but_bus()
+    freeze_wrapper("silo")
+    wait(2s)
+    signal_wrapper("bus", :kill)
+    thaw_wrapper("silo")
+    wait(3s)
+    expect history_with("crashed") == ["bus: crashed (its wrapper died), restart 1 of 5 [silo]"]
+    expect launches_of("bus") == 2
+  })
+}
+
+test "the last wrapper repairs a crash that comes while it waits for its turn to leave" {
+  with_plant(() => {
+    stop_all_but_bus()
+    while_the_records_are_busy(() => {
+      wait(2s)
+      signal_wrapper("bus", :kill)
+      wait(1s)
+    })
+
+    wait(3s)
+    expect history_with("crashed") == ["bus: crashed (its wrapper died), restart 1 of 5 [silo]"]
+    expect launches_of("bus") == 2
+  })
+}
+
+test "a wrapper leaves even if its last repair fails" {
+  with_plant(() => {
+    start_plant()
+    remove_file("plant/locks/bus.wrapper")
+    succeeds_quietly("stop plant silo")
+    expect process_with_pid(wrapper_of("silo")).wait_for_exit(1s) == 0
+    expect read_file("plant/logs/silo.wrapper.log")?.contains("can't repair bus") == true
   })
 }

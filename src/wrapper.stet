@@ -73,7 +73,7 @@ fn Wrapper.round(edit self) -> Duration {
   _ = {
     @view.refresh(@folder)
 
-    // Watching comes first, so that a wrapper that's about to leave still repairs the ring.
+    // Watching comes first, so that trouble with its own logger can't keep a wrapper from it.
     _ = @watch_ring() catch e { problems.push("{e}") }
     @tend_logger()
   } catch e {
@@ -167,10 +167,18 @@ fn Wrapper.take_turn(edit self) {
       turn.save()
       if event is :exit(:wrapper_signaled) { @is_told_to_exit = false }
     }
-
-    // The lock goes first. Otherwise a `resume` in the next turn could count on this wrapper.
-    :leave => @lock = none
+    :leave => @leave(edit turn)
   }
+}
+
+// The lock goes before the turn ends. Otherwise a `resume` in the next turn could count on this
+// wrapper. It goes even if the repair fails, so that one logger's trouble can't hold up another's
+// stop.
+fn Wrapper.leave(edit self, edit turn: Turn) {
+  @lock = none
+
+  // This may be the last wrapper, and another may have fallen while it waited for the turn.
+  @repairer.repair_ring(@folder, edit turn)
 }
 
 fn Wrapper.own_position(self, turn: Turn) -> Size {
