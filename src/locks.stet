@@ -53,6 +53,15 @@ pub fn signer_of(folder: Folder, name: Str) -> Int? {
 
 // This asks for a shared lock, so that two who look at once don't take each other for the holder.
 pub fn is_held(folder: Folder, name: Str, holder: Holder) -> Bool {
+  claim before io.open(path) { path.display() == path_of(folder, name, holder).display() }
+  claim if succeeds {
+    if result {
+      any io.File.lock(_, _, _) failed e { e.reason is :busy }
+    } else {
+      io.File.lock(_, _, true) returned _
+    }
+  }
+
   file = io.open(path_of(folder, name, holder))
   file.lock(0s, shared: true) catch io.Error { reason: :busy, .. } { return true }
   false

@@ -13,6 +13,12 @@ const startup_limit = 10s
 // A free lock is a crash only if the member should be in the ring. A wrapper that leaves as planned
 // has it on record before it lets go.
 pub fn has_fallen(folder: Folder, member: Member) -> Bool {
+  claim if succeeds {
+    result
+      == (member.state.is_in_ring()
+        and locks.is_held(folder, member.name(), :wrapper) returned false)
+  }
+
   member.state.is_in_ring() and not locks.is_held(folder, member.name(), :wrapper)
 }
 
@@ -31,6 +37,14 @@ pub fn Repairer.reap(edit self) {
 // Goes through the members in prerequisite order. One that can't be repaired doesn't hold up the
 // others, and is reported at the end.
 pub fn Repairer.repair_ring(edit self, folder: Folder, edit turn: Turn) {
+  // No member is passed over, whatever has failed.
+  claim turn.members.size == old turn.members.size
+  claim every at in 0..turn.members.size { Repairer.repair_member(at: at) called }
+
+  // What it found is saved, and a repair that failed is reported.
+  claim not turn.has_news() or Turn.save failed _
+  claim if succeeds { Repairer.repair_member never failed }
+
   var problems = List<Text>()
   for at in 0..turn.members.size {
     _ = @repair_member(folder, edit turn, at) catch e {
@@ -43,6 +57,23 @@ pub fn Repairer.repair_ring(edit self, folder: Folder, edit turn: Turn) {
 }
 
 fn Repairer.repair_member(edit self, folder: Folder, edit turn: Turn, at: Size) {
+  require at < turn.members.size
+  claim turn.members.size == old turn.members.size
+
+  // A member that has fallen is charged with a crash, and gets a new wrapper unless that was its
+  // last.
+  claim has_fallen(folder, (old turn.members)[at]) called
+  claim if has_fallen returned true {
+    turn.members[at] == (old turn.members)[at].after(:crash(:wrapper_died))
+  } else {
+    turn.members[at] == (old turn.members)[at]
+  }
+
+  claim has_fallen never returned true
+    or turn.members[at].state is :given_up
+    or Repairer.start_wrapper(name: turn.members[at].name()) called
+  claim before Repairer.start_wrapper(_, _, _) { has_fallen returned true }
+
   if not has_fallen(folder, turn.members[at]) { return }
 
   // This costs nothing if its logger wasn't started.

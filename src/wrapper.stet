@@ -37,6 +37,7 @@ type Wrapper {
 
 pub fn serve(folder: Folder, name: Str) {
   claim before Turn.record(_, _, event) { event is not :resume | :start | :outage | :stop }
+  claim if succeeds { Wrapper.leave called or io.exists returned false }
   claim never uses Turn.adopt
   claim never uses Run.start except [Wrapper.launch]
 
@@ -63,6 +64,15 @@ pub fn serve(folder: Folder, name: Str) {
 // Returns how long to wait before the next round. No failure ends a wrapper, since its logger would
 // end too, and a full disk may well have room later.
 fn Wrapper.round(edit self) -> Duration {
+  // Every round that can read the records watches the ring and tends the logger.
+  claim View.refresh failed _ or (Wrapper.watch_ring called and Wrapper.tend_logger called)
+  claim before Wrapper.watch_ring(_) { View.refresh returned _ }
+
+  // A wrapper never leaves without a last repair, unless the ring's folder is gone.
+  claim if @lock is none and old @lock is not none {
+    Repairer.repair_ring called or io.exists returned false
+  }
+
   @repairer.reap()
   if @run is some(run) and run.check_for_end() is some(cause) {
     @run = none
@@ -97,6 +107,8 @@ fn Wrapper.begin_turn(self) -> Turn {
 }
 
 fn Wrapper.watch_ring(edit self) {
+  claim Wrapper.sees_a_fall returned false or Turn.begin failed _ or Repairer.repair_ring called
+
   // If a lock can't be looked at, the repair says so, and goes on to the members beyond it.
   if not (@sees_a_fall() catch _ { true }) { return }
   var turn = @begin_turn()
@@ -106,6 +118,14 @@ fn Wrapper.watch_ring(edit self) {
 // Looks at the neighbor's lock, and now and then at all of them, because a wrapper that's frozen
 // keeps its lock but doesn't watch.
 fn Wrapper.sees_a_fall(edit self) -> Bool {
+  // All is well only if the neighbor, if there is one, was found not to have fallen.
+  claim if succeeds
+      and not result
+      and ring.position_of(@view.members, @name) is some(at)
+      and ring.watched_by(@view.members, at) is some(neighbor) {
+    repair.has_fallen(@folder, @view.members[neighbor]) returned false
+  }
+
   if Clock.monotonic() >= @next_patrol {
     @next_patrol = Clock.monotonic() + patrol_interval
     for member in @view.members {
