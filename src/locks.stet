@@ -28,7 +28,17 @@ pub fn create(folder: Folder, name: Str) {
 
 // The lock lasts until every copy of the file is closed. Fails with `busy` if it's held.
 pub fn acquire(folder: Folder, name: Str, holder: Holder) -> io.File {
-  claim if succeeds { io.File.lock(_, _, false) returned _ }
+  claim before io.open_to_write(path, create: may_create) {
+    path.display() == path_of(folder, name, holder).display() and not may_create
+  }
+
+  claim if succeeds {
+    any io.File.lock(file, _, is_shared) returned _ {
+      file.handle == result.handle and not is_shared
+    }
+  }
+
+  claim never uses io.File.unlock
 
   file = io.open_to_write(path_of(folder, name, holder), create: false)
   file.lock(patience)

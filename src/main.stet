@@ -2,11 +2,43 @@
 import cli
 import io
 import ./folder { Folder }
+import ./locks
 import ./operator { Selection }
 import ./plan { Name }
-import ./records
+import ./records { Turn }
+import ./repair { Repairer }
+import ./ring
+import ./run { Run }
 import ./status
 import ./wrapper
+
+// A logger is started only in a turn, and only if its record said `waiting` when that turn began.
+// So a stop that lands before the turn is seen, and one that comes later waits for the turn to end.
+claim before Run.start(_, logger, _) inside wrapper.Wrapper.take_turn {
+  Turn.begin.calls.size == 1
+    and any Turn.begin returned turn {
+      ring.record_of(turn.members, logger.name) is some(member)
+        and member.state is :waiting
+        and member.logger == logger
+    }
+}
+
+// It's started with its own lock in hand, and at most once in that turn.
+claim before Run.start(_, logger, lock) inside wrapper.Wrapper.take_turn {
+  Run.start never called and any locks.acquire(_, name, holder) returned held {
+    name == logger.name and holder is :logger and held.handle == lock.handle
+  }
+}
+
+// Its start has been saved first.
+claim before Run.start(_, logger, _) inside wrapper.Wrapper.take_turn {
+  any Turn.save(turn) returned _ {
+    ring.record_of(turn.members, logger.name) is some(member) and member.state is :starting
+  }
+}
+
+// Nothing else starts a program, apart from a new wrapper.
+claim never uses Exec.spawn except [Run.start, Repairer.start_wrapper]
 
 const trouble_code = 3
 

@@ -408,6 +408,26 @@ test "whatever fails in a repair or a stop, the records hold and the ring comes 
   })
 }
 
+test "a stop that lands just before a wrapper's turn isn't followed by a launch" {
+  with_plant(() => {
+    start_plant()
+    signal_wrapper("silo", :kill)
+    wait(500ms)
+    while_the_records_are_busy(() => {
+      wait(1s)  // By then silo's new wrapper has decided to launch, and is waiting for its turn.
+      freeze_wrapper("silo")
+    })
+
+    stopping = start_command("stop plant silo")
+    wait(1s)
+    expect history_with("stopped") == ["silo: stopped [the operator]"]
+    thaw_wrapper("silo")
+    expect stopping.wait_for_exit(1s) == 0
+    wait(3s)
+    expect launches_of("silo") == 1
+  })
+}
+
 test "a stop that races with a start and a repair wins" {
   set_time_limit(120s)
   with_plant(() => {

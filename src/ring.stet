@@ -18,6 +18,11 @@ pub fn position_of(members: [Member], name: Str) -> Size? {
   members.find_where(member => member.name() == name)
 }
 
+// The record of the logger with this name, for claims.
+pub spec fn record_of(members: [Member], name: Str) -> Member? {
+  members.first_where(member => member.logger.name == name)
+}
+
 // Returns the members for a plan that may have been edited. Each one keeps its record.
 pub fn adopt(members: [Member], loggers: [Logger]) -> List<Member> {
   claim if succeeds {

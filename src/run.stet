@@ -18,6 +18,16 @@ pub type Run {
 pub data CannotStart { why: Text }
 
 pub fn Run.start(folder: Folder, logger: Logger, take lock: io.File) -> Run {
+  // The logger is given the lock, and it's in a tree that ends if the wrapper dies.
+  claim before exec.start(_, options) {
+    options.group is :tree(_)
+      and options.parent_death_signal == :term
+      and options.ends_group is :after(_)
+      and any Exec.from_file(handle, _) returned :ok(passed) {
+        handle == lock.handle and options.extra_fds.has(passed.id())
+      }
+  }
+
   :ok(lock_copy) = Exec.from_file(lock.handle, 0)
     else fail CannotStart { why: "its lock can't be passed on" }
 
