@@ -77,6 +77,16 @@ pub fn is_held(folder: Folder, name: Str, holder: Holder) -> Bool {
   false
 }
 
+// Whether a logger's record says that it's running, and both its wrapper and its process were seen.
+pub spec fn was_found_running(members: [Member], name: Str) -> Bool {
+  ring.record_of(members, name) is some(member)
+    and member.state is :running(pid)
+    and is_held(_, name, :wrapper) returned true
+    and any unix.Machine.process(asked) returned answer {
+      asked == pid and answer is not :failed(:missing)
+    }
+}
+
 // The records still say that a logger is running until its crash has been noticed.
 fn is_really_running(folder: Folder, member: Member) -> Bool {
   member.state is :running(pid)
@@ -85,6 +95,14 @@ fn is_really_running(folder: Folder, member: Member) -> Bool {
 }
 
 pub fn surroundings_of(folder: Folder, members: [Member], member: Member) -> Surroundings {
+  claim if succeeds {
+    every need in result.running_needs { was_found_running(members, need) }
+  }
+
+  claim if succeeds {
+    is_held(folder, member.name(), :logger) returned result.has_earlier_copy
+  }
+
   Surroundings {
     running_needs: member.logger.needs.filter(need => {
       ring.position_of(members, need) is some(at) and is_really_running(folder, members[at])

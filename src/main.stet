@@ -23,6 +23,14 @@ claim before Run.start(_, logger, _) inside wrapper.Wrapper.take_turn {
     }
 }
 
+// All that it needs were found running in that turn.
+claim before Run.start(_, logger, _) inside wrapper.Wrapper.take_turn {
+  Turn.begin returned _
+    and after Turn.begin returned turn {
+      every need in logger.needs { locks.was_found_running(turn.members, need) }
+    }
+}
+
 // It's started with its own lock in hand, and at most once in that turn.
 claim before Run.start(_, logger, lock) inside wrapper.Wrapper.take_turn {
   Run.start never called and any locks.acquire(_, name, holder) returned held {

@@ -184,6 +184,23 @@ test "the last wrapper restarts the others in prerequisite order" {
   })
 }
 
+test "a prerequisite that's outliving its wrapper holds up a restart" {
+  with_plant(() => {
+    Exec.register_once("log-bus", Script { steps: [:sleep(1000h)], ignores_signals: true })
+    Exec.register_once("log-dryer", Script { steps: [:sleep(4s)], code: 1 })
+    start_plant()
+    freeze_wrapper("silo")  // It's the one that watches bus.
+    signal_wrapper("bus", :kill)
+    wait(5s)
+    expect history_with("crashed") == ["dryer: crashed (exit code 1), restart 1 of 2 [dryer]"]
+    expect launches().size == 3
+
+    thaw_wrapper("silo")
+    wait(10s)
+    expect launches()[3..] == ["bus", "dryer"]
+  })
+}
+
 test "a wrapper that's told to exit isn't restarted, and the ring closes" {
   with_plant(() => {
     start_plant()

@@ -1,5 +1,6 @@
 """What the scripts share: a ring of real processes, run by the built program, $PROGRAM."""
 import contextlib
+import fcntl
 import json
 import os
 import signal
@@ -87,6 +88,16 @@ class Ring:
                 if os.readlink(f"/proc/{pid}/cwd") == self.folder:
                     found.append(pid)
         return found
+
+    def freeze(self, wrapper):
+        """Stops a wrapper between turns, so that it doesn't keep the records to itself."""
+        folder = os.open(self.folder, os.O_RDONLY)
+        try:
+            fcntl.flock(folder, fcntl.LOCK_EX)
+            kill(wrapper, signal.SIGSTOP)
+            until("it's frozen", lambda: stat_of(wrapper)[0] == "T")
+        finally:
+            os.close(folder)
 
     def status(self):
         heading, *rows = self.run("status", codes=(0, 3)).splitlines()

@@ -72,6 +72,23 @@ with Ring("frozen", [logger(name) for name in "abc"]) as ring:
     kill(frozen, signal.SIGCONT)
     assert ring.history_with("crashed") == ["b: crashed (its wrapper died), restart 1 of 5 [c]"]
 
+# A prerequisite that has crashed holds up a restart, though its frozen wrapper hasn't recorded that.
+# The simulated machine can't show this, as it lists an ended child until its wrapper waits for it.
+with Ring("unnoticed", [logger("bus"), logger("dryer", needs=["bus"])]) as ring:
+    ring.run("start")
+    ring.until_running(2)
+    frozen, bus = ring.pid("bus", "wrapper"), ring.pid("bus")
+    ring.freeze(frozen)
+    kill(bus)
+    until("bus is gone", lambda: stat_of(bus) is None)
+    kill(ring.pid("dryer"))
+    until("dryer is held up", lambda: ring.status()["dryer"]["row"].endswith("needs bus"))
+    time.sleep(0.5)
+    assert ring.state("bus") == "running" and ring.lines("starts") == ["bus", "dryer"]
+    kill(frozen, signal.SIGCONT)
+    ring.until_running(4)
+    assert ring.lines("starts")[2:] == ["bus", "dryer"]
+
 # Planned ends, a missing program, and logs that were cleared out.
 loggers = [logger("done", "exit 0"), logger("told"), logger("x")]
 with Ring("ends", loggers + [{**logger("typo", restarts=1), "command": ["./missing"]}]) as ring:
