@@ -33,6 +33,11 @@ pub fn holdup(member: Member, surroundings: Surroundings) -> Holdup? {
   :need(try member.logger.needs.first_where(need => not surroundings.running_needs.has(need)))
 }
 
+// The end of a run is a crash, unless its exit code was 0.
+pub spec fn report_of(end: Cause) -> Event {
+  if end == :exit_code(0) { :exit(end) } else { :crash(end) }
+}
+
 // `member` is none if the logger has been taken out of the records.
 pub fn next_step(member: Member?, sight: Sight) -> Step {
   // A logger is started exactly when it's wanted, no copy of it is left, all that it needs is
@@ -51,16 +56,12 @@ pub fn next_step(member: Member?, sight: Sight) -> Step {
     sight.process is :absent(_, _) and not (member is some(own) and own.state.is_in_ring())
   }
 
-  // A started logger that has ended is reported at once, as a crash unless its exit code was 0.
+  // A started logger that has ended is reported at once.
   claim if member is some(own)
       and own.state is :starting | :running(_)
       and sight.process is :absent(_, cause)
       and not sight.is_told_to_exit {
-    if cause == :exit_code(0) {
-      result == :record(:exit(cause))
-    } else {
-      result == :record(:crash(cause))
-    }
+    result == :record(report_of(cause))
   }
 
   // A wrapper that's told to exit puts that on record, so that nobody takes it for a crash.

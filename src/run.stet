@@ -56,19 +56,53 @@ pub fn Run.start(folder: Folder, logger: Logger, take lock: io.File) -> Run {
   Run { child, pid, _lock: lock, started: Clock.monotonic(), grace: logger.stop_seconds }
 }
 
+// Whether it has been sent SIGTERM, and has a time at which it's killed.
+pub spec fn Run.is_stopping(self) -> Bool { @kill_at is not none }
+
 pub fn Run.process(self) -> Process {
+  claim if @is_stopping() { result is :stopping } else { result is :alive(_, _) }
+
   if @kill_at is none { :alive(Clock.monotonic() - @started, @pid) } else { :stopping }
 }
 
 // This doesn't wait, so that the wrapper goes on watching its neighbor.
 pub fn Run.ask_to_stop(edit self) {
+  claim @is_stopping()
+
+  // Asking again doesn't put off the kill.
+  claim if (old self).is_stopping() {
+    @kill_at == old @kill_at
+  } else {
+    Exec.signal(_, :term, true) called
+  }
+
   if @kill_at is not none { return }
   @kill_at = Clock.monotonic() + @grace
   _ = Exec.signal(@child, :term, true)  // If that fails, it has ended or will be killed.
 }
 
+spec fn is_report_of(end: exec.StopResult, cause: Cause?) -> Bool {
+  match end {
+    :exited(code) => cause is some(:exit_code(reported)) and reported == code
+    :killed(signal) => cause is some(:signal(reported)) and reported == signal
+    :timed_out | :gone => cause is none
+  }
+}
+
 // Returns how the logger ended, or none if it hasn't. Kills one that has had its time to stop.
 pub fn Run.check_for_end(self) -> Cause? {
+  // A logger that has ended is waited for, and its end is passed on as the system reported it.
+  claim Exec.has_ended returned false or exec.wait_for_end called
+  claim every exec.wait_for_end returned end { is_report_of(end, result) }
+  claim every exec.stop returned end { is_report_of(end, result) }
+  claim if result is not none { exec.wait_for_end called or exec.stop called }
+
+  // It's killed exactly when it's still there after its time is up.
+  claim (exec.stop called)
+    == (Exec.has_ended returned false
+      and @kill_at is some(deadline)
+      and any Clock.monotonic returned now { now >= deadline })
+
   end = if Exec.has_ended(@child) {
     exec.wait_for_end(@child)
   } else if @kill_at is some(deadline) and Clock.monotonic() >= deadline {

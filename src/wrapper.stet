@@ -34,6 +34,12 @@ type Wrapper {
   next_patrol: MonotonicTime,
   known_problems: List<Text> = [],  // These have been logged.
 }
+  claim if @is_told_to_exit and @run is some(run) { run.is_stopping() }
+
+// Whether the records say that this logger should have a process.
+spec fn is_started(members: [Member], name: Str) -> Bool {
+  ring.record_of(members, name) is some(member) and member.state is :starting | :running(_)
+}
 
 pub fn serve(folder: Folder, name: Str) {
   claim before Turn.record(_, _, event) { event is not :resume | :start | :outage | :stop }
@@ -67,6 +73,18 @@ fn Wrapper.round(edit self) -> Duration {
   // Every round that can read the records watches the ring and tends the logger.
   claim View.refresh failed _ or (Wrapper.watch_ring called and Wrapper.tend_logger called)
   claim before Wrapper.watch_ring(_) { View.refresh returned _ }
+
+  // It looks for its logger's end first, and tends the logger in the light of that.
+  claim old @run is none or Run.check_for_end called
+  claim before Wrapper.tend_logger(wrapper) {
+    every Run.check_for_end returned end {
+      if end is some(cause) {
+        wrapper.run is none and wrapper.last_end == cause
+      } else {
+        wrapper.run is not none
+      }
+    }
+  }
 
   // A wrapper never leaves without a last repair, unless the ring's folder is gone.
   claim if @lock is none and old @lock is not none {
@@ -140,8 +158,10 @@ fn Wrapper.sees_a_fall(edit self) -> Bool {
 
 // The logger is stopped at once, even if the records can't be written.
 fn Wrapper.begin_exit(edit self) {
-  @is_told_to_exit = true
+  claim @is_told_to_exit
+
   @stop_logger()
+  @is_told_to_exit = true
 }
 
 fn Wrapper.stop_logger(edit self) {
@@ -150,6 +170,14 @@ fn Wrapper.stop_logger(edit self) {
 
 // Most rounds find nothing to do, and so take no turn.
 fn Wrapper.tend_logger(edit self) {
+  // A logger that's on record as started, and has ended, gets a turn to report that in.
+  claim if old @run is none and is_started(old @view.members, @name) { Wrapper.take_turn called }
+
+  // One that has been stopped, and is still alive, is asked to end. That needs no turn.
+  claim if succeeds and old @run is not none and not is_started(old @view.members, @name) {
+    @run is some(run) and run.is_stopping()
+  }
+
   match @next_step(@view.members) {
     :wait => {}
     :stop_logger => @stop_logger()
@@ -175,6 +203,25 @@ fn Wrapper.next_step(self, members: [Member]) -> Step {
 }
 
 fn Wrapper.take_turn(edit self) {
+  // The end of a started logger is saved, and is a crash unless its exit code was 0.
+  claim if succeeds and old @run is none and not old @is_told_to_exit {
+    Turn.begin returned _
+      and after Turn.begin returned turn {
+        if ring.record_of(turn.members, @name) is some(member) and member.state.is_started() {
+          any Turn.save(saved) returned _ {
+            ring.record_of(saved.members, @name) == member.after(duty.report_of(old @last_end))
+          }
+        }
+      }
+  }
+
+  // A wrapper leaves only if its logger has ended, and is out of the ring in this very turn.
+  claim before Wrapper.leave(wrapper, turn) {
+    wrapper.run is none
+      and not (ring.record_of(turn.members, wrapper.name) is some(member)
+        and member.state.is_in_ring())
+  }
+
   var turn = @begin_turn()
 
   // The step is chosen again, since the records may have changed before the turn began.
@@ -206,6 +253,8 @@ fn Wrapper.own_position(self, turn: Turn) -> Size {
 }
 
 fn Wrapper.launch(edit self, edit turn: Turn) {
+  proved require not @is_told_to_exit
+
   // No logger is started without its lock, or before the start is on record.
   claim before Run.start(_, _, _) {
     locks.acquire(_, _, :logger) returned _ and Turn.save returned _
