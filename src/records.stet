@@ -65,8 +65,19 @@ pub type Turn {
   history_size: Size,
   unsaved_lines: Text = "",
 }
+  // A member changes only by an event or a new plan, and a line is dropped only by saving it.
+  claim every method except [adopt, record] { @members == old @members }
+  claim every method except [save] { @unsaved_lines.starts_with(old @unsaved_lines) }
 
 pub fn Turn.begin(folder: Folder, by: Str, wait: Duration) -> Turn {
+  // The records are read only once everyone else has been locked out.
+  claim before load(_) { io.lock(_, _, false) returned _ }
+  claim if succeeds {
+    any load(folder: from) returned found {
+      from == folder and result.members == (found?.members else [])
+    }
+  }
+
   lock = io.lock("{folder.top}/", wait)
   saved = load(folder)
     else Saved { members: [], history_size: io.stat(folder.history())?.size else 0 }
@@ -82,6 +93,26 @@ pub fn Turn.record(edit self, at: Size, event: Event) {
     if other != at { @members[other] == (old @members)[other] }
   }
 
+  // Each event that changes a member gets one line in the history, and no other event does.
+  claim if @members[at] == (old @members)[at] {
+    @unsaved_lines == old @unsaved_lines
+  } else {
+    any Clock.now returned now {
+      @unsaved_lines
+        == old @unsaved_lines
+          + line_of(now, @members[at], wording.of_event(event, @members[at]), @by)
+    }
+  }
+
+  // So no restart and no giving up goes without a line that says so.
+  claim if @members[at].restarts_ever != (old @members)[at].restarts_ever {
+    @unsaved_lines[old @unsaved_lines.size..].contains("), restart ")
+  }
+
+  claim if @members[at].state is :given_up and (old @members)[at].state is not :given_up {
+    @unsaved_lines[old @unsaved_lines.size..].contains("), given up")
+  }
+
   next = @members[at].after(event)
   if next == @members[at] { return }
   @members[at] = next
@@ -92,13 +123,28 @@ pub fn Turn.record(edit self, at: Size, event: Event) {
 pub fn Turn.note(edit self, at: Size, what: Str) {
   require at < @members.size
 
-  now = time.format_ms(Clock.now())
-  @unsaved_lines.add("{now} {@members[at].name()}: {what} [{@by}]\n")
+  @unsaved_lines.add(line_of(Clock.now(), @members[at], what, @by))
+}
+
+fn line_of(now: Moment, member: Member, what: Str, by: Str) -> Text {
+  "{time.format_ms(now)} {member.name()}: {what} [{by}]\n"
 }
 
 pub fn Turn.has_news(self) -> Bool { not @unsaved_lines.is_empty() }
 
 pub fn Turn.save(edit self) {
+  // No change is saved until its lines are on the disk.
+  claim before io.save(_, _, _) {
+    (old @unsaved_lines).is_empty()
+      or any Turn.extend_history(turn) returned _ { turn.unsaved_lines == old @unsaved_lines }
+  }
+
+  claim if succeeds {
+    io.save(_, _, true) returned _ and @unsaved_lines.is_empty()
+  } else {
+    @unsaved_lines == old @unsaved_lines
+  }
+
   history_size = if @has_news() { @extend_history() } else { @history_size }
   saved = Saved { members: @members, history_size }
   io.save(@folder.records(), json.pretty(json.encode(saved)) + "\n")
@@ -108,6 +154,21 @@ pub fn Turn.save(edit self) {
 
 // Returns the history's new size.
 fn Turn.extend_history(self) -> Size {
+  claim if succeeds {
+    any io.File.write_at(_, at, lines) returned _ {
+      lines == @unsaved_lines.bytes and result == at + lines.size
+    } and after io.File.write_at returned _ { io.File.sync returned _ }
+  }
+
+  // Nothing that an earlier change saved is cut off or written over.
+  claim before io.File.resize(_, end) {
+    any io.File.size returned size { end >= min(size, @history_size) }
+  }
+
+  claim before io.File.write_at(_, at, _) {
+    any io.File.size returned size { at == min(size, @history_size) }
+  }
+
   history = io.open_to_write(@folder.history())
 
   // It's longer than was saved if a change was cut short, and shorter if it has been rotated.

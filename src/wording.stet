@@ -26,6 +26,17 @@ pub fn of_cause(cause: Cause) -> Text {
 
 // `member` is as the event left it.
 pub fn of_event(event: Event, member: Member) -> Text {
+  claim if event is :launch { result == "starting" }
+  claim if event is :crash(cause) {
+    result
+      == "crashed ({of_cause(cause)}), "
+        + if member.state is :given_up {
+          "given up"
+        } else {
+          "restart {member.restarts_used} of {member.logger.restarts}"
+        }
+  }
+
   match event {
     :start => "rejoined the ring"
     :outage => "found down, with the whole ring"
