@@ -29,6 +29,12 @@ fn decode(folder: Folder, source: [u8]) -> Saved {
 
 fn load(folder: Folder) -> Saved? { decode(folder, try read_source(folder)) }
 
+fn store(folder: Folder, saved: Saved) {
+  claim if succeeds { io.save(_, _, true) returned _ }
+
+  io.save(folder.records(), json.pretty(json.encode(saved)) + "\n")
+}
+
 fn not_started(folder: Folder) -> error.Error {
   problem.of("no ring has been started in {folder.top}")
 }
@@ -133,21 +139,25 @@ fn line_of(now: Moment, member: Member, what: Str, by: Str) -> Text {
 pub fn Turn.has_news(self) -> Bool { not @unsaved_lines.is_empty() }
 
 pub fn Turn.save(edit self) {
-  // No change is saved until its lines are on the disk.
-  claim before io.save(_, _, _) {
-    (old @unsaved_lines).is_empty()
-      or any Turn.extend_history(turn) returned _ { turn.unsaved_lines == old @unsaved_lines }
+  // No change is saved until its lines are on the disk, and the records then count those lines.
+  claim before store(_, saved) {
+    (last load returned some(was) and saved.members == was.members)
+      or (old @unsaved_lines).is_empty()
+      or any Turn.extend_history(turn) returned size {
+        turn.unsaved_lines == old @unsaved_lines and saved.history_size == size
+      }
   }
 
   claim if succeeds {
-    io.save(_, _, true) returned _ and @unsaved_lines.is_empty()
+    @unsaved_lines.is_empty()
+      and last store(@folder, saved) returned _
+      and saved.members == @members
   } else {
     @unsaved_lines == old @unsaved_lines
   }
 
   history_size = if @has_news() { @extend_history() } else { @history_size }
-  saved = Saved { members: @members, history_size }
-  io.save(@folder.records(), json.pretty(json.encode(saved)) + "\n")
+  store(@folder, Saved { members: @members, history_size })
   @history_size = history_size
   @unsaved_lines.clear()
 }
@@ -173,8 +183,16 @@ fn Turn.extend_history(self) -> Size {
 
   // It's longer than was saved if a change was cut short, and shorter if it has been rotated.
   end = min(history.size(), @history_size)
+  if end < @history_size { save_history_size(@folder, end) }
   history.resize(end)
   history.write_at(end, @unsaved_lines)
   history.sync()
   end + @unsaved_lines.size
+}
+
+// After a rotation the saved size is too large, so the lines of a change that's cut short would
+// pass for saved ones.
+fn save_history_size(folder: Folder, history_size: Size) {
+  saved = load(folder) else return
+  store(folder, Saved { ..saved, history_size })
 }

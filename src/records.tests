@@ -74,3 +74,20 @@ test "whatever fails, a restart is in both the records and the history, or in ne
   expect history().count(line => line.contains("restart 1 of 2")) == restarts
   expect history().size == 2 + restarts
 }
+
+test "a change that's cut short just after a rotation leaves no line either" {
+  set_up()
+  report("dryer", [:launch, :ready(7), :stop, :resume, :launch])
+  io.rename(plant().history(), "plant/history.1")
+  simulate(() => sim.with_crashes(() => {
+    report("bus", [:crash(:wrapper_died)]) catch _ {}
+  }))
+
+  Disk.restart(Sim.below(9))
+
+  report("operator", [:stop])
+  restarts = read_members(plant())[0].restarts_ever
+  expect history()
+    == List.filled(restarts, Text("dryer: crashed (its wrapper died), restart 1 of 2 [bus]"))
+      + ["dryer: stopped [operator]"]
+}
