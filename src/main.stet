@@ -48,6 +48,12 @@ claim before Run.start(_, logger, _) inside wrapper.Wrapper.take_turn {
 // Nothing else starts a program, apart from a new wrapper.
 claim never uses Exec.spawn except [Run.start, Repairer.start_wrapper]
 
+// Only these change a member, and each has a claim about which events it may record.
+claim never uses Turn.record except [operator.start, operator.resume, operator.stop, wrapper.serve]
+
+// Only a turn replaces the records.
+claim never uses io.save except [Turn.save]
+
 const trouble_code = 3
 
 // Keeps the loggers in FOLDER/ring.json alive, by having their wrappers watch each other.
@@ -76,6 +82,10 @@ fn select(names: [Name], scope: Scope) -> Selection {
 fn folder_at(top: cli.File) -> Folder { Folder { top: top.path() } }
 
 fn perform(action: Action) -> u8 {
+  claim before operator.resume(_, selection) {
+    action is :resume(_, names, scope) and selection == if scope.all { :all } else { :named(names) }
+  }
+
   match action {
     :check(top) => for logger in folder_at(top).read_plan() { Console.print(logger.name) }
     :start(top) => operator.start(folder_at(top))

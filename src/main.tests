@@ -258,6 +258,16 @@ test "a stopped logger stays stopped through crashes, starts and a power cut" {
   })
 }
 
+test "resume lifts only the stops that it names" {
+  with_plant(() => {
+    start_plant()
+    succeeds_quietly("stop plant dryer silo")
+    succeeds_quietly("resume plant dryer")
+    wait(3s)
+    expect launches()[3..] == ["dryer"]
+  })
+}
+
 test "a stopped prerequisite holds up a restart, and isn't started for it" {
   with_plant(() => {
     start_plant()

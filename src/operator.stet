@@ -17,8 +17,24 @@ const stop_margin = 10s
 
 pub type Selection = all | named(List<Name>)
 
+spec fn Selection.covers(self, member: Member) -> Bool {
+  match self {
+    :all => true
+    :named(names) => names.has(member.logger.name)
+  }
+}
+
+spec fn Selection.is_stopped_in(self, members: [Member]) -> Bool {
+  match self {
+    :all => every member in members { member.state is :stopped }
+    :named(names) => every name in names {
+      ring.record_of(members, name) is some(member) and member.state is :stopped
+    }
+  }
+}
+
 pub fn start(folder: Folder) {
-  claim before Turn.record(_, _, event) { event is not :resume | :steady }
+  claim before Turn.record(_, _, event) { event is :start | :outage | :crash(:wrapper_died) }
 
   var turn = begin_with_plan(folder)
   for at in 0..turn.members.size { turn.record(at, :start) }
@@ -34,6 +50,12 @@ pub fn start(folder: Folder) {
 }
 
 pub fn resume(folder: Folder, selection: Selection) {
+  // It lifts no stop, and refills no allowance, that it wasn't asked to.
+  claim before Turn.record(turn, at, event) {
+    event is :outage | :crash(:wrapper_died)
+      or (event is :resume and at < turn.members.size and selection.covers(turn.members[at]))
+  }
+
   var turn = begin_with_plan(folder)
   for at in selection.positions_in(turn.members) { turn.record(at, :resume) }
   bring_up(folder, edit turn)
@@ -41,6 +63,15 @@ pub fn resume(folder: Folder, selection: Selection) {
 
 // Returns once the loggers have ended. Their wrappers see the stop in the records, and end them.
 pub fn stop(folder: Folder, selection: Selection) {
+  claim before Turn.record(turn, at, event) {
+    event is :stop and at < turn.members.size and selection.covers(turn.members[at])
+  }
+
+  // If it succeeds, each logger that it was given has been saved as stopped.
+  claim if succeeds {
+    any Turn.save(turn) returned _ { selection.is_stopped_in(turn.members) }
+  }
+
   stopped = record_stops(folder, selection)
   began = Clock.monotonic()
   var view = View()
@@ -67,18 +98,47 @@ fn is_still_stopping(folder: Folder, edit view: View, name: Str) -> Bool {
 
 // This doesn't read ring.json, so that a mistake there can't keep anyone from stopping a logger.
 fn record_stops(folder: Folder, selection: Selection) -> List<Member> {
+  claim if succeeds {
+    any Turn.save(turn) returned _ { selection.is_stopped_in(turn.members) }
+  }
+
   var turn = Turn.begin(folder, actor, forever)
   if turn.members.is_empty() {
     fail problem.of("there are no loggers to stop in {folder.top}")
   }
 
   positions = selection.positions_in(turn.members)
-  for at in positions { turn.record(at, :stop) }
+  spec found = turn.members
+  for done, at in positions {
+    invariant turn.members.size == found.size
+    invariant every each, member in turn.members { member.logger == found[each].logger }
+    invariant every each in positions[..done] { turn.members[each].state is :stopped }
+
+    turn.record(at, :stop)
+  }
+
+  prove if selection is :named(names) {
+    every i, name in names { ring.position_of(turn.members, name) == positions[i] }
+  }
+
+  prove if selection is :all {
+    every each, member in turn.members { positions[each] == each and member.state is :stopped }
+  }
+
+  prove selection.is_stopped_in(turn.members)
   turn.save()
   positions.map(at => turn.members[at])
 }
 
 fn Selection.positions_in(self, members: [Member]) -> List<Size> {
+  claim if succeeds {
+    match self {
+      :all => result.size == members.size and every at, position in result { position == at }
+      :named(names) => result.size == names.size
+        and every at, name in names { ring.position_of(members, name) == result[at] }
+    }
+  }
+
   match self {
     :all => List.filled_by(members.size, at => Size(at))
     :named(names) => names.map(name => {
