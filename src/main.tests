@@ -548,3 +548,164 @@ test "a wrapper leaves even if its last repair fails" {
     expect read_file("plant/logs/silo.wrapper.log")?.contains("can't repair bus") == true
   })
 }
+
+// What follows is a plain model of the plant, written from README.md and NOTES.md. It shares no
+// code with the program, and only says where the ring comes to rest.
+table Device | allowance: Int {
+  bus        | 5
+  dryer      | 2
+  silo       | 2
+}
+
+type Fate = waiting | running | exited | stopped | given_up
+
+data Modeled {
+  fate: Fate = :waiting,
+  used: Int = 0,
+  restarts: Int = 0,
+  starts: Int = 0,
+  give_ups: Int = 0,
+}
+
+type Happening =
+  | kill_logger(Device)
+  | kill_wrapper(Device)
+  | kill_other_wrappers(Device)
+  | end_wrapper(Device)
+  | stop(Device)
+  | resume(Device)
+  | start
+  | power_cut
+
+type Season = List<Happening> where it.size <= 12
+
+fn Modeled.has_wrapper(self) -> Bool { @fate is :waiting | :running }
+
+fn crash(edit model: [Modeled], device: Device) {
+  edit logger = model[Int(device)]
+  if logger.fate is not :running { return }
+  if logger.used == device.allowance {
+    logger.fate = :given_up
+    logger.give_ups += 1
+  } else {
+    logger.fate = :waiting
+    logger.used += 1
+    logger.restarts += 1
+  }
+}
+
+// Kills those that have a wrapper, unless that would leave no survivor.
+fn kill_wrappers(edit model: [Modeled], devices: [Device]) {
+  if Device.all.all(device => devices.has(device) or not model[Int(device)].has_wrapper()) {
+    return
+  }
+
+  for device in devices {
+    if model[Int(device)].has_wrapper() { signal_wrapper(device.name, :kill) }
+    crash(edit model, device)
+  }
+}
+
+fn kill_logger(name: Str) {
+  started = history_with("{name}: running as process").last() else panic("it has never run")
+  pid = started.words().get(4)?.to_int() else panic("the line has no process id")
+  expect main_host().run_function(() => unix.ProcessControl.signal(pid, :kill)) == :done
+}
+
+// Does it to both the plant and the model.
+fn play(edit model: [Modeled], happening: Happening) {
+  match happening {
+    :kill_logger(device) => {
+      if model[Int(device)].fate is :running { kill_logger(device.name) }
+      crash(edit model, device)
+    }
+    :kill_wrapper(device) => kill_wrappers(edit model, [device])
+    :kill_other_wrappers(device) =>
+      kill_wrappers(edit model, Device.all.filter(other => other != device))
+    :end_wrapper(device) => if model[Int(device)].has_wrapper() {
+      signal_wrapper(device.name, :term)
+      model[Int(device)].fate = :exited
+    }
+    :stop(device) => {
+      succeeds_quietly("stop plant {device.name}")
+      model[Int(device)].fate = :stopped
+    }
+    :resume(device) => {
+      succeeds_quietly("resume plant {device.name}")
+      edit logger = model[Int(device)]
+      if not logger.has_wrapper() { logger = Modeled { ..logger, fate: :waiting, used: 0 } }
+    }
+    :start => {
+      expect run_command("start plant").exit_code == 0
+      for edit logger in model {
+        if logger.fate is :exited { logger.fate = :waiting }
+      }
+    }
+    :power_cut => {
+      power_loss()
+      for edit logger in model {
+        if logger.fate is :running { logger.fate = :waiting }
+      }
+
+      play(edit model, :start)
+    }
+  }
+}
+
+// Starts what the model is waiting for, gives the plant time to do the same, and compares them.
+fn settle(edit model: [Modeled]) {
+  for device in Device.all {
+    is_held_up = device is :dryer and model[Int(Device.bus)].fate is not :running
+    edit logger = model[Int(device)]
+    if logger.fate is :waiting and not is_held_up {
+      logger.fate = :running
+      logger.starts += 1
+    }
+  }
+
+  wait(4s)
+  rows =
+    run_command("status plant").stdout.lines()[1..].map(row => row.words().map(word => Text(word)))
+  for at, device in Device.all {
+    logger = model[at]
+    expect rows[at][..2].join(" ") == "{device.name} {logger.fate.name.replace("_", "-")}"
+    expect rows[at][5..10].join(" ") == "{logger.used} of {device.allowance} used {logger.restarts}"
+    expect launches_of(device.name) == logger.starts
+    expect history_with("{device.name}: starting").size == logger.starts
+
+    crashes = history_with("{device.name}: crashed")
+    expect crashes.count(line => line.contains(", restart ")) == logger.restarts
+    expect crashes.count(line => line.contains(", given up")) == logger.give_ups
+  }
+}
+
+fn agrees_with_the_model(season: [Happening]) {
+  with_plant(() => {
+    var model = List.filled(3, Modeled {})
+    play(edit model, :start)
+    settle(edit model)
+    for happening in season {
+      play(edit model, happening)
+      settle(edit model)
+    }
+  })
+}
+
+test "any season of kills and commands ends as the model says" (season: Season) {
+  set_time_limit(120s)
+  agrees_with_the_model(season)
+}
+
+test "one allowance lasts through every kind of crash, a planned exit and a power cut" {
+  agrees_with_the_model([
+    :kill_logger(:silo),
+    :end_wrapper(:silo),
+    :start,
+    :kill_wrapper(:silo),
+    :power_cut,
+    :kill_other_wrappers(:bus),
+    :start,
+    :resume(:silo),
+    :kill_logger(:silo),
+  ])
+}
