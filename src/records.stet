@@ -90,7 +90,11 @@ pub fn Turn.begin(folder: Folder, by: Str, wait: Duration) -> Turn {
   Turn { _lock: lock, folder, by, members: saved.members, history_size: saved.history_size }
 }
 
-pub fn Turn.adopt(edit self, loggers: [Logger]) { @members = ring.adopt(@members, loggers) }
+pub fn Turn.adopt(edit self, loggers: [Logger]) {
+  claim @members == if succeeds { ring.adopt(old @members, loggers) } else { old @members }
+
+  @members = ring.adopt(@members, loggers)
+}
 
 pub fn Turn.record(edit self, at: Size, event: Event) {
   require at < @members.size
@@ -133,6 +137,8 @@ pub fn Turn.note(edit self, at: Size, what: Str) {
 }
 
 fn line_of(now: Moment, member: Member, what: Str, by: Str) -> Text {
+  claim result.contains(" {member.logger.name}: {what} ") and result.ends_with("\n")
+
   "{time.format_ms(now)} {member.name()}: {what} [{by}]\n"
 }
 

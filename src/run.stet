@@ -18,6 +18,8 @@ pub type Run {
 pub data CannotStart { why: Text }
 
 pub fn Run.start(folder: Folder, logger: Logger, take lock: io.File) -> Run {
+  claim exec.start.calls.size <= 1
+
   // The logger is given the lock, and it's in a tree that ends if the wrapper dies.
   claim before exec.start(_, options) {
     options.group is :tree(_)

@@ -43,9 +43,10 @@ spec fn is_started(members: [Member], name: Str) -> Bool {
 
 pub fn serve(folder: Folder, name: Str) {
   claim before Turn.record(_, _, event) { event is not :resume | :start | :outage | :stop }
-  claim if succeeds { Wrapper.leave called or io.exists returned false }
   claim never uses Turn.adopt
   claim never uses Run.start except [Wrapper.launch]
+  claim never uses Turn.record except [Wrapper.take_turn, Repairer.repair_ring]
+  claim if succeeds { Wrapper.leave called or io.exists returned false }
 
   sockets.receive_signals([:term, :int], signals => {
     lock = locks.acquire(folder, name, :wrapper)
@@ -213,6 +214,16 @@ fn Wrapper.take_turn(edit self) {
           }
         }
       }
+  }
+
+  // Apart from a repair, it reports only on its own logger, and only what `duty` chose. So it can't
+  // refill an allowance of its own accord.
+  claim before Turn.record(turn, at, event) {
+    event is :crash(:wrapper_died)
+      or (at < turn.members.size
+        and turn.members[at].name() == old @name
+        and last duty.next_step returned step
+        and (step == :record(event) or (step is :launch and event is :launch)))
   }
 
   // A wrapper leaves only if its logger has ended, and is out of the ring in this very turn.
