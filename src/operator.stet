@@ -158,6 +158,13 @@ fn begin_with_plan(folder: Folder) -> Turn {
 
 // A power cut isn't the loggers' fault, so it doesn't spend their allowances.
 fn record_any_outage(folder: Folder, edit turn: Turn) {
+  // That's the only restart that isn't charged, so it's granted only if the whole ring is down.
+  claim before Turn.record(_, _, event) {
+    event is :outage and every member in old turn.members {
+      not member.state.is_in_ring() or locks.is_held(folder, member.name(), :wrapper) returned false
+    }
+  }
+
   for member in turn.members {
     if member.state.is_in_ring() and not repair.has_fallen(folder, member) { return }
   }
