@@ -63,20 +63,47 @@ output goes to logs/NAME.log, and its wrapper's complaints to logs/NAME.wrapper.
 those and history.log, but leave locks/ and records.json alone. NOTES.md has the finer rules.
 
 ## What's proved
-- **Every crash has a witness.** Whichever wrappers die, if one survives, then some survivor's
-  neighbor is a dead one. That the survivor then sees the free lock and repairs the ring is only tested.
-- **No start without the lock.** A wrapper starts a logger only after it has taken an exclusive lock
-  and saved the records. That the lock lasts as long as the logger does is only tested.
-- **Stopped stays stopped.** No event but `resume` changes a stopped logger's state, neither a wrapper
-  nor `start` reports that event, and an edited plan keeps the state. A wrapper never decides to start
-  a logger whose record says stopped.
-- **One allowance.** A crash is charged once, by a rule that isn't told who reports it. Without a
-  steady run or an operator's command, a logger's record allows at most `restarts` + 1 starts.
-- **Prerequisites first.** A wrapper decides to start a logger only when all that it needs were found
-  running. Finding that out is only tested.
+The proofs are about one process at a time, and the calls that it makes. A *turn* is a process's spell
+with the lock on the records. That locks keep other processes out, and that a wrapper goes on getting
+time to run, is taken on trust from Linux.
+
+- **Every crash is noticed.** Whichever wrappers die, if one survives, then some survivor's neighbor is
+  a dead one. Each round in which a wrapper can read the records looks at the ring, and if its
+  neighbor's lock is free, asks for a turn to repair it in. A repair passes over no member, and charges
+  each whose lock it finds free. It then tries to start a new wrapper for it, unless it was given up on,
+  and to save. No wrapper leaves without a last repair, unless the folder is gone.
+  A wrapper whose own logger has ended asks for a turn too, and saves that as a crash, unless the exit
+  code was 0 or the wrapper was told to exit. How soon all that happens, that it succeeds, and that the
+  new wrapper comes up, are only tested.
+- **Never twice at once.** A logger is started only after an exclusive lock in its name has been taken.
+  It's handed that lock, and is started so that it ends if its wrapper dies. That the lock then lasts as
+  long as the logger does, and that each name has its own lock files, are only tested.
+- **Stopped stays stopped.** If `stop` succeeds, it has saved every logger that it was asked to as
+  stopped. Only `resume` changes that state, and only for the loggers that it's given. An edited plan
+  keeps it, as long as it lists that logger. A logger is started only if its record said waiting when
+  that same turn began. A wrapper that finds its logger stopped and still alive sends it SIGTERM, and
+  kills it when its time is up. The length of that time, and that `stop` waits for it, are only tested.
+- **One allowance.** A crash is charged once, by a rule that isn't told who reports it. Only a steady
+  run or `resume` refills the allowance, and an edited plan keeps what was spent. A logger that was
+  started goes back to waiting without a charge only if `start` or `resume` found no wrapper of the ring
+  alive. Without a steady run or an operator's command, a logger's record allows at most `restarts` + 1
+  starts. Timing a run, to see whether it's steady or ready, is only tested.
+- **Prerequisites first.** A logger is started only if, in that same turn, each logger that it needs was
+  on record as running, its wrapper's lock was held, and the system didn't say that its process was
+  gone. One may still crash just after that look. That a logger does start once they're running is
+  proved of the wrapper's decision, and only tested of the looks that feed it.
+- **The records show it.** A start is saved before it's made. Each event that changes a record adds one
+  line to the history, which names the logger, and says so if it's a restart or a giving up. The change
+  isn't saved until its line has been written and synced. What's left after a power cut or a rotation
+  is only tested, and so is what `status` and `history` print.
 
 ## What's only tested
-Also only tested are reading ring.json, saving the records and their history, and all handling of
-processes and signals. The tests in src/ run the program on a simulated machine, with kills, power
-cuts, a full disk and racing commands. The scripts in test/ use real processes: they kill them at
-random while checking for a second copy, and have one survivor bring back a ring of 100.
+Also only tested are reading ring.json and putting it in order, writing the records as JSON and reading
+them back, the look at every lock each 10 s, and what signals do to real processes. The rules for the
+settings, such as what a name may be, are checked at run time whenever they're read.
+
+The tests in src/ run the program on a simulated machine, with kills, frozen wrappers, power cuts, a
+full disk and racing commands. One plays generated seasons of kills and commands, and after each step
+compares the states, the counts and the history with a plain model's. The scripts in test/ use real
+processes: they kill them at random while checking for a second copy, and have one survivor bring back
+a ring of 100.
