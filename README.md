@@ -69,9 +69,9 @@ time to run, is taken on trust from Linux.
 
 - **Every crash is noticed.** Whichever wrappers die, if one survives, then some survivor's neighbor is
   a dead one. Each round in which a wrapper can read the records looks at the ring, and if its
-  neighbor's lock is free, asks for a turn to repair it in. A repair passes over no member, and charges
-  each whose lock it finds free. It then tries to start a new wrapper for it, unless it was given up on,
-  and to save. No wrapper leaves without a last repair, unless the folder is gone.
+  neighbor's lock is free, asks for a turn to repair it in. A repair passes over no member, and treats
+  each whose lock it finds free as crashed. It then tries to start a new wrapper for it, unless it was
+  given up on, and to save. No wrapper leaves without a last repair, unless the folder is gone.
   A wrapper whose own logger has ended asks for a turn too, and saves that as a crash, unless the exit
   code was 0 or the wrapper was told to exit. How soon all that happens, that it succeeds, and that the
   new wrapper comes up, are only tested.
