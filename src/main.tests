@@ -71,6 +71,16 @@ fn history_with(text: Str) -> List<Text> {
   history.lines().filter(line => line.contains(text)).map(line => Text(line[25..]))
 }
 
+fn pid_of(name: Str) -> Int {
+  started = history_with("{name}: running as process").last() else panic("it has never run")
+  started.words().get(4)?.to_int() else panic("the line has no process id")
+}
+
+fn kill_logger(name: Str) {
+  pid = pid_of(name)
+  expect main_host().run_function(() => unix.ProcessControl.signal(pid, :kill)) == :done
+}
+
 test "check prints the order, or says what's wrong" {
   with_plant(() => {
     expect run_command("check plant") == CommandResult { stdout: "bus\ndryer\nsilo\n" }
@@ -407,6 +417,41 @@ test "status goes by the locks, and says what a logger is waiting for" {
   })
 }
 
+test "status shows a logger as down though a full disk keeps its crash off the records" {
+  with_plant(() => {
+    Exec.register_once("log-dryer", Script { steps: [:sleep(800ms)], code: 1 })
+    succeeds_quietly("start plant")
+    wait(1500ms)  // By then silo is on record as running, and dryer as starting.
+    set_disk_fault(:full)
+    kill_logger("silo")
+    wait(3s)
+    status_is(3, [
+      "bus running # # dryer 0 of 5 used 0",
+      "dryer down - # silo 0 of 2 used 0 its end isn't on record yet",
+      "silo down - # bus 0 of 2 used 0 its end isn't on record yet",
+    ])
+  })
+}
+
+test "a crashed prerequisite holds up a restart though another process has its id" {
+  with_plant(() => {
+    start_plant()
+    set_disk_fault(:full)
+    kill_logger("bus")
+    wait(2s)
+    freeze_wrapper("bus")
+    set_disk_fault(:ok)
+
+    // The simulated machine doesn't reuse ids, so bus's record is given silo's.
+    saved = read_file("plant/records.json") else panic("there are no records")
+    write_file("plant/records.json", saved.replace("{pid_of("bus")}", "{pid_of("silo")}"))
+    kill_logger("dryer")
+    wait(4s)
+    expect history_with("crashed") == ["dryer: crashed (SIGKILL), restart 1 of 2 [dryer]"]
+    expect launches().size == 3
+  })
+}
+
 test "whatever fails in a repair or a stop, the records hold and the ring comes back" {
   set_time_limit(120s)
   with_plant(() => {
@@ -604,12 +649,6 @@ fn kill_wrappers(edit model: [Modeled], devices: [Device]) {
     if model[Int(device)].has_wrapper() { signal_wrapper(device.name, :kill) }
     crash(edit model, device)
   }
-}
-
-fn kill_logger(name: Str) {
-  started = history_with("{name}: running as process").last() else panic("it has never run")
-  pid = started.words().get(4)?.to_int() else panic("the line has no process id")
-  expect main_host().run_function(() => unix.ProcessControl.signal(pid, :kill)) == :done
 }
 
 // Does it to both the plant and the model.
