@@ -77,14 +77,22 @@ pub fn is_held(folder: Folder, name: Str, holder: Holder) -> Bool {
   false
 }
 
-// Whether a logger's record says that it's running, and both its wrapper and its process were seen.
+// Whether both of a logger's locks were seen to be held, and its process was seen if its record
+// names one.
+pub spec fn was_found_alive(member: Member) -> Bool {
+  is_held(_, member.name(), :wrapper) returned true
+    and is_held(_, member.name(), :logger) returned true
+    and if member.state is :running(pid) {
+      any unix.Machine.process(asked) returned answer {
+        asked == pid and answer is not :failed(:missing)
+      }
+    }
+}
+
 pub spec fn was_found_running(members: [Member], name: Str) -> Bool {
   ring.record_of(members, name) is some(member)
-    and member.state is :running(pid)
-    and is_held(_, name, :wrapper) returned true
-    and any unix.Machine.process(asked) returned answer {
-      asked == pid and answer is not :failed(:missing)
-    }
+    and member.state is :running(_)
+    and was_found_alive(member)
 }
 
 // The records still say that a logger is running until its crash has been noticed.

@@ -16,6 +16,16 @@ const headings: List<Text> = [
 
 // Returns whether every logger is running, apart from those that were meant to end.
 pub fn print(folder: Folder) -> Bool {
+  // All is well only if each logger was either seen alive or meant to end.
+  claim if succeeds and result {
+    any records.read_members returned members {
+      every member in members {
+        member.state is :exited | :stopped
+          or (member.state is :starting | :running(_) and locks.was_found_alive(member))
+      }
+    }
+  }
+
   members = records.read_members(folder)
   var rows: List<List<Text>> = [headings]
   var is_well = true
