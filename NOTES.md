@@ -35,6 +35,9 @@
   that leaves out a logger that's still in the ring. A logger that's left out loses its record.
 - A changed command is used at the logger's next start, and nothing is restarted for it.
 - A new wrapper has the environment of the wrapper or command that started it.
+- `status` shows a logger as down if it has no wrapper, or has ended and that isn't on record yet. It
+  has to be able to see the loggers' processes. It misses the end of one that's still on record as
+  starting, while its wrapper is frozen or something that it started lives on.
 - While the records can't be saved, loggers run on, restarts wait, and `stop` fails. That's so on a full
   disk, or if the records are damaged. A process that's frozen while it changes them holds up restarts
   and commands too, until it's continued or killed. SIGTERM to a wrapper still ends its logger.

@@ -89,13 +89,15 @@ time to run, is taken on trust from Linux.
   alive. Without a steady run or an operator's command, a logger's record allows at most `restarts` + 1
   starts. Timing a run, to see whether it's steady or ready, is only tested.
 - **Prerequisites first.** A logger is started only if, in that same turn, each logger that it needs was
-  on record as running, its wrapper's lock was held, and the system didn't say that its process was
+  on record as running, both of its locks were held, and the system didn't say that its process was
   gone. One may still crash just after that look. That a logger does start once they're running is
   proved of the wrapper's decision, and only tested of the looks that feed it.
 - **The records show it.** A start is saved before it's made. Each event that changes a record adds one
   line to the history, which names the logger, and says so if it's a restart or a giving up. The change
   isn't saved until its line has been written and synced. What's left after a power cut or a rotation
   is only tested, and so is what `status` and `history` print.
+- **`status` finds all well** only if each logger is on record as stopped or exited, or was started and
+  passed the same look as a prerequisite. One that's still starting is judged by its locks alone.
 
 ## What's only tested
 Also only tested are reading ring.json and putting it in order, writing the records as JSON and reading

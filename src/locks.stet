@@ -95,11 +95,14 @@ pub spec fn was_found_running(members: [Member], name: Str) -> Bool {
     and was_found_alive(member)
 }
 
-// The records still say that a logger is running until its crash has been noticed.
-fn is_really_running(folder: Folder, member: Member) -> Bool {
-  member.state is :running(pid)
-    and is_held(folder, member.name(), :wrapper)
-    and unix.Machine.process(pid) is not :failed(:missing)
+// The records say that a logger is started until its end has been saved. By then another process
+// may have its id, which the logger's lock shows. And if its wrapper is frozen, only the id shows.
+pub fn is_alive(folder: Folder, member: Member) -> Bool {
+  claim if succeeds and result { was_found_alive(member) }
+
+  is_held(folder, member.name(), :wrapper)
+    and is_held(folder, member.name(), :logger)
+    and not (member.state is :running(pid) and unix.Machine.process(pid) is :failed(:missing))
 }
 
 pub fn surroundings_of(folder: Folder, members: [Member], member: Member) -> Surroundings {
@@ -113,7 +116,9 @@ pub fn surroundings_of(folder: Folder, members: [Member], member: Member) -> Sur
 
   Surroundings {
     running_needs: member.logger.needs.filter(need => {
-      ring.position_of(members, need) is some(at) and is_really_running(folder, members[at])
+      ring.position_of(members, need) is some(at)
+        and members[at].state is :running(_)
+        and is_alive(folder, members[at])
     }),
     has_earlier_copy: is_held(folder, member.name(), :logger),
   }

@@ -14,15 +14,23 @@ const headings: List<Text> = [
   "LOGGER", "STATE", "PID", "WRAPPER", "WATCHES", "ALLOWANCE", "RESTARTS", "NOTE",
 ]
 
+// Why a logger is down, whatever its record says.
+table Fall   | note: Str {
+  no_wrapper | "it has no wrapper"
+  ended      | "its end isn't on record yet"
+}
+
+spec fn was_found_well(member: Member) -> Bool {
+  member.state is :exited | :stopped
+    or (member.state is :starting | :running(_) and locks.was_found_alive(member))
+}
+
 // Returns whether every logger is running, apart from those that were meant to end.
 pub fn print(folder: Folder) -> Bool {
   // All is well only if each logger was either seen alive or meant to end.
   claim if succeeds and result {
     any records.read_members returned members {
-      every member in members {
-        member.state is :exited | :stopped
-          or (member.state is :starting | :running(_) and locks.was_found_alive(member))
-      }
+      every member in members { was_found_well(member) }
     }
   }
 
@@ -30,33 +38,42 @@ pub fn print(folder: Folder) -> Bool {
   var rows: List<List<Text>> = [headings]
   var is_well = true
   for at, member in members {
-    is_down = repair.has_fallen(folder, member)
-    if is_down or member.state is :waiting | :given_up { is_well = false }
-    rows.push(row_of(folder, members, at, is_down))
+    invariant if is_well {
+      every earlier in members[..at] { was_found_well(earlier) }
+    }
+
+    fall = fall_of(folder, member)
+    if fall is not none or member.state is :waiting | :given_up { is_well = false }
+    rows.push(row_of(folder, members, at, fall))
   }
 
   io.write_stdout(unicode.format_table(rows, []))
   is_well
 }
 
-fn row_of(folder: Folder, members: [Member], at: Size, is_down: Bool) -> List<Text> {
+fn fall_of(folder: Folder, member: Member) -> Fall? {
+  if repair.has_fallen(folder, member) { return :no_wrapper }
+  if member.state.is_started() and not locks.is_alive(folder, member) { :ended } else { none }
+}
+
+fn row_of(folder: Folder, members: [Member], at: Size, fall: Fall?) -> List<Text> {
   member = members[at]
   var pid = "-", wrapper = "-", neighbor = "-"
-  if member.state.is_in_ring() and not is_down {
-    if member.state is :running(running) { pid = "{running}" }
+  if fall is none and member.state is :running(running) { pid = "{running}" }
+  if member.state.is_in_ring() and fall is not some(:no_wrapper) {
     if locks.signer_of(folder, member.name()) is some(signer) { wrapper = "{signer}" }
     if ring.watched_by(members, at) is some(next) { neighbor = members[next].name() }
   }
 
   [
     member.name(),
-    if is_down { "down" } else { wording.of_state(member.state) },
+    if fall is none { wording.of_state(member.state) } else { "down" },
     pid,
     wrapper,
     neighbor,
     "{member.restarts_used} of {member.logger.restarts} used",
     "{member.restarts_ever}",
-    if is_down { "it has no wrapper" } else { note_on(folder, members, member) },
+    fall?.note else note_on(folder, members, member),
   ]
 }
 

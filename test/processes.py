@@ -84,7 +84,8 @@ with Ring("unnoticed", [logger("bus"), logger("dryer", needs=["bus"])]) as ring:
     kill(ring.pid("dryer"))
     until("dryer is held up", lambda: ring.status()["dryer"]["row"].endswith("needs bus"))
     time.sleep(0.5)
-    assert ring.state("bus") == "running" and ring.lines("starts") == ["bus", "dryer"]
+    assert not ring.history_with("bus: crashed") and ring.lines("starts") == ["bus", "dryer"]
+    assert ring.state("bus") == "down"
     kill(frozen, signal.SIGCONT)
     ring.until_running(4)
     assert ring.lines("starts")[2:] == ["bus", "dryer"]
