@@ -302,6 +302,26 @@ test "a logger that ignores SIGTERM is killed when its time is up" {
   })
 }
 
+// Gives silo that `stop_seconds` in ring.json, and has the ring take it up.
+fn start_with_stop_seconds(seconds: Int) {
+  write_file(
+    "plant/ring.json",
+    plant.replace(`"log-silo"]`, `"log-silo"], "stop_seconds": ` + "{seconds}"),
+  )
+  start_plant()
+}
+
+test "a longer stop_seconds applies to a logger that's already running" {
+  with_plant(() => {
+    Exec.register("log-silo", Script { steps: [:sleep(1000h)], ignores_signals: true })
+    start_plant()
+    start_with_stop_seconds(30)
+    stopping = start_command("stop plant silo")
+    expect stopping.wait_for_exit(29s) is none
+    expect stopping.wait_for_exit(2s) == 0
+  })
+}
+
 test "resume takes up a mended command, and gives a new allowance" {
   with_plant(() => {
     Exec.register("log-broken", Script { runnable: false })
