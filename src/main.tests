@@ -322,6 +322,32 @@ test "a longer stop_seconds applies to a logger that's already running" {
   })
 }
 
+type StopSeconds = Int where 0 <= it <= 15
+type Ending = by_stop | by_signal | by_removing_records
+
+test "a logger has the latest stop_seconds to end in, however it's ended" (
+  first: StopSeconds,
+  latest: StopSeconds,
+  ending: Ending,
+) {
+  set_time_limit(120s)
+  with_plant(() => {
+    Exec.register("log-silo", Script { steps: [:sleep(1000h)], ignores_signals: true })
+    for seconds in [first, latest] { start_with_stop_seconds(seconds) }
+
+    wrapper = process_with_pid(wrapper_of("silo"))
+    began = Clock.monotonic()
+    match ending {
+      :by_stop => succeeds_quietly("stop plant silo")
+      :by_signal => signal_wrapper("silo", :term)
+      :by_removing_records => remove_file("plant/records.json")
+    }
+
+    expect wrapper.wait_for_exit(1m) == 0
+    expect 0s <= Clock.monotonic() - began - Duration.from_seconds(latest) < 500ms
+  })
+}
+
 test "resume takes up a mended command, and gives a new allowance" {
   with_plant(() => {
     Exec.register("log-broken", Script { runnable: false })
