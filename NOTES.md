@@ -33,7 +33,9 @@
   `needs` count, and not theirs. `stop` doesn't stop dependents, and ends all that it names at once.
 - `start` and `resume` return once the wrappers are up. They refuse a ring.json that has a mistake, or
   that leaves out a logger that's still in the ring. A logger that's left out loses its record.
-- A changed command is used at the logger's next start, and nothing is restarted for it.
+- A changed command is used at the logger's next start, and nothing is restarted for it. A changed
+  `stop_seconds` applies at once, but the one that it was started with still times what it leaves
+  behind, and its end if its wrapper dies.
 - A new wrapper has the environment of the wrapper or command that started it.
 - `status` shows a logger as down if it has no wrapper, or has ended and that isn't on record yet. It
   has to be able to see the loggers' processes. It misses the end of one that's still on record as

@@ -12,7 +12,7 @@ pub type Run {
   _lock: io.File,
   started: MonotonicTime,
   grace: Duration,
-  kill_at: MonotonicTime? = none,
+  asked_to_stop: MonotonicTime? = none,
 }
 
 pub data CannotStart { why: Text }
@@ -59,13 +59,17 @@ pub fn Run.start(folder: Folder, logger: Logger, take lock: io.File) -> Run {
 }
 
 // Whether it has been sent SIGTERM, and has a time at which it's killed.
-pub spec fn Run.is_stopping(self) -> Bool { @kill_at is not none }
+pub spec fn Run.is_stopping(self) -> Bool { @asked_to_stop is not none }
 
 pub fn Run.process(self) -> Process {
   claim if @is_stopping() { result is :stopping } else { result is :alive(_, _) }
 
-  if @kill_at is none { :alive(Clock.monotonic() - @started, @pid) } else { :stopping }
+  if @asked_to_stop is none { :alive(Clock.monotonic() - @started, @pid) } else { :stopping }
 }
+
+// The time from SIGTERM to SIGKILL may be edited while the logger runs, or even while it's
+// stopping.
+pub fn Run.set_grace(edit self, grace: Duration) { @grace = grace }
 
 // This doesn't wait, so that the wrapper goes on watching its neighbor.
 pub fn Run.ask_to_stop(edit self) {
@@ -73,13 +77,13 @@ pub fn Run.ask_to_stop(edit self) {
 
   // Asking again doesn't put off the kill.
   claim if (old self).is_stopping() {
-    @kill_at == old @kill_at
+    @asked_to_stop == old @asked_to_stop
   } else {
     Exec.signal(_, :term, true) called
   }
 
-  if @kill_at is not none { return }
-  @kill_at = Clock.monotonic() + @grace
+  if @asked_to_stop is not none { return }
+  @asked_to_stop = Clock.monotonic()
   _ = Exec.signal(@child, :term, true)  // If that fails, it has ended or will be killed.
 }
 
@@ -102,12 +106,12 @@ pub fn Run.check_for_end(self) -> Cause? {
   // It's killed exactly when it's still there after its time is up.
   claim (exec.stop called)
     == (Exec.has_ended returned false
-      and @kill_at is some(deadline)
-      and any Clock.monotonic returned now { now >= deadline })
+      and @asked_to_stop is some(asked)
+      and any Clock.monotonic returned now { now >= asked + @grace })
 
   end = if Exec.has_ended(@child) {
     exec.wait_for_end(@child)
-  } else if @kill_at is some(deadline) and Clock.monotonic() >= deadline {
+  } else if @asked_to_stop is some(asked) and Clock.monotonic() >= asked + @grace {
     exec.stop(@child, :kill, 0s)
   } else {
     return none

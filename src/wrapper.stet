@@ -101,6 +101,9 @@ fn Wrapper.round(edit self) -> Duration {
   var problems = List<Text>()
   _ = {
     @view.refresh(@folder)
+    if edit @run is some(run) and ring.position_of(@view.members, @name) is some(at) {
+      run.set_grace(@view.members[at].logger.stop_seconds)
+    }
 
     // Watching comes first, so that trouble with its own logger can't keep a wrapper from it.
     _ = @watch_ring() catch e { problems.push("{e}") }
