@@ -60,6 +60,19 @@ with Ring("stray", [logger("a", "sleep 300 & echo $! >helper; wait")]) as ring:
     kill(helper)
     ring.until_running(2)
 
+# A logger that crashes at once is given up on, however long a helper that it leaves takes to end.
+leaves_helper = "trap '' TERM; sleep 300 & exit 1"
+timing = {"ready_seconds": 0.5, "steady_seconds": 0.7, "stop_seconds": 1.5, "restarts": 1}
+with Ring("leftover", [logger("a", leaves_helper, **timing)]) as ring:
+    ring.run("start")
+    until("it has crashed twice", lambda: len(ring.history_with("crashed")) >= 2)
+    assert ring.history_with("[a]") == [
+        "a: starting [a]",
+        "a: crashed (exit code 1), restart 1 of 1 [a]",
+        "a: starting [a]",
+        "a: crashed (exit code 1), given up [a]",
+    ]
+
 # A frozen wrapper doesn't hide its neighbor's crash.
 with Ring("frozen", [logger(name) for name in "abc"]) as ring:
     ring.run("start")
