@@ -1,6 +1,7 @@
 // One run of a logger, as a child of its wrapper.
 import exec
 import io
+import unix
 import ./duty { Process }
 import ./folder { Folder }
 import ./member { Cause, Pid }
@@ -63,6 +64,13 @@ pub spec fn Run.is_stopping(self) -> Bool { @asked_to_stop is not none }
 
 pub fn Run.process(self) -> Process {
   claim if @is_stopping() { result is :stopping } else { result is :alive(_, _) }
+
+  // A logger is credited with an age only if its own process has just been seen.
+  claim if result is :alive(_, pid) {
+    any unix.Machine.process(asked) returned answer {
+      asked == pid and answer is not :failed(:missing)
+    }
+  }
 
   if @asked_to_stop is none { :alive(Clock.monotonic() - @started, @pid) } else { :stopping }
 }
