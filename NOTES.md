@@ -27,8 +27,10 @@
 - A wrapper's death counts as a crash of its logger, which gets SIGTERM and then SIGKILL. It costs no
   allowance if the logger was still waiting to start. A logger that can't be run has crashed too.
 - If `start` or `resume` finds no wrapper alive, as after a power cut, no allowance is spent or refilled.
-- Whatever a logger has started is ended with it. A logger gets its lock as descriptor 3, and a process
-  that somehow lives on with that holds off the restart, which `status` says.
+- Whatever a logger has started is ended with it. Its end is recorded after that, but the wait doesn't
+  count as part of its run.
+- A logger gets its lock as descriptor 3, and a process that somehow lives on with that holds off the
+  restart, which `status` says.
 - A logger waits for as long as one of its `needs` is stopped, exited or given up on. Only its own
   `needs` count, and not theirs. `stop` doesn't stop dependents, and ends all that it names at once.
 - `start` and `resume` return once the wrappers are up. They refuse a ring.json that has a mistake, or
@@ -38,8 +40,10 @@
   behind, and its end if its wrapper dies.
 - A new wrapper has the environment of the wrapper or command that started it.
 - `status` shows a logger as down if it has no wrapper, or has ended and that isn't on record yet. It
-  has to be able to see the loggers' processes. It misses the end of one that's still on record as
-  starting, while its wrapper is frozen or something that it started lives on.
+  misses the end of one that's still on record as starting, while its wrapper is frozen or something
+  that it started lives on.
+- Wrappers and `status` have to be able to see the loggers in /proc. One that's hidden from its wrapper
+  never counts as running, and one that's hidden from `status` is shown as down.
 - While the records can't be saved, loggers run on, restarts wait, and `stop` fails. That's so on a full
   disk, or if the records are damaged. A process that's frozen while it changes them holds up restarts
   and commands too, until it's continued or killed. SIGTERM to a wrapper still ends its logger.

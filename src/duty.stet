@@ -9,6 +9,7 @@ import ./plan { Name }
 pub type Process =
   | absent(age: Duration, last_end: Cause)
   | alive(age: Duration, pid: Pid)
+  | lingering  // Its own process has ended, but something that it started may not have.
   | stopping
 
 // What a waiting logger depends on.
@@ -80,7 +81,7 @@ pub fn next_step(member: Member?, sight: Sight) -> Step {
 
   // A live logger is ended if its record doesn't say that it's started, as after a stop. A wrapper
   // that's told to exit has asked it to end already.
-  claim if sight.process is :alive(_, _) and not sight.is_told_to_exit {
+  claim if sight.process is :alive(_, _) | :lingering and not sight.is_told_to_exit {
     (result is :stop_logger) == not (member is some(own) and own.state is :starting | :running(_))
   }
 
@@ -126,7 +127,8 @@ pub fn next_step(member: Member?, sight: Sight) -> Step {
 
 fn while_waiting(member: Member, sight: Sight) -> Step {
   match sight.process {
-    :alive(_, _) => :stop_logger  // It was stopped and resumed before its wrapper looked.
+    // It was stopped and resumed before its wrapper looked.
+    :alive(_, _) | :lingering => :stop_logger
     :stopping => :wait
     :absent(age, _) => {
       is_pausing = member.restarts_used > 0 and age < member.logger.pause_seconds
@@ -138,7 +140,7 @@ fn while_waiting(member: Member, sight: Sight) -> Step {
 fn while_started(member: Member, process: Process) -> Step {
   match process {
     :absent(_, cause) => :record(if cause is :exit_code(0) { :exit(cause) } else { :crash(cause) })
-    :stopping => :wait
+    :lingering | :stopping => :wait
     :alive(age, pid) if member.state is :starting => {
       if age >= member.logger.ready_seconds { :record(:ready(pid)) } else { :wait }
     }
@@ -152,5 +154,6 @@ fn while_started(member: Member, process: Process) -> Step {
 table wind_down(process: Process) -> Step {
   :absent(_, _) => :leave
   :alive(_, _)  => :stop_logger
+  :lingering    => :stop_logger
   :stopping     => :wait
 }

@@ -63,7 +63,7 @@ pub fn Run.start(folder: Folder, logger: Logger, take lock: io.File) -> Run {
 pub spec fn Run.is_stopping(self) -> Bool { @asked_to_stop is not none }
 
 pub fn Run.process(self) -> Process {
-  claim if @is_stopping() { result is :stopping } else { result is :alive(_, _) }
+  claim if @is_stopping() { result is :stopping } else { result is :alive(_, _) | :lingering }
 
   // A logger is credited with an age only if its own process has just been seen.
   claim if result is :alive(_, pid) {
@@ -72,7 +72,9 @@ pub fn Run.process(self) -> Process {
     }
   }
 
-  if @asked_to_stop is none { :alive(Clock.monotonic() - @started, @pid) } else { :stopping }
+  if @asked_to_stop is not none { return :stopping }
+  age = Clock.monotonic() - @started
+  if unix.Machine.process(@pid) is :failed(:missing) { :lingering } else { :alive(age, @pid) }
 }
 
 // The time from SIGTERM to SIGKILL may be edited while the logger runs, or even while it's
