@@ -157,6 +157,33 @@ test "crashes that come after steady runs never use up the allowance" {
   })
 }
 
+// Returns what the history says of silo's second crash. Its one restart was spent on the first, and
+// 3 s makes a steady run. The disk is full from partway through that run until after its end.
+fn verdict_on_a_run(length: Duration, full_after: Duration) -> Text {
+  write_file(
+    "plant/ring.json",
+    plant.replace(`"restarts": 2`, `"restarts": 1, "steady_seconds": 3`),
+  )
+  Exec.register_once("log-silo", Script { code: 1 })
+  Exec.register_once("log-silo", Script { steps: [:sleep(length)], code: 2 })
+  succeeds_quietly("start plant")
+  while launches_of("silo") < 2 { wait(100ms) }
+
+  wait(full_after)
+  set_disk_fault(:full)
+  wait(length + 2s)
+  set_disk_fault(:ok)
+  wait(2s)
+  history_with("silo: crashed")[1]
+}
+
+test "a steady run refills the allowance though the disk was full at the time" {
+  with_plant(() => {
+    expect verdict_on_a_run(length: 1m, full_after: 2s)
+      == "silo: crashed (exit code 2), restart 1 of 1 [silo]"
+  })
+}
+
 test "neighbors restart a killed wrapper's logger, from one allowance" {
   with_plant(() => {
     start_plant()
