@@ -184,6 +184,18 @@ test "a steady run refills the allowance though the disk was full at the time" {
   })
 }
 
+test "a run's length decides whether it refills the allowance, whenever the disk fills" {
+  set_time_limit(120s)
+
+  // The disk fills before the logger counts as running, before it's steady, or after that.
+  full_after = each(0s, 2s, 4s)
+  length = each(500ms, 2900ms, 4100ms, 7s)
+  with_plant(() => {
+    verdict = if length < 3s { "given up" } else { "restart 1 of 1" }
+    expect verdict_on_a_run(length, full_after) == "silo: crashed (exit code 2), {verdict} [silo]"
+  })
+}
+
 test "neighbors restart a killed wrapper's logger, from one allowance" {
   with_plant(() => {
     start_plant()
