@@ -26,6 +26,8 @@
   it says so in its log and leaves anyway, so that `stop` and a shutdown aren't held up.
 - A wrapper's death counts as a crash of its logger, which gets SIGTERM and then SIGKILL. It costs no
   allowance if the logger was still waiting to start. A logger that can't be run has crashed too.
+- A run is steady once it has been seen to last both `steady_seconds` and `ready_seconds`. A refill that
+  can't be saved yet is kept until it can, unless the wrapper dies or is told to exit first.
 - If `start` or `resume` finds no wrapper alive, as after a power cut, no allowance is spent or refilled.
 - Whatever a logger has started is ended with it. Its end is recorded after that, but the wait doesn't
   count as part of its run.

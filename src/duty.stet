@@ -20,6 +20,7 @@ pub data Surroundings {
 
 pub data Sight {
   process: Process,
+  last_seen_age: Duration? = none,  // How long its latest run was last seen to have lasted.
   is_told_to_exit: Bool = false,
   surroundings: Surroundings = Surroundings {},
 }
@@ -37,6 +38,14 @@ pub fn holdup(member: Member, surroundings: Surroundings) -> Holdup? {
 // The end of a run is a crash, unless its exit code was 0.
 pub spec fn report_of(end: Cause) -> Event {
   if end == :exit_code(0) { :exit(end) } else { :crash(end) }
+}
+
+// Whether a run that reached this age has earned a refill that isn't on record yet.
+pub spec fn is_owed_a_refill(member: Member, age: Duration?) -> Bool {
+  member.restarts_used > 0
+    and age is some(lasted)
+    and lasted >= member.logger.steady_seconds
+    and (member.state is :running(_) or lasted >= member.logger.ready_seconds)
 }
 
 // `member` is none if the logger has been taken out of the records.
@@ -57,12 +66,14 @@ pub fn next_step(member: Member?, sight: Sight) -> Step {
     sight.process is :absent(_, _) and not (member is some(own) and own.state.is_in_ring())
   }
 
-  // A started logger that has ended is reported at once.
+  // A started logger that has ended is reported at once, but a refill that it's owed goes first.
   claim if member is some(own)
       and own.state is :starting | :running(_)
       and sight.process is :absent(_, cause)
       and not sight.is_told_to_exit {
-    result == :record(report_of(cause))
+    result == :record(
+      if is_owed_a_refill(own, sight.last_seen_age) { :steady } else { report_of(cause) }
+    )
   }
 
   // A wrapper that's told to exit puts that on record, so that nobody takes it for a crash.
@@ -108,19 +119,18 @@ pub fn next_step(member: Member?, sight: Sight) -> Step {
 
   // It refills a spent allowance exactly when the logger has run steadily.
   claim (result is :record(:steady))
-    == (member is some(own)
-      and own.state is :running(_)
-      and own.restarts_used > 0
-      and not sight.is_told_to_exit
-      and sight.process is :alive(age, _)
-      and age >= own.logger.steady_seconds)
+    == (member is some(own) and not sight.is_told_to_exit and match sight.process {
+      :alive(age, _) => own.state is :running(_) and is_owed_a_refill(own, age)
+      :absent(_, _) => own.state.is_started() and is_owed_a_refill(own, sight.last_seen_age)
+      :lingering | :stopping => false
+    })
 
   own = member else return wind_down(sight.process)
   if sight.is_told_to_exit { return :record(:exit(:wrapper_signaled)) }
 
   match own.state {
     :waiting => while_waiting(own, sight)
-    :starting | :running(_) => while_started(own, sight.process)
+    :starting | :running(_) => while_started(own, sight)
     :exited | :stopped | :given_up => wind_down(sight.process)
   }
 }
@@ -137,18 +147,23 @@ fn while_waiting(member: Member, sight: Sight) -> Step {
   }
 }
 
-fn while_started(member: Member, process: Process) -> Step {
-  match process {
+fn while_started(member: Member, sight: Sight) -> Step {
+  match sight.process {
+    // The refill may not have been saved while it ran, as on a full disk.
+    :absent(_, _) if sight.last_seen_age is some(age) and earns_a_refill(member, age) =>
+      :record(:steady)
     :absent(_, cause) => :record(if cause is :exit_code(0) { :exit(cause) } else { :crash(cause) })
     :lingering | :stopping => :wait
     :alive(age, pid) if member.state is :starting => {
       if age >= member.logger.ready_seconds { :record(:ready(pid)) } else { :wait }
     }
-    :alive(age, _) => {
-      is_steady = age >= member.logger.steady_seconds
-      if is_steady and member.restarts_used > 0 { :record(:steady) } else { :wait }
-    }
+    :alive(age, _) => if earns_a_refill(member, age) { :record(:steady) } else { :wait }
   }
+}
+
+fn earns_a_refill(member: Member, age: Duration) -> Bool {
+  if member.state is :starting and age < member.logger.ready_seconds { return false }
+  member.restarts_used > 0 and age >= member.logger.steady_seconds
 }
 
 table wind_down(process: Process) -> Step {

@@ -170,7 +170,7 @@ fn verdict_on_a_run(length: Duration, full_after: Duration) -> Text {
   while launches_of("silo") < 2 { wait(100ms) }
 
   wait(full_after)
-  set_disk_fault(:full)
+  set_disk_fault(:full, optional: true)  // A short run has been recorded by then.
   wait(length + 2s)
   set_disk_fault(:ok)
   wait(2s)
@@ -193,6 +193,23 @@ test "a run's length decides whether it refills the allowance, whenever the disk
   with_plant(() => {
     verdict = if length < 3s { "given up" } else { "restart 1 of 1" }
     expect verdict_on_a_run(length, full_after) == "silo: crashed (exit code 2), {verdict} [silo]"
+  })
+}
+
+test "a steady run isn't counted again for a start that fails" {
+  with_plant(() => {
+    write_file(
+      "plant/ring.json",
+      plant.replace(`"restarts": 2`, `"restarts": 1, "steady_seconds": 2`),
+    )
+    Exec.register_once("log-silo", Script { steps: [:sleep(3s)], code: 1 })
+    Exec.register("log-silo", Script { runnable: false })
+    start_plant()
+    wait(5s)
+    expect history_with("crashed") == [
+      "silo: crashed (exit code 1), restart 1 of 1 [silo]",
+      "silo: crashed (can't start it: it isn't a program), given up [silo]",
+    ]
   })
 }
 

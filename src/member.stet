@@ -98,7 +98,7 @@ pub fn Member.after(self, event: Event) -> Member {
 
   // Only two things refill the allowance: a steady run, and resuming a logger that's out of the
   // ring.
-  spec is_refill = (event is :steady and @state is :running(_))
+  spec is_refill = (event is :steady and @state is :starting | :running(_))
     or (event is :resume and @state is :exited | :stopped | :given_up)
   claim if is_refill { result.restarts_used == 0 } else { result.restarts_used >= @restarts_used }
 
@@ -130,7 +130,7 @@ pub fn Member.after(self, event: Event) -> Member {
     :resume if not @state.is_in_ring() => Member { ..self, state: :waiting, restarts_used: 0 }
     :launch if @state is :waiting => Member { ..self, state: :starting }
     :ready(pid) if @state is :starting => Member { ..self, state: :running(pid) }
-    :steady if @state is :running(_) => Member { ..self, restarts_used: 0 }
+    :steady if @state.is_started() => Member { ..self, restarts_used: 0 }
     :exit(_) if @state.is_in_ring() => Member { ..self, state: :exited }
     :crash(cause) if @state.is_started() => @after_crash(cause)
     else => self

@@ -28,6 +28,7 @@ type Wrapper {
   run: Run? = none,
   // A run that this wrapper didn't start was an earlier wrapper's.
   last_end: Cause = :wrapper_died,
+  last_seen_age: Duration? = none,
   idle_since: MonotonicTime,
   is_told_to_exit: Bool = false,
   repairer: Repairer = Repairer(),
@@ -97,6 +98,8 @@ fn Wrapper.round(edit self) -> Duration {
     @run = none
     @end_run(cause)
   }
+
+  if @run?.process() is some(:alive(age, _)) { @last_seen_age = age }
 
   var problems = List<Text>()
   _ = {
@@ -197,7 +200,7 @@ fn Wrapper.end_run(edit self, cause: Cause) {
 
 fn Wrapper.next_step(self, members: [Member]) -> Step {
   process = @run?.process() else Process.absent(Clock.monotonic() - @idle_since, @last_end)
-  var sight = Sight { process, is_told_to_exit: @is_told_to_exit }
+  var sight = Sight { process, last_seen_age: @last_seen_age, is_told_to_exit: @is_told_to_exit }
   at = ring.position_of(members, @name) else return duty.next_step(none, sight)
   if members[at].state is :waiting {
     sight.surroundings = locks.surroundings_of(@folder, members, members[at])
@@ -207,13 +210,20 @@ fn Wrapper.next_step(self, members: [Member]) -> Step {
 }
 
 fn Wrapper.take_turn(edit self) {
-  // The end of a started logger is saved, and is a crash unless its exit code was 0.
+  // The end of a started logger is saved, and is a crash unless its exit code was 0. If it's owed
+  // a refill, that's saved instead, and the end is left for the next round.
   claim if succeeds and old @run is none and not old @is_told_to_exit {
     Turn.begin returned _
       and after Turn.begin returned turn {
         if ring.record_of(turn.members, @name) is some(member) and member.state.is_started() {
           any Turn.save(saved) returned _ {
-            ring.record_of(saved.members, @name) == member.after(duty.report_of(old @last_end))
+            ring.record_of(saved.members, @name) == member.after(
+              if duty.is_owed_a_refill(member, old @last_seen_age) {
+                :steady
+              } else {
+                duty.report_of(old @last_end)
+              }
+            )
           }
         }
       }
@@ -280,6 +290,7 @@ fn Wrapper.launch(edit self, edit turn: Turn) {
 
   // A save that fails may still have been made.
   @last_end = :cannot_start("the records couldn't be saved")
+  @last_seen_age = none
   turn.save()
   @run = Run.start(@folder, turn.members[at].logger, lock) catch CannotStart { why } {
     return @end_run(:cannot_start(why))
