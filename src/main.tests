@@ -4,8 +4,8 @@ import io
 import tasks
 import unix
 import server/scenarios {
-  CommandResult, main_host, power_loss, process_with_pid, read_file, remove_file, run_command,
-  set_disk_fault, start_command, wait, write_file,
+  CommandResult, consistently, main_host, power_loss, process_with_pid, read_file, remove_file,
+  run_command, set_disk_fault, start_command, wait, write_file,
 }
 
 with scenarios
@@ -646,6 +646,34 @@ test "a lock file that was removed doesn't let a second copy start" {
     signal_wrapper("silo", :kill)
     wait(4s)
     expect launches()[3..] == ["silo"]
+  })
+}
+
+fn is_there(pid: Int) -> Bool {
+  main_host().run_function(() => unix.Machine.process(pid) is :ok(_))
+}
+
+// Starts the plant with a silo that ignores SIGTERM, and returns its process id.
+fn start_with_stubborn_silo() -> Int {
+  Exec.register_once("log-silo", Script { steps: [:sleep(1000h)], ignores_signals: true })
+  start_plant()
+  pid_of("silo")
+}
+
+// Runs a command that succeeds, and sees that silo isn't started while its first copy is there.
+fn starts_no_second_copy(command: Str, first_copy: Int) {
+  running = start_command(command)
+  expect consistently(22s, () => launches_of("silo") == 1 or not is_there(first_copy))
+  expect running.wait_for_exit(1s) == 0
+}
+
+test "stop and resume mend removed lock files without starting a second copy" {
+  with_plant(() => {
+    first_copy = start_with_stubborn_silo()
+    for holder in ["wrapper", "logger"] { remove_file("plant/locks/silo.{holder}") }
+    expect run_command("stop plant silo").exit_code == 1
+    starts_no_second_copy("resume plant silo", first_copy)
+    expect launches_of("silo") == 2
   })
 }
 
