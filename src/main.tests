@@ -677,6 +677,31 @@ test "stop and resume mend removed lock files without starting a second copy" {
   })
 }
 
+type Departure = stopped | told_to_exit | stopped_and_killed
+
+test "no command starts a second copy, whichever lock files are gone and however it left" {
+  set_time_limit(120s)
+  holders = each("wrapper", "logger", "wrapper logger")
+  departure = each(Departure.all)
+  commands = each("resume plant silo", "start plant; resume plant --all")
+  with_plant(() => {
+    first_copy = start_with_stubborn_silo()
+    wrapper = process_with_pid(wrapper_of("silo"))
+    for holder in holders.words() { remove_file("plant/locks/silo.{holder}") }
+    if departure is :told_to_exit {
+      wrapper.signal(:term)
+    } else {
+      _ = start_command("stop plant silo")
+    }
+
+    wait(1500ms)
+    if departure is :stopped_and_killed { wrapper.signal(:kill) }
+
+    for command in commands.split_text("; ") { starts_no_second_copy(command, first_copy) }
+    expect launches_of("silo") == 2
+  })
+}
+
 // Leaves bus alone in the ring. silo has been stopped too, but it ignores SIGTERM, so its wrapper
 // stays for one more second.
 fn stop_all_but_bus() {
