@@ -52,4 +52,6 @@
 - Removing records.json ends the ring, and forgets the stops and the counts. It's the way to recover
   from damaged records.
 - If a lock file of a logger in the ring is removed, whatever needs that lock fails, and names
-  the missing file. To mend that, `stop` it, see that it has ended, and `resume` it.
+  the missing file. To mend that, `stop` it, which is recorded though it fails, and `resume` it.
+- Before `start` or `resume` makes a removed lock file again, it waits that logger's `stop_seconds` and
+  10 s more, since nothing else shows that it has ended.

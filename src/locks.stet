@@ -26,6 +26,10 @@ pub fn create(folder: Folder, name: Str) {
   for holder in Holder.all { _ = io.open_to_write(path_of(folder, name, holder)) }
 }
 
+pub fn is_either_missing(folder: Folder, name: Str) -> Bool {
+  Holder.all.any(holder => not io.exists(path_of(folder, name, holder)))
+}
+
 // The lock lasts until every copy of the file is closed. Fails with `busy` if it's held.
 pub fn acquire(folder: Folder, name: Str, holder: Holder) -> io.File {
   claim before io.open_to_write(path, create: may_create) {

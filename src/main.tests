@@ -4,8 +4,8 @@ import io
 import tasks
 import unix
 import server/scenarios {
-  CommandResult, consistently, main_host, power_loss, process_with_pid, read_file, remove_file,
-  run_command, set_disk_fault, start_command, wait, write_file,
+  CommandResult, main_host, power_loss, process_with_pid, read_file, remove_file, run_command,
+  set_disk_fault, start_command, wait, write_file,
 }
 
 with scenarios
@@ -649,22 +649,35 @@ test "a lock file that was removed doesn't let a second copy start" {
   })
 }
 
-fn is_there(pid: Int) -> Bool {
-  main_host().run_function(() => unix.Machine.process(pid) is :ok(_))
-}
-
-// Starts the plant with a silo that ignores SIGTERM, and returns its process id.
-fn start_with_stubborn_silo() -> Int {
+// Starts the plant with a silo that ignores SIGTERM. Returns the lock file that this copy was
+// given, which shows whether it's there even once the file has been removed.
+fn start_with_stubborn_silo() -> io.File {
   Exec.register_once("log-silo", Script { steps: [:sleep(1000h)], ignores_signals: true })
   start_plant()
-  pid_of("silo")
+  main_host().run_function(() => io.open("plant/locks/silo.logger") catch e { panic("{e}") })
 }
 
-// Runs a command that succeeds, and sees that silo isn't started while its first copy is there.
-fn starts_no_second_copy(command: Str, first_copy: Int) {
-  running = start_command(command)
-  expect consistently(22s, () => launches_of("silo") == 1 or not is_there(first_copy))
-  expect running.wait_for_exit(1s) == 0
+fn is_free(lock: io.File) -> Bool {
+  main_host().run_function(() => {
+    lock.lock(0s, shared: true) catch io.Error { reason: :busy, .. } { return false }
+    lock.unlock()
+    true
+  })
+}
+
+// Runs the commands one after another, and sees that silo comes back only after its first copy's
+// end.
+fn bring_back_one_copy(commands: [Str], first_copy: io.File) {
+  _ = tasks.all(
+    () => for command in commands { expect run_command(command).exit_code == 0 },
+    () => while not is_free(first_copy) {
+      expect launches_of("silo") == 1
+      _ = tasks.sleep(100ms)
+    },
+  )
+
+  wait(3s)
+  expect launches_of("silo") == 2
 }
 
 test "stop and resume mend removed lock files without starting a second copy" {
@@ -672,8 +685,7 @@ test "stop and resume mend removed lock files without starting a second copy" {
     first_copy = start_with_stubborn_silo()
     for holder in ["wrapper", "logger"] { remove_file("plant/locks/silo.{holder}") }
     expect run_command("stop plant silo").exit_code == 1
-    starts_no_second_copy("resume plant silo", first_copy)
-    expect launches_of("silo") == 2
+    bring_back_one_copy(["resume plant silo"], first_copy)
   })
 }
 
@@ -697,8 +709,7 @@ test "no command starts a second copy, whichever lock files are gone and however
     wait(1500ms)
     if departure is :stopped_and_killed { wrapper.signal(:kill) }
 
-    for command in commands.split_text("; ") { starts_no_second_copy(command, first_copy) }
-    expect launches_of("silo") == 2
+    bring_back_one_copy(commands.split_text("; ").list(), first_copy)
   })
 }
 

@@ -142,18 +142,40 @@ fn Selection.positions_in(self, members: [Member]) -> List<Size> {
 
 // Wrappers never read ring.json. They use the records' copy, so they all go by the same settings.
 fn begin_with_plan(folder: Folder) -> Turn {
+  outlasted = outlast_removed_locks(folder)
   var turn = Turn.begin(folder, actor, forever)
   loggers = folder.read_plan()
   for logger in loggers {
-    if not (ring.position_of(turn.members, logger.name) is some(at)
-        and turn.members[at].state.is_in_ring()) {
-      locks.create(folder, logger.name)
+    needs_locks = match ring.position_of(turn.members, logger.name) {
+      some(at) => outlasted.has(logger.name) and not turn.members[at].state.is_in_ring()
+      none => true
     }
+
+    if needs_locks { locks.create(folder, logger.name) }
   }
 
   record_any_outage(folder, edit turn)
   turn.adopt(loggers)
   turn
+}
+
+// A logger that has left the ring may still be ending. If one of its lock files was removed,
+// nothing shows that, so this waits out its time before the file is made again. Returns their
+// names.
+fn outlast_removed_locks(folder: Folder) -> List<Name> {
+  var view = View()
+  view.refresh(folder)
+  unseen = view.members.filter(member => {
+    not member.state.is_in_ring() and locks.is_either_missing(folder, member.name())
+  })
+
+  slowest = unseen.max_by(member => member.logger.stop_seconds) else return []
+  limit = slowest.logger.stop_seconds + stop_margin
+  Log.line(
+    "a lock file of {slowest.name()} is missing, so waiting {limit} in case it's still ending"
+  )
+  _ = tasks.sleep(limit)
+  unseen.map(member => member.logger.name)
 }
 
 // A power cut isn't the loggers' fault, so it doesn't spend their allowances.
