@@ -713,6 +713,31 @@ test "no command starts a second copy, whichever lock files are gone and however
   })
 }
 
+// Clears out the folder, as a reinstall would, and starts a new ring before any wrapper has looked.
+fn reinstall() {
+  while_the_records_are_busy(() => for device in Device.all { freeze_wrapper(device.name) })
+  earlier = Device.all.map(device => process_with_pid(wrapper_of(device.name)))
+  remove_file("plant/records.json")
+  for device in Device.all {
+    for holder in ["wrapper", "logger"] { remove_file("plant/locks/{device.name}.{holder}") }
+  }
+
+  succeeds_quietly("start plant")
+  for wrapper in earlier { wrapper.signal(:cont) }
+}
+
+test "the loggers of a ring that has been reinstalled don't run on beside the new ones" {
+  with_plant(() => {
+    start_plant()
+    earlier = process_with_pid(wrapper_of("silo"))
+    reinstall()
+    expect earlier.wait_for_exit(1s) == 0
+    wait(5s)
+    expect Exec.signals.count(signal => signal is :term) == 3 and launches().size == 6
+    expect history_with("crashed").is_empty()
+  })
+}
+
 // Leaves bus alone in the ring. silo has been stopped too, but it ignores SIGTERM, so its wrapper
 // stays for one more second.
 fn stop_all_but_bus() {
