@@ -738,6 +738,46 @@ test "the loggers of a ring that has been reinstalled don't run on beside the ne
   })
 }
 
+type Replacement = reinstalled | restored_from_a_copy | mended_while_frozen
+
+test "however a wrapper's lock is replaced, its logger ends up with one wrapper" {
+  set_time_limit(120s)
+  replacement = each(Replacement.all)
+  name = each("bus", "dryer")
+
+  // At first bus is starting and dryer is waiting, and later both are running.
+  age = each(500ms, 3s)
+  with_plant(() => {
+    succeeds_quietly("start plant")
+    wait(age)
+    earlier = process_with_pid(wrapper_of(name))
+    match replacement {
+      :reinstalled => reinstall()
+      :restored_from_a_copy => {
+        remove_file("plant/locks/{name}.wrapper")
+        write_file("plant/locks/{name}.wrapper", "")
+      }
+      :mended_while_frozen => {
+        freeze_wrapper(name)
+        remove_file("plant/locks/{name}.wrapper")
+        expect run_command("stop plant {name}").exit_code == 1
+        expect run_command("resume plant {name}").exit_code == 0
+        earlier.signal(:cont)
+      }
+    }
+
+    expect earlier.wait_for_exit(1s) == 0
+    wait(4s)
+    expect run_command("status plant").exit_code == 0
+
+    // The logger that's on record is the one that's looked after.
+    starts = launches_of(name)
+    kill_logger(name)
+    wait(3s)
+    expect launches_of(name) == starts + 1
+  })
+}
+
 // Leaves bus alone in the ring. silo has been stopped too, but it ignores SIGTERM, so its wrapper
 // stays for one more second.
 fn stop_all_but_bus() {
