@@ -55,3 +55,5 @@
   the missing file. To mend that, `stop` it, which is recorded though it fails, and `resume` it.
 - Before `start` or `resume` makes a removed lock file again, it waits that logger's `stop_seconds` and
   10 s more, since nothing else shows that it has ended.
+- A wrapper whose lock file is replaced by another, as by a reinstall, ends its logger and leaves. If
+  the logger's lock file was replaced too, a new copy may start while the old one is still ending.

@@ -73,7 +73,7 @@ time to run, is taken on trust from Linux.
   each whose lock it finds free as crashed. It then tries to start a new wrapper for it, unless it was
   given up on, and to save. No wrapper leaves without a last repair, unless the folder is gone.
   A wrapper whose own logger has ended asks for a turn too, and saves that as a crash, unless the exit
-  code was 0 or the wrapper was told to exit. A refill that the run had earned is saved first. How soon all that happens, that it succeeds, and that the
+  code was 0 or the wrapper was told to exit. A refill that the run had earned is saved first, and a wrapper whose lock file was replaced may leave without a report. How soon all that happens, that it succeeds, and that the
   new wrapper comes up, are only tested.
 - **Never twice at once.** A logger is started only after an exclusive lock in its name has been taken.
   It's handed that lock, and is started so that it ends if its wrapper dies. That the lock then lasts as

@@ -49,6 +49,21 @@ pub fn acquire(folder: Folder, name: Str, holder: Holder) -> io.File {
   file
 }
 
+// Whether another file has taken the place of a wrapper's lock, so that holding it keeps nobody
+// out.
+pub fn is_replaced(folder: Folder, name: Str, lock: io.File) -> Bool {
+  claim before io.stat(path) { path.display() == path_of(folder, name, :wrapper).display() }
+  claim if succeeds and result {
+    any io.stat returned named {
+      any io.File.stat(file) returned held {
+        file.handle == lock.handle and named is some(found) and not found.is_same_file(held)
+      }
+    }
+  }
+
+  io.stat(path_of(folder, name, :wrapper)) is some(found) and not found.is_same_file(lock.stat())
+}
+
 // Writes this process's id in a lock that it holds. That's only for people, so a full disk mustn't
 // stop the wrapper.
 pub fn sign(lock: io.File) {

@@ -178,7 +178,9 @@ fn Wrapper.stop_logger(edit self) {
 // Most rounds find nothing to do, and so take no turn.
 fn Wrapper.tend_logger(edit self) {
   // A logger that's on record as started, and has ended, gets a turn to report that in.
-  claim if old @run is none and is_started(old @view.members, @name) { Wrapper.take_turn called }
+  claim if old @run is none and is_started(old @view.members, @name) {
+    Wrapper.take_turn called or locks.is_replaced failed _ or locks.is_replaced returned true
+  }
 
   // One that has been stopped, and is still alive, is asked to end. That needs no turn.
   claim if succeeds and old @run is not none and not is_started(old @view.members, @name) {
@@ -199,9 +201,21 @@ fn Wrapper.end_run(edit self, cause: Cause) {
 }
 
 fn Wrapper.next_step(self, members: [Member]) -> Step {
+  claim before locks.is_replaced(_, name, lock) {
+    name == @name and @lock is some(own) and own.handle == lock.handle
+  }
+
   process = @run?.process() else Process.absent(Clock.monotonic() - @idle_since, @last_end)
   var sight = Sight { process, last_seen_age: @last_seen_age, is_told_to_exit: @is_told_to_exit }
   at = ring.position_of(members, @name) else return duty.next_step(none, sight)
+
+  // A record whose lock has been replaced is another wrapper's.
+  if members[at].state.is_in_ring()
+      and @lock is some(lock)
+      and locks.is_replaced(@folder, @name, lock) {
+    return duty.next_step(none, sight)
+  }
+
   if members[at].state is :waiting {
     sight.surroundings = locks.surroundings_of(@folder, members, members[at])
   }
@@ -212,7 +226,10 @@ fn Wrapper.next_step(self, members: [Member]) -> Step {
 fn Wrapper.take_turn(edit self) {
   // The end of a started logger is saved, and is a crash unless its exit code was 0. If it's owed
   // a refill, that's saved instead, and the end is left for the next round.
-  claim if succeeds and old @run is none and not old @is_told_to_exit {
+  claim if succeeds
+      and old @run is none
+      and not old @is_told_to_exit
+      and locks.is_replaced never returned true {
     Turn.begin returned _
       and after Turn.begin returned turn {
         if ring.record_of(turn.members, @name) is some(member) and member.state.is_started() {
@@ -239,11 +256,13 @@ fn Wrapper.take_turn(edit self) {
         and (step == :record(event) or (step is :launch and event is :launch)))
   }
 
-  // A wrapper leaves only if its logger has ended, and is out of the ring in this very turn.
+  // A wrapper leaves only if its logger has ended, and in this very turn it's out of the ring or
+  // has lost its lock.
   claim before Wrapper.leave(wrapper, turn) {
     wrapper.run is none
-      and not (ring.record_of(turn.members, wrapper.name) is some(member)
-        and member.state.is_in_ring())
+      and (locks.is_replaced returned true
+        or not (ring.record_of(turn.members, wrapper.name) is some(member)
+          and member.state.is_in_ring()))
   }
 
   var turn = @begin_turn()
