@@ -83,7 +83,7 @@ time to run, is taken on trust from Linux.
   keeps it, as long as it lists that logger. A logger is started only if its record said waiting when
   that same turn began. A wrapper that finds its logger stopped and still alive sends it SIGTERM, and
   kills it when its time is up. The length of that time, and that `stop` waits for it, are only tested.
-- **One allowance.** A crash is charged once, by a rule that isn't told who reports it. Only a steady
+- **One allowance.** A crash is charged once, by a rule that isn't told who reports it. Another's logger is charged only if its wrapper's lock was just found free. Only a steady
   run or `resume` refills the allowance, and an edited plan keeps what was spent. A logger that was
   started goes back to waiting without a charge only if `start` or `resume` found no wrapper of the ring
   alive. Without a steady run or an operator's command, a logger's record allows at most `restarts` + 1

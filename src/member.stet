@@ -113,6 +113,10 @@ pub fn Member.after(self, event: Event) -> Member {
   claim (result.state is :starting and @state is not :starting)
     == (event is :launch and @state is :waiting)
 
+  // Apart from that, only a stop or a planned exit takes a logger out of the ring.
+  claim if result.state is :stopped { @state is :stopped or event is :stop }
+  claim if result.state is :exited { @state is :exited or event is :exit(_) }
+
   // It counts as running only once its wrapper has said so.
   claim if result.state is :running(pid) {
     @state == result.state or (@state is :starting and event == :ready(pid))

@@ -34,7 +34,9 @@ spec fn Selection.is_stopped_in(self, members: [Member]) -> Bool {
 }
 
 pub fn start(folder: Folder) {
-  claim before Turn.record(_, _, event) { event is :start | :outage | :crash(:wrapper_died) }
+  claim before Turn.record(turn, at, event) {
+    event is :start | :outage or repair.is_charge_for_a_fall(turn.members, at, event)
+  }
 
   var turn = begin_with_plan(folder)
   for at in 0..turn.members.size { turn.record(at, :start) }
@@ -52,12 +54,21 @@ pub fn start(folder: Folder) {
 pub fn resume(folder: Folder, selection: Selection) {
   // It lifts no stop, and refills no allowance, that it wasn't asked to.
   claim before Turn.record(turn, at, event) {
-    event is :outage | :crash(:wrapper_died)
+    event is :outage
+      or repair.is_charge_for_a_fall(turn.members, at, event)
       or (event is :resume and at < turn.members.size and selection.covers(turn.members[at]))
   }
 
   var turn = begin_with_plan(folder)
-  for at in selection.positions_in(turn.members) { turn.record(at, :resume) }
+  positions = selection.positions_in(turn.members)
+  for at in positions {
+    invariant every each in positions {
+      each < turn.members.size and selection.covers(turn.members[each])
+    }
+
+    turn.record(at, :resume)
+  }
+
   bring_up(folder, edit turn)
 }
 

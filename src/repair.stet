@@ -4,7 +4,7 @@ import io
 import tasks
 import ./folder { Folder }
 import ./locks
-import ./member { Member }
+import ./member { Event, Member }
 import ./problem
 import ./records { Turn }
 
@@ -20,6 +20,14 @@ pub fn has_fallen(folder: Folder, member: Member) -> Bool {
   }
 
   member.state.is_in_ring() and not locks.is_held(folder, member.name(), :wrapper)
+}
+
+// Whether this event charges a member that has just been found without its wrapper.
+pub spec fn is_charge_for_a_fall(members: [Member], at: Size, event: Event) -> Bool {
+  event is :crash(:wrapper_died)
+    and at < members.size
+    and last has_fallen(_, fallen) returned true
+    and fallen == members[at]
 }
 
 // The wrappers that this process has started. They don't depend on it.

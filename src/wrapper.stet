@@ -249,7 +249,7 @@ fn Wrapper.take_turn(edit self) {
   // Apart from a repair, it reports only on its own logger, and only what `duty` chose. So it can't
   // refill an allowance of its own accord.
   claim before Turn.record(turn, at, event) {
-    event is :crash(:wrapper_died)
+    repair.is_charge_for_a_fall(turn.members, at, event)
       or (at < turn.members.size
         and turn.members[at].name() == old @name
         and last duty.next_step returned step
