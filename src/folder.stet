@@ -15,6 +15,9 @@ pub fn Folder.records(self) -> Path { "{@top}/records.json" }
 
 pub fn Folder.history(self) -> Path { "{@top}/history.log" }
 
+// The lock on the records is the folder itself, since each save puts a new file in their place.
+pub fn Folder.turn_lock(self) -> Path { "{@top}/" }
+
 pub fn Folder.locks(self) -> Path { "{@top}/locks" }
 
 // This makes the folder if it's missing, since clearing out logs is a usual way to free up a disk.

@@ -54,6 +54,19 @@ claim never uses Turn.record except [operator.start, operator.resume, operator.s
 // Only a turn replaces the records.
 claim never uses io.save except [Turn.save]
 
+// No other code changes a file, so none can remove the records or a lock. A spawn opens a log.
+claim never uses files except [
+  files.read,
+  io.lock,
+  io.File.lock,
+  Turn.save,
+  locks.create,
+  locks.acquire,
+  locks.sign,
+  Folder.make_logs,
+  Exec.spawn,
+]
+
 const trouble_code = 3
 
 // Keeps the loggers in FOLDER/ring.json alive, by having their wrappers watch each other.
@@ -84,6 +97,13 @@ fn folder_at(top: cli.File) -> Folder { Folder { top: top.path() } }
 fn perform(action: Action) -> u8 {
   claim before operator.resume(_, selection) {
     action is :resume(_, names, scope) and selection == if scope.all { :all } else { :named(names) }
+  }
+
+  // `stop` is given all that the command line names.
+  claim if succeeds and action is :stop(_, names, scope) {
+    any operator.stop(_, selection) returned _ {
+      selection == if scope.all { :all } else { :named(names) }
+    }
   }
 
   match action {

@@ -20,6 +20,15 @@ Saved is Json { is_saved = true }
 
 // Returns none if the ring has never been started, or if its records were removed to end it.
 fn read_source(folder: Folder) -> List<u8>? {
+  // A read that fails is never taken for that, as it would end every logger and forget every stop.
+  claim before io.read(path, _) { path.display() == folder.records().display() }
+  claim if succeeds {
+    match result {
+      some(source) => io.read returned source
+      none => any io.read failed e { e.reason is :missing }
+    }
+  }
+
   io.read(folder.records()) catch io.Error { reason: :missing, .. } { return none }
 }
 
@@ -27,7 +36,12 @@ fn decode(folder: Folder, source: [u8]) -> Saved {
   json.decode_saved<Saved>(source) catch e { fail problem.of("{folder.records()} is damaged: {e}") }
 }
 
-fn load(folder: Folder) -> Saved? { decode(folder, try read_source(folder)) }
+fn load(folder: Folder) -> Saved? {
+  // Damaged records are never taken for missing ones.
+  claim if succeeds and result is none { read_source(folder) returned none }
+
+  decode(folder, try read_source(folder))
+}
 
 fn store(folder: Folder, saved: Saved) {
   claim if succeeds { io.save(_, _, true) returned _ }
@@ -56,6 +70,20 @@ pub type View { source: List<u8>? = none, pub readonly members: List<Member> = [
 pub fn View.new() -> View { View {} }
 
 pub fn View.refresh(edit self, folder: Folder) {
+  // The members are kept only if the records are byte for byte the same.
+  claim if succeeds {
+    any read_source(from) returned found { from == folder and found == @source }
+      and if @source == old @source {
+        @members == old @members
+      } else if @source is some(bytes) {
+        any decode(_, decoded) returned saved { decoded == bytes and @members == saved.members }
+      } else {
+        @members.is_empty()
+      }
+  } else {
+    @source == old @source and @members == old @members
+  }
+
   source = read_source(folder)
   if source == @source { return }
   @members = if source is some(bytes) { decode(folder, bytes).members } else { [] }
@@ -78,13 +106,14 @@ pub type Turn {
 pub fn Turn.begin(folder: Folder, by: Str, wait: Duration) -> Turn {
   // The records are read only once everyone else has been locked out.
   claim before load(_) { io.lock(_, _, false) returned _ }
+  claim before io.lock(path, _, _) { path.display() == folder.turn_lock().display() }
   claim if succeeds {
     any load(folder: from) returned found {
       from == folder and result.members == (found?.members else [])
     }
   }
 
-  lock = io.lock("{folder.top}/", wait)
+  lock = io.lock(folder.turn_lock(), wait)
   saved = load(folder)
     else Saved { members: [], history_size: io.stat(folder.history())?.size else 0 }
   Turn { _lock: lock, folder, by, members: saved.members, history_size: saved.history_size }
