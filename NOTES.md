@@ -10,6 +10,20 @@
   fallen. A dependent that is still running is left alone, so that it loses no data.
 - **Does SIGTERM to a wrapper count as a deliberate stop?** The ring doesn't restart that logger, but
   the next `start` does, since a shutdown sends SIGTERM to every wrapper. Only `stop` outlasts `start`.
+- **Should a stop outlast being left out of ring.json?** It doesn't: the record goes, so a logger that's
+  listed again later starts as a new one. Keeping it would leave retired loggers in `status` for good.
+- **Should `start` fall back on the saved settings if ring.json is refused?** It starts nothing, so after
+  a power cut a half-finished edit keeps every logger down. A fallback could run one that was taken out.
+- **Should the last wrapper stay until its last repair works?** It leaves, so the fallen logger is down
+  until `start`. If it stayed, `stop` would time out and a shutdown would be held up.
+- **Is "never twice at once" needed against these two?** If a logger's `stet-exec` process is killed, a
+  helper that has closed descriptor 3, as Python's subprocesses do, lives on beside the next copy. And
+  if a held lock file is replaced, the old copy may still be ending when the new one starts. Ruling
+  both out would take a control group for each logger, and the right to make them.
+- **Should logs/ be able to link to another disk?** It can't, since the program may write only in FOLDER.
+  Making such a link under a running ring fails every restart, until the logger is given up on.
+- **Do other users of the machine have to be kept out?** Anyone who can read FOLDER can lock it, and so
+  hold up restarts and commands. To prevent that, make FOLDER private.
 
 ## Rules that must always hold
 1. While one wrapper survives, every crashed member is noticed.
@@ -35,6 +49,7 @@
   restart, which `status` says.
 - A logger waits for as long as one of its `needs` is stopped, exited or given up on. Only its own
   `needs` count, and not theirs. `stop` doesn't stop dependents, and ends all that it names at once.
+- A name of more than 243 characters passes `check`, but is too long for its files, so `start` fails.
 - `start` and `resume` return once the wrappers are up. They refuse a ring.json that has a mistake, or
   that leaves out a logger that's still in the ring. A logger that's left out loses its record.
 - A changed command is used at the logger's next start, and nothing is restarted for it. A changed

@@ -58,36 +58,43 @@ An edit to ring.json is taken up by the next `start` or `resume`.
 | `pause_seconds` | 1 | The wait before a restart. |
 | `stop_seconds` | 10 | The time between SIGTERM and SIGKILL. |
 
-FOLDER has to be on a local disk, and whoever can write there can choose what runs. Each logger's
-output goes to logs/NAME.log, and its wrapper's complaints to logs/NAME.wrapper.log. You may rotate
-those and history.log, but leave locks/ and records.json alone. NOTES.md has the finer rules.
+FOLDER has to be on a local disk, and whoever can write there can choose what runs. It may be a
+symbolic link, but ring.json and logs/ can't be links that lead out of it. Each logger's output goes
+to logs/NAME.log, and its wrapper's complaints to logs/NAME.wrapper.log. They keep those open, so rotate
+them by copying and truncating. Rotate history.log by renaming it, and leave locks/ and records.json
+alone. NOTES.md has the finer rules.
 
 ## What's proved
 The proofs are about one process at a time, and the calls that it makes. A *turn* is a process's spell
 with the lock on the records. That locks keep other processes out, and that a wrapper goes on getting
 time to run, is taken on trust from Linux.
 
-- **Every crash is noticed.** Whichever wrappers die, if one survives, then some survivor's neighbor is
-  a dead one. Each round in which a wrapper can read the records looks at the ring, and if its
-  neighbor's lock is free, asks for a turn to repair it in. A repair passes over no member, and treats
-  each whose lock it finds free as crashed. It then tries to start a new wrapper for it, unless it was
-  given up on, and to save. No wrapper leaves without a last repair, unless the folder is gone.
-  A wrapper whose own logger has ended asks for a turn too, and saves that as a crash, unless the exit
-  code was 0 or the wrapper was told to exit. A refill that the run had earned is saved first, and a wrapper whose lock file was replaced may leave without a report. How soon all that happens, that it succeeds, and that the
-  new wrapper comes up, are only tested.
-- **Never twice at once.** A logger is started only after an exclusive lock in its name has been taken.
-  It's handed that lock, and is started so that it ends if its wrapper dies. That the lock then lasts as
-  long as the logger does, and that each name has its own lock files, are only tested.
+- **Every crash is noticed.** Whichever wrappers die, if one survives, then some survivor's neighbor
+  is a dead one. Each round in which a wrapper can read the records looks at the ring, and if its
+  neighbor's lock is free, asks for a turn to repair it in. A repair passes over no member, and
+  treats each whose lock it finds free as crashed. It then tries to start a new wrapper for it,
+  unless it was given up on, and to save. No wrapper leaves without a last repair, unless the folder
+  is gone. A wrapper whose own logger has ended asks for a turn too, and saves that as a crash,
+  unless the exit code was 0 or the wrapper was told to exit. A refill that the run had earned is
+  saved first, and a wrapper whose lock file was replaced may leave without a report. How soon all
+  that happens, that it succeeds, and that the new wrapper comes up, are only tested.
+- **Never twice at once.** A logger is started only after an exclusive lock in its name has been
+  taken. It's handed that lock, and is started so that it ends if its wrapper dies. That the lock
+  then lasts as long as the logger does, that each name has its own lock files, and what happens if
+  one is removed, are only tested. NOTES.md has two ways in which a second copy can still start.
 - **Stopped stays stopped.** If `stop` succeeds, it has saved every logger that it was asked to as
-  stopped. Only `resume` changes that state, and only for the loggers that it's given. An edited plan
-  keeps it, as long as it lists that logger. A logger is started only if its record said waiting when
-  that same turn began. A wrapper that finds its logger stopped and still alive sends it SIGTERM, and
-  kills it when its time is up. The length of that time, and that `stop` waits for it, are only tested.
-- **One allowance.** A crash is charged once, by a rule that isn't told who reports it. Another's logger is charged only if its wrapper's lock was just found free. Only a steady
-  run or `resume` refills the allowance, and an edited plan keeps what was spent. A logger that was
-  started goes back to waiting without a charge only if `start` or `resume` found no wrapper of the ring
-  alive. Without a steady run or an operator's command, a logger's record allows at most `restarts` + 1
-  starts. Timing a run, to see whether it's steady or ready, is only tested.
+  stopped. Only `resume` changes that state, and only for the loggers that it's given. An edited
+  plan keeps it, as long as it lists that logger, and records that can't be read are never taken for
+  missing ones. A logger is started only if its record said waiting when that same turn began. A
+  wrapper that finds its logger stopped and still alive sends it SIGTERM, and kills it when its time
+  is up. The length of that time, and that `stop` waits for it, are only tested.
+- **One allowance.** A crash is charged once, by a rule that isn't told who reports it. Another's
+  logger is charged only if its wrapper's lock was just found free. Only a steady run or `resume`
+  refills the allowance, and an edited plan keeps what was spent. A logger that was started goes
+  straight back to waiting without a charge only if `start` or `resume` found no wrapper of the ring
+  alive. Without a steady run or an operator's command, a logger's record allows at most
+  `restarts` + 1 starts. A run is timed only while the system doesn't say that its process is gone.
+  The rest of timing it, to see whether it's steady or ready, is only tested.
 - **Prerequisites first.** A logger is started only if, in that same turn, each logger that it needs was
   on record as running, both of its locks were held, and the system didn't say that its process was
   gone. One may still crash just after that look. That a logger does start once they're running is
@@ -96,13 +103,15 @@ time to run, is taken on trust from Linux.
   line to the history, which names the logger, and says so if it's a restart or a giving up. The change
   isn't saved until its line has been written and synced. What's left after a power cut or a rotation
   is only tested, and so is what `status` and `history` print.
-- **`status` finds all well** only if each logger is on record as stopped or exited, or was started and
-  passed the same look as a prerequisite. One that's still starting is judged by its locks alone.
+- **`status` finds all well** only if each logger is on record as stopped or exited, or was started
+  and passed the same look as a prerequisite. One that's still starting is judged by its locks
+  alone. Turning that into an exit code, and that it raises no false alarm, are only tested.
 
 ## What's only tested
-Also only tested are reading ring.json and putting it in order, writing the records as JSON and reading
-them back, the look at every lock each 10 s, and what signals do to real processes. The rules for the
-settings, such as what a name may be, are checked at run time whenever they're read.
+Also only tested are reading ring.json and putting it in order, writing the records as JSON and
+reading them back, that every process locks the same folder for a turn, the look at every lock each
+10 s, and what signals do to real processes. The rules for the settings, such as what a name may be,
+are checked at run time whenever they're read.
 
 The tests in src/ run the program on a simulated machine, with kills, frozen wrappers, power cuts, a
 full disk and racing commands. One plays generated seasons of kills and commands, and after each step
