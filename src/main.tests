@@ -281,6 +281,22 @@ test "a wrapper that's told to exit isn't restarted, and the ring closes" {
   })
 }
 
+test "a start that follows SIGTERM brings the ring back, though no exit is on record yet" {
+  with_plant(() => {
+    start_plant()
+    for device in Device.all {
+      freeze_wrapper(device.name)
+      signal_wrapper(device.name, :term)
+    }
+
+    succeeds_quietly("start plant")
+    for device in Device.all { thaw_wrapper(device.name) }
+    wait(4s)
+    expect run_command("status plant").stdout.count("running") == 3
+    expect launches().size == 6 and history_with("crashed").is_empty()
+  })
+}
+
 test "a power cut spends no allowance" {
   with_plant(() => {
     start_plant()
