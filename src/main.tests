@@ -297,6 +297,65 @@ test "a start that follows SIGTERM brings the ring back, though no exit is on re
   })
 }
 
+type PlannedEnd = told_while_running | told_while_waiting | exit_code_0
+
+// Has dryer come to a planned end that its wrapper can't record until it's thawed.
+fn end_dryer_unrecorded(end: PlannedEnd) {
+  if end is :exit_code_0 {
+    Exec.register_once("log-dryer", Script { steps: [:sleep(3s)] })
+  }
+
+  succeeds_quietly("start plant")
+  wait(if end is :told_while_waiting { 500ms } else { 3s })
+  freeze_wrapper("dryer")
+  if end is :exit_code_0 { wait(2s) } else { signal_wrapper("dryer", :term) }
+}
+
+test "a command has the same effect whether or not an earlier planned end is on record" {
+  set_time_limit(120s)
+  end = each(PlannedEnd.all)
+  is_on_record = each(false, true)
+  (commands, state) = each(
+    ("start plant", "running"),
+    ("resume plant dryer", "running"),
+    ("resume plant silo", "exited"),
+    ("start plant; stop plant dryer", "stopped"),
+    ("stop plant dryer; resume plant dryer", "running"),
+  )
+
+  with_plant(() => {
+    end_dryer_unrecorded(end)
+    if is_on_record { thaw_wrapper("dryer") }
+    for command in commands.split_text("; ") {
+      wait(500ms)
+      _ = start_command(command)
+    }
+
+    wait(500ms)
+    if not is_on_record { thaw_wrapper("dryer") }
+    wait(4s)
+    expect run_command("status plant").stdout.lines()[2].words().get(1) == state
+    expect history_with("crashed").is_empty()
+  })
+}
+
+test "a planned end that follows a start isn't undone by it" {
+  end = each(PlannedEnd.all)
+  with_plant(() => {
+    if end is :exit_code_0 {
+      Exec.register_once("log-dryer", Script { steps: [:sleep(3s)] })
+    }
+
+    succeeds_quietly("start plant")
+    wait(if end is :told_while_waiting { 200ms } else { 3s })
+    succeeds_quietly("start plant")
+    wait(250ms)
+    if end is not :exit_code_0 { signal_wrapper("dryer", :term) }
+    wait(4s)
+    expect history_with("dryer: exited").size == 1 and history_with("rejoined").is_empty()
+  })
+}
+
 test "a power cut spends no allowance" {
   with_plant(() => {
     start_plant()
