@@ -49,6 +49,9 @@
   restart, which `status` says.
 - A logger waits for as long as one of its `needs` is stopped, exited or given up on. Only its own
   `needs` count, and not theirs. `stop` doesn't stop dependents, and ends all that it names at once.
+- A `start` or `resume` that follows SIGTERM or an exit with 0 brings the logger back, even if that end
+  wasn't on record yet. One that comes up to 200 ms before the end may do so too, or longer before if
+  the wrapper is held up.
 - A name of more than 243 characters passes `check`, but is too long for its files, so `start` fails.
 - `start` and `resume` return once the wrappers are up. They refuse a ring.json that has a mistake, or
   that leaves out a logger that's still in the ring. A logger that's left out loses its record.

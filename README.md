@@ -109,9 +109,10 @@ time to run, is taken on trust from Linux.
 
 ## What's only tested
 Also only tested are reading ring.json and putting it in order, writing the records as JSON and
-reading them back, that every process locks the same folder for a turn, the look at every lock each
-10 s, and what signals do to real processes. The rules for the settings, such as what a name may be,
-are checked at run time whenever they're read.
+reading them back, that every process locks the same folder for a turn, whether a planned end came
+before a `start` or `resume`, the look at every lock each 10 s, and what signals do to real
+processes. The rules for the settings, such as what a name may be, are checked at run time whenever
+they're read.
 
 The tests in src/ run the program on a simulated machine, with kills, frozen wrappers, power cuts, a
 full disk and racing commands. One plays generated seasons of kills and commands, and after each step

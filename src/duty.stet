@@ -22,6 +22,7 @@ pub data Sight {
   process: Process,
   last_seen_age: Duration? = none,  // How long its latest run was last seen to have lasted.
   is_told_to_exit: Bool = false,
+  is_summoned: Bool = false,  // The operator may have asked for the logger since its planned end.
   surroundings: Surroundings = Surroundings {},
 }
 
@@ -46,6 +47,10 @@ pub spec fn is_owed_a_refill(member: Member, age: Duration?) -> Bool {
     and age is some(lasted)
     and lasted >= member.logger.steady_seconds
     and (member.state is :running(_) or lasted >= member.logger.ready_seconds)
+}
+
+spec fn is_wanted_back(member: Member, sight: Sight) -> Bool {
+  member.state is :exited and sight.is_summoned
 }
 
 // `member` is none if the logger has been taken out of the records.
@@ -98,7 +103,8 @@ pub fn next_step(member: Member?, sight: Sight) -> Step {
 
   // Once that logger has ended, the wrapper leaves, which is what `stop` waits for.
   claim if sight.process is :absent(_, _) and not sight.is_told_to_exit {
-    (result is :leave) == not (member is some(own) and own.state.is_in_ring())
+    (result is :leave)
+      == not (member is some(own) and (own.state.is_in_ring() or is_wanted_back(own, sight)))
   }
 
   // A logger that should be running is left alone.
@@ -114,8 +120,15 @@ pub fn next_step(member: Member?, sight: Sight) -> Step {
 
   claim if result is :record(:ready(pid)) { sight.process is :alive(_, seen) and seen == pid }
 
-  // A wrapper never acts as the operator, and records a launch only by making it.
-  claim result is not :record(:resume | :start | :outage | :stop | :launch)
+  // A wrapper gives no command of its own, and records a launch only by making it.
+  claim result is not :record(:resume | :outage | :stop | :launch)
+
+  // It rejoins the ring only for a command that came before its planned end was on record.
+  claim (result is :record(:start))
+    == (member is some(own)
+      and is_wanted_back(own, sight)
+      and not sight.is_told_to_exit
+      and sight.process is :absent(_, _) | :stopping)
 
   // It refills a spent allowance exactly when the logger has run steadily.
   claim (result is :record(:steady))
@@ -131,6 +144,7 @@ pub fn next_step(member: Member?, sight: Sight) -> Step {
   match own.state {
     :waiting => while_waiting(own, sight)
     :starting | :running(_) => while_started(own, sight)
+    :exited if sight.is_summoned and sight.process is :absent(_, _) | :stopping => :record(:start)
     :exited | :stopped | :given_up => wind_down(sight.process)
   }
 }

@@ -10,6 +10,7 @@ import ./repair { Repairer }
 import ./ring
 import ./run { Run }
 import ./status
+import ./summons
 import ./wrapper
 
 // A logger is started only in a turn, and only if its record said `waiting` when that turn began.
@@ -50,9 +51,10 @@ claim never uses Exec.spawn except [Run.start, Repairer.start_wrapper]
 
 // Only these change a member, and each has a claim about which events it may record.
 claim never uses Turn.record except [operator.start, operator.resume, operator.stop, wrapper.serve]
+claim never uses summons.send except [operator.start, operator.resume]
 
 // Only a turn replaces the records.
-claim never uses io.save except [Turn.save]
+claim never uses io.save except [Turn.save, summons.send]
 
 // No other code changes a file, so none can remove the records or a lock. A spawn opens a log.
 claim never uses files except [
@@ -60,6 +62,7 @@ claim never uses files except [
   io.lock,
   io.File.lock,
   Turn.save,
+  summons.send,
   locks.create,
   locks.acquire,
   locks.sign,

@@ -8,6 +8,7 @@ import ./problem
 import ./records { Turn, View }
 import ./repair { Repairer }
 import ./ring
+import ./summons
 
 // No logger can have this name, since it has a space.
 const actor = "the operator"
@@ -39,7 +40,11 @@ pub fn start(folder: Folder) {
   }
 
   var turn = begin_with_plan(folder)
-  for at in 0..turn.members.size { turn.record(at, :start) }
+  for at in 0..turn.members.size {
+    turn.record(at, :start)
+    summons.send(folder, turn.members[at].name())
+  }
+
   bring_up(folder, edit turn)
 
   // The turn ends first, or a terminal that's paused would hold up the whole ring.
@@ -67,6 +72,7 @@ pub fn resume(folder: Folder, selection: Selection) {
     }
 
     turn.record(at, :resume)
+    summons.send(folder, turn.members[at].name())
   }
 
   bring_up(folder, edit turn)

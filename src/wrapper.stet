@@ -12,6 +12,7 @@ import ./records { Turn, View }
 import ./repair { Repairer }
 import ./ring
 import ./run { CannotStart, Run }
+import ./summons { Summons }
 
 // A wait for a lock is a series of tries, so one tick serves for the lock, the records and the
 // child.
@@ -31,6 +32,7 @@ type Wrapper {
   last_seen_age: Duration? = none,
   idle_since: MonotonicTime,
   is_told_to_exit: Bool = false,
+  past_summons: Summons?,  // The latest that's known to have come before any planned end.
   repairer: Repairer = Repairer(),
   next_patrol: MonotonicTime,
   known_problems: List<Text> = [],  // These have been logged.
@@ -43,13 +45,15 @@ spec fn is_started(members: [Member], name: Str) -> Bool {
 }
 
 pub fn serve(folder: Folder, name: Str) {
-  claim before Turn.record(_, _, event) { event is not :resume | :start | :outage | :stop }
+  claim before Turn.record(_, _, event) { event is not :resume | :outage | :stop }
   claim never uses Turn.adopt
   claim never uses Run.start except [Wrapper.launch]
   claim never uses Turn.record except [Wrapper.take_turn, Repairer.repair_ring]
   claim if succeeds { Wrapper.leave called or io.exists returned false }
 
   sockets.receive_signals([:term, :int], signals => {
+    // Whoever started this wrapper keeps its turn until the lock is taken, so no summons is missed.
+    past_summons = summons.latest(folder, name)
     lock = locks.acquire(folder, name, :wrapper)
     locks.sign(lock)
     now = Clock.monotonic()
@@ -57,14 +61,25 @@ pub fn serve(folder: Folder, name: Str) {
       folder,
       name,
       lock,
+      past_summons,
       idle_since: now,
       next_patrol: now + patrol_interval,
     }
 
     loop {
+      invariant wrapper.lock is not none
+
+      was_told_to_exit = wrapper.is_told_to_exit
       pause = wrapper.round()
       if wrapper.lock is none { return }
-      if signals.next(wait: pause) is not none { wrapper.begin_exit() }
+
+      // A summons is past only if no signal has come by a time after it was read.
+      seen = if was_told_to_exit { none } else { wrapper.summons_before_any_end() }
+      if signals.next(wait: pause) is not none {
+        wrapper.begin_exit()
+      } else if seen is not none {
+        wrapper.past_summons = seen
+      }
     }
   })
 }
@@ -90,7 +105,7 @@ fn Wrapper.round(edit self) -> Duration {
 
   // A wrapper never leaves without a last repair, unless the ring's folder is gone.
   claim if @lock is none and old @lock is not none {
-    Repairer.repair_ring called or io.exists returned false
+    (Wrapper.leave called and Repairer.repair_ring called) or io.exists returned false
   }
 
   @repairer.reap()
@@ -163,6 +178,18 @@ fn Wrapper.sees_a_fall(edit self) -> Bool {
   repair.has_fallen(@folder, @view.members[neighbor])
 }
 
+// Returns a new summons, unless the logger may have ended before it came.
+fn Wrapper.summons_before_any_end(self) -> Summons? {
+  latest = summons.latest(@folder, @name) catch _ { return none }  // The next round tries again.
+  if latest == @past_summons { return none }
+  at = try ring.position_of(@view.members, @name)
+  if @view.members[at].state is :waiting or @run?.process() is some(:alive(_, _)) {
+    latest
+  } else {
+    none
+  }
+}
+
 // The logger is stopped at once, even if the records can't be written.
 fn Wrapper.begin_exit(edit self) {
   claim @is_told_to_exit
@@ -218,6 +245,10 @@ fn Wrapper.next_step(self, members: [Member]) -> Step {
 
   if members[at].state is :waiting {
     sight.surroundings = locks.surroundings_of(@folder, members, members[at])
+  }
+
+  if members[at].state is :exited and summons.latest(@folder, @name) is some(latest) {
+    sight.is_summoned = @past_summons != latest
   }
 
   duty.next_step(members[at], sight)
