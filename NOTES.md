@@ -68,7 +68,8 @@
   disk, or if the records are damaged. A process that's frozen while it changes them holds up restarts
   and commands too, until it's continued or killed. SIGTERM to a wrapper still ends its logger.
 - Removing records.json ends the ring, and forgets the stops and the counts. It's the way to recover
-  from damaged records.
+  from damaged records. A save that's under way puts the file back, unless it's removed by
+  `flock FOLDER rm FOLDER/records.json`.
 - If a lock file of a logger in the ring is removed, whatever needs that lock fails, and names
   the missing file. To mend that, `stop` it, which is recorded though it fails, and `resume` it.
 - Before `start` or `resume` makes a removed lock file again, it waits that logger's `stop_seconds` and
