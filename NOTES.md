@@ -1,43 +1,34 @@
 # Notes
 
 ## Open questions
-- **Is exit code 0 a planned exit?** It's taken as one, so that logger isn't restarted. A logger that
-  exits with 0 when its device goes away needs a script around it that exits with 1.
-- **Who restarts a logger whose wrapper is still alive?** Its own wrapper does, from the same shared
-  allowance that a neighbor would use. If wrappers left with their loggers, one fault that crashed
-  every logger would leave nobody to notice. A neighbor steps in when the wrapper itself dies.
-- **Does "what is needed" include a fallen logger's dependents?** It's taken to mean only what has
-  fallen. A dependent that is still running is left alone, so that it loses no data.
-- **Does SIGTERM to a wrapper count as a deliberate stop?** The ring doesn't restart that logger, but
-  the next `start` does, since a shutdown sends SIGTERM to every wrapper. Only `stop` outlasts `start`.
-- **Should a stop outlast being left out of ring.json?** It doesn't: the record goes, so a logger that's
-  listed again later starts as a new one. Keeping it would leave retired loggers in `status` for good.
 - **Should `start` fall back on the saved settings if ring.json is refused?** It starts nothing, so after
   a power cut a half-finished edit keeps every logger down. A fallback could run one that was taken out.
-- **Should the last wrapper stay until its last repair works?** It leaves, so the fallen logger is down
-  until `start`. If it stayed, `stop` would time out and a shutdown would be held up.
-- **Is "never twice at once" needed against these two?** If a logger's `stet-exec` process is killed, a
-  helper that has closed descriptor 3, as Python's subprocesses do, lives on beside the next copy. And
-  if a held lock file is replaced, the old copy may still be ending when the new one starts. Ruling
-  both out would take a control group for each logger, and the right to make them.
 - **Should logs/ be able to link to another disk?** It can't, since the program may write only in FOLDER.
   Making such a link under a running ring fails every restart, until the logger is given up on.
-- **Do other users of the machine have to be kept out?** Anyone who can read FOLDER can lock it, and so
-  hold up restarts and commands. To prevent that, make FOLDER private.
 
 ## Rules that must always hold
 1. While one wrapper survives, every crashed member is noticed.
-2. A logger is never started twice at once.
+2. A logger is never started twice at once, apart from the two ways that README.md names.
 3. A logger that I stopped stays stopped, until I resume it.
 4. A logger's restart allowance is the same whichever neighbor does the restarting.
 5. A logger isn't started until the loggers that it needs are running.
 6. The records show every restart, and every logger that was given up on.
 
 ## Other rules
+- Exit code 0 is a planned end, so that logger isn't restarted. One that exits with 0 when its device
+  goes away needs a script around it that exits with 1.
+- A live wrapper restarts its own logger. A neighbor steps in when the wrapper itself dies.
+- Only what has fallen is restarted. A dependent that is still running is left alone.
+- SIGTERM to a wrapper ends its logger until the next `start` or `resume`. Only `stop` outlasts `start`.
+- A logger that's left out of an accepted ring.json loses its record, and its stop with it. If it's
+  listed again, it starts as a new one.
+- Keeping other users out is left to FOLDER's permissions. Anyone who can read it can lock it, and so
+  hold up restarts and commands.
 - A wrapper looks at its neighbor's lock every 100 ms, and at every lock every 10 s, in case another
   wrapper is frozen. A logger that hangs without exiting isn't noticed.
 - A wrapper that leaves looks at every lock first, and repairs what has fallen. If that repair fails,
-  it says so in its log and leaves anyway, so that `stop` and a shutdown aren't held up.
+  it says so in its log and leaves anyway, so that `stop` and a shutdown aren't held up. If it was the
+  last one, what had fallen stays down until `start`.
 - A wrapper's death counts as a crash of its logger, which gets SIGTERM and then SIGKILL. It costs no
   allowance if the logger was still waiting to start. A logger that can't be run has crashed too.
 - A run is steady once it has been seen to last both `steady_seconds` and `ready_seconds`. A refill that
@@ -54,7 +45,7 @@
   the wrapper is held up.
 - A name of more than 243 characters passes `check`, but is too long for its files, so `start` fails.
 - `start` and `resume` return once the wrappers are up. They refuse a ring.json that has a mistake, or
-  that leaves out a logger that's still in the ring. A logger that's left out loses its record.
+  that leaves out a logger that's still in the ring.
 - A changed command is used at the logger's next start, and nothing is restarted for it. A changed
   `stop_seconds` applies at once, but the one that it was started with still times what it leaves
   behind, and its end if its wrapper dies.
@@ -74,5 +65,4 @@
   the missing file. To mend that, `stop` it, which is recorded though it fails, and `resume` it.
 - Before `start` or `resume` makes a removed lock file again, it waits that logger's `stop_seconds` and
   10 s more, since nothing else shows that it has ended.
-- A wrapper whose lock file is replaced by another, as by a reinstall, ends its logger and leaves. If
-  the logger's lock file was replaced too, a new copy may start while the old one is still ending.
+- A wrapper whose lock file is replaced by another, as by a reinstall, ends its logger and leaves.

@@ -64,6 +64,18 @@ to logs/NAME.log, and its wrapper's complaints to logs/NAME.wrapper.log. They ke
 them by copying and truncating. Rotate history.log by renaming it, and leave locks/ and records.json
 alone. NOTES.md has the finer rules.
 
+## Two ways to get a second copy
+logring uses no control groups, so it knows that a logger is gone only by its lock.
+
+- **A logger's `stet-exec` process is killed, and a helper has closed descriptor 3.** That process is
+  the logger's parent, and ends whatever the logger has started. Descriptor 3 is the lock. Without
+  either, the helper lives on beside the next copy. To avoid it, never kill `stet-exec`: use `stop`, or
+  signal the logger or its wrapper. And have helpers keep descriptor 3, which Python's `subprocess`
+  closes unless it's given `pass_fds=[3]`.
+- **Lock files are replaced while they're held,** as by a reinstall or a restore from a backup. The
+  old wrapper ends its logger, but a new copy may start before that one has ended. To avoid it, run
+  `stop FOLDER --all`, and see it succeed, before you replace FOLDER or anything in locks/.
+
 ## What's proved
 The proofs are about one process at a time, and the calls that it makes. A *turn* is a process's spell
 with the lock on the records. That locks keep other processes out, and that a wrapper goes on getting
@@ -81,7 +93,7 @@ time to run, is taken on trust from Linux.
 - **Never twice at once.** A logger is started only after an exclusive lock in its name has been
   taken. It's handed that lock, and is started so that it ends if its wrapper dies. That the lock
   then lasts as long as the logger does, that each name has its own lock files, and what happens if
-  one is removed, are only tested. NOTES.md has two ways in which a second copy can still start.
+  one is removed, are only tested. The two ways above can still start a second copy.
 - **Stopped stays stopped.** If `stop` succeeds, it has saved every logger that it was asked to as
   stopped. Only `resume` changes that state, and only for the loggers that it's given. An edited
   plan keeps it, as long as it lists that logger, and records that can't be read are never taken for
