@@ -594,6 +594,89 @@ test "status goes by the locks, and says what a logger is waiting for" {
   })
 }
 
+test "after a power cut, start uses the saved settings if ring.json is cut short or missing" {
+  is_removed = each(false, true)
+  with_plant(() => {
+    start_plant()
+    kill_logger("dryer")
+    wait(3s)
+    succeeds_quietly("stop plant silo")
+    write_file("plant/ring.json", `{"loggers": [`)
+    if is_removed { remove_file("plant/ring.json") }
+    power_loss()
+
+    mistake = if is_removed {
+      `"plant/ring.json": no such file or folder`
+    } else {
+      "plant/ring.json: must be JSON, but ends too soon"
+    }
+
+    expect run_command("start plant") == CommandResult {
+      exit_code: 3,
+      stdout: "silo stays stopped\n",
+      stderr: "logring: {mistake}\nlogring: used the saved settings in place of ring.json\n",
+    }
+
+    wait(3s)
+    expect launches()[4..] == ["bus", "dryer"]
+    expect run_command("resume plant silo")
+      == CommandResult { exit_code: 1, stderr: "logring: {mistake}\n" }
+    status_is(0, [
+      "bus running # # dryer 0 of 5 used 0",
+      "dryer running # # bus 1 of 2 used 1 last crash: SIGKILL",
+      "silo stopped - - - 0 of 2 used 0",
+    ])
+  })
+}
+
+// This leaves out silo, changes bus's command and adds mill.
+const plant_without_silo = """
+  \{"loggers": [
+    \{"name": "dryer", "command": ["log-dryer"], "needs": ["bus"], "restarts": 2},
+    \{"name": "bus", "command": ["log-new-bus"]},
+    \{"name": "mill", "command": ["log-mill"]}
+  ]}
+  """
+
+test "no part of an edit that leaves out a running logger is taken until that one is stopped" {
+  with_plant(() => {
+    Exec.register("log-mill", Script { steps: [:sleep(1000h)] })
+    start_plant()
+    write_file("plant/ring.json", plant_without_silo)
+    expect run_command("check plant") == CommandResult {
+      exit_code: 1,
+      stderr: "logring: stop silo before you take it out of ring.json\n",
+    }
+
+    power_loss()
+    expect run_command("start plant").exit_code == 3
+    wait(3s)
+    expect launches()[3..].sorted() == ["bus", "dryer", "silo"]
+    expect read_file("plant/locks/mill.wrapper") is none
+
+    succeeds_quietly("stop plant silo")
+    expect run_command("check plant") == CommandResult { stdout: "bus\ndryer\nmill\n" }
+    start_plant()
+    status_is(0, [
+      "bus running # # dryer 0 of 5 used 0",
+      "dryer running # # mill 0 of 2 used 0",
+      "mill running # # bus 0 of 5 used 0",
+    ])
+  })
+}
+
+test "with no saved loggers to fall back on, a refused ring.json starts nothing" {
+  records = each("", `{"members": [], "history_size": 0}`, `{"members": [`)
+  with_plant(() => {
+    write_file("plant/ring.json", `{"loggers": [`)
+    if not records.is_empty() { write_file("plant/records.json", records) }
+    start = run_command("start plant")
+    expect start.exit_code == 1 and not start.stderr.contains("saved settings")
+    wait(3s)
+    expect Exec.calls.is_empty()
+  })
+}
+
 test "status shows a logger as down though a full disk keeps its crash off the records" {
   with_plant(() => {
     Exec.register_once("log-dryer", Script { steps: [:sleep(800ms)], code: 1 })
