@@ -1,5 +1,6 @@
 // These tests run the real main on a simulated machine.
 import exec { Script }
+import file_details
 import io
 import tasks
 import unix
@@ -50,6 +51,10 @@ fn signal_wrapper(name: Str, kind: unix.SignalKind) {
 fn freeze_wrapper(name: Str) { process_with_pid(wrapper_of(name)).signal(:stop) }
 
 fn thaw_wrapper(name: Str) { process_with_pid(wrapper_of(name)).signal(:cont) }
+
+fn on_the_machine(work: fn() fails io.Error) {
+  main_host().run_function(() => work() catch e { panic("{e}") })
+}
 
 // Keeps every wrapper and command from taking a turn while `work` runs.
 fn while_the_records_are_busy(work: fn()) {
@@ -1010,6 +1015,20 @@ type Happening =
   | resume(Device)
   | start
   | power_cut
+  | botched_start(Flaw, after_a_power_cut: Bool)
+
+type Flaw =
+  | cut_short(size: u8)
+  | removed
+  | denied
+  | a_folder
+  | a_pipe
+  | a_link_that_leads_out
+  | misspelled_setting
+  | repeated_name
+  | unknown_need
+  | circular_needs
+  | silo_left_out
 
 type Season = List<Happening> where it.size <= 12
 
@@ -1040,6 +1059,65 @@ fn kill_wrappers(edit model: [Modeled], devices: [Device]) {
   }
 }
 
+// Any part of this edit that was taken would show in the starts or in the allowances.
+fn spoil_plan(flaw: Flaw) {
+  edited = plant.replace("log-", "log-new-").replace(`"restarts": 2`, `"restarts": 9`)
+  write_file("plant/ring.json", match flaw {
+    :cut_short(size) => edited[..size % edited.size]
+    :misspelled_setting => edited.replace("needs", "need")
+    :repeated_name => edited.replace(`"silo"`, `"bus"`)
+    :unknown_need => edited.replace(`["bus"]`, `["mill"]`)
+    :circular_needs => edited.replace(`["bus"]`, `["dryer"]`)
+    :silo_left_out => edited.replace(`"silo"`, `"mill"`)
+    :removed | :denied | :a_folder | :a_pipe | :a_link_that_leads_out => edited
+  })
+
+  write_file("elsewhere/ring.json", edited)
+  if flaw is :removed | :a_folder | :a_pipe | :a_link_that_leads_out {
+    remove_file("plant/ring.json")
+  }
+
+  on_the_machine(() => match flaw {
+    :denied => file_details.chmod("plant/ring.json", 0)
+    :a_folder => io.make_folders("plant/ring.json")
+    :a_pipe => file_details.make_pipe("plant/ring.json", 0o644)
+    :a_link_that_leads_out => file_details.make_symlink("../elsewhere/ring.json", "plant/ring.json")
+    else => {}
+  })
+}
+
+// `check` and `resume` refuse the file, and `start` does as it would have without the edit.
+fn botch_a_start(edit model: [Modeled], flaw: Flaw, after_a_power_cut: Bool) {
+  if flaw is :silo_left_out and not model[Int(Device.silo)].has_wrapper() { return }
+  spoil_plan(flaw)
+  if after_a_power_cut { cut_the_power(edit model) }
+
+  files = main_host().edit_disk(disk => disk.files)
+  for command in ["check plant", "resume plant --all"] {
+    expect run_command(command).exit_code == 1
+  }
+
+  expect main_host().edit_disk(disk => disk.files) == files
+
+  start(edit model, exit_code: 3)
+  on_the_machine(() => io.remove("plant/ring.json"))
+  write_file("plant/ring.json", plant)
+}
+
+fn start(edit model: [Modeled], exit_code: Int) {
+  expect run_command("start plant").exit_code == exit_code
+  for edit logger in model {
+    if logger.fate is :exited { logger.fate = :waiting }
+  }
+}
+
+fn cut_the_power(edit model: [Modeled]) {
+  power_loss()
+  for edit logger in model {
+    if logger.fate is :running { logger.fate = :waiting }
+  }
+}
+
 // Does it to both the plant and the model.
 fn play(edit model: [Modeled], happening: Happening) {
   match happening {
@@ -1063,20 +1141,12 @@ fn play(edit model: [Modeled], happening: Happening) {
       edit logger = model[Int(device)]
       if not logger.has_wrapper() { logger = Modeled { ..logger, fate: :waiting, used: 0 } }
     }
-    :start => {
-      expect run_command("start plant").exit_code == 0
-      for edit logger in model {
-        if logger.fate is :exited { logger.fate = :waiting }
-      }
-    }
+    :start => start(edit model, exit_code: 0)
     :power_cut => {
-      power_loss()
-      for edit logger in model {
-        if logger.fate is :running { logger.fate = :waiting }
-      }
-
-      play(edit model, :start)
+      cut_the_power(edit model)
+      start(edit model, exit_code: 0)
     }
+    :botched_start(flaw, after_a_power_cut) => botch_a_start(edit model, flaw, after_a_power_cut)
   }
 }
 
@@ -1135,5 +1205,31 @@ test "one allowance lasts through every kind of crash, a planned exit and a powe
     :start,
     :resume(:silo),
     :kill_logger(:silo),
+  ])
+}
+
+test "no flaw in ring.json keeps the ring down, lifts a stop or changes an allowance" {
+  set_time_limit(120s)
+  flaw = each(
+    Flaw.cut_short(0),
+    Flaw.cut_short(150),
+    Flaw.removed,
+    Flaw.denied,
+    Flaw.a_folder,
+    Flaw.a_pipe,
+    Flaw.a_link_that_leads_out,
+    Flaw.misspelled_setting,
+    Flaw.repeated_name,
+    Flaw.unknown_need,
+    Flaw.circular_needs,
+    Flaw.silo_left_out,
+  )
+
+  agrees_with_the_model([
+    :kill_logger(:silo),
+    :stop(:dryer),
+    :end_wrapper(:bus),
+    :botched_start(flaw, false),
+    :botched_start(flaw, true),
   ])
 }
