@@ -1,8 +1,6 @@
 # Notes
 
 ## Open questions
-- **Should `start` fall back on the saved settings if ring.json is refused?** It starts nothing, so after
-  a power cut a half-finished edit keeps every logger down. A fallback could run one that was taken out.
 - **Should logs/ be able to link to another disk?** It can't, since the program may write only in FOLDER.
   Making such a link under a running ring fails every restart, until the logger is given up on.
 
@@ -13,6 +11,8 @@
 4. A logger's restart allowance is the same whichever neighbor does the restarting.
 5. A logger isn't started until the loggers that it needs are running.
 6. The records show every restart, and every logger that was given up on.
+7. A mistake in ring.json never keeps `start` from bringing back the saved ring, and never lifts a stop
+   or changes an allowance.
 
 ## Other rules
 - Exit code 0 is a planned end, so that logger isn't restarted. One that exits with 0 when its device
@@ -44,8 +44,11 @@
   wasn't on record yet. One that comes up to 200 ms before the end may do so too, or longer before if
   the wrapper is held up.
 - A name of more than 243 characters passes `check`, but is too long for its files, so `start` fails.
-- `start` and `resume` return once the wrappers are up. They refuse a ring.json that has a mistake, or
-  that leaves out a logger that's still in the ring.
+- `start` and `resume` return once the wrappers are up.
+- ring.json is refused if it isn't a regular file that can be read, has a mistake, or leaves out a
+  logger that's still in the ring. One that's stopped, exited or given up on may be left out.
+- `check` reads the records too, so it fails if they're damaged, as `start` and `resume` do.
+- A `start` that uses the saved settings and then fails exits with 1, and reports both.
 - A changed command is used at the logger's next start, and nothing is restarted for it. A changed
   `stop_seconds` applies at once, but the one that it was started with still times what it leaves
   behind, and its end if its wrapper dies.

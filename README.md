@@ -35,8 +35,8 @@ silo    given-up  -     -        -        1 of 1 used  1         last crash: exi
 
 | Command | What it does |
 |-|-|
-| `check FOLDER` | Checks ring.json, and prints the order that loggers start in. |
-| `start FOLDER` | Starts every logger that wasn't stopped or given up on. Run it at boot. It's safe to repeat. |
+| `check FOLDER` | Checks that `resume` would accept ring.json, and prints the order that loggers start in. |
+| `start FOLDER` | Starts every logger that wasn't stopped or given up on. Run it at boot. It's safe to repeat. Exits with 3 if it had to use the saved settings. |
 | `stop FOLDER NAME...` | Stops those loggers, or with `--all` every one, and waits until they've ended. |
 | `resume FOLDER NAME...` | Brings back those that were stopped, exited or given up on, with a full allowance. It takes `--all` too. |
 | `status FOLDER` | Prints the table above. Exits with 3 if a logger is down, waiting or given up on. |
@@ -45,7 +45,12 @@ silo    given-up  -     -        -        1 of 1 used  1         last crash: exi
 A failure exits with 1, and a wrong command line with 2.
 
 ## Settings
-An edit to ring.json is taken up by the next `start` or `resume`.
+An edit to ring.json is taken up by the next `start` or `resume`. Stop a logger before you take it out.
+
+If ring.json is missing, unreadable or refused, `start` takes no part of the edit, and brings back the
+ring with the settings that it last saved. It says so on standard error, with what's wrong, and exits
+with 3. If no loggers are saved, or the records are damaged, it starts nothing and exits with 1.
+`resume` refuses such a file, and changes nothing.
 
 | Field | Default | Meaning |
 |-|-|-|

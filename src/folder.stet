@@ -1,4 +1,5 @@
 // The folder that a ring lives in.
+import file_details
 import io
 import ./plan { Logger }
 import ./problem
@@ -7,7 +8,7 @@ pub data Folder { top: Path }
 
 pub fn Folder.read_plan(self) -> List<Logger> {
   path: Path = "{@top}/ring.json"
-  source = io.read(path)
+  source = file_details.open_regular_file(path).read_all()  // A pipe could keep it waiting.
   plan.parse(source) catch e { fail problem.of("{path}: {e}") }
 }
 

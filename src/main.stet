@@ -110,8 +110,8 @@ fn perform(action: Action) -> u8 {
   }
 
   match action {
-    :check(top) => for logger in folder_at(top).read_plan() { Console.print(logger.name) }
-    :start(top) => operator.start(folder_at(top))
+    :check(top) => operator.check(folder_at(top))
+    :start(top) => if not operator.start(folder_at(top)) { return trouble_code }
     :stop(top, names, scope) => operator.stop(folder_at(top), select(names, scope))
     :resume(top, names, scope) => operator.resume(folder_at(top), select(names, scope))
     :status(top) => if not status.print(folder_at(top)) { return trouble_code }

@@ -508,7 +508,7 @@ test "an edit to ring.json does nothing until start or resume" {
     signal_wrapper("silo", :kill)
     wait(2s)
     expect launches_of("silo") == 2
-    expect run_command("start plant").exit_code == 1
+    expect run_command("start plant").exit_code == 3
     succeeds_quietly("stop plant --all")
   })
 }
@@ -650,7 +650,7 @@ test "no part of an edit that leaves out a running logger is taken until that on
     write_file("plant/ring.json", plant_without_silo)
     expect run_command("check plant") == CommandResult {
       exit_code: 1,
-      stderr: "logring: stop silo before you take it out of ring.json\n",
+      stderr: "logring: \"stop silo before you take it out of ring.json\"\n",
     }
 
     power_loss()
@@ -667,6 +667,17 @@ test "no part of an edit that leaves out a running logger is taken until that on
       "dryer running # # mill 0 of 2 used 0",
       "mill running # # bus 0 of 5 used 0",
     ])
+  })
+}
+
+test "a start that falls back and then fails exits with 1, and reports both" {
+  with_plant(() => {
+    start_plant()
+    write_file("plant/ring.json", "")
+    remove_file("plant/locks/silo.wrapper")
+    start = run_command("start plant")
+    expect start.exit_code == 1
+    expect start.stderr.contains("must be JSON") and start.stderr.contains("can't repair silo")
   })
 }
 
@@ -1077,8 +1088,11 @@ fn spoil_plan(flaw: Flaw) {
     remove_file("plant/ring.json")
   }
 
+  if flaw is :denied {
+    main_host().edit_disk(disk => disk.denied.push("plant/ring.json"))
+  }
+
   on_the_machine(() => match flaw {
-    :denied => file_details.chmod("plant/ring.json", 0)
     :a_folder => io.make_folders("plant/ring.json")
     :a_pipe => file_details.make_pipe("plant/ring.json", 0o644)
     :a_link_that_leads_out => file_details.make_symlink("../elsewhere/ring.json", "plant/ring.json")
@@ -1100,6 +1114,7 @@ fn botch_a_start(edit model: [Modeled], flaw: Flaw, after_a_power_cut: Bool) {
   expect main_host().edit_disk(disk => disk.files) == files
 
   start(edit model, exit_code: 3)
+  main_host().edit_disk(disk => disk.denied.clear())
   on_the_machine(() => io.remove("plant/ring.json"))
   write_file("plant/ring.json", plant)
 }

@@ -1,9 +1,10 @@
-// The commands that change a ring.
+// The commands that change a ring, and the check that `start` and `resume` would take ring.json.
+import system
 import tasks
 import ./folder { Folder }
 import ./locks
 import ./member { Member }
-import ./plan { Name }
+import ./plan { Logger, Name }
 import ./problem
 import ./records { Turn, View }
 import ./repair { Repairer }
@@ -34,26 +35,72 @@ spec fn Selection.is_stopped_in(self, members: [Member]) -> Bool {
   }
 }
 
-pub fn start(folder: Folder) {
+pub fn check(folder: Folder) {
+  var view = View()
+  view.refresh(folder)
+  for logger in accepted_plan(folder, view.members) { Console.print(logger.name) }
+}
+
+// Returns false if it used the saved settings in place of ring.json.
+pub fn start(folder: Folder) -> Bool {
   claim before Turn.record(turn, at, event) {
     event is :start | :outage or repair.is_charge_for_a_fall(turn.members, at, event)
   }
 
-  var turn = begin_with_plan(folder)
+  // If the records list loggers, it goes on to start them, whatever is wrong with ring.json.
+  claim after Turn.begin returned turn { turn.members.is_empty() or start_all called }
+
+  // It takes all of an edit or none of it, and says which.
+  claim before start_all(_, turn, loggers, _) {
+    accepted_plan returned loggers
+      or (accepted_plan failed _ and loggers == turn.members.map(member => member.logger))
+  }
+
+  claim if succeeds { result == (accepted_plan returned _) }
+
+  outlasted = outlast_removed_locks(folder)
+  turn = Turn.begin(folder, actor, forever)
+  var refusal: Text? = none
+  loggers = accepted_plan(folder, turn.members) catch e {
+    if turn.members.is_empty() { fail e }
+    refusal = "{e}"
+    turn.members.map(member => member.logger)
+  }
+
+  // Nothing is printed until the turn has ended, or a paused terminal would hold up the whole ring.
+  members = start_all(folder, turn, loggers, outlasted) catch e {
+    if refusal is some(why) { report_refusal(why) }
+    fail e
+  }
+
+  if refusal is some(why) { report_refusal(why) }
+  for member in members {
+    if member.state is :stopped { Console.print("{member.name()} stays stopped") }
+    if member.state is :given_up { Console.print("{member.name()} stays given up") }
+  }
+
+  refusal is none
+}
+
+fn start_all(
+  folder: Folder,
+  take turn: Turn,
+  loggers: [Logger],
+  outlasted: [Name],
+) -> List<Member> {
+  take_up(folder, edit turn, loggers, outlasted)
   for at in 0..turn.members.size {
     turn.record(at, :start)
     summons.send(folder, turn.members[at].name())
   }
 
   bring_up(folder, edit turn)
+  turn.members
+}
 
-  // The turn ends first, or a terminal that's paused would hold up the whole ring.
-  members = copy turn.members
-  _ = take turn
-  for member in members {
-    if member.state is :stopped { Console.print("{member.name()} stays stopped") }
-    if member.state is :given_up { Console.print("{member.name()} stays given up") }
-  }
+fn report_refusal(why: Str) {
+  Log.line("logring: {system.unquoted_line(why)}")
+  Log.line("logring: used the saved settings in place of ring.json")
 }
 
 pub fn resume(folder: Folder, selection: Selection) {
@@ -64,7 +111,9 @@ pub fn resume(folder: Folder, selection: Selection) {
       or (event is :resume and at < turn.members.size and selection.covers(turn.members[at]))
   }
 
-  var turn = begin_with_plan(folder)
+  outlasted = outlast_removed_locks(folder)
+  var turn = Turn.begin(folder, actor, forever)
+  take_up(folder, edit turn, accepted_plan(folder, turn.members), outlasted)
   positions = selection.positions_in(turn.members)
   for at in positions {
     invariant every each in positions {
@@ -157,11 +206,22 @@ fn Selection.positions_in(self, members: [Member]) -> List<Size> {
   }
 }
 
-// Wrappers never read ring.json. They use the records' copy, so they all go by the same settings.
-fn begin_with_plan(folder: Folder) -> Turn {
-  outlasted = outlast_removed_locks(folder)
-  var turn = Turn.begin(folder, actor, forever)
+// Returns the loggers in ring.json, and fails if these members can't take that file up.
+fn accepted_plan(folder: Folder, members: [Member]) -> List<Logger> {
+  claim never uses files except [files.read]
+  claim if succeeds {
+    every member in members {
+      not member.state.is_in_ring() or any logger in result { logger.name == member.logger.name }
+    }
+  }
+
   loggers = folder.read_plan()
+  _ = ring.adopt(members, loggers)
+  loggers
+}
+
+// Wrappers never read ring.json. They use the records' copy, so they all go by the same settings.
+fn take_up(folder: Folder, edit turn: Turn, loggers: [Logger], outlasted: [Name]) {
   for logger in loggers {
     needs_locks = match ring.position_of(turn.members, logger.name) {
       some(at) => outlasted.has(logger.name) and not turn.members[at].state.is_in_ring()
@@ -173,7 +233,6 @@ fn begin_with_plan(folder: Folder) -> Turn {
 
   record_any_outage(folder, edit turn)
   turn.adopt(loggers)
-  turn
 }
 
 // A logger that has left the ring may still be ending. If one of its lock files was removed,
