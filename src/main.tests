@@ -361,6 +361,22 @@ test "a planned end that follows a start isn't undone by it" {
   })
 }
 
+test "SIGTERM stands though it comes as soon as start has returned" {
+  with_plant(() => {
+    start_plant()
+    succeeds_quietly("start plant")
+    for device in Device.all { signal_wrapper(device.name, :term) }
+    wait(4s)
+    status_is(0, [
+      "bus exited - - - 0 of 5 used 0",
+      "dryer exited - - - 0 of 2 used 0",
+      "silo exited - - - 0 of 2 used 0",
+    ])
+    expect launches().size == 3
+    expect Device.all.all(device => process_with_pid(wrapper_of(device.name)).exit_code() == 0)
+  })
+}
+
 test "a power cut spends no allowance" {
   with_plant(() => {
     start_plant()
