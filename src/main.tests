@@ -377,6 +377,113 @@ test "SIGTERM stands though it comes as soon as start has returned" {
   })
 }
 
+table Call   | words: Str {
+  start      | "start plant"
+  resume     | "resume plant silo"
+  resume_all | "resume plant --all"
+}
+
+type Millis = Int where 0 <= it <= 400
+type Move = call(Call) | sigterm
+type Moves = List<(Millis, Move)> where 1 <= it.size <= 5
+
+// What silo is doing when the moves begin.
+type Situation = running | slow_to_stop | waiting | beside_a_broken_member
+
+fn state_of(name: Str) -> Text {
+  rows = run_command("status plant").stdout.lines().map(row => row.words().map(word => Text(word)))
+  row = rows.first_where(row => row[0] == name) else panic("it isn't listed")
+  row[1]
+}
+
+test "of any commands and SIGTERMs, however close together, the last one stands" (
+  situation: Situation,
+  moves: Moves,
+) {
+  set_time_limit(120s)
+  with_plant(() => {
+    if situation is :slow_to_stop {
+      Exec.register("log-silo", Script { steps: [:sleep(1000h)], ignores_signals: true })
+    }
+
+    start_with_stop_seconds(1)
+    if situation is :waiting { kill_logger("silo") }
+
+    // Then each command fails, but still does what it can for silo.
+    is_broken = situation is :beside_a_broken_member
+    if is_broken { remove_file("plant/locks/dryer.wrapper") }
+
+    var state = "running"
+    for (pause, move) in moves {
+      wait(Duration.from_ms(pause))
+      if move is :call(call) {
+        expect run_command(call.words).exit_code == if is_broken { 1 } else { 0 }
+        state = "running"
+      } else {
+        wrapper = process_with_pid(wrapper_of("silo"))
+        if wrapper.exit_code() is none { wrapper.signal(:term) }
+        state = "exited"
+      }
+    }
+
+    wait(6s)
+    saved = read_file("plant/records.json")?.cut_text("log-silo").1 else panic("it has no record")
+    expect saved.contains(state)
+    expect history_with("crashed").all(line => situation is :waiting and line.contains("SIGKILL"))
+  })
+}
+
+test "an exit with 0 is undone by a command that follows it, and stands after one" {
+  set_time_limit(120s)
+  call = each(Call.all)
+
+  // These reach each part of a wrapper's 100 ms round.
+  call_at = each(2010ms, 2050ms, 2090ms)
+  length = call_at + Duration.from_ms(each(-150, -5, 5, 20, 60, 110))
+  with_plant(() => {
+    Exec.register_once("log-silo", Script { steps: [:sleep(length)] })
+    _ = start_command("start plant")
+    while launches_of("silo") == 0 { wait(1ms) }
+    end = Clock.monotonic() + length  // That's right to within 2 ms.
+
+    wait(call_at)
+    began = Clock.monotonic()
+    succeeds_quietly(call.words)
+    returned = Clock.monotonic()
+    expect returned - began < 200ms
+
+    wait(2s)
+    if end + 2ms < began {
+      expect launches_of("silo") == 2 and state_of("silo") == "running"
+    }
+
+    if end - 2ms > returned {
+      expect launches_of("silo") == 1 and state_of("silo") == "exited"
+    }
+  })
+}
+
+test "a command that comes between a crash and its restart doesn't undo the next run's exit" {
+  pause = each(0ms, 500ms)
+  with_plant(() => {
+    start_plant()
+    Exec.register_once("log-silo", Script { code: 0 })
+    kill_logger("silo")
+    wait(pause)
+    start_plant()
+    expect launches_of("silo") == 2 and state_of("silo") == "exited"
+  })
+}
+
+test "frozen wrappers hold a command up for a few seconds in all" {
+  call = each(Call.all)
+  with_plant(() => {
+    start_plant()
+    for device in Device.all { freeze_wrapper(device.name) }
+    expect start_command(call.words).wait_for_exit(3500ms) == 0
+  })
+}
+
 test "a power cut spends no allowance" {
   with_plant(() => {
     start_plant()
