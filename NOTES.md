@@ -13,6 +13,7 @@
 6. The records show every restart, and every logger that was given up on.
 7. A mistake in ring.json never keeps `start` from bringing back the saved ring, and never lifts a stop
    or changes an allowance.
+8. A planned end after a command has returned stands, unless its wrapper was held up.
 
 ## Other rules
 - Exit code 0 is a planned end, so that logger isn't restarted. One that exits with 0 when its device
@@ -40,11 +41,9 @@
   restart, which `status` says.
 - A logger waits for as long as one of its `needs` is stopped, exited or given up on. Only its own
   `needs` count, and not theirs. `stop` doesn't stop dependents, and ends all that it names at once.
-- A `start` or `resume` that follows SIGTERM or an exit with 0 brings the logger back, even if that end
-  wasn't on record yet. One that comes up to 200 ms before the end may do so too, or longer before if
-  the wrapper is held up.
 - A name of more than 243 characters passes `check`, but is too long for its files, so `start` fails.
-- `start` and `resume` return once the wrappers are up.
+- `start` and `resume` return once the wrappers are up and have answered, even if they then report a
+  failure. A wrapper of an earlier release doesn't answer, so it costs them the whole 3 s.
 - ring.json is refused if it isn't a regular file that can be read, has a mistake, or leaves out a
   logger that's still in the ring. One that's stopped, exited or given up on may be left out.
 - `check` reads the records too, so it fails if they're damaged, as `start` and `resume` do.

@@ -51,10 +51,11 @@ claim never uses Exec.spawn except [Run.start, Repairer.start_wrapper]
 
 // Only these change a member, and each has a claim about which events it may record.
 claim never uses Turn.record except [operator.start, operator.resume, operator.stop, wrapper.serve]
-claim never uses summons.send except [operator.start, operator.resume]
+claim never uses summons.send except [operator.bring_up]
+claim never uses operator.bring_up except [operator.start, operator.resume]
 
 // Only a turn replaces the records.
-claim never uses io.save except [Turn.save, summons.send]
+claim never uses io.save except [Turn.save, summons.send, summons.answer]
 
 // No other code changes a file, so none can remove the records or a lock. A spawn opens a log.
 claim never uses files except [
@@ -63,6 +64,7 @@ claim never uses files except [
   io.File.lock,
   Turn.save,
   summons.send,
+  summons.answer,
   locks.create,
   locks.acquire,
   locks.sign,

@@ -89,13 +89,8 @@ fn start_all(
   outlasted: [Name],
 ) -> List<Member> {
   take_up(folder, edit turn, loggers, outlasted)
-  for at in 0..turn.members.size {
-    turn.record(at, :start)
-    summons.send(folder, turn.members[at].name())
-  }
-
-  bring_up(folder, edit turn)
-  turn.members
+  for at in 0..turn.members.size { turn.record(at, :start) }
+  bring_up(folder, turn, loggers.map(logger => logger.name))
 }
 
 fn report_refusal(why: Str) {
@@ -121,10 +116,10 @@ pub fn resume(folder: Folder, selection: Selection) {
     }
 
     turn.record(at, :resume)
-    summons.send(folder, turn.members[at].name())
   }
 
-  bring_up(folder, edit turn)
+  names = positions.map(at => turn.members[at].logger.name)
+  _ = bring_up(folder, turn, names)
 }
 
 // Returns once the loggers have ended. Their wrappers see the stop in the records, and end them.
@@ -270,8 +265,24 @@ fn record_any_outage(folder: Folder, edit turn: Turn) {
   for at in 0..turn.members.size { turn.record(at, :outage) }
 }
 
-fn bring_up(folder: Folder, edit turn: Turn) {
+// Ends the turn, and returns the members as it left them. `names` are those that were asked for.
+fn bring_up(folder: Folder, take turn: Turn, names: [Name]) -> List<Member> {
+  // Even a command that fails waits, so that its summonses can't undo an end that follows it.
+  claim after summons.send returned _ { summons.wait_for_answers(folder, names) called }
+
+  members = summon_and_repair(folder, turn, names) catch e {
+    summons.wait_for_answers(folder, names)
+    fail e
+  }
+
+  summons.wait_for_answers(folder, names)
+  members
+}
+
+fn summon_and_repair(folder: Folder, take turn: Turn, names: [Name]) -> List<Member> {
+  for name in names { summons.send(folder, name) }
   turn.save()
   var repairer = Repairer()
   repairer.repair_ring(folder, edit turn)
+  turn.members
 }

@@ -32,7 +32,8 @@ type Wrapper {
   last_seen_age: Duration? = none,
   idle_since: MonotonicTime,
   is_told_to_exit: Bool = false,
-  past_summons: Summons?,  // The latest that's known to have come before any planned end.
+  answered: Summons?,
+  is_summoned: Bool = false,  // A summons has been answered since its latest signal or run.
   repairer: Repairer = Repairer(),
   next_patrol: MonotonicTime,
   known_problems: List<Text> = [],  // These have been logged.
@@ -53,15 +54,16 @@ pub fn serve(folder: Folder, name: Str) {
 
   sockets.receive_signals([:term, :int], signals => {
     // Whoever started this wrapper keeps its turn until the lock is taken, so no summons is missed.
-    past_summons = summons.latest(folder, name)
+    answered = summons.latest(folder, name)
     lock = locks.acquire(folder, name, :wrapper)
     locks.sign(lock)
+    if answered is some(latest) { summons.answer(folder, name, latest) }
     now = Clock.monotonic()
     var wrapper = Wrapper {
       folder,
       name,
       lock,
-      past_summons,
+      answered,
       idle_since: now,
       next_patrol: now + patrol_interval,
     }
@@ -69,17 +71,15 @@ pub fn serve(folder: Folder, name: Str) {
     loop {
       invariant wrapper.lock is not none
 
-      was_told_to_exit = wrapper.is_told_to_exit
+      // The summons is read first, so that any signal or exit that came before it is seen before
+      // it's answered. If it can't be read, the next round tries again.
+      unanswered = wrapper.unanswered_summons() catch _ { none }
+      while unanswered is not none and signals.next(wait: 0s) is not none { wrapper.begin_exit() }
+
       pause = wrapper.round()
       if wrapper.lock is none { return }
-
-      // A summons is past only if no signal has come by a time after it was read.
-      seen = if was_told_to_exit { none } else { wrapper.summons_before_any_end() }
-      if signals.next(wait: pause) is not none {
-        wrapper.begin_exit()
-      } else if seen is not none {
-        wrapper.past_summons = seen
-      }
+      if unanswered is some(latest) { wrapper.answer(latest) }
+      if signals.next(wait: pause) is not none { wrapper.begin_exit() }
     }
   })
 }
@@ -178,24 +178,25 @@ fn Wrapper.sees_a_fall(edit self) -> Bool {
   repair.has_fallen(@folder, @view.members[neighbor])
 }
 
-// Returns a new summons, unless the logger may have ended before it came.
-fn Wrapper.summons_before_any_end(self) -> Summons? {
-  latest = summons.latest(@folder, @name) catch _ { return none }  // The next round tries again.
-  if latest == @past_summons { return none }
-  at = try ring.position_of(@view.members, @name)
-  if @view.members[at].state is :waiting or @run?.process() is some(:alive(_, _)) {
-    latest
-  } else {
-    none
-  }
+fn Wrapper.unanswered_summons(self) -> Summons? {
+  latest = summons.latest(@folder, @name)
+  if latest == @answered { none } else { latest }
+}
+
+// A summons undoes an end that has come by now, and no later one.
+fn Wrapper.answer(edit self, latest: Summons) {
+  @is_summoned = @run?.process() is not some(:alive(_, _))
+  @answered = latest
+  summons.answer(@folder, @name, latest)
 }
 
 // The logger is stopped at once, even if the records can't be written.
 fn Wrapper.begin_exit(edit self) {
-  claim @is_told_to_exit
+  claim @is_told_to_exit and not @is_summoned
 
   @stop_logger()
   @is_told_to_exit = true
+  @is_summoned = false
 }
 
 fn Wrapper.stop_logger(edit self) {
@@ -247,8 +248,8 @@ fn Wrapper.next_step(self, members: [Member]) -> Step {
     sight.surroundings = locks.surroundings_of(@folder, members, members[at])
   }
 
-  if members[at].state is :exited and summons.latest(@folder, @name) is some(latest) {
-    sight.is_summoned = @past_summons != latest
+  if members[at].state is :exited {
+    sight.is_summoned = @is_summoned or @unanswered_summons() is not none
   }
 
   duty.next_step(members[at], sight)
@@ -334,6 +335,9 @@ fn Wrapper.launch(edit self, edit turn: Turn) {
     locks.acquire(_, _, :logger) returned _ and Turn.save returned _
   }
 
+  // The command that asked for this run doesn't undo its end.
+  claim Run.start never called or not @is_summoned
+
   at = @own_position(turn)
   lock = locks.acquire(@folder, @name, :logger)
   turn.record(at, :launch)
@@ -341,6 +345,7 @@ fn Wrapper.launch(edit self, edit turn: Turn) {
   // A save that fails may still have been made.
   @last_end = :cannot_start("the records couldn't be saved")
   @last_seen_age = none
+  @is_summoned = false
   turn.save()
   @run = Run.start(@folder, turn.members[at].logger, lock) catch CannotStart { why } {
     return @end_run(:cannot_start(why))
