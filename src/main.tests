@@ -484,6 +484,60 @@ test "frozen wrappers hold a command up for a few seconds in all" {
   })
 }
 
+test "a wrapper that's frozen in its turn makes a command fail within a few seconds" {
+  call = each(Call.all)
+  with_plant(() => {
+    start_plant()
+
+    // The slow disk keeps silo's wrapper in the turn in which it reports the crash.
+    set_disk_fault(:slow(1s))
+    kill_logger("silo")
+    wait(500ms)
+    freeze_wrapper("silo")
+    set_disk_fault(:ok)
+
+    command = start_command(call.words)
+    expect command.wait_for_exit(6s) == 1
+    expect command.stderr().contains("may be frozen")
+
+    thaw_wrapper("silo")
+    succeeds_quietly(call.words)
+  })
+}
+
+fn start_while_the_records_are_busy(work: fn()) -> scenarios.HostProcess {
+  var command: scenarios.HostProcess? = none
+  while_the_records_are_busy(() => {
+    command = start_command("start plant")
+    work()
+  })
+
+  command else panic("it has been started")
+}
+
+test "with no wrapper alive, start waits for the records for as long as it takes" {
+  with_plant(() => {
+    start_plant()
+    power_loss()
+    expect start_while_the_records_are_busy(() => wait(1m)).wait_for_exit(2s) == 0
+  })
+}
+
+test "start waits for as long as the records are being changed" {
+  with_plant(() => {
+    start_plant()
+    command = start_while_the_records_are_busy(
+      () => for _ in 0..5 {
+        wait(3s)
+        saved = read_file("plant/records.json") else panic("there are no records")
+        write_file("plant/records.json", saved + "\n")
+      }
+    )
+
+    expect command.wait_for_exit(2s) == 0
+  })
+}
+
 test "a power cut spends no allowance" {
   with_plant(() => {
     start_plant()
