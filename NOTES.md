@@ -59,7 +59,9 @@
   never counts as running, and one that's hidden from `status` is shown as down.
 - While the records can't be saved, loggers run on, restarts wait, and `stop` fails. That's so on a full
   disk, or if the records are damaged. A process that's frozen while it changes them holds up restarts
-  and commands too, until it's continued or killed. SIGTERM to a wrapper still ends its logger.
+  and `stop` too, until it's continued or killed. SIGTERM to a wrapper still ends its logger.
+- If the records stay locked for 5 s with nothing saved, `start` and `resume` exit with 1 and change
+  nothing, whoever has the lock. But if no wrapper holds its own lock, as at boot, they go on waiting.
 - Removing records.json ends the ring, and forgets the stops and the counts. It's the way to recover
   from damaged records. A save that's under way puts the file back, unless it's removed by
   `flock FOLDER rm FOLDER/records.json`.

@@ -47,7 +47,8 @@ A failure exits with 1, and a wrong command line with 2.
 A *planned end* is SIGTERM to a wrapper, or a logger's exit with 0. `start` and `resume` undo one that
 came before they began. One that comes after they've returned stands until the next of them. One that
 comes during the command, or while that wrapper is frozen or held up, may go either way: a command
-waits 3 s in all for the wrappers to answer, and then returns without them.
+waits 3 s in all for the wrappers to answer, and then returns without them. If a wrapper is frozen
+while it's changing the records, the command can do nothing, and exits with 1 after about 5 s.
 
 ## Settings
 An edit to ring.json is taken up by the next `start` or `resume`. Stop a logger before you take it out.

@@ -1,4 +1,5 @@
 // The commands that change a ring, and the check that `start` and `resume` would take ring.json.
+import io
 import system
 import tasks
 import ./folder { Folder }
@@ -16,6 +17,9 @@ const actor = "the operator"
 
 // How long past a logger's `stop_seconds` to wait for it to be gone.
 const stop_margin = 10s
+
+// How long `start` and `resume` wait for a turn while nothing is being saved.
+const stall_limit = 5s
 
 pub type Selection = all | named(List<Name>)
 
@@ -48,7 +52,7 @@ pub fn start(folder: Folder) -> Bool {
   }
 
   // If the records list loggers, it goes on to start them, whatever is wrong with ring.json.
-  claim after Turn.begin returned turn { turn.members.is_empty() or start_all called }
+  claim after begin_turn returned turn { turn.members.is_empty() or start_all called }
 
   // It takes all of an edit or none of it, and says which.
   claim before start_all(_, turn, loggers, _) {
@@ -59,7 +63,7 @@ pub fn start(folder: Folder) -> Bool {
   claim if succeeds { result == (accepted_plan returned _) }
 
   outlasted = outlast_removed_locks(folder)
-  turn = Turn.begin(folder, actor, forever)
+  turn = begin_turn(folder)
   var refusal: Text? = none
   loggers = accepted_plan(folder, turn.members) catch e {
     if turn.members.is_empty() { fail e }
@@ -107,7 +111,7 @@ pub fn resume(folder: Folder, selection: Selection) {
   }
 
   outlasted = outlast_removed_locks(folder)
-  var turn = Turn.begin(folder, actor, forever)
+  var turn = begin_turn(folder)
   take_up(folder, edit turn, accepted_plan(folder, turn.members), outlasted)
   positions = selection.positions_in(turn.members)
   for at in positions {
@@ -199,6 +203,27 @@ fn Selection.positions_in(self, members: [Member]) -> List<Size> {
       ring.position_of(members, name) else fail problem.of("no logger is named {name}")
     })
   }
+}
+
+// A wrapper that's frozen in its turn keeps it, so this gives up if that may have happened.
+fn begin_turn(folder: Folder) -> Turn {
+  var records = io.stat(folder.records()), deadline = Clock.monotonic() + stall_limit
+  while Clock.monotonic() < deadline {
+    return Turn.begin(folder, actor, 1s) catch io.Error { reason: :busy, .. } {
+      latest = io.stat(folder.records())
+      if latest != records { deadline = Clock.monotonic() + stall_limit }
+      records = latest
+      continue
+    }
+  }
+
+  var view = View()
+  view.refresh(folder)
+  if view.members.any(member => locks.is_held(folder, member.name(), :wrapper)) {
+    fail problem.of("the records have been locked for {stall_limit}, so a wrapper may be frozen")
+  }
+
+  Turn.begin(folder, actor, forever)
 }
 
 // Returns the loggers in ring.json, and fails if these members can't take that file up.
