@@ -563,6 +563,41 @@ test "on a full disk the loggers run on, and a restart waits until it can be rec
   })
 }
 
+fn link_logs_elsewhere() {
+  io.make_folders("elsewhere")
+  io.rename("plant/logs", "elsewhere/logs")
+  file_details.make_symlink("../elsewhere/logs", "plant/logs")
+}
+
+test "a restart waits while logs/ leads out of the folder, and spends nothing more" {
+  is_wrapper_killed = each(false, true)
+  with_plant(() => {
+    start_plant()
+    on_the_machine(() => link_logs_elsewhere())
+    if is_wrapper_killed { signal_wrapper("silo", :kill) } else { kill_logger("silo") }
+    wait(15s)
+    status_is(3, [
+      "bus running # # dryer 0 of 5 used 0",
+      "dryer running # # silo 0 of 2 used 0",
+      "silo waiting - # bus 1 of 2 used 1 its log can't be opened: access is denied",
+    ])
+
+    on_the_machine(() => {
+      io.remove("plant/logs")
+      io.make_folders("plant/logs")
+    })
+
+    wait(2s)
+    cause = if is_wrapper_killed { "its wrapper died" } else { "SIGKILL" }
+    status_is(0, [
+      "bus running # # dryer 0 of 5 used 0",
+      "dryer running # # silo 0 of 2 used 0",
+      "silo running # # bus 1 of 2 used 1 last crash: {cause}",
+    ])
+    expect launches()[3..] == ["silo"]
+  })
+}
+
 test "a stopped logger stays stopped through crashes, starts and a power cut" {
   with_plant(() => {
     start_plant()
