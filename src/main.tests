@@ -598,6 +598,105 @@ test "a restart waits while logs/ leads out of the folder, and spends nothing mo
   })
 }
 
+type Obstacle =
+  | logs_leads_out
+  | logs_leads_nowhere
+  | logs_is_a_file
+  | log_leads_out
+  | log_is_a_folder
+  | log_is_a_pipe
+  | log_is_denied
+
+// Keeps silo's log from being opened while `work` runs.
+fn with_obstacle(obstacle: Obstacle, work: fn()) {
+  log: Path = "plant/logs/silo.log"
+  on_the_machine(() => {
+    io.remove(log)
+    if obstacle is :logs_leads_nowhere | :logs_is_a_file { io.remove_tree("plant/logs") }
+    match obstacle {
+      :logs_leads_out => link_logs_elsewhere()
+      :logs_leads_nowhere => file_details.make_symlink("gone/logs", "plant/logs")
+      :logs_is_a_file => io.save("plant/logs", "")
+      :log_leads_out => file_details.make_symlink("../../silo.log", log)
+      :log_is_a_folder => io.make_folders(log)
+      :log_is_a_pipe => file_details.make_pipe(log, 0o600)
+      :log_is_denied => {}
+    }
+  })
+
+  if obstacle is :log_is_denied { main_host().edit_disk(disk => disk.denied.push("{log}")) }
+  work()
+  main_host().edit_disk(disk => disk.denied.clear())
+  on_the_machine(() => io.remove_tree("plant/logs"))
+}
+
+type Occasion = logger_killed | wrapper_killed | resumed | booted
+
+test "whatever keeps a log from being opened, any start waits for it at no cost" {
+  set_time_limit(120s)
+  obstacle = each(Obstacle.all)
+  occasion = each(Occasion.all)
+  used = if occasion is :logger_killed | :wrapper_killed { 1 } else { 0 }
+  with_plant(() => {
+    start_plant()
+    with_obstacle(obstacle, () => {
+      match occasion {
+        :logger_killed => kill_logger("silo")
+        :wrapper_killed => signal_wrapper("silo", :kill)
+        :resumed => for command in ["stop", "resume"] { succeeds_quietly("{command} plant silo") }
+        :booted => {
+          power_loss()
+          succeeds_quietly("start plant")
+        }
+      }
+
+      wait(3s)
+      history = history_with("")
+      wait(5s)
+      expect history_with("") == history and launches_of("silo") == 1
+
+      status = run_command("status plant")
+      expect status.exit_code == 3
+      expect status.stdout.lines()[3].contains("its log can't be opened")
+    })
+
+    wait(3s)
+    status = run_command("status plant")
+    expect status.exit_code == 0 and not status.stdout.contains("can't be opened")
+    expect status.stdout.lines()[3].contains("{used} of 2 used")
+    expect launches_of("silo") == 2 and history_with("crashed").size == used
+  })
+}
+
+test "a logger's note is about its log while that can't be opened, and then about its needs" {
+  with_plant(() => {
+    start_plant()
+    succeeds_quietly("stop plant bus")
+    kill_logger("dryer")
+    for (is_denied, note) in [(true, "can't be opened: access is denied"), (false, "needs bus")] {
+      main_host().edit_disk(disk => {
+        disk.denied = if is_denied { ["plant/logs/dryer.log"] } else { [] }
+      })
+
+      wait(2s)
+      expect run_command("status plant").stdout.lines()[2].ends_with(note)
+    }
+  })
+}
+
+test "a wrapper's own log doesn't hold up its logger, and is used once it can be" {
+  with_plant(() => {
+    on_the_machine(() => io.make_folders("plant/logs/silo.wrapper.log"))
+    start_plant()
+    expect run_command("status plant").exit_code == 0
+
+    on_the_machine(() => io.remove("plant/logs/silo.wrapper.log"))
+    write_file("plant/records.json", "\{")
+    wait(3s)
+    expect read_file("plant/logs/silo.wrapper.log")?.count("is damaged") == 1
+  })
+}
+
 test "a stopped logger stays stopped through crashes, starts and a power cut" {
   with_plant(() => {
     start_plant()
