@@ -1,8 +1,7 @@
 # Notes
 
 ## Open questions
-- **Should logs/ be able to link to another disk?** It can't, since the program may write only in FOLDER.
-  Making such a link under a running ring fails every restart, until the logger is given up on.
+None.
 
 ## Rules that must always hold
 1. While one wrapper survives, every crashed member is noticed.
@@ -14,6 +13,7 @@
 7. A mistake in ring.json never keeps `start` from bringing back the saved ring, and never lifts a stop
    or changes an allowance.
 8. A planned end after a command has returned stands, unless its wrapper was held up.
+9. A log that can't be opened costs no allowance.
 
 ## Other rules
 - Exit code 0 is a planned end, so that logger isn't restarted. One that exits with 0 when its device
@@ -48,6 +48,11 @@
   logger that's still in the ring. One that's stopped, exited or given up on may be left out.
 - `check` reads the records too, so it fails if they're damaged, as `start` and `resume` do.
 - A `start` that uses the saved settings and then fails exits with 1, and reports both.
+- A log that can't be opened doesn't fail `start` or `resume`, and doesn't affect a running logger. The
+  note about it comes before any other reason for waiting. It's what the wrapper last found, and is
+  missing if the wrapper can't write that in locks/, as on a full disk.
+- A waiting logger's wrapper makes logs/ and the logger's log if they're missing.
+- A wrapper runs without its own log if that can't be opened, and its complaints are lost until it can.
 - A changed command is used at the logger's next start, and nothing is restarted for it. A changed
   `stop_seconds` applies at once, but the one that it was started with still times what it leaves
   behind, and its end if its wrapper dies.

@@ -75,6 +75,9 @@ to logs/NAME.log, and its wrapper's complaints to logs/NAME.wrapper.log. They ke
 them by copying and truncating. Rotate history.log by renaming it, and leave locks/ and records.json
 alone. NOTES.md has the finer rules.
 
+While a logger's log can't be opened, its start waits and costs no allowance, and `status` says why.
+It starts by itself once the log can be opened, if any wrapper is alive.
+
 ## Two ways to get a second copy
 logring uses no control groups, so it knows that a logger is gone only by its lock.
 

@@ -16,6 +16,7 @@ pub type Process =
 pub data Surroundings {
   running_needs: List<Name> = [],
   has_earlier_copy: Bool = false,  // Some process still holds the logger's lock.
+  log_fault: Text? = none,         // Why its log can't be opened.
 }
 
 pub data Sight {
@@ -28,10 +29,11 @@ pub data Sight {
 
 pub type Step = wait | record(Event) | launch | stop_logger | leave
 
-pub type Holdup = earlier_copy | need(Name)
+pub type Holdup = log(Text) | earlier_copy | need(Name)
 
 // Why a waiting logger can't be started yet.
 pub fn holdup(member: Member, surroundings: Surroundings) -> Holdup? {
+  if surroundings.log_fault is some(why) { return :log(why) }
   if surroundings.has_earlier_copy { return :earlier_copy }
   :need(try member.logger.needs.first_where(need => not surroundings.running_needs.has(need)))
 }
@@ -55,14 +57,15 @@ spec fn is_wanted_back(member: Member, sight: Sight) -> Bool {
 
 // `member` is none if the logger has been taken out of the records.
 pub fn next_step(member: Member?, sight: Sight) -> Step {
-  // A logger is started exactly when it's wanted, no copy of it is left, all that it needs is
-  // running, and any pause before a restart is over.
+  // A logger is started exactly when it's wanted, its log can be opened, no copy of it is left, all
+  // that it needs is running, and any pause before a restart is over.
   claim (result is :launch)
     == (member is some(own)
       and own.state is :waiting
       and not sight.is_told_to_exit
       and sight.process is :absent(age, _)
       and (own.restarts_used == 0 or age >= own.logger.pause_seconds)
+      and sight.surroundings.log_fault is none
       and not sight.surroundings.has_earlier_copy
       and own.logger.needs.all(need => sight.surroundings.running_needs.has(need)))
 

@@ -17,6 +17,11 @@ test "a first start waits only for what the logger needs, and for its lock" {
   expect step([], Sight { process: gone, surroundings: blocked }) == :wait
 }
 
+test "a start waits for the logger's log" {
+  no_log = Surroundings { ..bus_is_up, log_fault: "access is denied" }
+  expect step([], Sight { process: gone, surroundings: no_log }) == :wait
+}
+
 test "a restart waits for the pause too" {
   crashed: [Event] = [:launch, :crash(:signal(9))]
   expect step(crashed, Sight { process: :absent(999ms, :signal(9)), surroundings: bus_is_up })

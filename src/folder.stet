@@ -21,9 +21,7 @@ pub fn Folder.turn_lock(self) -> Path { "{@top}/" }
 
 pub fn Folder.locks(self) -> Path { "{@top}/locks" }
 
-// This makes the folder if it's missing, since clearing out logs is a usual way to free up a disk.
-pub fn Folder.make_logs(self) -> Path {
-  logs: Path = "{@top}/logs"
-  io.make_folders(logs, durable: false)
-  logs
-}
+pub fn Folder.logs(self) -> Path { "{@top}/logs" }
+
+// Clearing out logs/ is a usual way to free up a disk, so it's made again whenever it's needed.
+pub fn Folder.make_logs(self) { io.make_folders(@logs(), durable: false) }

@@ -3,6 +3,7 @@ import cli
 import io
 import ./folder { Folder }
 import ./locks
+import ./logs
 import ./operator { Selection }
 import ./plan { Name }
 import ./records { Turn }
@@ -15,7 +16,7 @@ import ./wrapper
 
 // A logger is started only in a turn, and only if its record said `waiting` when that turn began.
 // So a stop that lands before the turn is seen, and one that comes later waits for the turn to end.
-claim before Run.start(_, logger, _) inside wrapper.Wrapper.take_turn {
+claim before Run.start(_, logger, _, _) inside wrapper.Wrapper.take_turn {
   Turn.begin.calls.size == 1
     and any Turn.begin returned turn {
       ring.record_of(turn.members, logger.name) is some(member)
@@ -25,7 +26,7 @@ claim before Run.start(_, logger, _) inside wrapper.Wrapper.take_turn {
 }
 
 // All that it needs were found running in that turn.
-claim before Run.start(_, logger, _) inside wrapper.Wrapper.take_turn {
+claim before Run.start(_, logger, _, _) inside wrapper.Wrapper.take_turn {
   Turn.begin returned _
     and after Turn.begin returned turn {
       every need in logger.needs { locks.was_found_running(turn.members, need) }
@@ -33,14 +34,14 @@ claim before Run.start(_, logger, _) inside wrapper.Wrapper.take_turn {
 }
 
 // It's started with its own lock in hand, and at most once in that turn.
-claim before Run.start(_, logger, lock) inside wrapper.Wrapper.take_turn {
+claim before Run.start(_, logger, lock, _) inside wrapper.Wrapper.take_turn {
   Run.start never called and any locks.acquire(_, name, holder) returned held {
     name == logger.name and holder is :logger and held.handle == lock.handle
   }
 }
 
 // Its start has been saved first.
-claim before Run.start(_, logger, _) inside wrapper.Wrapper.take_turn {
+claim before Run.start(_, logger, _, _) inside wrapper.Wrapper.take_turn {
   any Turn.save(turn) returned _ {
     ring.record_of(turn.members, logger.name) is some(member) and member.state is :starting
   }
@@ -55,7 +56,7 @@ claim never uses summons.send except [operator.bring_up]
 claim never uses operator.bring_up except [operator.start, operator.resume]
 
 // Only a turn replaces the records.
-claim never uses io.save except [Turn.save, summons.send, summons.answer]
+claim never uses io.save except [Turn.save, summons.send, summons.answer, logs.post]
 
 // No other code changes a file, so none can remove the records or a lock. A spawn opens a log.
 claim never uses files except [
@@ -68,7 +69,10 @@ claim never uses files except [
   locks.create,
   locks.acquire,
   locks.sign,
-  Folder.make_logs,
+  logs.open,
+  logs.post,
+  logs.wrapper_output,
+  logs.complain,
   Exec.spawn,
 ]
 

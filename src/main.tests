@@ -622,6 +622,8 @@ fn with_obstacle(obstacle: Obstacle, work: fn()) {
       :log_is_a_pipe => file_details.make_pipe(log, 0o600)
       :log_is_denied => {}
     }
+
+    io.sync_tree("plant")  // A power cut mustn't take the obstacle away.
   })
 
   if obstacle is :log_is_denied { main_host().edit_disk(disk => disk.denied.push("{log}")) }

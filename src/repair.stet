@@ -4,6 +4,7 @@ import io
 import tasks
 import ./folder { Folder }
 import ./locks
+import ./logs
 import ./member { Event, Member }
 import ./problem
 import ./records { Turn }
@@ -99,7 +100,7 @@ fn Repairer.start_wrapper(edit self, folder: Folder, name: Str) {
     argv0: "logring",
     folder: folder.top.any_links(),  // So that it doesn't keep the operator's own folder in use.
     group: :new_session,
-    output: :file("{folder.make_logs()}/{name}.wrapper.log", :append),
+    output: logs.wrapper_output(folder, name),
     error: :same_as_output,
   }
 

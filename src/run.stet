@@ -1,6 +1,7 @@
 // One run of a logger, as a child of its wrapper.
 import exec
 import io
+import net
 import unix
 import ./duty { Process }
 import ./folder { Folder }
@@ -18,7 +19,7 @@ pub type Run {
 
 pub data CannotStart { why: Text }
 
-pub fn Run.start(folder: Folder, logger: Logger, take lock: io.File) -> Run {
+pub fn Run.start(folder: Folder, logger: Logger, take lock: io.File, take log: net.Conn) -> Run {
   claim exec.start.calls.size <= 1
 
   // The logger is given the lock, and it's in a tree that ends if the wrapper dies.
@@ -31,16 +32,21 @@ pub fn Run.start(folder: Folder, logger: Logger, take lock: io.File) -> Run {
       }
   }
 
+  // The log is open already, so a failure here is never a failure to open it.
+  claim before exec.start(_, options) {
+    options.output is :conn(_) and options.error is :same_as_output
+  }
+
+  claim never uses files except [Exec.spawn]
+
   :ok(lock_copy) = Exec.from_file(lock.handle, 0)
     else fail CannotStart { why: "its lock can't be passed on" }
-
-  logs = folder.make_logs() catch e { fail CannotStart { why: e.unquoted() } }
 
   // In a tree, whatever the logger has started ends when it does, and all of it ends if the wrapper
   // dies. The lock stays held until then, even if the logger closes its own copy.
   options = exec.Start {
     folder: folder.top.any_links(),
-    output: :file("{logs}/{logger.name}.log", :append),
+    output: :conn(log.id()),
     error: :same_as_output,
     extra_fds: [lock_copy.id()],
     group: :tree(0s),

@@ -4,6 +4,7 @@ import unicode
 import ./duty
 import ./folder { Folder }
 import ./locks
+import ./logs
 import ./member { Member }
 import ./records
 import ./repair
@@ -78,9 +79,14 @@ fn row_of(folder: Folder, members: [Member], at: Size, fall: Fall?) -> List<Text
 }
 
 fn note_on(folder: Folder, members: [Member], member: Member) -> Text {
-  surroundings = locks.surroundings_of(folder, members, member)
+  var surroundings = locks.surroundings_of(folder, members, member)
+  if member.state is :waiting {
+    surroundings.log_fault = logs.posted_fault(folder, member.name())
+  }
+
   if member.state is :waiting and duty.holdup(member, surroundings) is some(holdup) {
     return match holdup {
+      :log(why) => "its log can't be opened: {why}"
       :earlier_copy => "an earlier copy still holds its lock"
       :need(name) => "needs {name}"
     }

@@ -1,11 +1,11 @@
 // A wrapper holds its own lock, runs its logger, and waits on its neighbor's lock.
 import io
 import sockets
-import system
 import time
 import ./duty { Process, Sight, Step, Surroundings }
 import ./folder { Folder }
 import ./locks
+import ./logs
 import ./member { Cause, Member }
 import ./problem
 import ./records { Turn, View }
@@ -132,7 +132,7 @@ fn Wrapper.round(edit self) -> Duration {
 
   for problem in problems {
     if not @known_problems.has(problem) {
-      Log.line(system.unquoted_line("{time.format_ms(Clock.now())} {problem}"))
+      logs.complain(@folder, @name, "{time.format_ms(Clock.now())} {problem}")
     }
   }
 
@@ -246,6 +246,7 @@ fn Wrapper.next_step(self, members: [Member]) -> Step {
 
   if members[at].state is :waiting {
     sight.surroundings = locks.surroundings_of(@folder, members, members[at])
+    sight.surroundings.log_fault = logs.find_fault(@folder, @name)
   }
 
   if members[at].state is :exited {
@@ -297,6 +298,11 @@ fn Wrapper.take_turn(edit self) {
           and member.state.is_in_ring()))
   }
 
+  // It lets go of its lock only by leaving, with a last repair.
+  claim @lock is not none
+    or old @lock is none
+    or (Wrapper.leave called and Repairer.repair_ring called)
+
   var turn = @begin_turn()
 
   // The step is chosen again, since the records may have changed before the turn began.
@@ -331,15 +337,19 @@ fn Wrapper.launch(edit self, edit turn: Turn) {
   proved require not @is_told_to_exit
 
   // No logger is started without its lock, or before the start is on record.
-  claim before Run.start(_, _, _) {
+  claim before Run.start(_, _, _, _) {
     locks.acquire(_, _, :logger) returned _ and Turn.save returned _
   }
+
+  // Only a started logger can be charged, and it's on record as started only once its log is open.
+  claim before Turn.record(_, _, _) { logs.open(_, old @name) returned _ }
 
   // The command that asked for this run doesn't undo its end.
   claim Run.start never called or not @is_summoned
 
   at = @own_position(turn)
   lock = locks.acquire(@folder, @name, :logger)
+  log = logs.open(@folder, @name)
   turn.record(at, :launch)
 
   // A save that fails may still have been made.
@@ -347,7 +357,7 @@ fn Wrapper.launch(edit self, edit turn: Turn) {
   @last_seen_age = none
   @is_summoned = false
   turn.save()
-  @run = Run.start(@folder, turn.members[at].logger, lock) catch CannotStart { why } {
+  @run = Run.start(@folder, turn.members[at].logger, lock, log) catch CannotStart { why } {
     return @end_run(:cannot_start(why))
   }
 }
