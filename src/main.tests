@@ -101,6 +101,19 @@ test "check prints the order, or says what's wrong" {
   })
 }
 
+test "a name of 244 letters is refused, and the message gives the limit" {
+  with_plant(() => {
+    write_file("plant/ring.json", plant.replace(`"silo"`, "\"{"s".repeat(244)}\""))
+    for command in ["check plant", "start plant"] {
+      refused = run_command(command)
+      expect refused.exit_code == 1 and refused.stderr.contains("243")
+    }
+
+    wait(3s)
+    expect Exec.calls.is_empty()
+  })
+}
+
 test "a logger waits until what it needs has been running for a while" {
   with_plant(() => {
     succeeds_quietly("start plant")
