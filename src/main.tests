@@ -114,6 +114,28 @@ test "a name of 244 letters is refused, and the message gives the limit" {
   })
 }
 
+test "check passes just the names that a ring can make all of its files for" {
+  size = each(1, 242, 243, 244, 245, 247, 248, 255, 256, 5000)
+  name = "s".repeat(size)
+  with_plant(() => {
+    write_file("plant/ring.json", plant.replace(`"silo"`, "\"{name}\""))
+    if run_command("check plant").exit_code != 0 {
+      expect size > 243
+      return
+    }
+
+    main_host().edit_disk(disk => disk.denied.push("plant/logs/{name}.log"))
+    start_plant()
+    expect run_command("status plant").stdout.contains("its log can't be opened")
+
+    main_host().edit_disk(disk => disk.denied.clear())
+    expect start_command("start plant").wait_for_exit(1s) == 0  // Its wrapper has answered.
+    wait(2s)
+    expect state_of(name) == "running"
+    expect read_file("plant/logs/{name}.wrapper.log") == ""
+  })
+}
+
 test "a logger waits until what it needs has been running for a while" {
   with_plant(() => {
     succeeds_quietly("start plant")
