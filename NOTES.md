@@ -41,7 +41,6 @@ None.
   restart, which `status` says.
 - A logger waits for as long as one of its `needs` is stopped, exited or given up on. Only its own
   `needs` count, and not theirs. `stop` doesn't stop dependents, and ends all that it names at once.
-- A name of more than 243 characters passes `check`, but is too long for its files, so `start` fails.
 - `start` and `resume` return once the wrappers are up and have answered, even if they then report a
   failure. A wrapper of an earlier release doesn't answer, so it costs them the whole 3 s.
 - ring.json is refused if it isn't a regular file that can be read, has a mistake, or leaves out a

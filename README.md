@@ -60,7 +60,7 @@ with 3. If no loggers are saved, or the records are damaged, it starts nothing a
 
 | Field | Default | Meaning |
 |-|-|-|
-| `name` | | ASCII letters, digits, `-` and `_`, not beginning with `-`. |
+| `name` | | Up to 243 ASCII letters, digits, `-` and `_`, not beginning with `-`. |
 | `command` | | The program and its arguments. It runs in FOLDER, and has to stay in the foreground. |
 | `needs` | `[]` | The loggers that have to be running before this one starts. |
 | `restarts` | 5 | Its allowance. The crash after that many restarts gives up on it. |

@@ -136,6 +136,22 @@ test "check passes just the names that a ring can make all of its files for" {
   })
 }
 
+test "a longer name that an earlier release saved can still be stopped, and taken out" {
+  name = "s".repeat(244)
+  with_plant(() => {
+    start_plant()
+    power_loss()
+    saved = read_file("plant/records.json") else panic("there are no records")
+    write_file("plant/records.json", saved.replace(`"silo"`, "\"{name}\""))
+    for holder in ["wrapper", "logger"] { write_file("plant/locks/{name}.{holder}", "") }
+
+    expect run_command("start plant").exit_code == 3
+    succeeds_quietly("stop plant {name}")
+    start_plant()
+    expect run_command("status plant").stdout.count("running") == 3
+  })
+}
+
 test "a logger waits until what it needs has been running for a while" {
   with_plant(() => {
     succeeds_quietly("start plant")

@@ -2,6 +2,11 @@
 import json { Json }
 import time
 
+// Linux allows a file's name 255 bytes, and the longest of a logger's is NAME.wrapper.log. This
+// isn't part of Name, because an earlier release saved longer ones, and those records still have to
+// open.
+const max_name_size = 243
+
 // A name is also a folder's name and a command-line operand.
 pub type Name = Text where is_name(it), "must be letters, digits, - and _, and not begin with -"
 
@@ -26,6 +31,7 @@ pub Logger is Json
 data PlanFile is Json { loggers: List<Logger> }
 
 pub type Mistake =
+  | long_name(Name)
   | repeated_name(Name)
   | unknown_need(logger: Name, need: Name)
   | circular_needs(List<Name>)
@@ -33,6 +39,7 @@ pub type Mistake =
 Mistake is Shown {
   fn text(self) -> Text {
     match self {
+      :long_name(name) => "a name can have at most {max_name_size} characters, and {name} has more"
       :repeated_name(name) => "two loggers are named {name}"
       :unknown_need(logger, need) => "{logger} needs {need}, which isn't listed"
       :circular_needs(names) => "a circle of needs holds up {names.join(", ")}"
@@ -60,6 +67,7 @@ pub fn parse(source: [u8]) -> List<Logger> {
 fn check_names(loggers: [Logger]) {
   var names = Set<Text>()
   for logger in loggers {
+    if logger.name.size > max_name_size { fail Mistake.long_name(logger.name) }
     if names.has(logger.name) { fail Mistake.repeated_name(logger.name) }
     names.add(logger.name)
   }
