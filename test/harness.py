@@ -99,6 +99,13 @@ class Ring:
         finally:
             os.close(folder)
 
+    def cut_the_power(self):
+        """Kills every process. All are frozen first, so that none sees another die."""
+        for kind in (signal.SIGSTOP, signal.SIGKILL):
+            for pid in self.processes():
+                kill(pid, kind)
+        until("they're dead", lambda: not self.processes())
+
     def status(self):
         heading, *rows = self.run("status", codes=(0, 3)).splitlines()
         return {row.split()[0]: dict(zip(heading.lower().split()[:5], row.split()), row=row) for row in rows}

@@ -15,6 +15,10 @@ with Ring("large", loggers) as ring:
     ring.until_running(SIZE, seconds=120)
     print(f"started in {time.monotonic() - began:.1f} s")
 
+    began = time.monotonic()
+    ring.run("start")
+    print(f"repeated the start in {time.monotonic() - began:.1f} s")
+
     # All are frozen first, or a wrapper would begin repairs while others were still dying.
     *doomed, survivor = [int(row["wrapper"]) for row in ring.status().values()]
     for pid in doomed + [survivor]:

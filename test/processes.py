@@ -105,7 +105,7 @@ with Ring("unnoticed", [logger("bus"), logger("dryer", needs=["bus"])]) as ring:
 
 # Planned ends, a missing program, and logs that were cleared out.
 loggers = [logger("done", "exit 0"), logger("told"), logger("x")]
-with Ring("ends", loggers + [{**logger("typo", restarts=1), "command": ["./missing"]}]) as ring:
+with Ring("ends", loggers + [{**logger("typo", restarts=2), "command": ["./missing"]}]) as ring:
     ring.run("start")
     ring.until_running(3)
     kill(ring.pid("told", "wrapper"), signal.SIGTERM)
@@ -118,4 +118,5 @@ with Ring("ends", loggers + [{**logger("typo", restarts=1), "command": ["./missi
     assert ring.history_with("given up") == [
         "typo: crashed (can't start it: no such file or folder), given up [typo]"
     ]
+    assert "2 of 2 used" in ring.status()["typo"]["row"]
     ring.run("status", codes=(3,))
