@@ -1,7 +1,9 @@
 # Notes
 
 ## Open questions
-None.
+- **Should `start` and `resume` fail when a wrapper is frozen while it's changing the records?** They
+  do, after 5 s, since they can't go on and mustn't be held up. They can't tell who has the lock, so
+  another program that keeps FOLDER locked for that long under a running ring makes them fail too.
 
 ## Rules that must always hold
 1. While one wrapper survives, every crashed member is noticed.
@@ -43,6 +45,7 @@ None.
   `needs` count, and not theirs. `stop` doesn't stop dependents, and ends all that it names at once.
 - `start` and `resume` return once the wrappers are up and have answered, even if they then report a
   failure. A wrapper of an earlier release doesn't answer, so it costs them the whole 3 s.
+- If `resume` undoes a planned end that wasn't on record yet, it doesn't refill that allowance.
 - ring.json is refused if it isn't a regular file that can be read, has a mistake, or leaves out a
   logger that's still in the ring. One that's stopped, exited or given up on may be left out.
 - `check` reads the records too, so it fails if they're damaged, as `start` and `resume` do.

@@ -125,6 +125,13 @@ time to run, is taken on trust from Linux.
   on record as running, both of its locks were held, and the system didn't say that its process was
   gone. One may still crash just after that look. That a logger does start once they're running is
   proved of the wrapper's decision, and only tested of the looks that feed it.
+- **A bad ring.json.** If `start` gets its turn and the records list loggers, it goes on to start the
+  ring whatever is wrong with that file. It uses either all of an accepted file or exactly the saved
+  settings, and a file that leaves out a logger that's still in the ring isn't accepted. That the
+  loggers then come up, the exit code, and that `resume` changes nothing, are only tested.
+- **A log that can't be opened.** A logger is put on record as started only after its log has been
+  opened, and only a started logger can be charged. That it starts later, and what `status` says
+  meanwhile, are only tested.
 - **The records show it.** A start is saved before it's made. Each event that changes a record adds one
   line to the history, which names the logger, and says so if it's a restart or a giving up. The change
   isn't saved until its line has been written and synced. What's left after a power cut or a rotation
@@ -136,12 +143,12 @@ time to run, is taken on trust from Linux.
 ## What's only tested
 Also only tested are reading ring.json and putting it in order, writing the records as JSON and
 reading them back, that every process locks the same folder for a turn, whether a planned end came
-before a `start` or `resume`, the look at every lock each 10 s, and what signals do to real
-processes. The rules for the settings, such as what a name may be, are checked at run time whenever
-they're read.
+before or after a `start` or `resume`, how long those wait for a frozen wrapper, the look at every lock
+each 10 s, and what signals do to real processes. The rules for the settings, such as what a name may
+be, are checked at run time whenever they're read. A name's length is checked only in ring.json.
 
 The tests in src/ run the program on a simulated machine, with kills, frozen wrappers, power cuts, a
-full disk and racing commands. One plays generated seasons of kills and commands, and after each step
-compares the states, the counts and the history with a plain model's. The scripts in test/ use real
-processes: they kill them at random while checking for a second copy, and have one survivor bring back
-a ring of 100.
+full disk and racing commands. One plays generated seasons of kills, commands and spoiled edits, and
+after each step compares the states, the counts and the history with a plain model's. The scripts in
+test/ use real processes: they kill them at random while checking for a second copy, race signals
+against commands, and have one survivor bring back a ring of 100.

@@ -11,6 +11,8 @@ const mode = 0o600
 
 // Returns the logger's log, ready to be made its output.
 pub fn open(folder: Folder, name: Str) -> net.Conn {
+  claim never uses files except [files.read, Folder.make_logs, FileControl.open_append]
+
   folder.make_logs()
   path: Path = "{folder.logs()}/{name}.log"
   file = match FileControl.open_append(:path(path), mode) {
@@ -24,15 +26,15 @@ pub fn open(folder: Folder, name: Str) -> net.Conn {
   }
 }
 
-// Returns why the logger's log can't be opened, if it can't, and posts that for `status`. That may
-// be run by another user, so it can't find out by trying.
+// Returns why the logger's log can't be opened, if it can't, and posts that for `status`, which
+// may be run by another user, and so can't find out by trying.
 pub fn find_fault(folder: Folder, name: Str) -> Text? {
   claim (result is none) == (open(folder, name) returned _)
 
   var fault: Text? = none
   _ = open(folder, name) catch e { fault = "{e.reason}" }
 
-  // That mustn't hold the logger up. The next look tries again.
+  // A notice that can't be changed mustn't hold the logger up. The next look tries again.
   post(folder, name, fault) catch _ {}
   fault
 }
@@ -63,6 +65,7 @@ fn wrapper_log(folder: Folder, name: Str) -> Path { "{folder.logs()}/{name}.wrap
 // Where a new wrapper's output should go.
 pub fn wrapper_output(folder: Folder, name: Str) -> exec.Stdio {
   claim before file_details.append(_, data, _) { data.is_empty() }
+  claim never uses files except [Folder.make_logs, file_details.append]
 
   _ = {
     folder.make_logs()
@@ -79,6 +82,8 @@ pub fn complain(folder: Folder, name: Str, line: Str) {
   claim before file_details.append(path, _, _) {
     path.display() == wrapper_log(folder, name).display()
   }
+
+  claim never uses files except [file_details.append]
 
   file_details.append(wrapper_log(folder, name), "{line}\n", mode) catch _ {
     Log.line(system.unquoted_line(line))

@@ -92,6 +92,8 @@ fn start_all(
   loggers: [Logger],
   outlasted: [Name],
 ) -> List<Member> {
+  claim before Turn.adopt(_, adopted) { adopted == loggers }
+
   take_up(folder, edit turn, loggers, outlasted)
   for at in 0..turn.members.size { turn.record(at, :start) }
   bring_up(folder, turn, loggers.map(logger => logger.name))
