@@ -1120,6 +1120,17 @@ test "whatever fails in a repair or a stop, the records hold and the ring comes 
   })
 }
 
+test "a repair that's waiting for a frozen new wrapper doesn't make start fail" {
+  with_plant(() => {
+    start_plant()
+    signal_wrapper("silo", :kill)
+    simulate(replay: "hangs(child_halfway, 1)", () => wait(500ms))
+    expect start_command("start plant").wait_for_exit(4s) == 0
+    wait(3s)
+    expect state_of("silo") == "running" and history_with("crashed").size == 1
+  })
+}
+
 test "a stop that lands just before a wrapper's turn isn't followed by a launch" {
   with_plant(() => {
     start_plant()
