@@ -58,6 +58,7 @@
 - A changed command is used at the logger's next start, and nothing is restarted for it. A changed
   `stop_seconds` applies at once, but the one that it was started with still times what it leaves
   behind, and its end if its wrapper dies.
+- A repair fails if a new wrapper hasn't taken its lock within 3 s. That wrapper may still come up.
 - A new wrapper has the environment of the wrapper or command that started it.
 - `status` shows a logger as down if it has no wrapper, or has ended and that isn't on record yet. It
   misses the end of one that's still on record as starting, while its wrapper is frozen or something

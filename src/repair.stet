@@ -9,7 +9,9 @@ import ./member { Event, Member }
 import ./problem
 import ./records { Turn }
 
-const startup_limit = 10s
+// A repair keeps its turn for this long if a new wrapper freezes, so it has to be less than the
+// time that `start` and `resume` wait for theirs.
+const startup_limit = 3s
 
 // A free lock is a crash only if the member should be in the ring. A wrapper that leaves as planned
 // has it on record before it lets go.
