@@ -566,10 +566,13 @@ fn start_while_the_records_are_busy(work: fn()) -> scenarios.HostProcess {
   command else panic("it has been started")
 }
 
-test "with no wrapper alive, start waits for the records for as long as it takes" {
+test "start waits for as long as anyone but a wrapper has the records" {
+  is_ring_up = each(false, true)
   with_plant(() => {
     start_plant()
-    power_loss()
+
+    // A wrapper that's only waiting for a turn isn't keeping it.
+    if is_ring_up { kill_logger("silo") } else { power_loss() }
     expect start_while_the_records_are_busy(() => wait(1m)).wait_for_exit(2s) == 0
   })
 }
