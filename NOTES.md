@@ -1,9 +1,7 @@
 # Notes
 
 ## Open questions
-- **Should `start` and `resume` fail when a wrapper is frozen while it's changing the records?** They
-  do, after 5 s, since they can't go on and mustn't be held up. They can't tell who has the lock, so
-  another program that keeps FOLDER locked for that long under a running ring makes them fail too.
+None.
 
 ## Rules that must always hold
 1. While one wrapper survives, every crashed member is noticed.
@@ -68,8 +66,8 @@
 - While the records can't be saved, loggers run on, restarts wait, and `stop` fails. That's so on a full
   disk, or if the records are damaged. A process that's frozen while it changes them holds up restarts
   and `stop` too, until it's continued or killed. SIGTERM to a wrapper still ends its logger.
-- If the records stay locked for 5 s with nothing saved, `start` and `resume` exit with 1 and change
-  nothing, whoever has the lock. But if no wrapper holds its own lock, as at boot, they go on waiting.
+- If a wrapper keeps the records locked for about 5 s with nothing saved, frozen or just slow, `start`
+  and `resume` exit with 1 and change nothing. For any other process, they go on waiting.
 - Removing records.json ends the ring, and forgets the stops and the counts. It's the way to recover
   from damaged records. A save that's under way puts the file back, unless it's removed by
   `flock FOLDER rm FOLDER/records.json`.

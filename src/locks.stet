@@ -96,6 +96,18 @@ pub fn is_held(folder: Folder, name: Str, holder: Holder) -> Bool {
   false
 }
 
+// A wrapper holds this lock on locks/ during its turn, so that a command can tell who is keeping it
+// waiting. The turn goes ahead even if it can't be had.
+pub fn flag_turn(folder: Folder) -> io.Lock? {
+  io.Folder.open_to_read(folder.locks()).lock(patience, shared: true) catch _ { return none }
+}
+
+// Whether a wrapper's turn is flagged, and stays so for a while.
+pub fn is_turn_flagged(folder: Folder) -> Bool {
+  _held = io.lock("{folder.locks()}/", patience) catch e { return e.reason is :busy }
+  false
+}
+
 // Whether both of a logger's locks were seen to be held, and its process was seen if its record
 // names one.
 pub spec fn was_found_alive(member: Member) -> Bool {

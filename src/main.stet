@@ -63,6 +63,7 @@ claim never uses files except [
   files.read,
   io.lock,
   io.File.lock,
+  io.Folder.lock,
   Turn.save,
   summons.send,
   summons.answer,

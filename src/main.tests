@@ -535,18 +535,20 @@ test "frozen wrappers hold a command up for a few seconds in all" {
   })
 }
 
+// The slow disk keeps its wrapper in the turn in which it reports the crash.
+fn freeze_silo_in_its_turn() {
+  set_disk_fault(:slow(1s))
+  kill_logger("silo")
+  wait(500ms)
+  freeze_wrapper("silo")
+  set_disk_fault(:ok)
+}
+
 test "a wrapper that's frozen in its turn makes a command fail within a few seconds" {
   call = each(Call.all)
   with_plant(() => {
     start_plant()
-
-    // The slow disk keeps silo's wrapper in the turn in which it reports the crash.
-    set_disk_fault(:slow(1s))
-    kill_logger("silo")
-    wait(500ms)
-    freeze_wrapper("silo")
-    set_disk_fault(:ok)
-
+    freeze_silo_in_its_turn()
     command = start_command(call.words)
     expect command.wait_for_exit(6s) == 1
     expect command.stderr().contains("may be frozen")
@@ -577,18 +579,19 @@ test "start waits for as long as anyone but a wrapper has the records" {
   })
 }
 
-test "start waits for as long as the records are being changed" {
+test "start waits for a wrapper's turn for as long as the records are being changed" {
   with_plant(() => {
     start_plant()
-    command = start_while_the_records_are_busy(
-      () => for _ in 0..5 {
-        wait(3s)
-        saved = read_file("plant/records.json") else panic("there are no records")
-        write_file("plant/records.json", saved + "\n")
-      }
-    )
+    freeze_silo_in_its_turn()
+    command = start_command("start plant")
+    for _ in 0..5 {
+      wait(3s)
+      saved = read_file("plant/records.json") else panic("there are no records")
+      write_file("plant/records.json", saved + "\n")
+    }
 
-    expect command.wait_for_exit(2s) == 0
+    thaw_wrapper("silo")
+    expect command.wait_for_exit(3s) == 0
   })
 }
 

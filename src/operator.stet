@@ -18,8 +18,8 @@ const actor = "the operator"
 // How long past a logger's `stop_seconds` to wait for it to be gone.
 const stop_margin = 10s
 
-// How long `start` and `resume` wait for a turn while nothing is being saved.
-const stall_limit = 5s
+// How long `start` and `resume` wait for a wrapper's turn while nothing is being saved.
+const stall_limit = 4s
 
 pub type Selection = all | named(List<Name>)
 
@@ -219,10 +219,8 @@ fn begin_turn(folder: Folder) -> Turn {
     }
   }
 
-  var view = View()
-  view.refresh(folder)
-  if view.members.any(member => locks.is_held(folder, member.name(), :wrapper)) {
-    fail problem.of("the records have been locked for {stall_limit}, so a wrapper may be frozen")
+  if locks.is_turn_flagged(folder) {
+    fail problem.of("a wrapper is keeping the records locked, and may be frozen")
   }
 
   Turn.begin(folder, actor, forever)

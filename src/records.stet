@@ -8,6 +8,7 @@ import io
 import json { Json }
 import time
 import ./folder { Folder }
+import ./locks
 import ./member { Event, Member }
 import ./plan { Logger }
 import ./problem
@@ -93,6 +94,7 @@ pub fn View.refresh(edit self, folder: Folder) {
 // The sole right to change the records, which lasts until it's dropped.
 pub type Turn {
   _lock: io.Lock,
+  _flag: io.Lock?,
   folder: Folder,
   by: Text,  // Who is making the changes. This only goes in the history.
   pub readonly members: List<Member>,
@@ -103,7 +105,7 @@ pub type Turn {
   claim every method except [adopt, record] { @members == old @members }
   claim every method except [save] { @unsaved_lines.starts_with(old @unsaved_lines) }
 
-pub fn Turn.begin(folder: Folder, by: Str, wait: Duration) -> Turn {
+pub fn Turn.begin(folder: Folder, by: Str, wait: Duration, is_wrapper: Bool = false) -> Turn {
   // The records are read only once everyone else has been locked out.
   claim before load(_) { io.lock(_, _, false) returned _ }
   claim before io.lock(path, _, _) { path.display() == folder.turn_lock().display() }
@@ -114,9 +116,17 @@ pub fn Turn.begin(folder: Folder, by: Str, wait: Duration) -> Turn {
   }
 
   lock = io.lock(folder.turn_lock(), wait)
+  flag = if is_wrapper { locks.flag_turn(folder) } else { none }
   saved = load(folder)
     else Saved { members: [], history_size: io.stat(folder.history())?.size else 0 }
-  Turn { _lock: lock, folder, by, members: saved.members, history_size: saved.history_size }
+  Turn {
+    _lock: lock,
+    _flag: flag,
+    folder,
+    by,
+    members: saved.members,
+    history_size: saved.history_size,
+  }
 }
 
 pub fn Turn.adopt(edit self, loggers: [Logger]) {

@@ -141,7 +141,7 @@ fn Wrapper.round(edit self) -> Duration {
 }
 
 fn Wrapper.begin_turn(self) -> Turn {
-  Turn.begin(@folder, @name, turn_patience) catch io.Error { reason: :busy, .. } {
+  Turn.begin(@folder, @name, turn_patience, is_wrapper: true) catch io.Error { reason: :busy, .. } {
     fail problem.of("waiting for another process to finish with the records")
   }
 }
