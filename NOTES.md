@@ -1,7 +1,10 @@
 # Notes
 
 ## Open questions
-None.
+- Should a logger that's on record as running go back to starting when an edit gives it
+  `quiet_seconds`, until its next sign? For now it stays running, so the edit holds up no dependent.
+- Should a logger be charged if its time was up while the records couldn't be saved, but it has given
+  a sign again by the time that they can? For now it isn't, since a full disk silences loggers too.
 
 ## Rules that must always hold
 1. While one wrapper survives, every crashed member is noticed.
@@ -14,10 +17,13 @@ None.
    or changes an allowance.
 8. A planned end after a command has returned stands, unless its wrapper was held up.
 9. A log that can't be opened costs no allowance.
+10. A logger that keeps giving signs of life in time is never ended as quiet.
+11. One that has gone quiet is noticed, and is charged with exactly one crash.
+12. Time spent hanging never refills the allowance of a logger that has `quiet_seconds`.
 
 ## Other rules
-- Exit code 0 is a planned end, so that logger isn't restarted. One that exits with 0 when its device
-  goes away needs a script around it that exits with 1.
+- Exit code 0 is a planned end, so that logger isn't restarted, unless it's on record as having gone
+  quiet. One that exits with 0 when its device goes away needs a script around it that exits with 1.
 - A live wrapper restarts its own logger. A neighbor steps in when the wrapper itself dies.
 - Only what has fallen is restarted. A dependent that is still running is left alone.
 - SIGTERM to a wrapper ends its logger until the next `start` or `resume`. Only `stop` outlasts `start`.
@@ -26,7 +32,7 @@ None.
 - Keeping other users out is left to FOLDER's permissions. Anyone who can read it can lock it, and so
   hold up restarts and commands.
 - A wrapper looks at its neighbor's lock every 100 ms, and at every lock every 10 s, in case another
-  wrapper is frozen. A logger that hangs without exiting isn't noticed.
+  wrapper is frozen. A logger that hangs without exiting is noticed only if it has `quiet_seconds`.
 - A wrapper that leaves looks at every lock first, and repairs what has fallen. If that repair fails,
   it says so in its log and leaves anyway, so that `stop` and a shutdown aren't held up. If it was the
   last one, what had fallen stays down until `start`.
@@ -34,6 +40,14 @@ None.
   allowance if the logger was still waiting to start. A logger that can't be run has crashed too.
 - A run is steady once it has been seen to last both `steady_seconds` and `ready_seconds`. A refill that
   can't be saved yet is kept until it can, unless the wrapper dies or is told to exit first.
+- With `quiet_seconds`, a run is steady only once it has given a sign that late. A sign is known only
+  to lie between two looks. The count goes by the later one, and a refill by the earlier one.
+- Emptying a logger's log begins its count afresh, as that may hide a line, but isn't a sign.
+- In a `writes` folder, a link counts as the file that it leads to, and a folder doesn't count.
+- What's in `writes` when an edit names it, or when it can first be looked at, is no sign. Signs that
+  were found before an edit still count toward running and steady.
+- A need that was restarted while a wrapper was held up still begins the count afresh. One whose locks
+  can't be looked at is judged by its record.
 - If `start` or `resume` finds no wrapper alive, as after a power cut, no allowance is spent or refilled.
 - Whatever a logger has started is ended with it. Its end is recorded after that, but the wait doesn't
   count as part of its run.
