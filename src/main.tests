@@ -1380,6 +1380,31 @@ test "a wrapper leaves even if its last repair fails" {
   })
 }
 
+// Gives one logger these further settings in ring.json.
+fn set(name: Str, settings: Str) {
+  write_file("plant/ring.json", plant.replace("\"log-{name}\"]", "\"log-{name}\"], {settings}"))
+}
+
+test "a mistake in quiet_seconds or writes is named, and start uses the saved settings" {
+  (settings, field) = each(
+    (`"quiet_seconds": 0`, "quiet_seconds"),
+    (`"quiet_seconds": -1`, "quiet_seconds"),
+    (`"writes": "data"`, "writes"),
+    (`"quiet_seconds": 2, "writes": ""`, "writes"),
+    (`"quiet_seconds": 2, "writes": "a\u0000"`, "writes"),
+  )
+
+  with_plant(() => {
+    start_plant()
+    saved = read_file("plant/records.json")
+    set("silo", settings)
+    check = run_command("check plant")
+    expect check.exit_code == 1 and check.stderr.contains(field)
+    expect run_command("start plant").exit_code == 3
+    expect read_file("plant/records.json") == saved
+  })
+}
+
 // What follows is a plain model of the plant, written from README.md and NOTES.md. It shares no
 // code with the program, and only says where the ring comes to rest.
 table Device | allowance: Int {

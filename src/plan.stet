@@ -15,6 +15,10 @@ pub type Words = List<Text>
 
 pub type Delay = time.Seconds where it >= 0s, "can't be negative"
 
+pub type QuietLimit = time.Seconds where it > 0s, "must be more than 0"
+
+pub type Place = Text where not it.is_empty() and not it.has(0), "must name a file or a folder"
+
 pub data Logger {
   name: Name,
   command: Words,
@@ -24,6 +28,11 @@ pub data Logger {
   ready_seconds: Delay = 1s,    // After this long it counts as running.
   pause_seconds: Delay = 1s,    // The wait before a restart.
   stop_seconds: Delay = 10s,    // The time from SIGTERM to SIGKILL.
+
+  // These aren't saved if they're none, so wrappers of an earlier release can still read the
+  // records.
+  quiet_seconds: QuietLimit? = none,  // The longest that it may go without a sign of life.
+  writes: Place? = none,              // Where to look for those signs, in place of its output.
 }
 
 pub Logger is Json
@@ -35,6 +44,7 @@ pub type Mistake =
   | repeated_name(Name)
   | unknown_need(logger: Name, need: Name)
   | circular_needs(List<Name>)
+  | writes_alone(Name)
 
 Mistake is Shown {
   fn text(self) -> Text {
@@ -43,6 +53,7 @@ Mistake is Shown {
       :repeated_name(name) => "two loggers are named {name}"
       :unknown_need(logger, need) => "{logger} needs {need}, which isn't listed"
       :circular_needs(names) => "a circle of needs holds up {names.join(", ")}"
+      :writes_alone(name) => "{name} has writes without quiet_seconds"
     }
   }
 }
@@ -61,6 +72,12 @@ fn is_command(words: [Text]) -> Bool {
 pub fn parse(source: [u8]) -> List<Logger> {
   loggers = json.decode_strict<PlanFile>(source).loggers
   check_names(loggers)
+  for logger in loggers {
+    if logger.writes is not none and logger.quiet_seconds is none {
+      fail Mistake.writes_alone(logger.name)
+    }
+  }
+
   in_prerequisite_order(loggers)
 }
 

@@ -31,6 +31,12 @@ test "seconds may have a fraction" {
   expect parse_one(`"name":"a","command":["log"],"pause_seconds":0.25`).pause_seconds == 250ms
 }
 
+test "any quiet_seconds that's accepted reads back once it has been saved" {
+  seconds = each("0.000001", "0.5", "86400", "1e12")
+  logger = parse_one(`"name":"a","command":["log"],"writes":"/data","quiet_seconds":` + seconds)
+  expect json.decode<Logger>(json.encode(logger)) == logger
+}
+
 test "a bad or misspelled setting is refused" {
   fields = each(
     `"command":[]`,

@@ -53,6 +53,14 @@ test "the history goes on after it's rotated" {
   expect history() == ["dryer: resumed, with a full allowance [operator]"]
 }
 
+test "a logger with neither quiet_seconds nor writes is saved as the first release saved it" {
+  set_up()
+  expect io.read_text(plant().records()).words().list().join("")
+    == `{"members":[{"logger":{"name":"dryer","command":["log"],"needs":[],"restarts":2,`
+      + `"steady_seconds":600,"ready_seconds":1,"pause_seconds":1,"stop_seconds":10},`
+      + `"state":"waiting","restarts_used":0,"restarts_ever":0}],"history_size":0}`
+}
+
 test "damaged records are refused, and not replaced" {
   set_up()
   io.save(plant().records(), "\{")
