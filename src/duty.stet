@@ -22,6 +22,7 @@ pub data Surroundings {
 pub data Sight {
   process: Process,
   last_seen_age: Duration? = none,  // How long its latest run was last seen to have lasted.
+  quiet_time: Duration = 0s,        // How much of its `quiet_seconds` that run has used.
   is_told_to_exit: Bool = false,
   is_summoned: Bool = false,  // The operator may have asked for the logger since its planned end.
   surroundings: Surroundings = Surroundings {},
@@ -49,6 +50,10 @@ pub spec fn is_owed_a_refill(member: Member, age: Duration?) -> Bool {
     and age is some(lasted)
     and lasted >= member.logger.steady_seconds
     and (member.state is :running(_) or lasted >= member.logger.ready_seconds)
+}
+
+spec fn is_out_of_time(member: Member, sight: Sight) -> Bool {
+  member.logger.quiet_seconds is some(limit) and sight.quiet_time > limit
 }
 
 spec fn is_wanted_back(member: Member, sight: Sight) -> Bool {
@@ -89,9 +94,22 @@ pub fn next_step(member: Member?, sight: Sight) -> Step {
     result == :record(:exit(:wrapper_signaled))
   }
 
-  // Nothing else is reported as an end, so a live logger is never charged or written off.
+  // So is a live one that has been quiet for too long.
+  claim if member is some(own)
+      and own.state is :starting | :running(_)
+      and sight.process is :alive(age, _)
+      and is_out_of_time(own, sight)
+      and not sight.is_told_to_exit {
+    result == :record(if is_owed_a_refill(own, age) { :steady } else { :crash(:went_quiet) })
+  }
+
+  // Nothing else is reported as an end, so no other live logger is charged or written off.
   claim if result is :record(:crash(cause)) {
-    sight.process is :absent(_, end) and end == cause and cause != :exit_code(0)
+    match sight.process {
+      :absent(_, end) => end == cause and cause != :exit_code(0)
+      :alive(_, _) => cause is :went_quiet and member is some(own) and is_out_of_time(own, sight)
+      :lingering | :stopping => false
+    }
   }
 
   claim if result is :record(:exit(_)) {
@@ -113,13 +131,15 @@ pub fn next_step(member: Member?, sight: Sight) -> Step {
   // A logger that should be running is left alone.
   claim if result is :stop_logger { not (member is some(own) and own.state.is_started()) }
 
-  // A logger counts as running exactly when it has lived for `ready_seconds`.
+  // A logger counts as running exactly when it has lived for `ready_seconds`, and hasn't gone
+  // quiet.
   claim (result is :record(:ready(_)))
     == (member is some(own)
       and own.state is :starting
       and not sight.is_told_to_exit
       and sight.process is :alive(age, _)
-      and age >= own.logger.ready_seconds)
+      and age >= own.logger.ready_seconds
+      and not is_out_of_time(own, sight))
 
   claim if result is :record(:ready(pid)) { sight.process is :alive(_, seen) and seen == pid }
 
@@ -136,7 +156,8 @@ pub fn next_step(member: Member?, sight: Sight) -> Step {
   // It refills a spent allowance exactly when the logger has run steadily.
   claim (result is :record(:steady))
     == (member is some(own) and not sight.is_told_to_exit and match sight.process {
-      :alive(age, _) => own.state is :running(_) and is_owed_a_refill(own, age)
+      :alive(age, _) => is_owed_a_refill(own, age)
+        and (own.state is :running(_) or (own.state is :starting and is_out_of_time(own, sight)))
       :absent(_, _) => own.state.is_started() and is_owed_a_refill(own, sight.last_seen_age)
       :lingering | :stopping => false
     })
@@ -171,6 +192,10 @@ fn while_started(member: Member, sight: Sight) -> Step {
       :record(:steady)
     :absent(_, cause) => :record(if cause is :exit_code(0) { :exit(cause) } else { :crash(cause) })
     :lingering | :stopping => :wait
+
+    // It's ended once the records no longer say that it's started, and so only after the save.
+    :alive(age, _) if member.logger.quiet_seconds is some(limit) and sight.quiet_time > limit =>
+      :record(if earns_a_refill(member, age) { :steady } else { :crash(:went_quiet) })
     :alive(age, pid) if member.state is :starting => {
       if age >= member.logger.ready_seconds { :record(:ready(pid)) } else { :wait }
     }

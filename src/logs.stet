@@ -9,8 +9,8 @@ import ./folder { Folder }
 
 const mode = 0o600
 
-// Returns the logger's log, ready to be made its output.
-pub fn open(folder: Folder, name: Str) -> net.Conn {
+// Returns the logger's log, and the same file ready to be made its output.
+pub fn open(folder: Folder, name: Str) -> (io.File, net.Conn) {
   claim never uses files except [files.read, Folder.make_logs, FileControl.open_append]
 
   folder.make_logs()
@@ -21,7 +21,7 @@ pub fn open(folder: Folder, name: Str) -> net.Conn {
   }
 
   match Exec.from_file_at_end(file) {
-    :ok(output) => output
+    :ok(output) => (io.File.of(file, path.display()), output)
     :failed(reason) => fail io.error(path, reason)
   }
 }

@@ -5,8 +5,8 @@ import io
 import tasks
 import unix
 import server/scenarios {
-  CommandResult, main_host, power_loss, process_with_pid, read_file, remove_file, run_command,
-  set_disk_fault, start_command, wait, write_file,
+  CommandResult, main_host, move_clock, power_loss, process_with_pid, read_file, remove_file,
+  run_command, set_disk_fault, start_command, wait, write_file,
 }
 
 with scenarios
@@ -1402,6 +1402,209 @@ test "a mistake in quiet_seconds or writes is named, and start uses the saved se
     expect check.exit_code == 1 and check.stderr.contains(field)
     expect run_command("start plant").exit_code == 3
     expect read_file("plant/records.json") == saved
+  })
+}
+
+fn until_launch(name: Str, number: Int) {
+  while launches_of(name) < number { wait(10ms) }
+}
+
+fn log_of(name: Str) -> io.File {
+  main_host().run_function(() => io.open_to_write("plant/logs/{name}.log") catch e { panic("{e}") })
+}
+
+// Returns its log, within 10 ms of its launch. A simulated logger's output doesn't reach its log,
+// so the tests print in its place.
+fn start_with(name: Str, settings: Str) -> io.File {
+  set(name, settings)
+  _ = start_command("start plant")
+  until_launch(name, 1)
+  log_of(name)
+}
+
+// Adds a line to the file now, and every 0.5 s until `length` has passed.
+fn write_for(file: io.File, length: Duration) {
+  for line in 0..=length.ms() / 500 {
+    if line > 0 { wait(500ms) }
+    on_the_machine(() => file.add("reading\n"))
+  }
+}
+
+fn crashes_of(name: Str) -> List<Text> { history_with("{name}: crashed") }
+
+// Its next crash is put on record after `time`, and within 2 s of that.
+fn goes_quiet_in(name: Str, time: Duration) {
+  crashes = crashes_of(name).size
+  wait(time - 20ms)
+  expect crashes_of(name).size == crashes
+  deadline = Clock.monotonic() + 2s
+  while crashes_of(name).size == crashes {
+    wait(20ms)
+    expect Clock.monotonic() <= deadline
+  }
+
+  expect crashes_of(name)[crashes].contains("(it went quiet)")
+}
+
+test "a logger that keeps hanging is given up on, and silent ones with no limit are left alone" {
+  with_plant(() => {
+    log = start_with("silo", `"quiet_seconds": 2`)
+    for run in 1..=3 {
+      until_launch("silo", run)
+      write_for(log, 2s)
+      goes_quiet_in("silo", 2s)
+    }
+
+    wait(5s)
+    expect history_with("crashed") == [
+      "silo: crashed (it went quiet), restart 1 of 2 [silo]",
+      "silo: crashed (it went quiet), restart 2 of 2 [silo]",
+      "silo: crashed (it went quiet), given up [silo]",
+    ]
+    status_is(3, [
+      "bus running # # dryer 0 of 5 used 0",
+      "dryer running # # bus 0 of 2 used 0",
+      "silo given-up - - - 2 of 2 used 2 last crash: it went quiet",
+    ])
+    expect launches().sorted() == ["bus", "dryer", "silo", "silo", "silo"]
+    expect Exec.signals == [:term, :term, :term] and history_with("exited").is_empty()
+  })
+}
+
+test "quiet time runs from the latest line, wherever the clock is set" {
+  jump = each(0s, 1000h, -1000h)
+  with_plant(() => {
+    log = start_with("silo", `"quiet_seconds": 2`)
+    for _ in 0..5 {
+      write_for(log, 500ms)
+      wait(500ms)
+      move_clock(jump)
+    }
+
+    goes_quiet_in("silo", 1500ms)
+  })
+}
+
+test "printing counts after the log has been emptied, and after logs/ has been removed" {
+  with_plant(() => {
+    log = start_with("silo", `"quiet_seconds": 2`)
+    write_for(log, 3s)
+    on_the_machine(() => log.resize(0))
+    write_for(log, 5s)
+    on_the_machine(() => io.remove_tree("plant/logs"))
+    write_for(log, 10s)
+    expect launches_of("silo") == 1 and history_with("crashed").is_empty()
+    goes_quiet_in("silo", 2s)
+  })
+}
+
+test "a line that's rotated away before the wrapper looks still keeps a logger alive" {
+  with_plant(() => {
+    log = start_with("silo", `"quiet_seconds": 2`)
+    for _ in 0..5 {
+      wait(1500ms)
+      write_for(log, 0s)
+      on_the_machine(() => log.resize(0))
+    }
+
+    expect history_with("crashed").is_empty()
+  })
+}
+
+test "a logger isn't taken for quiet because its wrapper was frozen" {
+  with_plant(() => {
+    log = start_with("silo", `"quiet_seconds": 2`)
+    write_for(log, 3s)
+    freeze_wrapper("silo")
+    write_for(log, 10s)
+    thaw_wrapper("silo")
+    goes_quiet_in("silo", 2s)
+    expect crashes_of("silo").size == 1
+  })
+}
+
+type Sequel = nothing | wrapper_killed | stopped | started_again
+
+test "a quiet logger that's slow to end is charged once, whatever comes meanwhile" {
+  sequel = each(Sequel.all)
+  with_plant(() => {
+    Exec.register_once("log-silo", Script { steps: [:sleep(1000h)], ignores_signals: true })
+    log = start_with("silo", `"quiet_seconds": 2, "stop_seconds": 4`)
+    goes_quiet_in("silo", 2s)
+    wait(1s)
+    match sequel {
+      :nothing => {}
+      :wrapper_killed => signal_wrapper("silo", :kill)
+      :stopped => _ = start_command("stop plant silo")
+      :started_again => _ = start_command("start plant")
+    }
+
+    // A simulated logger gets no `stop_seconds` once its wrapper has died, so a script tries that.
+    wait(2900ms)
+    expect launches_of("silo") == 1 or sequel is :wrapper_killed
+    write_for(log, 6s)
+    row = run_command("status plant").stdout.lines()[3].words().map(word => Text(word))
+    expect row[1] == if sequel is :stopped { "stopped" } else { "running" }
+    expect row[5..].join(" ") == "1 of 2 used 1 last crash: it went quiet"
+    expect launches_of("silo") == if sequel is :stopped { 1 } else { 2 }
+  })
+}
+
+test "a quiet logger runs on until its crash has been saved" {
+  with_plant(() => {
+    write_for(start_with("silo", `"quiet_seconds": 3`), 0s)
+    wait(2500ms)
+    set_disk_fault(:full)
+    wait(10s)
+    expect Exec.signals.is_empty()
+
+    set_disk_fault(:ok)
+    wait(2s)
+    expect history_with("crashed") == ["silo: crashed (it went quiet), restart 1 of 2 [silo]"]
+    expect Exec.signals == [:term]
+  })
+}
+
+test "a logger that comes back to life while its wrapper waits for a turn isn't charged" {
+  with_plant(() => {
+    log = start_with("silo", `"quiet_seconds": 3`)
+    write_for(log, 3s)
+    while_the_records_are_busy(() => {
+      wait(5s)
+      write_for(log, 0s)
+    })
+
+    goes_quiet_in("silo", 3s)
+    expect crashes_of("silo").size == 1
+  })
+}
+
+test "an edit begins the count afresh, and a start that makes none leaves it alone" {
+  first = each(`"pause_seconds": 1`, `"quiet_seconds": 12`)
+  with_plant(() => {
+    _ = start_with("silo", first)
+    wait(10s)
+    set("silo", `"quiet_seconds": 3`)
+    for _ in 0..3 {
+      _ = start_command("start plant")
+      wait(990ms)
+    }
+
+    expect history_with("crashed").is_empty()
+    _ = start_command("start plant")
+    wait(1s)
+    expect crashes_of("silo") == ["silo: crashed (it went quiet), restart 1 of 2 [silo]"]
+  })
+}
+
+test "taking quiet_seconds out applies to a logger that's running" {
+  with_plant(() => {
+    _ = start_with("silo", `"quiet_seconds": 3`)
+    wait(2s)
+    write_file("plant/ring.json", plant)
+    succeeds_quietly("resume plant bus")
+    wait(10s)
+    expect history_with("crashed").is_empty()
   })
 }
 

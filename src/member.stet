@@ -16,7 +16,13 @@ pub type State =
   | given_up  // It crashed with no restarts left.
 
 // Why a run ended.
-pub type Cause = exit_code(Int) | signal(Int) | cannot_start(Text) | wrapper_died | wrapper_signaled
+pub type Cause =
+  | exit_code(Int)
+  | signal(Int)
+  | cannot_start(Text)
+  | wrapper_died
+  | wrapper_signaled
+  | went_quiet
 
 pub type Event =
   | start   // The operator started the ring.

@@ -21,6 +21,7 @@ pub fn of_cause(cause: Cause) -> Text {
     :cannot_start(why) => "can't start it: {why}"
     :wrapper_died => "its wrapper died"
     :wrapper_signaled => "its wrapper was told to exit"
+    :went_quiet => "it went quiet"
   }
 }
 

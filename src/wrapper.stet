@@ -8,10 +8,12 @@ import ./locks
 import ./logs
 import ./member { Cause, Member }
 import ./problem
+import ./quiet { Count }
 import ./records { Turn, View }
 import ./repair { Repairer }
 import ./ring
 import ./run { CannotStart, Run }
+import ./signs { Lookout }
 import ./summons { Summons }
 
 // A wait for a lock is a series of tries, so one tick serves for the lock, the records and the
@@ -30,6 +32,8 @@ type Wrapper {
   // A run that this wrapper didn't start was an earlier wrapper's.
   last_end: Cause = :wrapper_died,
   last_seen_age: Duration? = none,
+  lookout: Lookout? = none,
+  count: Count,
   idle_since: MonotonicTime,
   is_told_to_exit: Bool = false,
   answered: Summons?,
@@ -64,6 +68,7 @@ pub fn serve(folder: Folder, name: Str) {
       name,
       lock,
       answered,
+      count: Count(now),
       idle_since: now,
       next_patrol: now + patrol_interval,
     }
@@ -125,6 +130,7 @@ fn Wrapper.round(edit self) -> Duration {
 
     // Watching comes first, so that trouble with its own logger can't keep a wrapper from it.
     _ = @watch_ring() catch e { problems.push("{e}") }
+    @look_for_signs(@view.members)
     @tend_logger()
   } catch e {
     problems.push("{e}")
@@ -203,6 +209,15 @@ fn Wrapper.stop_logger(edit self) {
   if edit @run is some(run) { run.ask_to_stop() }
 }
 
+fn Wrapper.look_for_signs(edit self, members: [Member]) {
+  if edit @lookout is some(lookout) and ring.position_of(members, @name) is some(at) {
+    logger = members[at].logger
+    @count.add(logger, lookout.look(logger))
+  }
+
+  if @run is none { @lookout = none }
+}
+
 // Most rounds find nothing to do, and so take no turn.
 fn Wrapper.tend_logger(edit self) {
   // A logger that's on record as started, and has ended, gets a turn to report that in.
@@ -234,7 +249,13 @@ fn Wrapper.next_step(self, members: [Member]) -> Step {
   }
 
   process = @run?.process() else Process.absent(Clock.monotonic() - @idle_since, @last_end)
-  var sight = Sight { process, last_seen_age: @last_seen_age, is_told_to_exit: @is_told_to_exit }
+  var sight = Sight {
+    process,
+    last_seen_age: @last_seen_age,
+    quiet_time: @count.quiet_time,
+    is_told_to_exit: @is_told_to_exit,
+  }
+
   at = ring.position_of(members, @name) else return duty.next_step(none, sight)
 
   // A record whose lock has been replaced is another wrapper's.
@@ -305,7 +326,9 @@ fn Wrapper.take_turn(edit self) {
 
   var turn = @begin_turn()
 
-  // The step is chosen again, since the records may have changed before the turn began.
+  // The step is chosen again, since the records may have changed before the turn began, and a quiet
+  // logger may have come back to life.
+  if @run is not none { @look_for_signs(turn.members) }
   match @next_step(turn.members) {
     :wait => {}
     :stop_logger => @stop_logger()
@@ -349,7 +372,7 @@ fn Wrapper.launch(edit self, edit turn: Turn) {
 
   at = @own_position(turn)
   lock = locks.acquire(@folder, @name, :logger)
-  log = logs.open(@folder, @name)
+  (log, output) = logs.open(@folder, @name)
   turn.record(at, :launch)
 
   // A save that fails may still have been made.
@@ -357,7 +380,11 @@ fn Wrapper.launch(edit self, edit turn: Turn) {
   @last_seen_age = none
   @is_summoned = false
   turn.save()
-  @run = Run.start(@folder, turn.members[at].logger, lock, log) catch CannotStart { why } {
+  lookout = Lookout(log)
+  @run = Run.start(@folder, turn.members[at].logger, lock, output) catch CannotStart { why } {
     return @end_run(:cannot_start(why))
   }
+
+  @lookout = lookout
+  @count = Count(Clock.monotonic())
 }

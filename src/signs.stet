@@ -1,0 +1,37 @@
+// Looks for a logger's signs of life.
+import io
+import system { FileTime }
+import ./plan { Logger }
+import ./quiet { Finding, Look }
+
+// A time of modification is only compared for equality, so setting the clock doesn't matter.
+data Mark { size: Int, modified: FileTime }
+
+fn mark_of(stat: io.Stat) -> Mark { Mark { size: stat.size, modified: stat.modified } }
+
+pub type Lookout {
+  log: io.File,  // The file that the logger was given, whatever has become of its name.
+  printed: Mark?,
+}
+
+// Call this just before the logger starts, since what's there already is no sign.
+pub fn Lookout.new(take log: io.File) -> Lookout {
+  var lookout = Lookout { log, printed: none }
+  _ = lookout.look_at_log()
+  lookout
+}
+
+pub fn Lookout.look(edit self, logger: Logger) -> Look {
+  began = Clock.monotonic()
+  finding = if logger.quiet_seconds is none { :nothing } else { @look_at_log() }
+  Look { began, ended: Clock.monotonic(), finding }
+}
+
+fn Lookout.look_at_log(edit self) -> Finding {
+  mark = mark_of(@log.stat() catch _ { return :nothing })
+  before = replace(edit @printed, mark) else return :nothing
+  if mark == before { return :nothing }
+
+  // A rotation empties the log, and may take a new line with it.
+  if mark.size == 0 { :doubt } else { :sign }
+}

@@ -1,0 +1,78 @@
+#!/usr/bin/env python3
+"""Loggers that go quiet, with real output and real signals. The cases run side by side."""
+import os
+import shutil
+import time
+from concurrent.futures import ThreadPoolExecutor
+
+from harness import Ring, is_alive, kill, logger, until
+
+HANG = "sleep 300 & wait"
+
+
+def repeat(script, seconds):
+    return f"for _ in $(seq {2 * seconds}); do {script}; sleep 0.5; done; "
+
+
+def used(ring, name):
+    return " ".join(ring.status()[name]["row"].split()[5:8])
+
+
+def exits_with_0_when_ended():
+    script = "trap 'exit 0' TERM; " + repeat("echo reading", 2) + HANG
+    with Ring("hangs", [logger("a", script, quiet_seconds=2, restarts=1), logger("b")]) as ring:
+        ring.run("start")
+        until("a is given up on", lambda: ring.status()["a"]["row"].endswith("it went quiet") and ring.state("a") == "given-up", 20)
+        assert ring.history_with("crashed") == [
+            "a: crashed (it went quiet), restart 1 of 1 [a]",
+            "a: crashed (it went quiet), given up [a]",
+        ]
+        assert used(ring, "a") == "1 of 1" and not ring.history_with("exited")
+        assert sorted(ring.lines("starts")) == ["a", "a", "b"] and ring.state("b") == "running"
+        ring.run("status", codes=(3,))
+
+
+def ignores_sigterm(sequel):
+    script = "if mkdir first; then trap '' TERM; echo $$ >pid; exec sleep 300; fi; " + repeat("echo reading", 300)
+    with Ring(sequel, [logger("a", script, quiet_seconds=2, stop_seconds=4), logger("b")]) as ring:
+        ring.run("start")
+        until("a has crashed", lambda: ring.history_with("it went quiet"))
+        time.sleep(1)
+        first = int(ring.lines("pid")[0])
+        assert is_alive(first)
+        if sequel == "stop":
+            ring.run("stop", "a")
+            time.sleep(1)
+            assert ring.state("a") == "stopped" and ring.lines("starts").count("a") == 1
+        else:
+            kill(ring.pid("a", "wrapper"))
+            ring.until_running(3)  # The harness would notice an overlap.
+        assert not is_alive(first)
+        assert ring.status()["a"]["row"].split()[5:10] == "1 of 5 used 1".split()
+
+
+def log_is_rotated_and_removed():
+    script = "until test -e hang; do echo reading >&2; sleep 0.5; done; " + HANG
+    with Ring("rotated", [logger("a", script, quiet_seconds=2)]) as ring:
+        ring.run("start")
+        ring.until_running(1)
+        pid, log = ring.pid("a"), f"{ring.folder}/logs/a.log"
+        shutil.copy(log, log + ".1")
+        os.truncate(log, 0)
+        time.sleep(5)
+        shutil.rmtree(f"{ring.folder}/logs")
+        time.sleep(10)
+        assert ring.pid("a") == pid and used(ring, "a") == "0 of 5"
+        os.mkdir(f"{ring.folder}/hang")
+        until("it's charged", lambda: used(ring, "a") == "1 of 5", 5)
+
+
+cases = [
+    (exits_with_0_when_ended,),
+    (ignores_sigterm, "kill"),
+    (ignores_sigterm, "stop"),
+    (log_is_rotated_and_removed,),
+]
+with ThreadPoolExecutor(len(cases)) as pool:
+    for job in [pool.submit(*case) for case in cases]:
+        job.result()
