@@ -1608,6 +1608,57 @@ test "taking quiet_seconds out applies to a logger that's running" {
   })
 }
 
+type Absence = stopped | exited | wrapper_died_unrecorded | restarted_unseen
+
+test "quiet time doesn't run while a need is down, and then begins afresh" {
+  absence = each(Absence.all)
+  with_plant(() => {
+    write_for(start_with("dryer", `"quiet_seconds": 2`), 2s)
+    wait(1s)
+    if absence is :restarted_unseen { freeze_wrapper("dryer") }
+    match absence {
+      :stopped | :restarted_unseen => succeeds_quietly("stop plant bus")
+      :exited => signal_wrapper("bus", :term)
+      :wrapper_died_unrecorded => {
+        freeze_wrapper("silo")  // It's the one that watches bus.
+        signal_wrapper("bus", :kill)
+      }
+    }
+
+    // A death stays unrecorded only until dryer's wrapper looks at every lock.
+    wait(if absence is :wrapper_died_unrecorded { 3s } else { 8s })
+    expect crashes_of("dryer").is_empty()
+    _ = start_command("resume plant bus")
+    while history_with("bus: running").size < 2 { wait(10ms) }
+    if absence is :restarted_unseen { thaw_wrapper("dryer") }
+    goes_quiet_in("dryer", 2s)
+    expect launches_of("dryer") == 1
+  })
+}
+
+test "an edit that adds a need that's running leaves the count alone" {
+  with_plant(() => {
+    write_for(start_with("silo", `"quiet_seconds": 6`), 0s)
+    wait(4s)
+    set("silo", `"quiet_seconds": 6, "needs": ["bus"]`)
+    _ = start_command("start plant")
+    goes_quiet_in("silo", 2s)
+  })
+}
+
+test "a hang is noticed in time though a need's lock file is missing" {
+  // These reach each part of the longer pause of a wrapper that's in trouble.
+  delay = Duration.from_ms(100 * each(0..10))
+  with_plant(() => {
+    log = start_with("dryer", `"quiet_seconds": 2.05`)
+    for name in ["bus", "silo"] { remove_file("plant/locks/{name}.wrapper") }
+    write_for(log, 2s)
+    wait(delay)
+    write_for(log, 0s)
+    goes_quiet_in("dryer", 2050ms)
+  })
+}
+
 // What follows is a plain model of the plant, written from README.md and NOTES.md. It shares no
 // code with the program, and only says where the ring comes to rest.
 table Device | allowance: Int {

@@ -2,7 +2,8 @@
 // look, so a wrapper that's held up never takes its own absence for the logger's silence.
 must only panic explicitly
 
-import ./plan { Logger }
+import ./member { Pid }
+import ./plan { Logger, Name }
 
 // What has happened since the look before.
 pub type Finding =
@@ -13,17 +14,40 @@ pub type Finding =
 // A look takes time. It finds any sign from before it began, and none from after it ended.
 pub data Look { began: MonotonicTime, ended: MonotonicTime, finding: Finding }
 
+// The process of each logger that's needed.
+pub type Needs = Map<Name, Pid>
+
 pub type Count {
   settings: (Duration?, Text?) = (none, none),  // `quiet_seconds` and `writes` at the latest look.
+  needs: Needs? = none,                         // This is none unless they were all running then.
   since: MonotonicTime,
   pub readonly quiet_time: Duration = 0s,
 }
 
 pub fn Count.new(started: MonotonicTime) -> Count { Count { since: started } }
 
-pub fn Count.add(edit self, logger: Logger, look: Look) {
+pub fn Count.is_on(self) -> Bool { @settings.0 is not none }
+
+// For a logger that has no `quiet_seconds`, and so isn't looked at.
+pub fn Count.switch_off(edit self) {
+  @settings = (none, none)
+  @quiet_time = 0s
+}
+
+pub fn Count.add(edit self, logger: Logger, look: Look, needs: Needs?) {
   settings: (Duration?, Text?) = (logger.quiet_seconds, logger.writes)
-  if look.finding is not :nothing or settings != @settings { @since = look.ended }
+  if look.finding is not :nothing or settings != @settings or not have_run_on(@needs, needs) {
+    @since = look.ended
+  }
+
   @quiet_time = max(look.began - @since, 0s)
   @settings = settings
+  @needs = needs
+}
+
+// A need that has another process was down between the two looks.
+fn have_run_on(earlier: Needs?, later: Needs?) -> Bool {
+  earlier is some(before)
+    and later is some(now)
+    and now.all((name, pid) => before.get(name) is none or before.get(name) == pid)
 }

@@ -1,8 +1,12 @@
 // Looks for a logger's signs of life.
 import io
 import system { FileTime }
+import ./folder { Folder }
+import ./locks
+import ./member { Member }
 import ./plan { Logger }
-import ./quiet { Finding, Look }
+import ./quiet { Finding, Look, Needs }
+import ./ring
 
 // A time of modification is only compared for equality, so setting the clock doesn't matter.
 data Mark { size: Int, modified: FileTime }
@@ -21,9 +25,9 @@ pub fn Lookout.new(take log: io.File) -> Lookout {
   lookout
 }
 
-pub fn Lookout.look(edit self, logger: Logger) -> Look {
+pub fn Lookout.look(edit self) -> Look {
   began = Clock.monotonic()
-  finding = if logger.quiet_seconds is none { :nothing } else { @look_at_log() }
+  finding = @look_at_log()
   Look { began, ended: Clock.monotonic(), finding }
 }
 
@@ -34,4 +38,19 @@ fn Lookout.look_at_log(edit self) -> Finding {
 
   // A rotation empties the log, and may take a new line with it.
   if mark.size == 0 { :doubt } else { :sign }
+}
+
+// Returns none if one of them isn't running.
+pub fn running_needs(folder: Folder, members: [Member], logger: Logger) -> Needs? {
+  var needs: Needs = Map()
+  for name in logger.needs {
+    need = members[try ring.position_of(members, name)]
+    :running(pid) = need.state else return none
+
+    // A removed lock file mustn't hide a hang, so then the record has to do.
+    if not (locks.is_alive(folder, need) catch _ { true }) { return none }
+    needs[name] = pid
+  }
+
+  needs
 }

@@ -143,7 +143,10 @@ fn Wrapper.round(edit self) -> Duration {
   }
 
   @known_problems = problems
-  if @known_problems.is_empty() { tick } else { retry_pause }
+  if @known_problems.is_empty() { return tick }
+
+  // A sign and the end of the count may each be seen a pause late, and both have to fit in 2 s.
+  if @count.is_on() { retry_pause / 2 } else { retry_pause }
 }
 
 fn Wrapper.begin_turn(self) -> Turn {
@@ -212,7 +215,12 @@ fn Wrapper.stop_logger(edit self) {
 fn Wrapper.look_for_signs(edit self, members: [Member]) {
   if edit @lookout is some(lookout) and ring.position_of(members, @name) is some(at) {
     logger = members[at].logger
-    @count.add(logger, lookout.look(logger))
+    if logger.quiet_seconds is none {
+      @count.switch_off()
+    } else {
+      look = lookout.look()
+      @count.add(logger, look, signs.running_needs(@folder, members, logger))
+    }
   }
 
   if @run is none { @lookout = none }
