@@ -22,7 +22,8 @@ pub data Surroundings {
 pub data Sight {
   process: Process,
   last_seen_age: Duration? = none,  // How long its latest run was last seen to have lasted.
-  quiet_time: Duration = 0s,        // How much of its `quiet_seconds` that run has used.
+  age_at_sign: Duration? = none,  // How long it's known to have lasted at its latest sign of life.
+  quiet_time: Duration = 0s,  // How much of its `quiet_seconds` that run has used.
   is_told_to_exit: Bool = false,
   is_summoned: Bool = false,  // The operator may have asked for the logger since its planned end.
   surroundings: Surroundings = Surroundings {},
@@ -45,11 +46,16 @@ pub spec fn report_of(end: Cause) -> Event {
 }
 
 // Whether a run that reached this age has earned a refill that isn't on record yet.
-pub spec fn is_owed_a_refill(member: Member, age: Duration?) -> Bool {
+pub spec fn is_owed_a_refill(member: Member, age: Duration?, age_at_sign: Duration?) -> Bool {
   member.restarts_used > 0
     and age is some(lasted)
     and lasted >= member.logger.steady_seconds
     and (member.state is :running(_) or lasted >= member.logger.ready_seconds)
+    and if member.logger.quiet_seconds is not none {
+      age_at_sign is some(signed)
+        and signed >= member.logger.steady_seconds
+        and signed >= member.logger.ready_seconds
+    }
 }
 
 spec fn is_out_of_time(member: Member, sight: Sight) -> Bool {
@@ -85,7 +91,11 @@ pub fn next_step(member: Member?, sight: Sight) -> Step {
       and sight.process is :absent(_, cause)
       and not sight.is_told_to_exit {
     result == :record(
-      if is_owed_a_refill(own, sight.last_seen_age) { :steady } else { report_of(cause) }
+      if is_owed_a_refill(own, sight.last_seen_age, sight.age_at_sign) {
+        :steady
+      } else {
+        report_of(cause)
+      }
     )
   }
 
@@ -100,7 +110,9 @@ pub fn next_step(member: Member?, sight: Sight) -> Step {
       and sight.process is :alive(age, _)
       and is_out_of_time(own, sight)
       and not sight.is_told_to_exit {
-    result == :record(if is_owed_a_refill(own, age) { :steady } else { :crash(:went_quiet) })
+    result == :record(
+      if is_owed_a_refill(own, age, sight.age_at_sign) { :steady } else { :crash(:went_quiet) }
+    )
   }
 
   // Nothing else is reported as an end, so no other live logger is charged or written off.
@@ -131,14 +143,15 @@ pub fn next_step(member: Member?, sight: Sight) -> Step {
   // A logger that should be running is left alone.
   claim if result is :stop_logger { not (member is some(own) and own.state.is_started()) }
 
-  // A logger counts as running exactly when it has lived for `ready_seconds`, and hasn't gone
-  // quiet.
+  // A logger counts as running exactly when it has lived for `ready_seconds`. With `quiet_seconds`,
+  // it also has to have given a sign, and not have gone quiet since.
   claim (result is :record(:ready(_)))
     == (member is some(own)
       and own.state is :starting
       and not sight.is_told_to_exit
       and sight.process is :alive(age, _)
       and age >= own.logger.ready_seconds
+      and (own.logger.quiet_seconds is none or sight.age_at_sign is not none)
       and not is_out_of_time(own, sight))
 
   claim if result is :record(:ready(pid)) { sight.process is :alive(_, seen) and seen == pid }
@@ -156,9 +169,10 @@ pub fn next_step(member: Member?, sight: Sight) -> Step {
   // It refills a spent allowance exactly when the logger has run steadily.
   claim (result is :record(:steady))
     == (member is some(own) and not sight.is_told_to_exit and match sight.process {
-      :alive(age, _) => is_owed_a_refill(own, age)
+      :alive(age, _) => is_owed_a_refill(own, age, sight.age_at_sign)
         and (own.state is :running(_) or (own.state is :starting and is_out_of_time(own, sight)))
-      :absent(_, _) => own.state.is_started() and is_owed_a_refill(own, sight.last_seen_age)
+      :absent(_, _) =>
+        own.state.is_started() and is_owed_a_refill(own, sight.last_seen_age, sight.age_at_sign)
       :lingering | :stopping => false
     })
 
@@ -188,22 +202,40 @@ fn while_waiting(member: Member, sight: Sight) -> Step {
 fn while_started(member: Member, sight: Sight) -> Step {
   match sight.process {
     // The refill may not have been saved while it ran, as on a full disk.
-    :absent(_, _) if sight.last_seen_age is some(age) and earns_a_refill(member, age) =>
-      :record(:steady)
+    :absent(_, _)
+      if sight.last_seen_age is some(age) and earns_a_refill(member, age, sight.age_at_sign) =>
+        :record(:steady)
     :absent(_, cause) => :record(if cause is :exit_code(0) { :exit(cause) } else { :crash(cause) })
     :lingering | :stopping => :wait
 
     // It's ended once the records no longer say that it's started, and so only after the save.
     :alive(age, _) if member.logger.quiet_seconds is some(limit) and sight.quiet_time > limit =>
-      :record(if earns_a_refill(member, age) { :steady } else { :crash(:went_quiet) })
+      :record(
+        if earns_a_refill(member, age, sight.age_at_sign) { :steady } else { :crash(:went_quiet) }
+      )
     :alive(age, pid) if member.state is :starting => {
-      if age >= member.logger.ready_seconds { :record(:ready(pid)) } else { :wait }
+      is_sign_due = member.logger.quiet_seconds is not none and sight.age_at_sign is none
+      if age >= member.logger.ready_seconds and not is_sign_due {
+        :record(:ready(pid))
+      } else {
+        :wait
+      }
     }
-    :alive(age, _) => if earns_a_refill(member, age) { :record(:steady) } else { :wait }
+    :alive(age, _) => if earns_a_refill(member, age, sight.age_at_sign) {
+      :record(:steady)
+    } else {
+      :wait
+    }
   }
 }
 
-fn earns_a_refill(member: Member, age: Duration) -> Bool {
+fn earns_a_refill(member: Member, age: Duration, age_at_sign: Duration?) -> Bool {
+  // Whatever came after its latest sign may have been a hang.
+  if member.logger.quiet_seconds is not none {
+    signed = age_at_sign else return false
+    if signed < max(member.logger.steady_seconds, member.logger.ready_seconds) { return false }
+  }
+
   if member.state is :starting and age < member.logger.ready_seconds { return false }
   member.restarts_used > 0 and age >= member.logger.steady_seconds
 }

@@ -1659,6 +1659,97 @@ test "a hang is noticed in time though a need's lock file is missing" {
   })
 }
 
+test "a logger is starting, and its dependent waits, until it has given a sign in this run" {
+  with_plant(() => {
+    log = start_with("bus", `"quiet_seconds": 6`)
+    for run in 1..=2 {
+      until_launch("bus", run)
+      wait(3s)
+      expect state_of("bus") == "starting" and state_of("dryer") == "waiting"
+      write_for(log, 3s)
+      expect state_of("bus") == "running" and state_of("dryer") == "running"
+
+      // The dependent's restart can't count on a logger whose crash is on record.
+      goes_quiet_in("bus", 6s)
+      kill_logger("dryer")
+    }
+  })
+}
+
+test "hanging never refills the allowance, and printing for long enough does" {
+  (settings, length, is_steady) = each(
+    (`"steady_seconds": 2`, 0s, false),
+    (`"steady_seconds": 2`, 1500ms, false),
+    (`"steady_seconds": 2`, 4s, true),
+    (`"steady_seconds": 0, "ready_seconds": 2`, 1500ms, false),
+    (`"steady_seconds": 0, "ready_seconds": 2`, 2500ms, true),
+  )
+
+  with_plant(() => {
+    log = start_with("silo", `"quiet_seconds": 3, ` + settings)
+    for run, verdict in ["restart 1 of 2", "restart 2 of 2", "given up"] {
+      until_launch("silo", run + 1)
+      write_for(log, length)
+      goes_quiet_in("silo", 3s)
+      expect crashes_of("silo")[run].contains(if is_steady { "restart 1 of 2" } else { verdict })
+    }
+  })
+}
+
+// Returns silo's log at the launch of its second run, in which 2 s is steady.
+fn spend_a_restart() -> io.File {
+  Exec.register_once("log-silo", Script { code: 1 })
+  log = start_with("silo", `"quiet_seconds": 5, "steady_seconds": 2`)
+  until_launch("silo", 2)
+  log
+}
+
+type Illusion = early_sign_seen_late | log_emptied | need_stopped | last_words
+
+test "nothing that only looks like a late sign refills the allowance" {
+  illusion = each(Illusion.all)
+  with_plant(() => {
+    log = spend_a_restart()
+    write_for(log, 1500ms)
+    if illusion is :early_sign_seen_late { freeze_wrapper("silo") }
+    wait(2s)
+    match illusion {
+      :early_sign_seen_late => thaw_wrapper("silo")
+      :log_emptied => on_the_machine(() => log.resize(0))
+      :need_stopped => {
+        set("silo", `"quiet_seconds": 5, "steady_seconds": 2, "needs": ["bus"]`)
+        for command in ["start plant", "stop plant bus", "resume plant bus"] {
+          succeeds_quietly(command)
+        }
+      }
+      :last_words => {}
+    }
+
+    while crashes_of("silo").size < 2 { wait(10ms) }
+    if illusion is :last_words { write_for(log, 500ms) }
+    wait(2s)
+    expect crashes_of("silo")[1].contains("restart 2 of 2") and history_with("steadily").is_empty()
+  })
+}
+
+test "a late sign refills the allowance though the run ends before that can be saved" {
+  are_records_damaged = each(false, true)
+  with_plant(() => {
+    log = spend_a_restart()
+    write_for(log, 0s)
+    wait(1500ms)
+    saved = read_file("plant/records.json") else panic("there are no records")
+    if are_records_damaged { write_file("plant/records.json", "\{") }
+    wait(2s)
+    write_for(log, 0s)
+    kill_logger("silo")
+    wait(2s)
+    if are_records_damaged { write_file("plant/records.json", saved) }
+    wait(1s)
+    expect crashes_of("silo")[1] == "silo: crashed (SIGKILL), restart 1 of 2 [silo]"
+  })
+}
+
 // What follows is a plain model of the plant, written from README.md and NOTES.md. It shares no
 // code with the program, and only says where the ring comes to rest.
 table Device | allowance: Int {

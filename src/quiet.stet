@@ -8,7 +8,7 @@ import ./plan { Logger, Name }
 // What has happened since the look before.
 pub type Finding =
   | nothing
-  | sign
+  | sign(not_before: MonotonicTime)
   | doubt  // Something that may have hidden a sign.
 
 // A look takes time. It finds any sign from before it began, and none from after it ended.
@@ -20,11 +20,13 @@ pub type Needs = Map<Name, Pid>
 pub type Count {
   settings: (Duration?, Text?) = (none, none),  // `quiet_seconds` and `writes` at the latest look.
   needs: Needs? = none,                         // This is none unless they were all running then.
+  started: MonotonicTime,
   since: MonotonicTime,
   pub readonly quiet_time: Duration = 0s,
+  pub readonly age_at_sign: Duration? = none,  // The run was at least this old at its latest sign.
 }
 
-pub fn Count.new(started: MonotonicTime) -> Count { Count { since: started } }
+pub fn Count.new(started: MonotonicTime) -> Count { Count { started, since: started } }
 
 pub fn Count.is_on(self) -> Bool { @settings.0 is not none }
 
@@ -41,6 +43,10 @@ pub fn Count.add(edit self, logger: Logger, look: Look, needs: Needs?) {
   }
 
   @quiet_time = max(look.began - @since, 0s)
+  if look.finding is :sign(not_before) {
+    @age_at_sign = max(not_before - @started, @age_at_sign else 0s)
+  }
+
   @settings = settings
   @needs = needs
 }

@@ -123,7 +123,11 @@ fn Wrapper.round(edit self) -> Duration {
 
   var problems = List<Text>()
   _ = {
-    @view.refresh(@folder)
+    @view.refresh(@folder) catch e {
+      @look_for_signs(@view.members)  // A run may become steady while the records are damaged.
+      fail e
+    }
+
     if edit @run is some(run) and ring.position_of(@view.members, @name) is some(at) {
       run.set_grace(@view.members[at].logger.stop_seconds)
     }
@@ -260,6 +264,7 @@ fn Wrapper.next_step(self, members: [Member]) -> Step {
   var sight = Sight {
     process,
     last_seen_age: @last_seen_age,
+    age_at_sign: @count.age_at_sign,
     quiet_time: @count.quiet_time,
     is_told_to_exit: @is_told_to_exit,
   }
@@ -297,7 +302,7 @@ fn Wrapper.take_turn(edit self) {
         if ring.record_of(turn.members, @name) is some(member) and member.state.is_started() {
           any Turn.save(saved) returned _ {
             ring.record_of(saved.members, @name) == member.after(
-              if duty.is_owed_a_refill(member, old @last_seen_age) {
+              if duty.is_owed_a_refill(member, old @last_seen_age, old @count.age_at_sign) {
                 :steady
               } else {
                 duty.report_of(old @last_end)
