@@ -8,6 +8,10 @@ pub data Folder { top: Path }
 
 pub fn Folder.read_plan(self) -> List<Logger> {
   path: Path = "{@top}/ring.json"
+
+  // The program's limits don't stop a read by a link that leads out.
+  if not io.is_within(path, @top) { fail io.error(path, :denied) }
+
   source = file_details.open_regular_file(path).read_all()  // A pipe could keep it waiting.
   plan.parse(source) catch e { fail problem.of("{path}: {e}") }
 }

@@ -2,6 +2,7 @@
 import exec { Script }
 import file_details
 import io
+import system
 import tasks
 import unix
 import server/scenarios {
@@ -1409,8 +1410,8 @@ fn until_launch(name: Str, number: Int) {
   while launches_of(name) < number { wait(10ms) }
 }
 
-fn log_of(name: Str) -> io.File {
-  main_host().run_function(() => io.open_to_write("plant/logs/{name}.log") catch e { panic("{e}") })
+fn file_at(path: Path) -> io.File {
+  main_host().run_function(() => io.open_to_write(path) catch e { panic("{e}") })
 }
 
 // Returns its log, within 10 ms of its launch. A simulated logger's output doesn't reach its log,
@@ -1419,7 +1420,7 @@ fn start_with(name: Str, settings: Str) -> io.File {
   set(name, settings)
   _ = start_command("start plant")
   until_launch(name, 1)
-  log_of(name)
+  file_at("plant/logs/{name}.log")
 }
 
 // Adds a line to the file now, and every 0.5 s until `length` has passed.
@@ -1747,6 +1748,126 @@ test "a late sign refills the allowance though the run ends before that can be s
     if are_records_damaged { write_file("plant/records.json", saved) }
     wait(1s)
     expect crashes_of("silo")[1] == "silo: crashed (SIGKILL), restart 1 of 2 [silo]"
+  })
+}
+
+test "with writes, a file in that folder is a sign, and printing isn't" {
+  writes = each("data", "data/", "../plant/data", "/srv/data", "link")
+  with_plant(() => {
+    log = start_with("silo", `"quiet_seconds": 2, "writes": "` + writes + `"`)
+    top: Path = if writes is "/srv/data" | "link" { "/srv/data" } else { "plant/data" }
+    on_the_machine(() => {
+      io.make_folders(top)
+      file_details.make_symlink("/srv/data", "plant/link")
+    })
+
+    for day in 1..=2 { write_for(file_at("{top}/{day}.csv"), 4s) }
+    expect state_of("silo") == "running" and history_with("crashed").is_empty()
+    write_for(log, 1500ms)
+    goes_quiet_in("silo", 500ms)
+  })
+}
+
+type Change =
+  | grown
+  | shrunk
+  | backdated
+  | added
+  | linked_file_grown
+  | none_at_all
+  | removed
+  | hidden_for_a_while
+  | all_hidden_for_a_while
+  | folder_added
+  | deeper_file_grown
+
+// data/ has a link that can't be followed, which mustn't hide the rest.
+fn leave_old_readings() {
+  for path in ["plant/data/a.csv", "plant/data/old/b.csv", "/srv/c.csv"] { write_file(path, "1\n") }
+  on_the_machine(() => {
+    file_details.make_symlink("/srv/c.csv", "plant/data/c.csv")
+    file_details.make_symlink("loop", "plant/data/loop")
+  })
+}
+
+fn hide_for_a_while(path: Str) {
+  main_host().edit_disk(disk => disk.denied.push(path))
+  wait(1s)
+  main_host().edit_disk(disk => disk.denied.clear())
+}
+
+fn make(change: Change) {
+  epoch = system.FileTime.from_seconds(0)
+  match change {
+    :grown => write_for(file_at("plant/data/a.csv"), 0s)
+    :shrunk => write_file("plant/data/a.csv", "")
+    :backdated => on_the_machine(() => file_details.set_times("plant/data/a.csv", epoch, epoch))
+    :added => write_file("plant/data/new.csv", "")
+    :linked_file_grown => write_for(file_at("/srv/c.csv"), 0s)
+    :none_at_all => {}
+    :removed => remove_file("plant/data/a.csv")
+    :hidden_for_a_while => hide_for_a_while("plant/data/a.csv")
+    :all_hidden_for_a_while => hide_for_a_while("plant/data")
+    :folder_added => on_the_machine(() => io.make_folders("plant/data/new"))
+    :deeper_file_grown => write_file("plant/data/old/new.csv", "1\n")
+  }
+}
+
+test "just a file that appears or changes after the run began is a sign" {
+  set_time_limit(120s)
+  change = each(Change.all)
+  writes = each("data", "data/a.csv")
+  is_sign = change is :grown | :shrunk | :backdated
+    or (writes == "data" and change is :added | :linked_file_grown)
+
+  with_plant(() => {
+    leave_old_readings()
+    _ = start_with("silo", `"quiet_seconds": 6, "writes": "` + writes + `"`)
+    wait(2s)
+    make(change)
+    wait(500ms)
+    expect state_of("silo") == if is_sign { "running" } else { "starting" }
+    wait(4500ms)
+    expect crashes_of("silo").is_empty() == is_sign
+  })
+}
+
+test "a file that couldn't be looked at when the run began is no sign once it can be" {
+  hidden = each("plant/data", "plant/data/a.csv")
+  with_plant(() => {
+    leave_old_readings()
+    main_host().edit_disk(disk => disk.denied.push(hidden))
+    _ = start_with("silo", `"quiet_seconds": 6, "writes": "data"`)
+    hide_for_a_while(hidden)
+    wait(1s)
+    expect state_of("silo") == "starting"
+    make(:grown)
+    wait(500ms)
+    expect state_of("silo") == "running"
+  })
+}
+
+test "the record of a logger's own start is no sign, though it writes in FOLDER" {
+  with_plant(() => {
+    start_plant()
+    succeeds_quietly("stop plant silo")
+    set("silo", `"quiet_seconds": 3, "writes": "."`)
+    succeeds_quietly("resume plant silo")
+    wait(2s)
+    expect state_of("silo") == "starting"
+  })
+}
+
+test "an edit to writes begins the count afresh, and only the new place counts" {
+  with_plant(() => {
+    leave_old_readings()
+    _ = start_with("silo", `"quiet_seconds": 3, "writes": "a.csv"`)
+    earlier = file_at("plant/a.csv")
+    wait(2s)
+    set("silo", `"quiet_seconds": 3, "writes": "data"`)
+    _ = start_command("start plant")
+    write_for(earlier, 2500ms)
+    goes_quiet_in("silo", 500ms)
   })
 }
 

@@ -1,48 +1,49 @@
 // Looks for a logger's signs of life.
 import io
-import system { FileTime }
 import ./folder { Folder }
 import ./locks
 import ./member { Member }
 import ./plan { Logger }
 import ./quiet { Finding, Look, Needs }
+import ./readings { Readings, Seen }
 import ./ring
-
-// A time of modification is only compared for equality, so setting the clock doesn't matter.
-data Mark { size: Int, modified: FileTime }
-
-// A file had this mark at some moment after `at`.
-data Seen { mark: Mark, at: MonotonicTime }
-
-fn seen(stat: io.Stat, at: MonotonicTime) -> Seen {
-  Seen { mark: Mark { size: stat.size, modified: stat.modified }, at }
-}
 
 pub type Lookout {
   log: io.File,  // The file that the logger was given, whatever has become of its name.
-  printed: Seen?,
+  printed: Seen? = none,
+  readings: Readings? = none,
 }
 
 // Call this just before the logger starts, since what's there already is no sign.
-pub fn Lookout.new(take log: io.File) -> Lookout {
-  var lookout = Lookout { log, printed: none }
-  _ = lookout.look_at_log(Clock.monotonic())
+pub fn Lookout.new(folder: Folder, logger: Logger, take log: io.File) -> Lookout {
+  var lookout = Lookout { log }
+  _ = lookout.look(folder, logger)
   lookout
 }
 
-pub fn Lookout.look(edit self) -> Look {
+pub fn Lookout.look(edit self, folder: Folder, logger: Logger) -> Look {
+  if @readings?.writes != logger.writes {
+    @readings = logger.writes.map(writes => Readings(writes))
+  }
+
   began = Clock.monotonic()
-  finding = @look_at_log(began)
+  finding = if edit @readings is some(place) {
+    place.look(folder, began)
+  } else {
+    @look_at_log(began)
+  }
+
   Look { began, ended: Clock.monotonic(), finding }
 }
 
 fn Lookout.look_at_log(edit self, began: MonotonicTime) -> Finding {
-  now = seen(@log.stat() catch _ { return :nothing }, began)
+  stat = @log.stat() catch _ { return :nothing }
+  now = readings.seen(stat, began)
   before = replace(edit @printed, now) else return :nothing
   if now.mark == before.mark { return :nothing }
 
   // A rotation empties the log, and may take a new line with it.
-  if now.mark.size == 0 { :doubt } else { :sign(before.at) }
+  if stat.size == 0 { :doubt } else { :sign(before.at) }
 }
 
 // Returns none if one of them isn't running.

@@ -222,7 +222,7 @@ fn Wrapper.look_for_signs(edit self, members: [Member]) {
     if logger.quiet_seconds is none {
       @count.switch_off()
     } else {
-      look = lookout.look()
+      look = lookout.look(@folder, logger)
       @count.add(logger, look, signs.running_needs(@folder, members, logger))
     }
   }
@@ -393,7 +393,7 @@ fn Wrapper.launch(edit self, edit turn: Turn) {
   @last_seen_age = none
   @is_summoned = false
   turn.save()
-  lookout = Lookout(log)
+  lookout = Lookout(@folder, turn.members[at].logger, log)
   @run = Run.start(@folder, turn.members[at].logger, lock, output) catch CannotStart { why } {
     return @end_run(:cannot_start(why))
   }

@@ -29,6 +29,15 @@ with Ring("unfinished", [logger("a"), logger("b", needs=["a"]), logger("c")]) as
         ring.run("resume", "c", codes=(1,))
         assert ring.state("c") == "stopped"
 
+# The program may read anywhere, but ring.json is still refused if it's a link that leads out.
+with Ring("linked", [logger("a")]) as ring:
+    plan = f"{ring.folder}/ring.json"
+    for target, code in (("plan.json", 0), ("../linked/other.json", 0), ("../outside.json", 1)):
+        os.rename(os.path.realpath(plan), f"{ring.folder}/{target}")
+        os.symlink(target, f"{plan}.new")
+        os.rename(f"{plan}.new", plan)
+        ring.run("check", codes=(code,))
+
 # Whichever of SIGTERM and start comes second stands.
 names = [f"n{at}" for at in range(10)]
 with Ring("signals", [logger(name) for name in names]) as ring:

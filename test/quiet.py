@@ -67,11 +67,42 @@ def log_is_rotated_and_removed():
         until("it's charged", lambda: used(ring, "a") == "1 of 5", 5)
 
 
+def writes_to_a_folder(case, writes):
+    script = "while echo reading; do sleep 0.5; done & "
+    script += "".join(repeat(f"echo reading >>{writes}/{day}.csv", 4) for day in ("1", r"$(printf '\377')")) + HANG
+    with Ring(case, [logger("a", script, quiet_seconds=2, writes=writes)]) as ring:
+        for data in (f"{ring.folder}/data", f"{ring.folder}-data"):
+            os.mkdir(data)
+            os.mkfifo(f"{data}/pipe")
+        os.symlink(f"{ring.folder}-data", f"{ring.folder}/link")
+        ring.run("start")
+        time.sleep(8)
+        assert ring.state("a") == "running" and used(ring, "a") == "0 of 5"
+        until("it's charged", lambda: used(ring, "a") == "1 of 5", 5)
+
+
+def waits_for_a_first_reading():
+    script = "sleep 3; " + repeat("echo reading >>a.csv", 300)
+    loggers = [logger("a", script, quiet_seconds=6, writes="a.csv"), logger("b", needs=["a"])]
+    with Ring("first", loggers) as ring:
+        with open(f"{ring.folder}/a.csv", "w") as earlier:
+            earlier.write("reading\n")
+        ring.run("start")
+        time.sleep(2)
+        assert [row["state"] for row in ring.status().values()] == ["starting", "waiting"]
+        ring.until_running(2, seconds=6)
+        assert not ring.history_with("crashed")
+
+
 cases = [
     (exits_with_0_when_ended,),
     (ignores_sigterm, "kill"),
     (ignores_sigterm, "stop"),
     (log_is_rotated_and_removed,),
+    (writes_to_a_folder, os.fsdecode(b"relative-\xff"), "data"),
+    (writes_to_a_folder, "absolute", os.path.abspath("absolute-data")),
+    (writes_to_a_folder, "linked", "link"),
+    (waits_for_a_first_reading,),
 ]
 with ThreadPoolExecutor(len(cases)) as pool:
     for job in [pool.submit(*case) for case in cases]:
