@@ -1,6 +1,7 @@
 """What the scripts share: a ring of real processes, run by the built program, $PROGRAM."""
 import contextlib
 import fcntl
+import glob
 import json
 import os
 import signal
@@ -105,6 +106,11 @@ class Ring:
             for pid in self.processes():
                 kill(pid, kind)
         until("they're dead", lambda: not self.processes())
+
+        # A dying process loses its working folder a moment before it lets go of its locks.
+        for path in glob.glob(f"{glob.escape(self.folder)}/locks/*.wrapper"):
+            with open(path) as lock:
+                fcntl.flock(lock, fcntl.LOCK_SH)
 
     def status(self):
         heading, *rows = self.run("status", codes=(0, 3)).splitlines()
