@@ -1871,6 +1871,39 @@ test "an edit to writes begins the count afresh, and only the new place counts" 
   })
 }
 
+test "a mount that hangs is no sign, and keeps no wrapper from its work" {
+  with_plant(() => {
+    leave_old_readings()
+    _ = start_with("silo", `"quiet_seconds": 20, "writes": "/srv"`)
+    write_for(file_at("/srv/c.csv"), 3s)
+    wait(200ms)
+    set_disk_fault(:stalled("/srv"))
+    wait(2s)
+    signal_wrapper("bus", :kill)
+    wait(2s)
+    expect crashes_of("bus") == ["bus: crashed (its wrapper died), restart 1 of 5 [silo]"]
+    goes_quiet_in("silo", 15800ms)
+
+    wait(5s)
+    expect state_of("silo") == "starting"
+    expect start_command("stop plant silo").wait_for_exit(2s) == 0
+    set_disk_fault(:ok)
+  })
+}
+
+test "a logger isn't charged for a mount that came back in time" {
+  with_plant(() => {
+    leave_old_readings()
+    _ = start_with("silo", `"quiet_seconds": 20, "writes": "/srv"`)
+    wait(500ms)
+    set_disk_fault(:stalled("/srv"))
+    wait(18s)
+    set_disk_fault(:ok)
+    write_for(file_at("/srv/c.csv"), 10s)
+    expect state_of("silo") == "running" and crashes_of("silo").is_empty()
+  })
+}
+
 // What follows is a plain model of the plant, written from README.md and NOTES.md. It shares no
 // code with the program, and only says where the ring comes to rest.
 table Device | allowance: Int {

@@ -26,9 +26,17 @@ pub type Count {
   pub readonly age_at_sign: Duration? = none,  // The run was at least this old at its latest sign.
 }
 
+fn settings_of(logger: Logger) -> (Duration?, Text?) { (logger.quiet_seconds, logger.writes) }
+
 pub fn Count.new(started: MonotonicTime) -> Count { Count { started, since: started } }
 
 pub fn Count.is_on(self) -> Bool { @settings.0 is not none }
+
+// Whether a look that began now could be the first to find the time up, or would follow an edit.
+pub fn Count.is_look_urgent(self, logger: Logger, now: MonotonicTime) -> Bool {
+  @settings != settings_of(logger)
+    or (logger.quiet_seconds is some(limit) and @quiet_time <= limit < now - @since)
+}
 
 // For a logger that has no `quiet_seconds`, and so isn't looked at.
 pub fn Count.switch_off(edit self) {
@@ -37,7 +45,7 @@ pub fn Count.switch_off(edit self) {
 }
 
 pub fn Count.add(edit self, logger: Logger, look: Look, needs: Needs?) {
-  settings: (Duration?, Text?) = (logger.quiet_seconds, logger.writes)
+  settings = settings_of(logger)
   if look.finding is not :nothing or settings != @settings or not have_run_on(@needs, needs) {
     @since = look.ended
   }

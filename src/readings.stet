@@ -1,8 +1,13 @@
 // The file or folder that a logger `writes`, and whether anything there is new.
+import cores
 import io
 import system { FileTime }
+import tasks
 import ./folder { Folder }
 import ./quiet { Finding }
+
+// A mount that hasn't answered by then can't be looked at, and mustn't hold the wrapper up.
+const patience = 1s
 
 // A time of modification is only compared for equality, so setting the clock doesn't matter.
 pub data Mark { size: Int, modified: FileTime }
@@ -17,7 +22,12 @@ pub fn seen(stat: io.Stat, at: MonotonicTime) -> Seen {
 // The files that were there, by name. If `writes` is itself a file, that name is empty.
 data Survey { files: Map<Text, Seen>, at: MonotonicTime }
 
-pub type Readings { pub readonly writes: Text, latest: Survey? = none }
+pub type Readings {
+  pub readonly writes: Text,
+  latest: Survey? = none,
+  stalled_since: MonotonicTime? = none,
+  pub readonly pause: Duration = 0s,  // How long to leave it before the next look.
+}
 
 pub fn Readings.new(writes: Str) -> Readings { Readings { writes } }
 
@@ -25,9 +35,23 @@ pub fn Readings.new(writes: Str) -> Readings { Readings { writes } }
 pub fn Readings.look(edit self, folder: Folder, began: MonotonicTime) -> Finding {
   claim never uses files except [files.read]
 
-  files = @survey(folder, began) catch _ { return :nothing }
+  stalled_since = @stalled_since.take() else began
+  files = @survey(folder, began) catch e {
+    @pause = 0s
+    if e is cores.Interrupted(_) {
+      // Each look that's abandoned keeps a thread until the mount answers, so they get rarer.
+      @stalled_since = stalled_since
+      @pause = Clock.monotonic() - stalled_since
+    }
+
+    return :nothing
+  }
+
   finding = if @latest is some(before) { news(before, files) } else { :nothing }
   @latest = Survey { files, at: began }
+
+  // So that a large folder doesn't keep a processor busy.
+  @pause = min((Clock.monotonic() - began) * 20, 500ms)
   finding
 }
 
@@ -37,10 +61,12 @@ fn Readings.survey(self, folder: Folder, began: MonotonicTime) -> Map<Text, Seen
   )
 
   var files = Map<Text, Seen>()
-  top = io.stat(path) else return files
-  if top.kind is not :folder { return Map.of_pairs([(Text(""), seen(top, began))]) }
+  (some(top), names) =
+    tasks.limit_waits(patience, () => cores.without_blocking(() => list(path))) else return files
+  if top.kind is not :folder { files[""] = seen(top, began) }
 
-  for name in io.list_names(path) {
+  // These calls have no time limit, since that would make them ten times as slow.
+  for name in names {
     file: Path = "{path}/{name}"
     found = io.stat(file.any_links()) catch _ {
       // It hasn't gone, so it won't have appeared if it's there at the next look.
@@ -52,6 +78,11 @@ fn Readings.survey(self, folder: Folder, began: MonotonicTime) -> Map<Text, Seen
   }
 
   files
+}
+
+fn list(path: Path) -> (io.Stat?, List<Text>) {
+  top = io.stat(path)
+  (top, if top?.kind is some(:folder) { io.list_names(path) } else { [] })
 }
 
 fn news(before: Survey, files: Map<Text, Seen>) -> Finding {

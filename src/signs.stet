@@ -12,28 +12,38 @@ pub type Lookout {
   log: io.File,  // The file that the logger was given, whatever has become of its name.
   printed: Seen? = none,
   readings: Readings? = none,
+  last_look: MonotonicTime,
+  next_look: MonotonicTime,
 }
 
 // Call this just before the logger starts, since what's there already is no sign.
 pub fn Lookout.new(folder: Folder, logger: Logger, take log: io.File) -> Lookout {
-  var lookout = Lookout { log }
-  _ = lookout.look(folder, logger)
+  now = Clock.monotonic()
+  var lookout = Lookout { log, last_look: now, next_look: now }
+  _ = lookout.look(folder, logger, is_urgent: true)
   lookout
 }
 
-pub fn Lookout.look(edit self, folder: Folder, logger: Logger) -> Look {
+// Slow looks are spaced out. One that's skipped knows no more than the last one did.
+pub fn Lookout.look(edit self, folder: Folder, logger: Logger, is_urgent: Bool) -> Look {
+  began = Clock.monotonic()
+  if began < @next_look and not is_urgent {
+    return Look { began: @last_look, ended: began, finding: :nothing }
+  }
+
   if @readings?.writes != logger.writes {
     @readings = logger.writes.map(writes => Readings(writes))
   }
 
-  began = Clock.monotonic()
-  finding = if edit @readings is some(place) {
-    place.look(folder, began)
-  } else {
-    @look_at_log(began)
+  finding = match edit @readings {
+    some(place) => place.look(folder, began)
+    none => @look_at_log(began)
   }
 
-  Look { began, ended: Clock.monotonic(), finding }
+  ended = Clock.monotonic()
+  @last_look = began
+  @next_look = ended + (@readings?.pause else 0s)
+  Look { began, ended, finding }
 }
 
 fn Lookout.look_at_log(edit self, began: MonotonicTime) -> Finding {

@@ -222,7 +222,8 @@ fn Wrapper.look_for_signs(edit self, members: [Member]) {
     if logger.quiet_seconds is none {
       @count.switch_off()
     } else {
-      look = lookout.look(@folder, logger)
+      is_urgent = @run is none or @count.is_look_urgent(logger, Clock.monotonic())
+      look = lookout.look(@folder, logger, is_urgent)
       @count.add(logger, look, signs.running_needs(@folder, members, logger))
     }
   }

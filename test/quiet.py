@@ -7,6 +7,7 @@ from concurrent.futures import ThreadPoolExecutor
 
 from harness import Ring, is_alive, kill, logger, until
 
+FILES = int(os.environ.get("FILES", 10_000))
 HANG = "sleep 300 & wait"
 
 
@@ -94,6 +95,23 @@ def waits_for_a_first_reading():
         assert not ring.history_with("crashed")
 
 
+def has_a_large_folder():
+    with Ring("large", [logger("a", HANG, quiet_seconds=3, writes="data")]) as ring:
+        os.mkdir(f"{ring.folder}/data")
+        for number in range(FILES):
+            os.mknod(f"{ring.folder}/data/{number}.csv")
+        ring.run("start")
+        until("a has started", lambda: ring.lines("starts"))
+        for _ in range(8):
+            time.sleep(0.5)
+            signed = time.monotonic()
+            os.utime(f"{ring.folder}/data/0.csv")
+        until("it's charged", lambda: any("went quiet" in line for line in ring.lines("history.log")))
+        late = time.monotonic() - signed - 3
+        print(f"noticed {late:.1f} s late among {FILES} files")
+        assert 0 < late < 2
+
+
 cases = [
     (exits_with_0_when_ended,),
     (ignores_sigterm, "kill"),
@@ -103,6 +121,7 @@ cases = [
     (writes_to_a_folder, "absolute", os.path.abspath("absolute-data")),
     (writes_to_a_folder, "linked", "link"),
     (waits_for_a_first_reading,),
+    (has_a_large_folder,),
 ]
 with ThreadPoolExecutor(len(cases)) as pool:
     for job in [pool.submit(*case) for case in cases]:
