@@ -1904,6 +1904,53 @@ test "a logger isn't charged for a mount that came back in time" {
   })
 }
 
+type Tenths = Int where 0 <= it <= 45
+type Gaps = List<Tenths> where it.size <= 8
+
+test "whatever the gaps between signs, just the first that's too long is charged" (
+  gaps: Gaps,
+  has_writes: Bool,
+) {
+  set_time_limit(120s)
+  with_plant(() => {
+    log = start_with(
+      "silo",
+      `"quiet_seconds": 2, "pause_seconds": 60`
+        + if has_writes { `, "writes": "a.csv"` } else { "" },
+    )
+    file = if has_writes { file_at("plant/a.csv") } else { log }
+    for gap in gaps {
+      wait(Duration.from_ms(100 * gap))
+      write_for(file, 0s)
+      if gap < 20 { expect crashes_of("silo").is_empty() }
+      if gap >= 40 { expect crashes_of("silo").size == 1 }
+      if not crashes_of("silo").is_empty() { break }
+    }
+
+    wait(4s)
+    expect history_with("crashed") == ["silo: crashed (it went quiet), restart 1 of 2 [silo]"]
+    expect Exec.signals == [:term]
+  })
+}
+
+test "whatever fails as a logger goes quiet, it's charged once, and not signalled before that" {
+  set_time_limit(120s)
+  with_plant(() => {
+    write_for(start_with("silo", `"quiet_seconds": 3, "pause_seconds": 86400`), 0s)
+    wait(2900ms)
+
+    // A kill is another kind of crash, which other tests try.
+    simulate(except: [:crash, :power_loss], () => wait(600ms))
+    is_saved = read_file("plant/records.json")?.contains("went_quiet") == true
+    expect is_saved or Exec.signal never called
+
+    wait(15s)  // If SIGTERM can't be sent, SIGKILL ends it.
+    expect history_with("crashed") == ["silo: crashed (it went quiet), restart 1 of 2 [silo]"]
+    expect Exec.signal.calls.count(call => call.args.kind is :term) == 1
+    expect is_free(file_at("plant/locks/silo.logger"))
+  })
+}
+
 // What follows is a plain model of the plant, written from README.md and NOTES.md. It shares no
 // code with the program, and only says where the ring comes to rest.
 table Device | allowance: Int {
@@ -1926,6 +1973,7 @@ type Happening =
   | kill_logger(Device)
   | kill_wrapper(Device)
   | kill_other_wrappers(Device)
+  | hang(Device)
   | end_wrapper(Device)
   | stop(Device)
   | resume(Device)
@@ -2038,6 +2086,19 @@ fn cut_the_power(edit model: [Modeled]) {
   }
 }
 
+// No logger here ever prints, so one hangs for as long as it's given `quiet_seconds`.
+fn hang(edit model: [Modeled], device: Device) {
+  start(edit model, exit_code: 0)
+  settle(edit model)
+  set(device.name, `"quiet_seconds": 1`)
+  start(edit model, exit_code: 0)
+  wait(1600ms)
+  if device is not :dryer or model[Int(Device.bus)].fate is :running { crash(edit model, device) }
+
+  write_file("plant/ring.json", plant)
+  start(edit model, exit_code: 0)
+}
+
 // Does it to both the plant and the model.
 fn play(edit model: [Modeled], happening: Happening) {
   match happening {
@@ -2048,6 +2109,7 @@ fn play(edit model: [Modeled], happening: Happening) {
     :kill_wrapper(device) => kill_wrappers(edit model, [device])
     :kill_other_wrappers(device) =>
       kill_wrappers(edit model, Device.all.filter(other => other != device))
+    :hang(device) => hang(edit model, device)
     :end_wrapper(device) => if model[Int(device)].has_wrapper() {
       signal_wrapper(device.name, :term)
       model[Int(device)].fate = :exited
@@ -2125,6 +2187,18 @@ test "one allowance lasts through every kind of crash, a planned exit and a powe
     :start,
     :resume(:silo),
     :kill_logger(:silo),
+  ])
+}
+
+test "a hang spends the same allowance as any other crash, unless a need is down" {
+  agrees_with_the_model([
+    :hang(:dryer),
+    :stop(:bus),
+    :hang(:dryer),
+    :resume(:bus),
+    :kill_wrapper(:dryer),
+    :hang(:dryer),
+    :power_cut,
   ])
 }
 
