@@ -176,6 +176,18 @@ pub fn next_step(member: Member?, sight: Sight) -> Step {
       :lingering | :stopping => false
     })
 
+  // However long a logger with `quiet_seconds` then hangs, only a late sign earns it a refill.
+  claim if result is :record(:steady)
+      and member is some(own)
+      and own.logger.quiet_seconds is not none {
+    sight.age_at_sign is some(signed) and signed >= own.logger.steady_seconds
+  }
+
+  // Once its crash is on record, nothing that it does is charged, or passes for a planned end.
+  claim if member is some(own) and own.state is :waiting | :given_up and not sight.is_told_to_exit {
+    result is not :record(_)
+  }
+
   own = member else return wind_down(sight.process)
   if sight.is_told_to_exit { return :record(:exit(:wrapper_signaled)) }
 

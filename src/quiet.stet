@@ -45,6 +45,30 @@ pub fn Count.switch_off(edit self) {
 }
 
 pub fn Count.add(edit self, logger: Logger, look: Look, needs: Needs?) {
+  // The count begins afresh exactly at a sign or a doubt, at an edit, or if a need has been down.
+  spec goes_on = look.finding is :nothing
+    and (logger.quiet_seconds, logger.writes) == old @settings
+    and old @needs is some(before)
+    and needs is some(now)
+    and every name, pid in now { not before.has(name) or before.get(name) == pid }
+  claim @since == if goes_on { old @since } else { look.ended }
+  claim @quiet_time == max(look.began - @since, 0s)
+  claim @settings == (logger.quiet_seconds, logger.writes) and @needs == needs
+
+  // However long the wrapper was away, a look that finds a sign, or a need down, blames no silence
+  // on the logger.
+  claim if look.began <= look.ended and (look.finding is :sign(_) or needs is none) {
+    @quiet_time == 0s
+  }
+
+  // Only a sign makes a run any steadier, and only as far as it's known to have come.
+  claim @started == old @started
+  claim if look.finding is :sign(not_before) {
+    @age_at_sign == max(not_before - @started, old @age_at_sign else 0s)
+  } else {
+    @age_at_sign == old @age_at_sign
+  }
+
   settings = settings_of(logger)
   if look.finding is not :nothing or settings != @settings or not have_run_on(@needs, needs) {
     @since = look.ended

@@ -58,6 +58,14 @@ fn Lookout.look_at_log(edit self, began: MonotonicTime) -> Finding {
 
 // Returns none if one of them isn't running.
 pub fn running_needs(folder: Folder, members: [Member], logger: Logger) -> Needs? {
+  claim if result is not none {
+    every name in logger.needs {
+      ring.record_of(members, name) is some(need) and need.state is :running(_)
+    }
+  }
+
+  claim if result is not none { locks.is_alive never returned false }
+
   var needs: Needs = Map()
   for name in logger.needs {
     need = members[try ring.position_of(members, name)]

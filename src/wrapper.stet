@@ -95,6 +95,7 @@ fn Wrapper.round(edit self) -> Duration {
   // Every round that can read the records watches the ring and tends the logger.
   claim View.refresh failed _ or (Wrapper.watch_ring called and Wrapper.tend_logger called)
   claim before Wrapper.watch_ring(_) { View.refresh returned _ }
+  claim before Wrapper.tend_logger(_) { Wrapper.look_for_signs called }
 
   // It looks for its logger's end first, and tends the logger in the light of that.
   claim old @run is none or Run.check_for_end called
@@ -261,6 +262,10 @@ fn Wrapper.next_step(self, members: [Member]) -> Step {
     name == @name and @lock is some(own) and own.handle == lock.handle
   }
 
+  claim before duty.next_step(_, sight) {
+    sight.quiet_time == @count.quiet_time and sight.age_at_sign == @count.age_at_sign
+  }
+
   process = @run?.process() else Process.absent(Clock.monotonic() - @idle_since, @last_end)
   var sight = Sight {
     process,
@@ -312,6 +317,11 @@ fn Wrapper.take_turn(edit self) {
           }
         }
       }
+  }
+
+  // A live logger's count is brought up to date in the turn, by the settings that are on record.
+  claim before Wrapper.next_step(_, members) {
+    old @run is none or Wrapper.look_for_signs(_, members) called
   }
 
   // Apart from a repair, it reports only on its own logger, and only what `duty` chose. So it can't
