@@ -40,12 +40,15 @@
   allowance if the logger was still waiting to start. A logger that can't be run has crashed too.
 - A run is steady once it has been seen to last both `steady_seconds` and `ready_seconds`. A refill that
   can't be saved yet is kept until it can, unless the wrapper dies or is told to exit first.
-- With `quiet_seconds`, a run is steady only once it has given a sign that late. A sign is known only
-  to lie between two looks. The count goes by the later one, and a refill by the earlier one.
-- Emptying a logger's log begins its count afresh, as that may hide a line, but isn't a sign.
+- A sign is known only to lie between two looks. The count goes by the later one, and a refill by the
+  earlier one.
+- Emptying a logger's log may hide a line, so it begins the count afresh, but isn't a sign.
+- A `writes` with a NUL in it is a mistake in ring.json.
 - In a `writes` folder, a link counts as the file that it leads to, and a folder doesn't count.
 - What's in `writes` when an edit names it, or when it can first be looked at, is no sign. Signs that
   were found before an edit still count toward running and steady.
+- While the mount that has `writes` doesn't answer, the pause between looks doubles. There's always a
+  look when the time is up.
 - A need that was restarted while a wrapper was held up still begins the count afresh. One whose locks
   can't be looked at is judged by its record.
 - If `start` or `resume` finds no wrapper alive, as after a power cut, no allowance is spent or refilled.

@@ -6,7 +6,8 @@ Each logger has a wrapper, which holds a file lock and waits on the next wrapper
 comes free, the shared records say whether the exit was planned. If it was, the ring closes around
 the gap. If it wasn't, the watcher charges the crash to that logger's allowance and starts a new
 wrapper, which starts the logger once its prerequisites are running. A logger that crashes by itself
-is restarted by its own wrapper, from the same allowance.
+is restarted by its own wrapper, from the same allowance. So is one that hangs, if it's given
+`quiet_seconds`.
 
 ## Try it
 Build it with `stet release -o out/logring`, and put out/ on your PATH.
@@ -68,6 +69,8 @@ with 3. If no loggers are saved, or the records are damaged, it starts nothing a
 | `ready_seconds` | 1 | How long after its start it counts as running. |
 | `pause_seconds` | 1 | The wait before a restart. |
 | `stop_seconds` | 10 | The time between SIGTERM and SIGKILL. |
+| `quiet_seconds` | | The longest that it may go without a sign of life. More than 0. Without it, a hang isn't noticed. |
+| `writes` | | The file or folder where it puts its readings, relative to FOLDER or absolute. It needs `quiet_seconds`. |
 
 FOLDER has to be on a local disk, and whoever can write there can choose what runs. It may be a
 symbolic link, but ring.json and logs/ can't be links that lead out of it. Each logger's output goes
@@ -77,6 +80,53 @@ alone. NOTES.md has the finer rules.
 
 While a logger's log can't be opened, its start waits and costs no allowance, and `status` says why.
 It starts by itself once the log can be opened, if any wrapper is alive.
+
+## A logger that goes quiet
+A *sign of life* is anything that the logger prints, even once its log has been rotated, moved or
+removed. With `writes`, printing doesn't count. A sign is then that file appearing, or changing its
+size or its time of modification, or for a folder, any file directly in it doing so. It may be a link,
+needn't exist yet, and is never changed. What was there before the run is no sign, and nor is a file
+that goes away or can't be looked at.
+
+**Changes that someone else makes may count,** and so hide a hang or refill an allowance. Give each
+logger a file or a folder of its own, and not FOLDER itself, whose records change. Emptying a log, as a
+rotation does, begins the count afresh.
+
+Quiet time runs from the start of the run, or from its latest sign, whatever the clock is set to. It
+doesn't run while one of the logger's `needs` isn't running. It begins afresh when they all are, and
+when an edit to either setting is taken up. Within 2 s of the time being up, unless its wrapper is held
+up, the logger is put on record as `crashed (it went quiet)`. Only once that's saved does it get
+SIGTERM, and then SIGKILL. However it ends, that's one crash.
+
+Such a logger counts as running only once it has given a sign, and has lasted `ready_seconds`. Its run
+is steady only once it has given a sign after both that and `steady_seconds`.
+
+**Choosing `quiet_seconds`.**
+- Make it well above the longest gap between signs, and above the time to the first one. Many programs
+  hold back what they write to a file, so have the logger flush each reading.
+- A prerequisite that hangs counts as running until its own time is up. So give it `quiet_seconds` too,
+  and give each dependent more than that one's, plus 2 s, plus the dependent's own longest gap.
+  Otherwise the dependent is charged for its prerequisite's hang.
+- Only a logger's own `needs` hold its count. List every logger that its readings depend on.
+- A prerequisite has to give signs by itself, since its dependents wait for its first one.
+
+Every file in a `writes` folder is looked at about twice a second, or more often in a small one.
+With 100,000 files that took a third of a processor, and a hang went on record 1.4 s after its time was
+up. Many more would hold the wrapper up. A mount that doesn't answer within 1 s can't be looked at, but
+one that hangs partway through a folder's files holds the wrapper up, so prefer a local disk.
+
+### Upgrading before you use them
+Replacing the program doesn't disturb a ring that uses neither setting. But its wrappers stay the old
+ones, as do those that they start, and they can't read records that have either setting. So:
+
+1. Replace the program, and note in `status` which loggers are in use.
+2. Run `stop FOLDER --all`, and see it succeed.
+3. Edit ring.json, and `resume` those loggers. That refills their allowances. `resume --all` would lift
+   your earlier stops too.
+
+If a setting was taken up too soon, the loggers run on, but the old wrappers restart and stop nothing,
+and their logs say that the records are damaged. Take it out and run `start`, and then upgrade as above.
+Once a logger has gone quiet, an earlier release may no longer be able to read the records.
 
 ## Two ways to get a second copy
 logring uses no control groups, so it knows that a logger is gone only by its lock.
@@ -121,6 +171,13 @@ time to run, is taken on trust from Linux.
   alive. Without a steady run or an operator's command, a logger's record allows at most
   `restarts` + 1 starts. A run is timed only while the system doesn't say that its process is gone.
   The rest of timing it, to see whether it's steady or ready, is only tested.
+- **Going quiet.** A wrapper decides to charge its live logger exactly when the count is past
+  `quiet_seconds`, unless it was told to exit or has a refill to save first. It makes no further
+  report on a logger that's on record as waiting or given up on, unless it's told to exit. A look
+  that finds a sign, or a need that's down, sets the count to 0, and the count never goes past the
+  start of the latest look. A logger with `quiet_seconds` is put on record as running only after a
+  sign, and as steady only after a late one. Finding the signs and timing them, looking often enough,
+  and the 2 s, are only tested. So is that SIGTERM comes only after the save.
 - **Prerequisites first.** A logger is started only if, in that same turn, each logger that it needs was
   on record as running, both of its locks were held, and the system didn't say that its process was
   gone. One may still crash just after that look. That a logger does start once they're running is
@@ -148,7 +205,8 @@ each 10 s, and what signals do to real processes. The rules for the settings, su
 be, are checked at run time whenever they're read. A name's length is checked only in ring.json.
 
 The tests in src/ run the program on a simulated machine, with kills, frozen wrappers, power cuts, a
-full disk and racing commands. One plays generated seasons of kills, commands and spoiled edits, and
-after each step compares the states, the counts and the history with a plain model's. The scripts in
-test/ use real processes: they kill them at random while checking for a second copy, race signals
-against commands, and have one survivor bring back a ring of 100.
+full disk and racing commands. One plays generated seasons of kills, hangs, commands and spoiled edits,
+and after each step compares the states, the counts and the history with a plain model's. The scripts
+in test/ use real processes: they kill them at random while checking for a second copy, race signals
+against commands, let loggers go quiet, and have one survivor bring back a ring of 100. A mount that
+hangs is tried only on the simulated machine.
