@@ -1,10 +1,11 @@
 # Notes
 
 ## Open questions
-- Should a logger that's on record as running go back to starting when an edit gives it
-  `quiet_seconds`, until its next sign? For now it stays running, so the edit holds up no dependent.
-- Should a logger be charged if its time was up while the records couldn't be saved, but it has given
-  a sign again by the time that they can? For now it isn't, since a full disk silences loggers too.
+- Should `restart` of a logger that I stopped count as a failure? Rule 3 keeps it stopped, even if it's
+  named. For now the command prints `NAME stays stopped` and exits with 0, as `start` does.
+- Should a crash that came before a `restart`, and wasn't on record yet, be charged? For now it is, by
+  rule 1, so ALLOWANCE may then differ from what `status` last showed. The command waits up to 3 s for
+  the wrapper to record it. It's lost in the restart if that takes longer, or if `status` would miss it.
 
 ## Rules that must always hold
 1. While one wrapper survives, every crashed member is noticed.
@@ -20,13 +21,18 @@
 10. A logger that keeps giving signs of life in time is never ended as quiet.
 11. One that has gone quiet is noticed, and is charged with exactly one crash.
 12. Time spent hanging never refills the allowance of a logger that has `quiet_seconds`.
+13. A restart that I ask for neither spends nor refills an allowance.
+14. Loggers that I don't ask to restart run on as the same processes.
+15. Once `asked to restart` is in the records, the restart goes through even if the command is killed.
 
 ## Other rules
 - Exit code 0 is a planned end, so that logger isn't restarted, unless it's on record as having gone
-  quiet. One that exits with 0 when its device goes away needs a script around it that exits with 1.
+  quiet or was asked to restart. One that exits with 0 when its device goes away needs a script around
+  it that exits with 1.
 - A live wrapper restarts its own logger. A neighbor steps in when the wrapper itself dies.
 - Only what has fallen is restarted. A dependent that is still running is left alone.
-- SIGTERM to a wrapper ends its logger until the next `start` or `resume`. Only `stop` outlasts `start`.
+- SIGTERM to a wrapper ends its logger until the next `start`, `resume` or `restart`. Only `stop`
+  outlasts `start`.
 - A logger that's left out of an accepted ring.json loses its record, and its stop with it. If it's
   listed again, it starts as a new one.
 - Keeping other users out is left to FOLDER's permissions. Anyone who can read it can lock it, and so
@@ -39,7 +45,11 @@
 - A wrapper's death counts as a crash of its logger, which gets SIGTERM and then SIGKILL. It costs no
   allowance if the logger was still waiting to start. A logger that can't be run has crashed too.
 - A run is steady once it has been seen to last both `steady_seconds` and `ready_seconds`. A refill that
-  can't be saved yet is kept until it can, unless the wrapper dies or is told to exit first.
+  can't be saved yet is kept until it can, unless the wrapper dies or is told to exit first, or the
+  logger is asked to restart.
+- A logger that's on record as running stays so when an edit gives it `quiet_seconds`.
+- A logger whose quiet time was up while the records couldn't be saved isn't charged, if it has given
+  a sign again by the time that they can be.
 - A sign is known only to lie between two looks. The count goes by the later one, and a refill by the
   earlier one.
 - Emptying a logger's log may hide a line, so it begins the count afresh, but isn't a sign.
@@ -51,21 +61,28 @@
   look when the time is up.
 - A need that was restarted while a wrapper was held up still begins the count afresh. One whose locks
   can't be looked at is judged by its record.
-- If `start` or `resume` finds no wrapper alive, as after a power cut, no allowance is spent or refilled.
+- If `start`, `resume` or `restart` finds no wrapper alive, as after a power cut, it brings back the
+  whole ring, and no allowance is spent or refilled.
 - Whatever a logger has started is ended with it. Its end is recorded after that, but the wait doesn't
   count as part of its run.
 - A logger gets its lock as descriptor 3, and a process that somehow lives on with that holds off the
   restart, which `status` says.
 - A logger waits for as long as one of its `needs` is stopped, exited or given up on. Only its own
   `needs` count, and not theirs. `stop` doesn't stop dependents, and ends all that it names at once.
-- `start` and `resume` return once the wrappers are up and have answered, even if they then report a
-  failure. A wrapper of an earlier release doesn't answer, so it costs them the whole 3 s.
+- `start`, `resume` and `restart` wait until the wrappers are up and have answered, even if they then
+  report a failure. A wrapper of an earlier release doesn't answer, so it costs them the whole 3 s.
 - If `resume` undoes a planned end that wasn't on record yet, it doesn't refill that allowance.
+- `restart` doesn't wait for the new process. A logger whose need is stopped is ended, is reported as
+  restarted, and waits. One that was waiting already gets the line in the history too.
+- A `stop`, or SIGTERM to the wrapper, that comes while `restart` waits for the old process stands.
+  `restart` says so in place of `NAME restarted`, and that isn't a failure.
+- `restart` leaves a logger as it is if one of its lock files is missing, or it can't be given a wrapper.
+  It still restarts the others, and then exits with 1. So it does if it can't repair the rest of the ring.
 - ring.json is refused if it isn't a regular file that can be read, has a mistake, or leaves out a
   logger that's still in the ring. One that's stopped, exited or given up on may be left out.
 - `check` reads the records too, so it fails if they're damaged, as `start` and `resume` do.
 - A `start` that uses the saved settings and then fails exits with 1, and reports both.
-- A log that can't be opened doesn't fail `start` or `resume`, and doesn't affect a running logger. The
+- A log that can't be opened doesn't fail a command, and doesn't affect a running logger. The
   note about it comes before any other reason for waiting. It's what the wrapper last found, and is
   missing if the wrapper can't write that in locks/, as on a full disk.
 - A waiting logger's wrapper makes logs/ and the logger's log if they're missing.
@@ -80,16 +97,16 @@
   that it started lives on.
 - Wrappers and `status` have to be able to see the loggers in /proc. One that's hidden from its wrapper
   never counts as running, and one that's hidden from `status` is shown as down.
-- While the records can't be saved, loggers run on, restarts wait, and `stop` fails. That's so on a full
-  disk, or if the records are damaged. A process that's frozen while it changes them holds up restarts
-  and `stop` too, until it's continued or killed. SIGTERM to a wrapper still ends its logger.
-- If a wrapper keeps the records locked for about 5 s with nothing saved, frozen or just slow, `start`
-  and `resume` exit with 1 and change nothing. For any other process, they go on waiting.
+- While the records can't be saved, loggers run on, restarts wait, and `stop` and `restart` fail. That's
+  so on a full disk, or if the records are damaged. A process that's frozen while it changes them holds
+  up restarts and `stop` too, until it's continued or killed. SIGTERM to a wrapper still ends its logger.
+- If a wrapper keeps the records locked for about 5 s with nothing saved, frozen or just slow, `start`,
+  `resume` and `restart` exit with 1 and change nothing. For any other process, they go on waiting.
 - Removing records.json ends the ring, and forgets the stops and the counts. It's the way to recover
   from damaged records. A save that's under way puts the file back, unless it's removed by
   `flock FOLDER rm FOLDER/records.json`.
 - If a lock file of a logger in the ring is removed, whatever needs that lock fails, and names
   the missing file. To mend that, `stop` it, which is recorded though it fails, and `resume` it.
-- Before `start` or `resume` makes a removed lock file again, it waits that logger's `stop_seconds` and
+- Before a command makes a removed lock file again, it waits that logger's `stop_seconds` and
   10 s more, since nothing else shows that it has ended.
 - A wrapper whose lock file is replaced by another, as by a reinstall, ends its logger and leaves.
