@@ -157,7 +157,7 @@ pub fn next_step(member: Member?, sight: Sight) -> Step {
   claim if result is :record(:ready(pid)) { sight.process is :alive(_, seen) and seen == pid }
 
   // A wrapper gives no command of its own, and records a launch only by making it.
-  claim result is not :record(:resume | :outage | :stop | :launch)
+  claim result is not :record(:resume | :restart | :outage | :stop | :launch)
 
   // It rejoins the ring only for a command that came before its planned end was on record.
   claim (result is :record(:start))
@@ -201,7 +201,7 @@ pub fn next_step(member: Member?, sight: Sight) -> Step {
 
 fn while_waiting(member: Member, sight: Sight) -> Step {
   match sight.process {
-    // It was stopped and resumed before its wrapper looked.
+    // It was asked to restart, or was stopped and resumed before its wrapper looked.
     :alive(_, _) | :lingering => :stop_logger
     :stopping => :wait
     :absent(age, _) => {

@@ -57,3 +57,12 @@ test "a stopped logger's wrapper ends it, and then leaves" {
   expect step([:launch, :stop], Sight { process: gone }) == :leave
   expect next_step(none, Sight { process: gone }) == :leave
 }
+
+test "a logger that's asked to restart is ended, and started again with no report on its end" {
+  asked: [Event] = [:launch, :ready(7), :restart]
+  expect step(asked, Sight { process: :alive(1h, 7) }) == :stop_logger
+  expect step(asked, Sight { process: :stopping }) == :wait
+
+  cause = each(Cause.exit_code(0), Cause.exit_code(1), Cause.signal(9))
+  expect step(asked, Sight { process: :absent(0s, cause), surroundings: bus_is_up }) == :launch
+}

@@ -29,7 +29,8 @@ pub type Event =
   | outage  // The operator found the whole ring dead, as it is after a power cut.
   | stop
   | resume
-  | launch  // Its wrapper is about to start it.
+  | restart  // The operator asked for a fresh process.
+  | launch   // Its wrapper is about to start it.
   | ready(Pid)
   | steady       // It has run for long enough to refill its allowance.
   | exit(Cause)  // It ended as planned.
@@ -77,17 +78,22 @@ pub fn Member.with_settings(self, logger: Logger) -> Member {
 pub fn Member.after(self, event: Event) -> Member {
   claim result.logger == @logger
 
-  // Only `resume` lifts a stop, or brings back a logger that was given up on.
+  // Only `resume` lifts a stop. Only that or `restart` brings back a logger that was given up on.
   claim if event is :stop { result.state is :stopped }
   claim if @state is :stopped and event is not :resume { result == self }
-  claim if @state is :given_up and event is not :resume | :stop { result == self }
+  claim if @state is :given_up and event is not :resume | :restart | :stop { result == self }
+
+  // A restart on request asks for another start, and changes nothing else.
+  claim if event is :restart and @state is not :stopped {
+    result == Member { ..self, state: :waiting }
+  }
 
   // A planned exit costs nothing, and only the operator undoes it.
   claim if event is :exit(_) and @state is :waiting | :starting | :running(_) {
     result.state is :exited and result.restarts_used == @restarts_used
   }
 
-  claim if @state is :exited and event is not :start | :resume | :stop { result == self }
+  claim if @state is :exited and event is not :start | :resume | :restart | :stop { result == self }
 
   // A crash is restarted and counted if there's allowance left, and is otherwise given up on.
   claim if event is :crash(_) and @state is :starting | :running(_) {
@@ -108,7 +114,7 @@ pub fn Member.after(self, event: Event) -> Member {
     or (event is :resume and @state is :exited | :stopped | :given_up)
   claim if is_refill { result.restarts_used == 0 } else { result.restarts_used >= @restarts_used }
 
-  // Only a restart spends the allowance or adds to the total, and nothing lowers the total.
+  // Only a crash's restart spends the allowance or adds to the total, and nothing lowers the total.
   spec is_restart = event is :crash(_) and @state != result.state and result.state is :waiting
   claim if not is_restart {
     result.restarts_used <= @restarts_used and result.restarts_ever == @restarts_ever
@@ -128,9 +134,9 @@ pub fn Member.after(self, event: Event) -> Member {
     @state == result.state or (@state is :starting and event == :ready(pid))
   }
 
-  // A started logger's record asks for another start only after a crash or an outage.
+  // A started logger's record asks for another start only after a crash, an outage or a request.
   claim if result.state is :waiting and @state is :starting | :running(_) {
-    event is :crash(_) | :outage
+    event is :crash(_) | :outage | :restart
   }
 
   match event {
@@ -138,6 +144,7 @@ pub fn Member.after(self, event: Event) -> Member {
     :outage if @state.is_started() => Member { ..self, state: :waiting }
     :stop => Member { ..self, state: :stopped }
     :resume if not @state.is_in_ring() => Member { ..self, state: :waiting, restarts_used: 0 }
+    :restart if @state is not :stopped => Member { ..self, state: :waiting }
     :launch if @state is :waiting => Member { ..self, state: :starting }
     :ready(pid) if @state is :starting => Member { ..self, state: :running(pid) }
     :steady if @state.is_started() => Member { ..self, restarts_used: 0 }
@@ -168,7 +175,7 @@ pub fn launches_without_a_refill(logger: Logger, events: [Event]) -> Int {
     invariant member.logger == logger and member.restarts_used <= logger.restarts
     invariant launches <= member.restarts_used + if member.state is :waiting { 0 } else { 1 }
 
-    if event is :steady | :start | :outage | :resume { continue }
+    if event is :steady | :start | :outage | :resume | :restart { continue }
     next = member.after(event)
     if next.state.is_started() and not member.state.is_started() { launches += 1 }
     member = next

@@ -15,6 +15,7 @@ expect played(1, [:launch, crash, :launch, :crash(:wrapper_died)]).state == :giv
 expect played(1, [:launch, :exit(:exit_code(0)), :launch]).state == :exited
 expect played(1, [:launch, :exit(:exit_code(0)), :start]).state == :waiting
 expect played(1, [:launch, :stop, crash, :start, :outage, :launch]).state == :stopped
+expect played(1, [:launch, :stop, :restart]).state == :stopped
 
 test "a steady run refills the allowance, and keeps the total" {
   member = played(1, [:launch, crash, :launch, :ready(7), :steady, crash])
@@ -35,6 +36,13 @@ test "start doesn't refill the allowance of a logger that had exited" {
 test "an outage neither spends the allowance nor refills it" {
   member = played(1, [:launch, crash, :launch, :outage])
   expect (member.state, member.restarts_used) == (:waiting, 1)
+}
+
+test "a restart on request keeps the counts, however the run had gone or then ends" {
+  latest = each(Event.launch, Event.ready(7), Event.exit(:exit_code(0)), crash)
+  member = played(1, [:launch, crash, :launch, latest, :restart, crash, :steady])
+  expect (member.state, member.restarts_used, member.restarts_ever) == (:waiting, 1, 1)
+  expect member.after(:launch).after(crash).state == :given_up
 }
 
 test "an allowance that's lowered below what was used gives up at the next crash" {

@@ -43,6 +43,7 @@ pub fn of_event(event: Event, member: Member) -> Text {
     :outage => "found down, with the whole ring"
     :stop => "stopped"
     :resume => "resumed, with a full allowance"
+    :restart => "asked to restart"
     :launch => "starting"
     :ready(pid) => "running as process {pid}"
     :steady => "ran steadily, so its allowance is full again"

@@ -50,7 +50,7 @@ spec fn is_started(members: [Member], name: Str) -> Bool {
 }
 
 pub fn serve(folder: Folder, name: Str) {
-  claim before Turn.record(_, _, event) { event is not :resume | :outage | :stop }
+  claim before Turn.record(_, _, event) { event is not :resume | :restart | :outage | :stop }
   claim never uses Turn.adopt
   claim never uses Run.start except [Wrapper.launch]
   claim never uses Turn.record except [Wrapper.take_turn, Repairer.repair_ring]
