@@ -51,9 +51,16 @@ claim before Run.start(_, logger, _, _) inside wrapper.Wrapper.take_turn {
 claim never uses Exec.spawn except [Run.start, Repairer.start_wrapper]
 
 // Only these change a member, and each has a claim about which events it may record.
-claim never uses Turn.record except [operator.start, operator.resume, operator.stop, wrapper.serve]
+claim never uses Turn.record except [
+  operator.start,
+  operator.resume,
+  operator.restart,
+  operator.stop,
+  wrapper.serve,
+]
+
 claim never uses summons.send except [operator.bring_up]
-claim never uses operator.bring_up except [operator.start, operator.resume]
+claim never uses operator.bring_up except [operator.start, operator.resume, operator.restart]
 
 // Only a turn replaces the records.
 claim never uses io.save except [Turn.save, summons.send, summons.answer, logs.post]
@@ -85,6 +92,7 @@ type Action =
   | start(folder: cli.File)  // start every logger that wasn't stopped or given up on
   | stop(folder: cli.File, names: List<Name>, Scope)  // stop loggers until they're resumed
   | resume(folder: cli.File, names: List<Name>, Scope)  // start loggers again, with full allowances
+  | restart(folder: cli.File, names: List<Name>, Scope)  // give loggers new processes, at no cost
   | status(folder: cli.File)  // show each logger's state, and exit with 3 if one is in trouble
   | history(folder: cli.File)  // list the starts, crashes and stops
   | wrap(folder: cli.File, name: Name)  // be one logger's wrapper (the ring runs this itself)
@@ -121,6 +129,7 @@ fn perform(action: Action) -> u8 {
     :start(top) => if not operator.start(folder_at(top)) { return trouble_code }
     :stop(top, names, scope) => operator.stop(folder_at(top), select(names, scope))
     :resume(top, names, scope) => operator.resume(folder_at(top), select(names, scope))
+    :restart(top, names, scope) => operator.restart(folder_at(top), select(names, scope))
     :status(top) => if not status.print(folder_at(top)) { return trouble_code }
     :history(top) => records.print_history(folder_at(top))
     :wrap(top, name) => wrapper.serve(folder_at(top), name)

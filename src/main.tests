@@ -376,6 +376,8 @@ test "a command has the same effect whether or not an earlier planned end is on 
     ("start plant", "running"),
     ("resume plant dryer", "running"),
     ("resume plant silo", "exited"),
+    ("restart plant dryer", "running"),
+    ("restart plant silo", "exited"),
     ("start plant; stop plant dryer", "stopped"),
     ("stop plant dryer; resume plant dryer", "running"),
   )
@@ -1948,6 +1950,183 @@ test "whatever fails as a logger goes quiet, it's charged once, and not signalle
     expect history_with("crashed") == ["silo: crashed (it went quiet), restart 1 of 2 [silo]"]
     expect Exec.signal.calls.count(call => call.args.kind is :term) == 1
     expect is_free(file_at("plant/locks/silo.logger"))
+  })
+}
+
+// These are printed as restarted, in this order.
+fn restart(arguments: Str, names: [Str]) {
+  expect run_command("restart plant {arguments}")
+    == CommandResult { stdout: names.map(name => "{name} restarted\n").join("") }
+}
+
+fn make_stubborn(name: Str) {
+  Exec.register_once("log-{name}", Script { steps: [:sleep(1000h)], ignores_signals: true })
+}
+
+fn is_gone(pid: Int) -> Bool {
+  main_host().run_function(() => unix.Machine.process(pid) is :failed(:missing))
+}
+
+test "restart gives one logger a new process, and keeps its counts" {
+  with_plant(() => {
+    start_plant()
+    kill_logger("bus")
+    wait(3s)
+    earlier = pid_of("bus")
+    restart("bus", ["bus"])
+    expect is_gone(earlier)
+
+    wait(3s)
+    status_is(0, [
+      "bus running # # dryer 1 of 5 used 1 last crash: SIGKILL",
+      "dryer running # # silo 0 of 2 used 0",
+      "silo running # # bus 0 of 2 used 0",
+    ])
+    expect launches()[3..] == ["bus", "bus"]
+    expect history_with("asked") == ["bus: asked to restart [the operator]"]
+    expect history_with("crashed").size == 1 and history_with("exited").is_empty()
+  })
+}
+
+test "restart takes up the whole of an edit, and restarts only what it names" {
+  with_plant(() => {
+    for device in Device.all {
+      Exec.register("log-new-{device.name}", Script { steps: [:sleep(1000h)] })
+    }
+
+    start_plant()
+    write_file("plant/ring.json", plant.replace("log-", "log-new-"))
+    restart("bus", ["bus"])
+    wait(3s)
+    expect launches()[3..] == ["new-bus"]
+
+    kill_logger("dryer")
+    wait(2s)
+    expect launches()[3..] == ["new-bus", "new-dryer"]
+  })
+}
+
+test "restart waits for SIGKILL, which is no crash even with no allowance" {
+  with_plant(() => {
+    make_stubborn("bus")
+    set("bus", `"restarts": 0, "stop_seconds": 2`)
+    start_plant()
+    began = Clock.monotonic()
+    restart("bus", ["bus"])
+    expect 2s <= Clock.monotonic() - began < 2500ms
+
+    wait(2s)
+    expect state_of("bus") == "running" and launches()[3..] == ["bus"]
+    expect run_command("status plant").stdout.contains("0 of 0 used")
+  })
+}
+
+test "restart goes in prerequisite order, and takes a repeated name once" {
+  arguments = each("--all", "silo dryer bus dryer")
+  with_plant(() => {
+    set("bus", `"ready_seconds": 2`)
+    start_plant()
+    wait(1s)
+    restart(arguments, ["bus", "dryer", "silo"])
+    wait(1700ms)
+    expect launches()[3..].sorted() == ["bus", "silo"]
+
+    wait(2s)
+    expect launches()[5..] == ["dryer"] and history_with("asked").size == 3
+    status_is(0, [
+      "bus running # # dryer 0 of 5 used 0",
+      "dryer running # # silo 0 of 2 used 0",
+      "silo running # # bus 0 of 2 used 0",
+    ])
+  })
+}
+
+test "restart starts a logger that has exited or was given up on, with no refill" {
+  with_plant(() => {
+    set("bus", `"restarts": 1`)
+    for _ in 0..2 { Exec.register_once("log-bus", Script { code: 1 }) }
+    Exec.register_once("log-silo", Script { code: 0 })
+    start_plant()
+    expect state_of("bus") == "given-up" and state_of("silo") == "exited"
+
+    restart("bus silo", ["bus", "silo"])
+    wait(4s)
+    status_is(0, [
+      "bus running # # dryer 1 of 1 used 1 last crash: exit code 1",
+      "dryer running # # silo 0 of 2 used 0",
+      "silo running # # bus 0 of 2 used 0",
+    ])
+
+    kill_logger("bus")
+    wait(1s)
+    expect state_of("bus") == "given-up"
+  })
+}
+
+test "restart leaves a stopped logger stopped, and its dependent waits for it" {
+  with_plant(() => {
+    start_plant()
+    succeeds_quietly("stop plant bus")
+    for arguments in ["--all", "bus dryer silo"] {
+      expect run_command("restart plant {arguments}")
+        == CommandResult { stdout: "bus stays stopped\ndryer restarted\nsilo restarted\n" }
+      wait(2s)
+    }
+
+    expect launches()[3..] == ["silo", "silo"] and state_of("bus") == "stopped"
+    expect history_with("asked").map(line => Text(line.cut(':').0))
+      == ["dryer", "silo", "dryer", "silo"]
+  })
+}
+
+test "a restart that's refused changes nothing" {
+  with_mill = plant.replace("[\n", `[{"name": "mill", "command": ["log-mill"]},`)
+  (source, arguments, exit_code) = each(
+    (with_mill[..], "bus nobody", 1),
+    (plant[..plant.size / 2], "bus", 1),
+    (plant_without_silo[..], "bus", 1),
+    (with_mill[..], "", 2),
+    (with_mill[..], "bus --all", 2),
+  )
+
+  with_plant(() => {
+    start_plant()
+    write_file("plant/ring.json", source)
+    files = main_host().edit_disk(disk => disk.files)
+    refused = run_command("restart plant {arguments}")
+    expect refused.exit_code == exit_code and refused.stdout.is_empty()
+
+    wait(2s)
+    expect main_host().edit_disk(disk => disk.files) == files and Exec.signals.is_empty()
+  })
+}
+
+test "a restart goes through though the command is killed while it waits" {
+  with_plant(() => {
+    make_stubborn("silo")
+    start_with_stop_seconds(3)
+    command = start_command("restart plant silo")
+    wait(1s)
+    command.signal(:kill)
+    wait(4s)
+    expect state_of("silo") == "running" and launches()[3..] == ["silo"]
+    expect history_with("crashed").is_empty()
+  })
+}
+
+test "restart fails if a process doesn't end, and still reports the others" {
+  with_plant(() => {
+    start_plant()
+    freeze_wrapper("bus")
+    expect run_command("restart plant bus silo") == CommandResult {
+      exit_code: 1,
+      stdout: "silo restarted\n",
+      stderr: "logring: the restart is on record, but bus hasn't ended\n",
+    }
+
+    thaw_wrapper("bus")
+    wait(2s)
+    expect launches()[3..] == ["silo", "bus"] and history_with("crashed").is_empty()
   })
 }
 

@@ -1,4 +1,4 @@
-// The commands that change a ring, and the check that `start` and `resume` would take ring.json.
+// The commands that change a ring, and the check that they would take ring.json.
 import io
 import system
 import tasks
@@ -7,10 +7,12 @@ import ./locks
 import ./member { Member }
 import ./plan { Logger, Name }
 import ./problem
+import ./progress { Progress, Stage }
 import ./records { Turn, View }
 import ./repair { Repairer }
 import ./ring
 import ./summons
+import ./wording
 
 // No logger can have this name, since it has a space.
 const actor = "the operator"
@@ -18,7 +20,7 @@ const actor = "the operator"
 // How long past a logger's `stop_seconds` to wait for it to be gone.
 const stop_margin = 10s
 
-// How long `start` and `resume` wait for a wrapper's turn while nothing is being saved.
+// How long a command other than `stop` waits for a wrapper's turn while nothing is being saved.
 const stall_limit = 4s
 
 pub type Selection = all | named(List<Name>)
@@ -126,6 +128,42 @@ pub fn resume(folder: Folder, selection: Selection) {
 
   names = positions.map(at => turn.members[at].logger.name)
   _ = bring_up(folder, turn, names)
+}
+
+// Returns once the old processes have ended. Their wrappers see that they're waiting again, and so
+// end them and start new ones, whatever becomes of this command.
+pub fn restart(folder: Folder, selection: Selection) {
+  outlasted = outlast_removed_locks(folder)
+  var turn = begin_turn(folder)
+  loggers = accepted_plan(folder, turn.members)
+
+  // An unknown name is refused before `take_up` makes any lock file.
+  var positions = selection.positions_in(ring.adopt(turn.members, loggers)).sorted()
+  positions.dedup()
+  take_up(folder, edit turn, loggers, outlasted)
+
+  var all = List<Progress>()
+  for at in positions {
+    all.push(Progress { logger: loggers[at], stage: ask_to_restart(edit turn, at) })
+  }
+
+  _ = bring_up(folder, turn, positions.map(at => loggers[at].name))
+  progress.wait_for_ends(folder, edit all, stop_margin)
+  progress.report(all)
+}
+
+fn ask_to_restart(edit turn: Turn, at: Size) -> Stage {
+  member = turn.members[at]
+  if member.state is :stopped { return :stopped }
+
+  // The event wouldn't change a waiting logger, and so would leave no line.
+  if member.state is :waiting {
+    turn.note(at, wording.of_event(:restart, member))
+  } else {
+    turn.record(at, :restart)
+  }
+
+  :ending
 }
 
 // Returns once the loggers have ended. Their wrappers see the stop in the records, and end them.
