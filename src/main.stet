@@ -59,8 +59,8 @@ claim never uses Turn.record except [
   wrapper.serve,
 ]
 
-claim never uses summons.send except [operator.bring_up]
-claim never uses operator.bring_up except [operator.start, operator.resume, operator.restart]
+claim never uses summons.send except [operator.bring_up, operator.restart]
+claim never uses operator.bring_up except [operator.start, operator.resume]
 
 // Only a turn replaces the records.
 claim never uses io.save except [Turn.save, summons.send, summons.answer, logs.post]

@@ -2130,6 +2130,84 @@ test "restart fails if a process doesn't end, and still reports the others" {
   })
 }
 
+fn asks_on_record() -> Int {
+  run_command("history plant").stdout.count("asked to restart")
+}
+
+test "a restart that's on record needs no more of the command, though no wrapper was alive" {
+  set_time_limit(120s)
+  killed_after = 100ms * each(1..25)
+  with_plant(() => {
+    write_file("plant/ring.json", `{"loggers": [{"name": "silo", "command": ["log-silo"]}]}`)
+    Exec.register_once("log-silo", Script { code: 0 })
+    start_plant()
+
+    set_disk_fault(:slow(50ms))  // So that the kills fall between all of the command's steps.
+    command = start_command("restart plant silo")
+    wait(killed_after)
+    if command.exit_code() is none { command.signal(:kill) }
+    set_disk_fault(:ok)
+    wait(3s)
+
+    asks = asks_on_record()
+    expect launches().size == 1 + asks
+    expect state_of("silo") == if asks == 1 { "running" } else { "exited" }
+    if killed_after == 100ms { expect asks == 0 }
+    if killed_after == 2400ms { expect asks == 1 }
+  })
+}
+
+test "a restart after a power cut brings back the ring, and starts each logger once" {
+  with_plant(() => {
+    start_plant()
+    power_loss()
+    restart("silo", ["silo"])
+    wait(3s)
+    expect launches()[3..].sorted() == ["bus", "dryer", "silo"]
+    expect history_with("crashed").is_empty()
+  })
+}
+
+test "a restart doesn't hide the death of a wrapper that nobody has noticed" {
+  with_plant(() => {
+    start_plant()
+    freeze_wrapper("dryer")  // It's the one that watches silo.
+    signal_wrapper("silo", :kill)
+    restart("silo", ["silo"])
+    wait(3s)
+    expect history_with("crashed")
+      == ["silo: crashed (its wrapper died), restart 1 of 2 [the operator]"]
+    expect launches()[3..] == ["silo"]
+  })
+}
+
+test "a logger whose lock file is missing is left running, and the others are restarted" {
+  holder = each("wrapper", "logger")
+  with_plant(() => {
+    start_plant()
+    remove_file("plant/locks/dryer.{holder}")
+    result = run_command("restart plant --all")
+    expect result.exit_code == 1 and result.stdout == "bus restarted\nsilo restarted\n"
+    expect result.stderr.contains("can't restart dryer")
+    expect result.stderr.contains("dryer.{holder}")
+
+    wait(3s)
+    expect launches()[3..].sorted() == ["bus", "silo"] and not is_gone(pid_of("dryer"))
+  })
+}
+
+test "on a full disk restart fails, and ends no logger" {
+  with_plant(() => {
+    start_plant()
+    set_disk_fault(:full)
+    result = run_command("restart plant --all")
+    expect result.exit_code == 1 and result.stdout.is_empty()
+    set_disk_fault(:ok)
+    wait(3s)
+    expect Exec.signals.is_empty() and asks_on_record() == 0
+  })
+}
+
 // What follows is a plain model of the plant, written from README.md and NOTES.md. It shares no
 // code with the program, and only says where the ring comes to rest.
 table Device | allowance: Int {

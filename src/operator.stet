@@ -7,7 +7,7 @@ import ./locks
 import ./member { Member }
 import ./plan { Logger, Name }
 import ./problem
-import ./progress { Progress, Stage }
+import ./progress { Progress, Request, Stage }
 import ./records { Turn, View }
 import ./repair { Repairer }
 import ./ring
@@ -142,19 +142,54 @@ pub fn restart(folder: Folder, selection: Selection) {
   positions.dedup()
   take_up(folder, edit turn, loggers, outlasted)
 
-  var all = List<Progress>()
-  for at in positions {
-    all.push(Progress { logger: loggers[at], stage: ask_to_restart(edit turn, at) })
+  names = positions.map(at => loggers[at].name)
+  var progress = Progress {}
+  _ = {
+    ask_for_restarts(folder, turn, positions, edit progress)
+    progress.wait_for_ends(folder, stop_margin)
+  } catch e {
+    summons.wait_for_answers(folder, names)
+    fail e
   }
 
-  _ = bring_up(folder, turn, positions.map(at => loggers[at].name))
-  progress.wait_for_ends(folder, edit all, stop_margin)
-  progress.report(all)
+  summons.wait_for_answers(folder, names)
+  progress.report()
 }
 
-fn ask_to_restart(edit turn: Turn, at: Size) -> Stage {
+// Ends the turn. Trouble with one member doesn't keep the others from being restarted.
+fn ask_for_restarts(folder: Folder, take turn: Turn, positions: [Size], edit progress: Progress) {
+  for at in positions { summons.send(folder, turn.members[at].name()) }
+
+  // An outage is saved before there's a wrapper, which would take it for a crash. The repair comes
+  // next, so that no restart hides a wrapper's death.
+  turn.save()
+  var repairer = Repairer()
+  repairer.repair_ring(folder, edit turn) catch e { progress.problems.push("{e}") }
+
+  for at in positions {
+    logger = turn.members[at].logger
+    stage = ask_to_restart(folder, edit turn, edit repairer, at) catch e {
+      Stage.failed("can't restart {logger.name}: {e}")
+    }
+
+    progress.requests.push(Request { logger, stage })
+  }
+
+  if turn.has_news() { turn.save() }
+}
+
+fn ask_to_restart(folder: Folder, edit turn: Turn, edit repairer: Repairer, at: Size) -> Stage {
   member = turn.members[at]
   if member.state is :stopped { return :stopped }
+
+  // This fails if the lock file is missing, when the logger could be ended but not started again.
+  has_process = locks.is_held(folder, member.name(), :logger)
+
+  // Its wrapper comes first, since there may be nobody to start one if this command is killed.
+  if not locks.is_held(folder, member.name(), :wrapper) {
+    repairer.start_wrapper(folder, member.name())
+    turn.note(at, "has a new wrapper")
+  }
 
   // The event wouldn't change a waiting logger, and so would leave no line.
   if member.state is :waiting {
@@ -163,7 +198,7 @@ fn ask_to_restart(edit turn: Turn, at: Size) -> Stage {
     turn.record(at, :restart)
   }
 
-  :ending
+  if has_process { :ending } else { :restarted }
 }
 
 // Returns once the loggers have ended. Their wrappers see the stop in the records, and end them.

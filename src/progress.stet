@@ -14,23 +14,28 @@ pub type Stage =
   | stopped
   | failed(Text)
 
-pub data Progress { logger: Logger, stage: Stage }
+pub data Request { logger: Logger, stage: Stage }
+
+pub data Progress {
+  requests: List<Request> = [],  // In the order that the loggers start in.
+  problems: List<Text> = [],     // What went wrong with the rest of the ring.
+}
 
 // Waits until each old process has ended, or is `margin` past its `stop_seconds`. They're all
 // looked at in each round, since a logger's lock soon passes to its next process.
-pub fn wait_for_ends(folder: Folder, edit all: [Progress], margin: Duration) {
+pub fn Progress.wait_for_ends(edit self, folder: Folder, margin: Duration) {
   began = Clock.monotonic()
   var view = View()
-  while all.any(progress => progress.stage is :ending) {
+  while @requests.any(request => request.stage is :ending) {
     _ = tasks.sleep(20ms)
     waited = Clock.monotonic() - began
     view.refresh(folder)
-    for edit progress in all {
-      if progress.stage is not :ending { continue }
-      name = progress.logger.name
-      progress.stage = look(folder, view.members, name)
-      if progress.stage is :ending and waited > progress.logger.stop_seconds + margin {
-        progress.stage = :failed("the restart is on record, but {name} hasn't ended")
+    for edit request in @requests {
+      if request.stage is not :ending { continue }
+      name = request.logger.name
+      request.stage = look(folder, view.members, name)
+      if request.stage is :ending and waited > request.logger.stop_seconds + margin {
+        request.stage = :failed("the restart is on record, but {name} hasn't ended")
       }
     }
   }
@@ -46,11 +51,11 @@ fn look(folder: Folder, members: [Member], name: Str) -> Stage {
 }
 
 // Prints what became of each logger, and then fails if anything went wrong.
-pub fn report(all: [Progress]) {
-  var problems = List<Text>()
-  for progress in all {
-    name = progress.logger.name
-    match progress.stage {
+pub fn Progress.report(self) {
+  var problems = copy @problems
+  for request in @requests {
+    name = request.logger.name
+    match request.stage {
       :ending => panic("it has been waited for")
       :restarted => Console.print("{name} restarted")
       :stopped => Console.print("{name} stays stopped")

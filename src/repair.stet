@@ -97,7 +97,7 @@ fn Repairer.repair_member(edit self, folder: Folder, edit turn: Turn, at: Size) 
 }
 
 // Returns once the wrapper holds its lock, so that nobody takes it for fallen in the next turn.
-fn Repairer.start_wrapper(edit self, folder: Folder, name: Str) {
+pub fn Repairer.start_wrapper(edit self, folder: Folder, name: Str) {
   options = exec.Start {
     argv0: "logring",
     folder: folder.top.any_links(),  // So that it doesn't keep the operator's own folder in use.
