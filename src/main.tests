@@ -2208,6 +2208,71 @@ test "on a full disk restart fails, and ends no logger" {
   })
 }
 
+type Interruption = stopped | told_to_exit | wrapper_killed | asked_again | started
+
+test "what comes while restart waits stands, costs nothing, and is reported" {
+  (interruption, line, state) = each(
+    (Interruption.stopped, "silo stays stopped", "stopped"),
+    (Interruption.told_to_exit, "silo has exited as planned meanwhile", "exited"),
+    (Interruption.wrapper_killed, "silo restarted", "running"),
+    (Interruption.asked_again, "silo restarted", "running"),
+    (Interruption.started, "silo restarted", "running"),
+  )
+
+  with_plant(() => {
+    make_stubborn("silo")
+    start_with_stop_seconds(3)
+    command = start_command("restart plant silo")
+    wait(1s)
+    match interruption {
+      :stopped => succeeds_quietly("stop plant silo")
+      :told_to_exit => signal_wrapper("silo", :term)
+      :wrapper_killed => signal_wrapper("silo", :kill)
+      :asked_again => restart("silo", ["silo"])
+      :started => succeeds_quietly("start plant")
+    }
+
+    expect command.wait_for_exit(3s) == 0 and command.stdout() == "{line}\n"
+    wait(3s)
+    expect state_of("silo") == state and history_with("crashed").is_empty()
+    expect launches_of("silo") == if state == "running" { 2 } else { 1 }
+  })
+}
+
+test "a planned end that restart undoes isn't reported as standing" {
+  end = each(PlannedEnd.all)
+  with_plant(() => {
+    end_dryer_unrecorded(end)
+    command = start_command("restart plant dryer")
+    wait(500ms)
+    thaw_wrapper("dryer")
+    expect command.wait_for_exit(1s) == 0 and command.stdout() == "dryer restarted\n"
+  })
+}
+
+test "a new process that ends at once was restarted, though another is slow to end" {
+  code = each(0, 1)
+  with_plant(() => {
+    make_stubborn("bus")
+    start_plant()
+    Exec.register("log-silo", Script { code })
+    restart("bus silo", ["bus", "silo"])
+    expect state_of("silo") == if code == 0 { "exited" } else { "given-up" }
+  })
+}
+
+test "restart fails if the records are removed while it waits" {
+  with_plant(() => {
+    make_stubborn("silo")
+    start_with_stop_seconds(3)
+    command = start_command("restart plant silo")
+    wait(1s)
+    remove_file("plant/records.json")
+    expect command.wait_for_exit(3s) == 1 and command.stdout().is_empty()
+    expect command.stderr() == "logring: silo is no longer in the records\n"
+  })
+}
+
 // What follows is a plain model of the plant, written from README.md and NOTES.md. It shares no
 // code with the program, and only says where the ring comes to rest.
 table Device | allowance: Int {

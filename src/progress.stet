@@ -12,6 +12,7 @@ pub type Stage =
   | ending  // Its restart is on record, and its old process may still be there.
   | restarted
   | stopped
+  | exited  // It came to a planned end after it was asked.
   | failed(Text)
 
 pub data Request { logger: Logger, stage: Stage }
@@ -42,12 +43,20 @@ pub fn Progress.wait_for_ends(edit self, folder: Folder, margin: Duration) {
 }
 
 fn look(folder: Folder, members: [Member], name: Str) -> Stage {
-  // It was saved as waiting, and no start is saved until the old process has let go of the lock.
-  if ring.position_of(members, name) is some(at) and members[at].state.is_started() {
-    return :restarted
-  }
+  state = ring.position_of(members, name).map(at => members[at].state)
 
-  if locks.is_held(folder, name, :logger) { :ending } else { :restarted }
+  // It was saved as waiting, and no start is saved until the old process has let go of the lock.
+  if state is some(:starting | :running(_)) { return :restarted }
+  if locks.is_held(folder, name, :logger) { return :ending }
+
+  match state {
+    some(:waiting | :starting | :running(_) | :given_up) => :restarted
+    some(:stopped) => :stopped
+
+    // Its wrapper may yet rejoin the ring, if that end came before the command's summons.
+    some(:exited) => if locks.is_held(folder, name, :wrapper) { :ending } else { :exited }
+    none => :failed("{name} is no longer in the records")
+  }
 }
 
 // Prints what became of each logger, and then fails if anything went wrong.
@@ -59,6 +68,7 @@ pub fn Progress.report(self) {
       :ending => panic("it has been waited for")
       :restarted => Console.print("{name} restarted")
       :stopped => Console.print("{name} stays stopped")
+      :exited => Console.print("{name} has exited as planned meanwhile")
       :failed(why) => problems.push(why)
     }
   }
