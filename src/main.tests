@@ -2273,6 +2273,28 @@ test "restart fails if the records are removed while it waits" {
   })
 }
 
+// The simulated machine lists an ended child until its wrapper waits for it, so the wrapper has to
+// have seen the end, and be kept from recording it.
+test "a crash that came before a restart is charged, unless its wrapper is held up too long" {
+  (held_up, crashes) = each((1s, 1), (4s, 0))
+  with_plant(() => {
+    start_plant()
+    while_the_records_are_busy(() => {
+      kill_logger("silo")
+      wait(500ms)
+      freeze_wrapper("silo")
+    })
+
+    command = start_command("restart plant silo")
+    wait(held_up)
+    thaw_wrapper("silo")
+    expect command.wait_for_exit(1s) == 0 and command.stdout() == "silo restarted\n"
+    wait(3s)
+    expect crashes_of("silo").size == crashes and asks_on_record() == 1
+    expect state_of("silo") == "running" and launches()[3..] == ["silo"]
+  })
+}
+
 // What follows is a plain model of the plant, written from README.md and NOTES.md. It shares no
 // code with the program, and only says where the ring comes to rest.
 table Device | allowance: Int {

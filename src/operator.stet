@@ -23,6 +23,9 @@ const stop_margin = 10s
 // How long a command other than `stop` waits for a wrapper's turn while nothing is being saved.
 const stall_limit = 4s
 
+// How long `restart` waits for wrappers to record the ends that came before it.
+const report_patience = 3s
+
 pub type Selection = all | named(List<Name>)
 
 spec fn Selection.covers(self, member: Member) -> Bool {
@@ -134,6 +137,7 @@ pub fn resume(folder: Folder, selection: Selection) {
 // end them and start new ones, whatever becomes of this command.
 pub fn restart(folder: Folder, selection: Selection) {
   outlasted = outlast_removed_locks(folder)
+  wait_for_reports(folder, selection)
   var turn = begin_turn(folder)
   loggers = accepted_plan(folder, turn.members)
 
@@ -154,6 +158,31 @@ pub fn restart(folder: Folder, selection: Selection) {
 
   summons.wait_for_answers(folder, names)
   progress.report()
+}
+
+// A wrapper reports no end once its logger is waiting, so a restart would hide a crash that isn't
+// on record yet.
+fn wait_for_reports(folder: Folder, selection: Selection) {
+  deadline = Clock.monotonic() + report_patience
+  var view = View()
+  while Clock.monotonic() < deadline {
+    view.refresh(folder)
+    is_any_due = view.members.any(member => {
+      is_chosen = if selection is :named(names) { names.has(member.logger.name) } else { true }
+
+      // A lock that can't be looked at is reported in the turn.
+      is_chosen and (is_report_due(folder, member) catch _ { false })
+    })
+
+    if not is_any_due { return }
+    _ = tasks.sleep(20ms)
+  }
+}
+
+fn is_report_due(folder: Folder, member: Member) -> Bool {
+  member.state.is_started()
+    and locks.is_held(folder, member.name(), :wrapper)
+    and not locks.is_alive(folder, member)
 }
 
 // Ends the turn. Trouble with one member doesn't keep the others from being restarted.
