@@ -438,7 +438,7 @@ table Call   | words: Str {
 }
 
 type Millis = Int where 0 <= it <= 400
-type Move = call(Call) | sigterm
+type Move = call(Call) | restart | sigterm
 type Moves = List<(Millis, Move)> where 1 <= it.size <= 5
 
 // What silo is doing when the moves begin.
@@ -472,6 +472,9 @@ test "of any commands and SIGTERMs, however close together, the last one stands"
       wait(Duration.from_ms(pause))
       if move is :call(call) {
         expect run_command(call.words).exit_code == if is_broken { 1 } else { 0 }
+        state = "running"
+      } else if move is :restart {
+        expect run_command("restart plant silo") is CommandResult { stdout: "silo restarted\n", .. }
         state = "running"
       } else {
         wrapper = process_with_pid(wrapper_of("silo"))
@@ -2295,6 +2298,66 @@ test "a crash that came before a restart is charged, unless its wrapper is held 
   })
 }
 
+test "a restart whose turn a frozen wrapper is keeping fails within a few seconds" {
+  with_plant(() => {
+    start_plant()
+    freeze_silo_in_its_turn()
+    command = start_command("restart plant bus")
+    expect command.wait_for_exit(6s) == 1 and command.stderr().contains("may be frozen")
+  })
+}
+
+test "restarts that race with a stop and a start cost nothing, and the stop wins" {
+  set_time_limit(120s)
+  with_plant(() => {
+    start_plant()
+    commands: [Str] = [
+      "restart plant silo bus",
+      "stop plant silo",
+      "restart plant bus",
+      "start plant",
+    ]
+    results = simulate(only: [], () => tasks.map(commands, command => run_command(command)))
+    expect results.all(result => result.exit_code == 0)
+
+    launches_at_stop = launches_of("silo")
+    wait(3s)
+    expect launches_of("silo") == launches_at_stop and launches_of("dryer") == 1
+    expect launches_of("bus") > 1
+    status_is(0, [
+      "bus running # # dryer 0 of 5 used 0",
+      "dryer running # # bus 0 of 2 used 0",
+      "silo stopped - - - 0 of 2 used 0",
+    ])
+  })
+}
+
+test "whatever fails in a restart, it goes through exactly if it's on record, and costs nothing" {
+  set_time_limit(120s)
+  with_plant(() => {
+    write_file("plant/ring.json", `{"loggers": [{"name": "silo", "command": ["log-silo"]}]}`)
+    Exec.register_once("log-silo", Script { code: 1 })
+    start_plant()
+
+    // A wrapper's death is a crash, so killing just the command has tests of its own.
+    result = simulate(except: [:crash, :power_loss], () => run_command("restart plant silo"))
+    wait(15s)
+    asks = asks_on_record()
+    if result.stdout.contains("silo restarted") { expect asks == 1 }
+    if asks == 0 { expect launches().size == 2 and Exec.signal never called }
+
+    // The faults may make the new run crash, but the old one's end is never charged.
+    if run_command("history plant").stdout.cut_text("asked to restart").1 is some(rest) {
+      expect rest.lines()[1].ends_with("silo: starting [silo]")
+    }
+
+    crashes = crashes_of("silo")
+    expect state_of("silo") == "running"
+    expect history_with("starting").size == 1 + crashes.size + asks
+    expect run_command("status plant").stdout.contains("{crashes.size} of 5 used")
+  })
+}
+
 // What follows is a plain model of the plant, written from README.md and NOTES.md. It shares no
 // code with the program, and only says where the ring comes to rest.
 table Device | allowance: Int {
@@ -2311,6 +2374,7 @@ data Modeled {
   restarts: Int = 0,
   starts: Int = 0,
   give_ups: Int = 0,
+  asks: Int = 0,
 }
 
 type Happening =
@@ -2321,6 +2385,8 @@ type Happening =
   | end_wrapper(Device)
   | stop(Device)
   | resume(Device)
+  | restart(Device)
+  | restart_all
   | start
   | power_cut
   | botched_start(Flaw, after_a_power_cut: Bool)
@@ -2397,14 +2463,14 @@ fn spoil_plan(flaw: Flaw) {
   })
 }
 
-// `check` and `resume` refuse the file, and `start` does as it would have without the edit.
+// The other commands refuse the file, and `start` does as it would have without the edit.
 fn botch_a_start(edit model: [Modeled], flaw: Flaw, after_a_power_cut: Bool) {
   if flaw is :silo_left_out and not model[Int(Device.silo)].has_wrapper() { return }
   spoil_plan(flaw)
   if after_a_power_cut { cut_the_power(edit model) }
 
   files = main_host().edit_disk(disk => disk.files)
-  for command in ["check plant", "resume plant --all"] {
+  for command in ["check plant", "resume plant --all", "restart plant --all"] {
     expect run_command(command).exit_code == 1
   }
 
@@ -2443,6 +2509,22 @@ fn hang(edit model: [Modeled], device: Device) {
   start(edit model, exit_code: 0)
 }
 
+fn ask_for_restarts(edit model: [Modeled], arguments: Str, devices: [Device]) {
+  var stdout = ""
+  for device in devices {
+    edit logger = model[Int(device)]
+    if logger.fate is :stopped {
+      stdout.add("{device.name} stays stopped\n")
+    } else {
+      stdout.add("{device.name} restarted\n")
+      logger.fate = :waiting
+      logger.asks += 1
+    }
+  }
+
+  expect run_command("restart plant {arguments}") == CommandResult { stdout }
+}
+
 // Does it to both the plant and the model.
 fn play(edit model: [Modeled], happening: Happening) {
   match happening {
@@ -2467,6 +2549,8 @@ fn play(edit model: [Modeled], happening: Happening) {
       edit logger = model[Int(device)]
       if not logger.has_wrapper() { logger = Modeled { ..logger, fate: :waiting, used: 0 } }
     }
+    :restart(device) => ask_for_restarts(edit model, device.name, [device])
+    :restart_all => ask_for_restarts(edit model, "--all", Device.all)
     :start => start(edit model, exit_code: 0)
     :power_cut => {
       cut_the_power(edit model)
@@ -2496,6 +2580,7 @@ fn settle(edit model: [Modeled]) {
     expect rows[at][5..10].join(" ") == "{logger.used} of {device.allowance} used {logger.restarts}"
     expect launches_of(device.name) == logger.starts
     expect history_with("{device.name}: starting").size == logger.starts
+    expect history_with("{device.name}: asked to restart").size == logger.asks
 
     crashes = history_with("{device.name}: crashed")
     expect crashes.count(line => line.contains(", restart ")) == logger.restarts
@@ -2530,6 +2615,22 @@ test "one allowance lasts through every kind of crash, a planned exit and a powe
     :kill_other_wrappers(:bus),
     :start,
     :resume(:silo),
+    :kill_logger(:silo),
+  ])
+}
+
+test "one allowance lasts through restarts on request, whatever state they find" {
+  agrees_with_the_model([
+    :kill_logger(:silo),
+    :restart(:silo),
+    :end_wrapper(:silo),
+    :stop(:bus),
+    :restart_all,
+    :restart(:dryer),
+    :kill_wrapper(:silo),
+    :kill_logger(:silo),
+    :restart(:silo),
+    :resume(:bus),
     :kill_logger(:silo),
   ])
 }
