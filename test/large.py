@@ -34,5 +34,13 @@ with Ring("large", loggers) as ring:
 
     assert ring.lines("starts")[SIZE] == "n0"
     assert len(ring.history_with(f"restart 1 of 5 [n{SIZE - 1}]")) == SIZE - 1
-    ring.run("stop", "--all")
     assert len(ring.lines("starts")) == 2 * SIZE - 1
+
+    began = time.monotonic()
+    assert ring.run("restart", "--all").splitlines() == [f"n{at} restarted" for at in range(SIZE)]
+    print(f"restart returned in {time.monotonic() - began:.1f} s")
+    ring.until_running(3 * SIZE - 1, seconds=120)
+    assert ring.lines("starts")[2 * SIZE - 1] == "n0" and len(ring.history_with("crashed")) == SIZE - 1
+
+    ring.run("stop", "--all")
+    assert len(ring.lines("starts")) == 3 * SIZE - 1

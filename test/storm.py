@@ -1,5 +1,5 @@
 #!/usr/bin/env python3
-"""Kills wrappers and loggers at random, while operators start, stop and resume at the same time."""
+"""Kills wrappers and loggers at random, while operators start, stop, resume and restart at the same time."""
 import json
 import random
 import time
@@ -55,6 +55,12 @@ def start_again(ring):
         time.sleep(0.5)
 
 
+def restart_some(ring):
+    while time.monotonic() < end - 3:
+        ring.run("restart", "parked", "toggled", rng.choice(names), codes=(0, 1))  # As for `resume`.
+        time.sleep(0.5)
+
+
 def is_whole(ring):
     expected = {each["name"]: "running" for each in loggers} | {"parked": "stopped", "doomed": "given-up"}
     states = {name: row["state"] for name, row in ring.status().items()}
@@ -74,7 +80,7 @@ with Ring("storm", loggers) as ring:
 
     end = time.monotonic() + STORM_SECONDS
     with ThreadPoolExecutor() as pool:
-        for job in [pool.submit(work, ring) for work in (kill_at_random, toggle, start_again)]:
+        for job in [pool.submit(work, ring) for work in (kill_at_random, toggle, start_again, restart_some)]:
             job.result()
 
     until("the ring is whole", lambda: is_whole(ring))

@@ -1,0 +1,68 @@
+#!/usr/bin/env python3
+"""Restarts on request, with real processes. $FIRST_PROGRAM may name an earlier build to start the rings."""
+import os
+import signal
+import subprocess
+import time
+
+from harness import PROGRAM, Ring, is_alive, kill, logger, until
+
+
+def start(ring, starts):
+    subprocess.run([os.environ.get("FIRST_PROGRAM", PROGRAM), "start", ring.folder], check=True)
+    ring.until_running(starts)
+
+
+def counts(ring, name):
+    return " ".join(ring.status()[name]["row"].split()[5:10])
+
+
+# However the old process ends, it's gone when the command returns, and nothing is charged.
+scripts = {
+    "stubborn": "trap '' TERM; exec sleep 300",
+    "with0": "trap 'exit 0' TERM; sleep 300 & wait",
+    "with1": "trap 'exit 1' TERM; sleep 300 & wait",
+}
+loggers = [logger(name, script, restarts=0, stop_seconds=2) for name, script in scripts.items()]
+with Ring("ends", loggers + [logger("dependent", needs=list(scripts))]) as ring:
+    start(ring, 4)
+    dependent = ring.pid("dependent")
+    for starts, name in enumerate(scripts, 5):
+        earlier, began = ring.pid(name), time.monotonic()
+        assert ring.run("restart", name) == f"{name} restarted\n"
+        assert not is_alive(earlier)
+        assert name != "stubborn" or time.monotonic() - began >= 2
+        ring.until_running(starts)
+        assert counts(ring, name) == "0 of 0 used 0"
+    assert ring.pid("dependent") == dependent
+    assert not ring.history_with("crashed") and not ring.history_with("exited")
+
+    # It goes through without the command.
+    command = subprocess.Popen([PROGRAM, "restart", ring.folder, "stubborn"])
+    until("it's on record", lambda: len(ring.history_with("stubborn: asked")) == 2)
+    command.kill()
+    command.wait()
+    ring.until_running(8)
+    assert counts(ring, "stubborn") == "0 of 0 used 0"
+
+# A crash just before the command is charged, and the restart adds nothing to it.
+with Ring("counts", [logger("b", needs=["a"]), logger("a", restarts=1)]) as ring:
+    start(ring, 2)
+    pid = ring.pid("a")
+    kill(pid)
+    until("it's gone", lambda: not os.path.exists(f"/proc/{pid}"))
+    assert ring.run("restart", "--all") == "a restarted\nb restarted\n"
+    ring.until_running(4)
+    assert ring.lines("starts")[-2:] == ["a", "b"]
+    assert (counts(ring, "a"), counts(ring, "b")) == ("1 of 1 used 1", "0 of 5 used 0")
+
+    # With one given up on and the other exited, there's no wrapper left.
+    kill(ring.pid("a"))
+    kill(ring.pid("b", "wrapper"), signal.SIGTERM)
+    until("nothing is left", lambda: not ring.processes())
+    starts = len(ring.lines("starts"))
+    assert ring.run("restart", "b", "a") == "a restarted\nb restarted\n"
+    ring.until_running(starts + 2)
+    assert counts(ring, "a") == "1 of 1 used 1"
+    kill(ring.pid("a"))
+    until("it's given up on again", lambda: ring.state("a") == "given-up")
