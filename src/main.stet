@@ -117,6 +117,11 @@ fn perform(action: Action) -> u8 {
     action is :resume(_, names, scope) and selection == if scope.all { :all } else { :named(names) }
   }
 
+  claim before operator.restart(_, selection) {
+    action is :restart(_, names, scope)
+      and selection == if scope.all { :all } else { :named(names) }
+  }
+
   // `stop` is given all that the command line names.
   claim if succeeds and action is :stop(_, names, scope) {
     any operator.stop(_, selection) returned _ {

@@ -136,20 +136,44 @@ pub fn resume(folder: Folder, selection: Selection) {
 // Returns once the old processes have ended. Their wrappers see that they're waiting again, and so
 // end them and start new ones, whatever becomes of this command.
 pub fn restart(folder: Folder, selection: Selection) {
+  // It restarts no logger that it wasn't asked to, lifts no stop and refills no allowance.
+  claim before Turn.record(turn, at, event) {
+    event is :outage
+      or repair.is_charge_for_a_fall(turn.members, at, event)
+      or (event is :restart and at < turn.members.size and selection.covers(turn.members[at]))
+  }
+
+  // It changes nothing until ring.json and the names have been accepted.
+  claim never uses files except [
+    files.read,
+    io.lock,
+    io.File.lock,
+    io.Folder.lock,
+    take_up,
+    ask_for_restarts,
+  ]
+  claim before take_up(_, _, loggers, _) {
+    accepted_plan returned loggers and Selection.positions_in(selection, _) returned _
+  }
+
+  claim before ask_for_restarts(_, _, _, _) { take_up returned _ }
+
+  // As in `bring_up`, even a command that fails waits for its answers.
+  claim after summons.send returned _ { summons.wait_for_answers called }
+
   outlasted = outlast_removed_locks(folder)
   wait_for_reports(folder, selection)
   var turn = begin_turn(folder)
   loggers = accepted_plan(folder, turn.members)
 
   // An unknown name is refused before `take_up` makes any lock file.
-  var positions = selection.positions_in(ring.adopt(turn.members, loggers)).sorted()
-  positions.dedup()
+  _ = selection.positions_in(ring.adopt(turn.members, loggers))
   take_up(folder, edit turn, loggers, outlasted)
 
-  names = positions.map(at => loggers[at].name)
+  names = loggers.map(logger => logger.name).filter(name => selection.has(name))
   var progress = Progress {}
   _ = {
-    ask_for_restarts(folder, turn, positions, edit progress)
+    ask_for_restarts(folder, turn, names, edit progress)
     progress.wait_for_ends(folder, stop_margin)
   } catch e {
     summons.wait_for_answers(folder, names)
@@ -168,10 +192,8 @@ fn wait_for_reports(folder: Folder, selection: Selection) {
   while Clock.monotonic() < deadline {
     view.refresh(folder)
     is_any_due = view.members.any(member => {
-      is_chosen = if selection is :named(names) { names.has(member.logger.name) } else { true }
-
       // A lock that can't be looked at is reported in the turn.
-      is_chosen and (is_report_due(folder, member) catch _ { false })
+      selection.has(member.logger.name) and (is_report_due(folder, member) catch _ { false })
     })
 
     if not is_any_due { return }
@@ -186,8 +208,15 @@ fn is_report_due(folder: Folder, member: Member) -> Bool {
 }
 
 // Ends the turn. Trouble with one member doesn't keep the others from being restarted.
-fn ask_for_restarts(folder: Folder, take turn: Turn, positions: [Size], edit progress: Progress) {
-  for at in positions { summons.send(folder, turn.members[at].name()) }
+fn ask_for_restarts(folder: Folder, take turn: Turn, names: [Name], edit progress: Progress) {
+  claim before Turn.record(changed, at, event) {
+    repair.is_charge_for_a_fall(changed.members, at, event)
+      or (event is :restart
+        and at < changed.members.size
+        and names.has(changed.members[at].logger.name))
+  }
+
+  for name in names { summons.send(folder, name) }
 
   // An outage is saved before there's a wrapper, which would take it for a crash. The repair comes
   // next, so that no restart hides a wrapper's death.
@@ -195,8 +224,9 @@ fn ask_for_restarts(folder: Folder, take turn: Turn, positions: [Size], edit pro
   var repairer = Repairer()
   repairer.repair_ring(folder, edit turn) catch e { progress.problems.push("{e}") }
 
-  for at in positions {
+  for at in 0..turn.members.size {
     logger = turn.members[at].logger
+    if not names.has(logger.name) { continue }
     stage = ask_to_restart(folder, edit turn, edit repairer, at) catch e {
       Stage.failed("can't restart {logger.name}: {e}")
     }
@@ -208,6 +238,29 @@ fn ask_for_restarts(folder: Folder, take turn: Turn, positions: [Size], edit pro
 }
 
 fn ask_to_restart(folder: Folder, edit turn: Turn, edit repairer: Repairer, at: Size) -> Stage {
+  require at < turn.members.size
+
+  // Only that logger changes, and only by being asked for another start.
+  claim turn.members.size == old turn.members.size
+  claim every other in 0..turn.members.size {
+    turn.members[other]
+      == if succeeds and other == at {
+        (old turn.members)[at].after(:restart)
+      } else {
+        (old turn.members)[other]
+      }
+  }
+
+  claim before Turn.record(changed, asked, event) {
+    asked == at and event is :restart and changed.members == old turn.members
+  }
+
+  // It has a wrapper by then.
+  claim before Turn.record(asked, _, _) {
+    locks.is_held(folder, asked.members[at].name(), :wrapper) returned true
+      or Repairer.start_wrapper(name: asked.members[at].name()) returned _
+  }
+
   member = turn.members[at]
   if member.state is :stopped { return :stopped }
 
@@ -290,6 +343,10 @@ fn record_stops(folder: Folder, selection: Selection) -> List<Member> {
 
   turn.save()
   positions.map(at => turn.members[at])
+}
+
+fn Selection.has(self, name: Name) -> Bool {
+  if self is :named(names) { names.has(name) } else { true }
 }
 
 fn Selection.positions_in(self, members: [Member]) -> List<Size> {

@@ -43,6 +43,13 @@ pub fn Progress.wait_for_ends(edit self, folder: Folder, margin: Duration) {
 }
 
 fn look(folder: Folder, members: [Member], name: Str) -> Stage {
+  // It's called restarted only if its lock was free or has passed on, and never if it's stopped.
+  claim if succeeds and result is :restarted {
+    ring.record_of(members, name) is some(member)
+      and member.state is not :stopped | :exited
+      and (member.state.is_started() or locks.is_held(folder, name, :logger) returned false)
+  }
+
   state = ring.position_of(members, name).map(at => members[at].state)
 
   // It was saved as waiting, and no start is saved until the old process has let go of the lock.

@@ -83,7 +83,10 @@ fn Repairer.repair_member(edit self, folder: Folder, edit turn: Turn, at: Size) 
   claim has_fallen never returned true
     or turn.members[at].state is :given_up
     or Repairer.start_wrapper(name: turn.members[at].name()) called
-  claim before Turn.record(_, charged, event) { charged == at and event is :crash(:wrapper_died) }
+  claim before Turn.record(changed, charged, event) {
+    charged == at and is_charge_for_a_fall(changed.members, charged, event)
+  }
+
   claim before Repairer.start_wrapper(_, _, _) { has_fallen returned true }
 
   if not has_fallen(folder, turn.members[at]) { return }
