@@ -40,24 +40,42 @@ silo    given-up  -     -        -        1 of 1 used  1         last crash: exi
 | `start FOLDER` | Starts every logger that wasn't stopped or given up on. Run it at boot. It's safe to repeat. Exits with 3 if it had to use the saved settings. |
 | `stop FOLDER NAME...` | Stops those loggers, or with `--all` every one, and waits until they've ended. |
 | `resume FOLDER NAME...` | Brings back those that were stopped, exited or given up on, with a full allowance. It takes `--all` too. |
+| `restart FOLDER NAME...` | Gives those loggers new processes, or with `--all` every one, at no cost to their allowances. A stopped one stays stopped. |
 | `status FOLDER` | Prints the table above. Exits with 3 if a logger is down, waiting or given up on. |
 | `history FOLDER` | Prints each start, crash and stop, with who reported it in brackets. |
 
 A failure exits with 1, and a wrong command line with 2.
 
-A *planned end* is SIGTERM to a wrapper, or a logger's exit with 0. `start` and `resume` undo one that
-came before they began. One that comes after they've returned stands until the next of them. One that
-comes during the command, or while that wrapper is frozen or held up, may go either way: a command
+A *planned end* is SIGTERM to a wrapper, or a logger's exit with 0. `start`, `resume` and `restart` undo
+one that came before they began. One that comes after they've returned stands until the next of them. One
+that comes during the command, or while that wrapper is frozen or held up, may go either way: a command
 waits 3 s in all for the wrappers to answer, and then returns without them. If a wrapper is frozen
 while it's changing the records, the command can do nothing, and exits with 1 after about 5 s.
 
+## Restarting a logger
+After you recalibrate a probe or change a command, run `logring restart plant dryer`. It takes up
+ring.json as `resume` does, and changes nothing if that's refused or a name is unknown.
+
+The logger gets SIGTERM, and SIGKILL after `stop_seconds`. However it ends, that's neither a crash nor a
+planned end. It starts again once its `needs` are running, and waits its `pause_seconds` first if it has
+used any of its allowance. Its dependents run on. One that has exited or was given up on is started too,
+with no refill, so the next crash may give up on it again.
+
+The command returns once the old processes have ended, and doesn't wait for the new ones, so check
+`status`. It prints `NAME restarted` for each, in the order that they start in, and says why of any
+other. It exits with 1 if one is still there 10 s after its `stop_seconds`. Once `history` shows
+`NAME: asked to restart`, the wrapper sees the restart through, whatever becomes of the command.
+
+To get `restart`, just replace the program. The previous release's wrappers carry it out as they are.
+
 ## Settings
-An edit to ring.json is taken up by the next `start` or `resume`. Stop a logger before you take it out.
+An edit to ring.json is taken up by the next `start`, `resume` or `restart`. Stop a logger before you
+take it out.
 
 If ring.json is missing, unreadable or refused, `start` takes no part of the edit, and brings back the
 ring with the settings that it last saved. It says so on standard error, with what's wrong, and exits
 with 3. If no loggers are saved, or the records are damaged, it starts nothing and exits with 1.
-`resume` refuses such a file, and changes nothing.
+`resume` and `restart` refuse such a file, and change nothing.
 
 | Field | Default | Meaning |
 |-|-|-|
@@ -167,10 +185,17 @@ time to run, is taken on trust from Linux.
 - **One allowance.** A crash is charged once, by a rule that isn't told who reports it. Another's
   logger is charged only if its wrapper's lock was just found free. Only a steady run or `resume`
   refills the allowance, and an edited plan keeps what was spent. A logger that was started goes
-  straight back to waiting without a charge only if `start` or `resume` found no wrapper of the ring
-  alive. Without a steady run or an operator's command, a logger's record allows at most
+  straight back to waiting without a charge only if `restart` was given it, or a command found no wrapper
+  of the ring alive. Without a steady run or an operator's command, a logger's record allows at most
   `restarts` + 1 starts. A run is timed only while the system doesn't say that its process is gone.
   The rest of timing it, to see whether it's steady or ready, is only tested.
+- **A restart on request.** It puts a logger that isn't stopped back to waiting, and leaves the rest of
+  its record alone, counts included. The command does that to no logger that it wasn't given, and only
+  once it has seen that logger's wrapper's lock held, or has started a wrapper. It changes no file until
+  ring.json and the names have been accepted. A wrapper ends a logger that's on record as waiting, and
+  reports nothing of that end unless it's told to exit itself. That each logger that's named is asked,
+  that this is saved, the wait for the old process, what's printed, and that an earlier crash goes on
+  record first, are only tested.
 - **Going quiet.** A wrapper decides to charge its live logger exactly when the count is past
   `quiet_seconds`, unless it was told to exit or has a refill to save first. It makes no further
   report on a logger that's on record as waiting or given up on, unless it's told to exit. A look
@@ -200,7 +225,7 @@ time to run, is taken on trust from Linux.
 ## What's only tested
 Also only tested are reading ring.json and putting it in order, writing the records as JSON and
 reading them back, that every process locks the same folder for a turn, whether a planned end came
-before or after a `start` or `resume`, how long those wait for a frozen wrapper, the look at every lock
+before or after a command, how long commands wait for a frozen wrapper, the look at every lock
 each 10 s, and what signals do to real processes. The rules for the settings, such as what a name may
 be, are checked at run time whenever they're read. A name's length is checked only in ring.json.
 
@@ -208,5 +233,5 @@ The tests in src/ run the program on a simulated machine, with kills, frozen wra
 full disk and racing commands. One plays generated seasons of kills, hangs, commands and spoiled edits,
 and after each step compares the states, the counts and the history with a plain model's. The scripts
 in test/ use real processes: they kill them at random while checking for a second copy, race signals
-against commands, let loggers go quiet, and have one survivor bring back a ring of 100. A mount that
-hangs is tried only on the simulated machine.
+against commands, let loggers go quiet, restart them, and have one survivor bring back a ring of 100. A
+mount that hangs is tried only on the simulated machine, and an earlier release's wrappers only by hand.

@@ -10,7 +10,7 @@ import ./problem
 import ./records { Turn }
 
 // A repair keeps its turn for this long if a new wrapper freezes, so it has to be less than the
-// time that `start` and `resume` wait for theirs.
+// time that `start`, `resume` and `restart` wait for theirs.
 const startup_limit = 3s
 
 // A free lock is a crash only if the member should be in the ring. A wrapper that leaves as planned

@@ -1,4 +1,4 @@
-// A planned end may not be on record yet when `start` or `resume` asks for a logger, so that the
+// A planned end may not be on record yet when the operator asks for a logger, so that the
 // command finds nothing to do. It leaves a summons too. The wrapper answers once it has seen
 // whether an end came first, and the command waits for that, so a later end is known to be later.
 //
