@@ -159,68 +159,76 @@ logring uses no control groups, so it knows that a logger is gone only by its lo
   `stop FOLDER --all`, and see it succeed, before you replace FOLDER or anything in locks/.
 
 ## What's proved
-The proofs are about one process at a time, and the calls that it makes. A *turn* is a process's spell
-with the lock on the records. That locks keep other processes out, and that a wrapper goes on getting
-time to run, is taken on trust from Linux.
+The proofs are about one process at a time: what it decides, and which calls it makes. A *turn* is the
+time for which a process has the records locked. Three gaps apply to every rule below:
 
-- **Every crash is noticed.** Whichever wrappers die, if one survives, then some survivor's neighbor
-  is a dead one. Each round in which a wrapper can read the records looks at the ring, and if its
-  neighbor's lock is free, asks for a turn to repair it in. A repair passes over no member, and
-  treats each whose lock it finds free as crashed. It then tries to start a new wrapper for it,
-  unless it was given up on, and to save. No wrapper leaves without a last repair, unless the folder
-  is gone. A wrapper whose own logger has ended asks for a turn too, and saves that as a crash,
-  unless the exit code was 0 or the wrapper was told to exit. A refill that the run had earned is
-  saved first, and a wrapper whose lock file was replaced may leave without a report. How soon all
-  that happens, that it succeeds, and that the new wrapper comes up, are only tested.
+- It's taken on trust that Linux's locks keep other processes out, and that wrappers get time to run.
+- How soon things happen, and that the calls succeed, are only tested. A wrapper that can't look at a
+  lock or save the records may get no further until it can.
+- That commands and wrappers together get a logger running, and leave the others running, is only
+  tested. REVIEWS.md has two cases in which they don't.
+
+The rules:
+
+- **A wrapper's death is noticed.** Whichever wrappers die, if one survives, then some survivor's
+  neighbor is a dead one. Each time that a wrapper reads the records, it checks its neighbor's lock, and
+  asks for a turn to repair the ring if that's free. A repair checks every logger in the ring, and treats
+  a free wrapper's lock as a crash. It tries to start a new wrapper, unless that logger is now given up
+  on, and to save. No wrapper leaves without a last repair, unless FOLDER is gone or has been renamed.
+- **A logger's crash is noticed.** Once a logger and all that it started have ended, its wrapper asks for
+  a turn, and saves that as a crash unless the exit code was 0. A refill that the run had earned is saved
+  first. This doesn't cover a wrapper that was told to exit, or whose lock file was replaced. And if a
+  `stop` or a `restart` is saved first, even an earlier crash goes unrecorded. `restart` waits up to 3 s
+  to avoid that, which is only tested.
 - **Never twice at once.** A logger is started only after an exclusive lock in its name has been
   taken. It's handed that lock, and is started so that it ends if its wrapper dies. That the lock
   then lasts as long as the logger does, that each name has its own lock files, and what happens if
   one is removed, are only tested. The two ways above can still start a second copy.
-- **Stopped stays stopped.** If `stop` succeeds, it has saved every logger that it was asked to as
-  stopped. Only `resume` changes that state, and only for the loggers that it's given. An edited
-  plan keeps it, as long as it lists that logger, and records that can't be read are never taken for
-  missing ones. A logger is started only if its record said waiting when that same turn began. A
-  wrapper that finds its logger stopped and still alive sends it SIGTERM, and kills it when its time
-  is up. The length of that time, and that `stop` waits for it, are only tested.
-- **One allowance.** A crash is charged once, by a rule that isn't told who reports it. Another's
-  logger is charged only if its wrapper's lock was just found free. Only a steady run or `resume`
-  refills the allowance, and an edited plan keeps what was spent. A logger that was started goes
-  straight back to waiting without a charge only if `restart` was given it, or a command found no wrapper
-  of the ring alive. Without a steady run or an operator's command, a logger's record allows at most
-  `restarts` + 1 starts. A run is timed only while the system doesn't say that its process is gone.
-  The rest of timing it, to see whether it's steady or ready, is only tested.
-- **A restart on request.** It puts a logger that isn't stopped back to waiting, and leaves the rest of
-  its record alone, counts included. The command does that to no logger that it wasn't given, and only
-  once it has seen that logger's wrapper's lock held, or has started a wrapper. It changes no file until
-  ring.json and the names have been accepted. A wrapper ends a logger that's on record as waiting, and
-  reports nothing of that end unless it's told to exit itself. That each logger that's named is asked,
-  that this is saved, the wait for the old process, what's printed, and that an earlier crash goes on
-  record first, are only tested.
-- **Going quiet.** A wrapper decides to charge its live logger exactly when the count is past
-  `quiet_seconds`, unless it was told to exit or has a refill to save first. It makes no further
-  report on a logger that's on record as waiting or given up on, unless it's told to exit. A look
-  that finds a sign, or a need that's down, sets the count to 0, and the count never goes past the
-  start of the latest look. A logger with `quiet_seconds` is put on record as running only after a
-  sign, and as steady only after a late one. Finding the signs and timing them, looking often enough,
-  and the 2 s, are only tested. So is that SIGTERM comes only after the save.
-- **Prerequisites first.** A logger is started only if, in that same turn, each logger that it needs was
-  on record as running, both of its locks were held, and the system didn't say that its process was
-  gone. One may still crash just after that look. That a logger does start once they're running is
-  proved of the wrapper's decision, and only tested of the looks that feed it.
+- **Stopped stays stopped.** If `stop` succeeds, it has saved every logger that it was given as stopped.
+  Only `resume` lifts a stop, and only for the loggers that it's given. An edit to ring.json keeps the
+  stop, as long as it still lists that logger. Records that can't be read are never taken for missing
+  ones. A logger is started only if its record said waiting when that same turn began. A wrapper that
+  finds its logger stopped and still alive sends it SIGTERM, and kills it when its time is up. The
+  length of that time, and that `stop` waits for it, are only tested.
+- **One allowance.** A crash is charged once, and in the same way whoever reports it. A neighbor or a
+  command charges a logger only on finding its wrapper's lock free. Only a steady run or `resume` refills
+  the allowance. An edit to ring.json keeps what was spent, as long as it still lists that logger. A
+  started logger goes straight back to waiting for free only if `restart` was given it, or a command
+  found no wrapper of the ring alive. Without a steady run or a command, a logger's record allows at most
+  `restarts` + 1 starts. A run stops being timed once the system says that its process is gone. The rest
+  of timing it, to see whether it's steady or ready, is only tested.
+- **A restart on request.** Asking a logger to restart puts it back to waiting, unless it's stopped, and
+  changes neither of its counts. `restart` asks only loggers that it was given, and only once it has
+  found or started a wrapper for each. Like `start`, it may also charge any logger whose wrapper has
+  died. It changes no file until ring.json and the names have been accepted. A wrapper that finds its
+  logger waiting and still alive sends it SIGTERM, and records nothing of that end, unless the wrapper
+  itself was told to exit. The rest is only tested: that every named logger is asked, that the restart is
+  saved and goes through if the command is killed, the wait for the old process, and what's printed.
+- **Going quiet.** A wrapper decides to charge its live logger exactly when its quiet time is past
+  `quiet_seconds`, unless it was told to exit or has a refill to save first. Once that crash is on
+  record, the end of that run isn't charged again. Quiet time goes back to 0 when the wrapper finds a
+  sign, or a need that's down, and is counted only up to its latest look. A logger with `quiet_seconds`
+  is recorded as running only after a sign, and as steady only after a sign that came `steady_seconds`
+  or more into its run. Finding the signs and timing them, looking often enough, and that SIGTERM comes
+  only after the save, are only tested.
+- **Prerequisites first.** A logger is started only if each logger that it needs was *seen running* in
+  that same turn: it was on record as running, its own lock and its wrapper's were held, and the system
+  didn't say that its process was gone. One may still crash just after that look. That a logger does
+  start once its needs are running is proved of the wrapper's decision, and only tested of its looks.
 - **A bad ring.json.** If `start` gets its turn and the records list loggers, it goes on to start the
   ring whatever is wrong with that file. It uses either all of an accepted file or exactly the saved
-  settings, and a file that leaves out a logger that's still in the ring isn't accepted. That the
-  loggers then come up, the exit code, and that `resume` changes nothing, are only tested.
+  settings, and a file that leaves out a logger that's still in the ring isn't accepted. The exit code,
+  and that `resume` changes nothing, are only tested.
 - **A log that can't be opened.** A logger is put on record as started only after its log has been
   opened, and only a started logger can be charged. That it starts later, and what `status` says
   meanwhile, are only tested.
 - **The records show it.** A start is saved before it's made. Each event that changes a record adds one
-  line to the history, which names the logger, and says so if it's a restart or a giving up. The change
-  isn't saved until its line has been written and synced. What's left after a power cut or a rotation
-  is only tested, and so is what `status` and `history` print.
-- **`status` finds all well** only if each logger is on record as stopped or exited, or was started
-  and passed the same look as a prerequisite. One that's still starting is judged by its locks
-  alone. Turning that into an exit code, and that it raises no false alarm, are only tested.
+  line to the history. The line names the logger, and for a crash says whether it's restarted or given up
+  on. The change isn't saved until its line has been written and synced. What's left after a power cut or
+  a rotation is only tested, and so is what `status` and `history` print.
+- **`status` finds all well** only if each logger is on record as stopped or exited, or was seen running
+  as above. One that's still starting is judged by its locks alone. Turning that into an exit code, and
+  that it raises no false alarm, are only tested.
 
 ## What's only tested
 Also only tested are reading ring.json and putting it in order, writing the records as JSON and
