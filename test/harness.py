@@ -65,7 +65,7 @@ class Ring:
         if failure:
             print("\n".join(self.lines("history.log")[-40:]))
         overlaps = self.lines("overlaps")
-        with contextlib.suppress(FileNotFoundError):
+        with self.turn(), contextlib.suppress(FileNotFoundError):
             os.remove(f"{self.folder}/records.json")
         try:
             until("removing the records has ended the ring", lambda: not self.processes(), 15)
@@ -90,15 +90,21 @@ class Ring:
                     found.append(pid)
         return found
 
-    def freeze(self, wrapper):
-        """Stops a wrapper between turns, so that it doesn't keep the records to itself."""
+    @contextlib.contextmanager
+    def turn(self):
+        """Keeps everyone else from changing the records."""
         folder = os.open(self.folder, os.O_RDONLY)
         try:
             fcntl.flock(folder, fcntl.LOCK_EX)
-            kill(wrapper, signal.SIGSTOP)
-            until("it's frozen", lambda: stat_of(wrapper)[0] == "T")
+            yield
         finally:
             os.close(folder)
+
+    def freeze(self, wrapper):
+        """Stops a wrapper between turns, so that it doesn't keep the records to itself."""
+        with self.turn():
+            kill(wrapper, signal.SIGSTOP)
+            until("it's frozen", lambda: stat_of(wrapper)[0] == "T")
 
     def cut_the_power(self):
         """Kills every process. All are frozen first, so that none sees another die."""
