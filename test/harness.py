@@ -7,6 +7,7 @@ import os
 import signal
 import subprocess
 import time
+from concurrent.futures import ThreadPoolExecutor
 
 PROGRAM = os.path.abspath(os.environ["PROGRAM"])
 
@@ -16,6 +17,13 @@ def until(what, condition, seconds=30):
     while not condition():
         assert time.monotonic() < deadline, f"gave up waiting until {what}"
         time.sleep(0.05)
+
+
+def side_by_side(cases):
+    """Runs the cases at once. Each is a function and its arguments."""
+    with ThreadPoolExecutor(len(cases)) as pool:
+        for job in [pool.submit(*case) for case in cases]:
+            job.result()
 
 
 def kill(pid, kind=signal.SIGKILL):
@@ -74,9 +82,9 @@ class Ring:
                 kill(pid)
         assert not overlaps, f"started twice at once: {overlaps}"
 
-    def run(self, command, *words, codes=(0,)):
+    def run(self, command, *words, codes=(0,), env=None):
         done = subprocess.run(
-            [PROGRAM, command, ".", *words], cwd=self.folder, capture_output=True, text=True
+            [PROGRAM, command, ".", *words], cwd=self.folder, env=env, capture_output=True, text=True
         )
         assert done.returncode in codes, (command, words, done)
         return done.stdout
@@ -124,6 +132,9 @@ class Ring:
 
     def state(self, name):
         return self.status()[name]["state"]
+
+    def used(self, name):
+        return " ".join(self.status()[name]["row"].split()[5:8])
 
     def pid(self, name, column="pid"):
         return int(self.status()[name][column])

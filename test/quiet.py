@@ -3,9 +3,8 @@
 import os
 import shutil
 import time
-from concurrent.futures import ThreadPoolExecutor
 
-from harness import Ring, is_alive, kill, logger, until
+from harness import Ring, is_alive, kill, logger, side_by_side, until
 
 FILES = int(os.environ.get("FILES", 10_000))
 HANG = "sleep 300 & wait"
@@ -13,10 +12,6 @@ HANG = "sleep 300 & wait"
 
 def repeat(script, seconds):
     return f"for _ in $(seq {2 * seconds}); do {script}; sleep 0.5; done; "
-
-
-def used(ring, name):
-    return " ".join(ring.status()[name]["row"].split()[5:8])
 
 
 def exits_with_0_when_ended():
@@ -28,7 +23,7 @@ def exits_with_0_when_ended():
             "a: crashed (it went quiet), restart 1 of 1 [a]",
             "a: crashed (it went quiet), given up [a]",
         ]
-        assert used(ring, "a") == "1 of 1" and not ring.history_with("exited")
+        assert ring.used("a") == "1 of 1" and not ring.history_with("exited")
         assert sorted(ring.lines("starts")) == ["a", "a", "b"] and ring.state("b") == "running"
         ring.run("status", codes=(3,))
 
@@ -63,9 +58,9 @@ def log_is_rotated_and_removed():
         time.sleep(5)
         shutil.rmtree(f"{ring.folder}/logs")
         time.sleep(10)
-        assert ring.pid("a") == pid and used(ring, "a") == "0 of 5"
+        assert ring.pid("a") == pid and ring.used("a") == "0 of 5"
         os.mkdir(f"{ring.folder}/hang")
-        until("it's charged", lambda: used(ring, "a") == "1 of 5", 5)
+        until("it's charged", lambda: ring.used("a") == "1 of 5", 5)
 
 
 def writes_to_a_folder(case, writes):
@@ -78,8 +73,8 @@ def writes_to_a_folder(case, writes):
         os.symlink(f"{ring.folder}-data", f"{ring.folder}/link")
         ring.run("start")
         time.sleep(8)
-        assert ring.state("a") == "running" and used(ring, "a") == "0 of 5"
-        until("it's charged", lambda: used(ring, "a") == "1 of 5", 5)
+        assert ring.state("a") == "running" and ring.used("a") == "0 of 5"
+        until("it's charged", lambda: ring.used("a") == "1 of 5", 5)
 
 
 def waits_for_a_first_reading():
@@ -112,7 +107,7 @@ def has_a_large_folder():
         assert 0 < late < 2
 
 
-cases = [
+side_by_side([
     (exits_with_0_when_ended,),
     (ignores_sigterm, "kill"),
     (ignores_sigterm, "stop"),
@@ -122,7 +117,4 @@ cases = [
     (writes_to_a_folder, "linked", "link"),
     (waits_for_a_first_reading,),
     (has_a_large_folder,),
-]
-with ThreadPoolExecutor(len(cases)) as pool:
-    for job in [pool.submit(*case) for case in cases]:
-        job.result()
+])
