@@ -20,10 +20,19 @@ const plant = """
   ]}
   """
 
+// A wrapper notes the HOME that it has inherited, which stands for its loggers' whole environment.
+fn wrapper_main(_program: Str) -> u8 {
+  if Env.get("HOME") is some(home) {
+    io.save("home-{unix.Process.pid()}", home, durable: false) catch e { panic("{e}") }
+  }
+
+  main()
+}
+
 // Each logger runs all season, unless the scene gives it another script.
 fn with_plant(scene: fn()) {
   files: [(Str, [u8])] = [("plant/ring.json", plant)]
-  scenarios.run(main, autostart: false, files: files, other_programs: _ => main(), () => {
+  scenarios.run(main, autostart: false, files: files, other_programs: wrapper_main, () => {
     for name in ["bus", "dryer", "silo"] {
       Exec.register("log-{name}", Script { steps: [:sleep(1000h)] })
     }
@@ -2355,6 +2364,84 @@ test "whatever fails in a restart, it goes through exactly if it's on record, an
     expect state_of("silo") == "running"
     expect history_with("starting").size == 1 + crashes.size + asks
     expect run_command("status plant").stdout.contains("{crashes.size} of 5 used")
+  })
+}
+
+// Each command has a HOME of its own, so this shows which one each latest wrapper descends from.
+fn homes() -> List<Text> {
+  Device.all.map(device => read_file("plant/home-{wrapper_of(device.name)}") else "none")
+}
+
+// Why silo has no wrapper.
+type Gap = stopped | exited | given_up | died_unnoticed | newly_listed
+
+fn start_with_a_gap(gap: Gap) {
+  if gap is :given_up {
+    for _ in 0..3 { Exec.register_once("log-silo", Script { code: 1 }) }
+  }
+
+  if gap is :newly_listed {
+    write_file("plant/ring.json", plant.cut_text(",\n  \{\"name\": \"silo\"").0 + "]}")
+  }
+
+  succeeds_quietly("HOME=first start plant")
+  wait(3s)
+  write_file("plant/ring.json", plant)
+  match gap {
+    :stopped => succeeds_quietly("stop plant silo")
+    :exited => signal_wrapper("silo", :term)
+    :given_up | :newly_listed | :died_unnoticed => {}
+  }
+
+  wait(1s)
+}
+
+// Who is left to give silo a wrapper. dryer is the one that watches it.
+type Company = both | all_but_its_watcher | one_that_is_stopping
+
+test "however a logger comes back, its wrapper descends from the command that brought the ring up" {
+  set_time_limit(120s)
+  company = each(Company.all)
+  (gap, command) = each(
+    (Gap.stopped, "resume plant silo"),
+    (Gap.exited, "start plant"),
+    (Gap.exited, "restart plant silo"),
+    (Gap.given_up, "resume plant silo"),
+    (Gap.given_up, "restart plant silo"),
+    (Gap.died_unnoticed, "start plant"),
+    (Gap.died_unnoticed, "restart plant silo"),
+    (Gap.newly_listed, "resume plant bus"),
+    (Gap.newly_listed, "restart plant silo"),
+  )
+
+  with_plant(() => {
+    make_stubborn("bus")
+    start_with_a_gap(gap)
+    match company {
+      :both => {}
+      :all_but_its_watcher => freeze_wrapper("dryer")
+      :one_that_is_stopping => {
+        _ = start_command("stop plant bus dryer")
+        wait(1s)
+      }
+    }
+
+    if gap is :died_unnoticed { signal_wrapper("silo", :kill) }
+    expect start_command("HOME=second {command}").wait_for_exit(4s) == 0
+    expect homes() == ["first", "first", "first"]
+    wait(3s)
+    expect state_of("silo") == "running"
+  })
+}
+
+test "a ring takes a new shell's environment once no wrapper is alive" {
+  command = each("start plant", "resume plant --all", "restart plant --all")
+  with_plant(() => {
+    succeeds_quietly("HOME=first start plant")
+    for device in Device.all { signal_wrapper(device.name, :term) }
+    wait(1s)
+    expect run_command("HOME=second {command}").exit_code == 0
+    expect homes() == ["second", "second", "second"]
   })
 }
 
