@@ -66,3 +66,15 @@ with Ring("counts", [logger("b", needs=["a"]), logger("a", restarts=1)]) as ring
     assert counts(ring, "a") == "1 of 1 used 1"
     kill(ring.pid("a"))
     until("it's given up on again", lambda: ring.state("a") == "given-up")
+
+# The only wrapper is killed while the command waits for the old process.
+with Ring("alone", [logger("a", scripts["stubborn"], stop_seconds=3)]) as ring:
+    start(ring, 1)
+    earlier, wrapper = ring.pid("a"), ring.pid("a", "wrapper")
+    command = subprocess.Popen([PROGRAM, "restart", ring.folder, "a"], stdout=subprocess.PIPE, text=True)
+    until("it's on record", lambda: ring.history_with("a: asked"))
+    time.sleep(1)
+    kill(wrapper)
+    assert command.communicate()[0] == "a restarted\n" and command.returncode == 0
+    ring.until_running(2, seconds=5)
+    assert not is_alive(earlier) and counts(ring, "a") == "0 of 5 used 0"
