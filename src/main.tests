@@ -2445,6 +2445,31 @@ test "a ring takes a new shell's environment once no wrapper is alive" {
   })
 }
 
+fn kill_every_wrapper() {
+  for device in Device.all { process_with_pid(wrapper_of(device.name)).signal(:kill) }
+}
+
+test "no command succeeds and leaves the ring down, whenever in its wait the wrappers die" {
+  set_time_limit(120s)
+  words = each("start plant", "resume plant --all", "restart plant silo", "restart plant --all")
+  are_frozen = each(false, true)
+  killed_after = each(60ms, 120ms, 1s, 2500ms)
+  with_plant(() => {
+    make_stubborn("silo")
+    start_with_stop_seconds(3)
+    if are_frozen {
+      for device in Device.all { freeze_wrapper(device.name) }
+    }
+
+    command = start_command(words)
+    if command.wait_for_exit(killed_after) is not none { return }
+    kill_every_wrapper()
+    expect command.wait_for_exit(5s) == 0
+    wait(3s)
+    expect run_command("status plant").stdout.count("running") == 3
+  })
+}
+
 // What follows is a plain model of the plant, written from README.md and NOTES.md. It shares no
 // code with the program, and only says where the ring comes to rest.
 table Device | allowance: Int {
