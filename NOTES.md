@@ -24,6 +24,7 @@
 13. A restart that I ask for neither spends nor refills an allowance.
 14. Loggers that I don't ask to restart run on as the same processes.
 15. Once `asked to restart` is in the records, the restart goes through even if the command is killed.
+16. While the ring is up, who starts a logger affects neither its environment nor its lifetime.
 
 ## Other rules
 - Exit code 0 is a planned end, so that logger isn't restarted, unless it's on record as having gone
@@ -76,8 +77,9 @@
   restarted, and waits. One that was waiting already gets the line in the history too.
 - A `stop`, or SIGTERM to the wrapper, that comes while `restart` waits for the old process stands.
   `restart` says so in place of `NAME restarted`, and that isn't a failure.
-- `restart` leaves a logger as it is if one of its lock files is missing, or it can't be given a wrapper.
-  It still restarts the others, and then exits with 1. So it does if it can't repair the rest of the ring.
+- `restart` leaves a logger as it is if one of its lock files is missing, or if no wrapper is alive and
+  it can't be given one. It still restarts the others, and then exits with 1. So it does if it can't
+  repair the rest of the ring, or if a logger whose restart is on record is left with no wrapper.
 - ring.json is refused if it isn't a regular file that can be read, has a mistake, or leaves out a
   logger that's still in the ring. One that's stopped, exited or given up on may be left out.
 - `check` reads the records too, so it fails if they're damaged, as `start` and `resume` do.
@@ -91,7 +93,11 @@
   `stop_seconds` applies at once, but the one that it was started with still times what it leaves
   behind, and its end if its wrapper dies.
 - A repair fails if a new wrapper hasn't taken its lock within 3 s. That wrapper may still come up.
-- A new wrapper has the environment of the wrapper or command that started it.
+- While any wrapper is alive, even one whose logger is being stopped, a command leaves new wrappers to
+  the live ones, and the history names the one that did it. If 3 s pass with no progress, the command
+  starts them itself, unless the records are locked then, when it waits for them and begins again.
+- If the last wrapper dies while `start`, `resume` or `restart` is waiting, that command brings back the
+  whole ring before it returns, with its own environment.
 - `status` shows a logger as down if it has no wrapper, or has ended and that isn't on record yet. It
   misses the end of one that's still on record as starting, while its wrapper is frozen or something
   that it started lives on.

@@ -68,6 +68,25 @@ other. It exits with 1 if one is still there 10 s after its `stop_seconds`. Once
 
 To get `restart`, just replace the program. The previous release's wrappers carry it out as they are.
 
+## The ring's environment, and who may run a command
+A ring has one environment, that of the `start`, `resume` or `restart` that brought it up when no wrapper
+was alive. Every logger gets it, whoever restarts it, because a later command has a live wrapper start
+any new one. It's only inherited, and is never saved or printed.
+
+**To change it,** run `stop FOLDER --all`, see it succeed, and `resume` the loggers from a shell that has
+the new one. `restart --all` isn't enough. To keep the stops and the counts, send SIGTERM to every wrapper
+instead, wait until they've all gone, and run `start`.
+
+One of the ring's own loggers may run a command, with the same lasting effect as from your shell. There
+are three limits:
+- **A caller in another ring.** If no wrapper of this ring is alive, the new ones descend from that
+  caller. They get its environment, and end "as planned" when it ends. So bring a ring up from your shell
+  or at boot. After that, such a caller is safe for as long as one wrapper is alive.
+- **Wrappers that are all held up.** If none starts the new wrapper within 3 s, the command does. That
+  wrapper, and any that it starts, then have the caller's environment, and end with a caller that's a logger.
+- **Wrappers of an earlier release** may have several environments already. And only the new one's
+  watcher acts in time, so the command steps in if that one is held up.
+
 ## Settings
 An edit to ring.json is taken up by the next `start`, `resume` or `restart`. Stop a logger before you
 take it out.

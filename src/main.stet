@@ -63,7 +63,7 @@ claim never uses summons.send except [operator.bring_up, operator.restart]
 claim never uses operator.bring_up except [operator.start, operator.resume]
 
 // Only a turn replaces the records.
-claim never uses io.save except [Turn.save, summons.send, summons.answer, logs.post]
+claim never uses io.save except [Turn.save, summons.renew, summons.answer, logs.post]
 
 // No other code changes a file, so none can remove the records or a lock. A spawn opens a log.
 claim never uses files except [
@@ -72,7 +72,7 @@ claim never uses files except [
   io.File.lock,
   io.Folder.lock,
   Turn.save,
-  summons.send,
+  summons.renew,
   summons.answer,
   locks.create,
   locks.acquire,
@@ -113,6 +113,13 @@ fn select(names: [Name], scope: Scope) -> Selection {
 fn folder_at(top: cli.File) -> Folder { Folder { top: top.path() } }
 
 fn perform(action: Action) -> u8 {
+  // A command starts a wrapper only if it has found none alive, or has waited for them in vain.
+  claim before Repairer.start_wrapper(_, _, _) {
+    action is :wrap(_, _)
+      or last repair.is_any_wrapper_alive returned false
+      or last repair.leave_to_wrappers returned :wrappers_held_up
+  }
+
   claim before operator.resume(_, selection) {
     action is :resume(_, names, scope) and selection == if scope.all { :all } else { :named(names) }
   }

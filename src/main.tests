@@ -2445,6 +2445,58 @@ test "a ring takes a new shell's environment once no wrapper is alive" {
   })
 }
 
+test "if every wrapper is held up, a command starts the new one itself within a few seconds" {
+  command = each("resume plant silo", "resume plant --all")
+  with_plant(() => {
+    start_with_a_gap(:stopped)
+    for name in ["bus", "dryer"] { freeze_wrapper(name) }
+    expect start_command(command).wait_for_exit(3500ms) == 0
+    wait(2s)
+    expect state_of("silo") == "running"
+  })
+}
+
+test "wrappers that are only waiting for the records still start the new one" {
+  with_plant(() => {
+    start_with_a_gap(:stopped)
+    for name in ["bus", "dryer"] { freeze_wrapper(name) }
+    command = start_command("HOME=second resume plant silo")
+    wait(500ms)
+    while_the_records_are_busy(() => {
+      thaw_wrapper("bus")
+      wait(12s)
+    })
+
+    expect command.wait_for_exit(2s) == 0 and homes() == ["first", "first", "first"]
+  })
+}
+
+test "a restart that's left to the wrappers goes through, whenever the command is killed" {
+  set_time_limit(120s)
+  killed_after = 20ms * each(1..10)
+  with_plant(() => {
+    start_with_a_gap(:exited)
+    command = start_command("HOME=second restart plant silo")
+    if command.wait_for_exit(killed_after) is none { command.signal(:kill) }
+    wait(2s)
+    expect state_of("silo") == if asks_on_record() == 1 { "running" } else { "exited" }
+    expect homes() == ["first", "first", "first"]
+  })
+}
+
+test "restart says so if the wrappers have died, and no new one can be started" {
+  with_plant(() => {
+    make_stubborn("silo")
+    start_with_stop_seconds(3)
+    command = start_command("restart plant silo")
+    wait(1s)
+    Exec.register("/proc/self/exe", Script { runnable: false })
+    kill_every_wrapper()
+    expect command.wait_for_exit(5s) == 1 and command.stdout().is_empty()
+    expect command.stderr().contains("can't repair silo: its wrapper can't be run")
+  })
+}
+
 fn kill_every_wrapper() {
   for device in Device.all { process_with_pid(wrapper_of(device.name)).signal(:kill) }
 }

@@ -57,7 +57,7 @@ pub fn start(folder: Folder) -> Bool {
   }
 
   // If the records list loggers, it goes on to start them, whatever is wrong with ring.json.
-  claim after begin_turn returned turn { turn.members.is_empty() or start_all called }
+  claim start_all called or every begin_turn returned turn { turn.members.is_empty() }
 
   // It takes all of an edit or none of it, and says which.
   claim before start_all(_, turn, loggers, _) {
@@ -151,12 +151,14 @@ pub fn restart(folder: Folder, selection: Selection) {
     io.Folder.lock,
     take_up,
     ask_for_restarts,
+    muster,
   ]
   claim before take_up(_, _, loggers, _) {
     accepted_plan returned loggers and Selection.positions_in(selection, _) returned _
   }
 
   claim before ask_for_restarts(_, _, _, _) { take_up returned _ }
+  claim before muster(_, _) { take_up returned _ }
 
   // As in `bring_up`, even a command that fails waits for its answers.
   claim after summons.send returned _ { summons.wait_for_answers called }
@@ -176,11 +178,11 @@ pub fn restart(folder: Folder, selection: Selection) {
     ask_for_restarts(folder, turn, names, edit progress)
     progress.wait_for_ends(folder, stop_margin)
   } catch e {
-    summons.wait_for_answers(folder, names)
+    muster(folder, names) catch _ {}
     fail e
   }
 
-  summons.wait_for_answers(folder, names)
+  muster(folder, names) catch e { progress.note_failed_repair(folder, "{e}") }
   progress.report()
 }
 
@@ -221,10 +223,12 @@ fn ask_for_restarts(folder: Folder, take turn: Turn, names: [Name], edit progres
   // An outage is saved before there's a wrapper, which would take it for a crash. The repair comes
   // next, so that no restart hides a wrapper's death.
   turn.save()
-  var repairer = Repairer()
-  repairer.repair_ring(folder, edit turn) catch e { progress.problems.push("{e}") }
+  var repairer = repairer_for(folder, turn)
+  repair_with(folder, edit turn, edit repairer) catch e { progress.problems.push("{e}") }
 
   for at in 0..turn.members.size {
+    invariant repairer is none or last repair.is_any_wrapper_alive returned false
+
     logger = turn.members[at].logger
     if not names.has(logger.name) { continue }
     stage = ask_to_restart(folder, edit turn, edit repairer, at) catch e {
@@ -237,7 +241,7 @@ fn ask_for_restarts(folder: Folder, take turn: Turn, names: [Name], edit progres
   if turn.has_news() { turn.save() }
 }
 
-fn ask_to_restart(folder: Folder, edit turn: Turn, edit repairer: Repairer, at: Size) -> Stage {
+fn ask_to_restart(folder: Folder, edit turn: Turn, edit repairer: Repairer?, at: Size) -> Stage {
   require at < turn.members.size
 
   // Only that logger changes, and only by being asked for another start.
@@ -255,9 +259,12 @@ fn ask_to_restart(folder: Folder, edit turn: Turn, edit repairer: Repairer, at: 
     asked == at and event is :restart and changed.members == old turn.members
   }
 
-  // It has a wrapper by then.
+  claim (repairer is none) == (old repairer is none)
+
+  // It has a wrapper by then, unless that's left to the others.
   claim before Turn.record(asked, _, _) {
-    locks.is_held(folder, asked.members[at].name(), :wrapper) returned true
+    old repairer is none
+      or locks.is_held(folder, asked.members[at].name(), :wrapper) returned true
       or Repairer.start_wrapper(name: asked.members[at].name()) returned _
   }
 
@@ -267,9 +274,9 @@ fn ask_to_restart(folder: Folder, edit turn: Turn, edit repairer: Repairer, at: 
   // This fails if the lock file is missing, when the logger could be ended but not started again.
   has_process = locks.is_held(folder, member.name(), :logger)
 
-  // Its wrapper comes first, since there may be nobody to start one if this command is killed.
-  if not locks.is_held(folder, member.name(), :wrapper) {
-    repairer.start_wrapper(folder, member.name())
+  // With no other alive, its wrapper comes first, in case this command is killed.
+  if not locks.is_held(folder, member.name(), :wrapper) and edit repairer is some(own) {
+    own.start_wrapper(folder, member.name())
     turn.note(at, "has a new wrapper")
   }
 
@@ -452,21 +459,69 @@ fn record_any_outage(folder: Folder, edit turn: Turn) {
 // Ends the turn, and returns the members as it left them. `names` are those that were asked for.
 fn bring_up(folder: Folder, take turn: Turn, names: [Name]) -> List<Member> {
   // Even a command that fails waits, so that its summonses can't undo an end that follows it.
-  claim after summons.send returned _ { summons.wait_for_answers(folder, names) called }
+  claim after summons.send returned _ { summons.wait_for_answers(folder, names, _) called }
 
   members = summon_and_repair(folder, turn, names) catch e {
-    summons.wait_for_answers(folder, names)
+    muster(folder, names) catch _ {}
     fail e
   }
 
-  summons.wait_for_answers(folder, names)
+  muster(folder, names)
   members
 }
 
 fn summon_and_repair(folder: Folder, take turn: Turn, names: [Name]) -> List<Member> {
   for name in names { summons.send(folder, name) }
   turn.save()
-  var repairer = Repairer()
-  repairer.repair_ring(folder, edit turn)
+  var repairer = repairer_for(folder, turn)
+  repair_with(folder, edit turn, edit repairer)
   turn.members
+}
+
+// Returns none if new wrappers are to be left to those that are alive.
+fn repairer_for(folder: Folder, turn: Turn) -> Repairer? {
+  if repair.is_any_wrapper_alive(folder, turn.members) { none } else { Repairer() }
+}
+
+fn repair_with(folder: Folder, edit turn: Turn, edit repairer: Repairer?) {
+  match edit repairer {
+    some(own) => own.repair_ring(folder, edit turn)
+    none => repair.charge_falls(folder, edit turn)
+  }
+}
+
+// Waits, outside a turn, until every member of the ring has a wrapper and these have answered.
+fn muster(folder: Folder, names: [Name]) {
+  began = Clock.monotonic()
+  see_to_wrappers(folder) catch e {
+    summons.wait_for_answers(folder, names, began)
+    fail e
+  }
+
+  summons.wait_for_answers(folder, names, began)
+
+  // One that was waited for may have died instead of answering.
+  see_to_wrappers(folder)
+}
+
+fn see_to_wrappers(folder: Folder) {
+  loop {
+    outcome = repair.leave_to_wrappers(folder)
+    if outcome is :repaired { return }
+
+    // The wrappers may only have been waiting for a turn, so they get another try after it.
+    var turn = Turn.begin(folder, actor, 0s) catch io.Error { reason: :busy, .. } {
+      _next = begin_turn(folder)
+      continue
+    }
+
+    if outcome is :no_wrapper_alive and repair.is_any_wrapper_alive(folder, turn.members) {
+      continue
+    }
+
+    record_any_outage(folder, edit turn)
+    if turn.has_news() { turn.save() }
+    var repairer = Repairer()
+    return repairer.repair_ring(folder, edit turn)
+  }
 }

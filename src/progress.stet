@@ -66,6 +66,18 @@ fn look(folder: Folder, members: [Member], name: Str) -> Stage {
   }
 }
 
+// The ring couldn't be repaired, so a logger that has no wrapper won't be started again.
+pub fn Progress.note_failed_repair(edit self, folder: Folder, why: Str) {
+  @problems.push_unique(why)
+  for edit request in @requests {
+    name = request.logger.name
+    if request.stage is :restarted
+        and not (locks.is_held(folder, name, :wrapper) catch _ { false }) {
+      request.stage = :failed("the restart is on record, but {name} has no wrapper")
+    }
+  }
+}
+
 // Prints what became of each logger, and then fails if anything went wrong.
 pub fn Progress.report(self) {
   var problems = copy @problems

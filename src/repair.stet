@@ -1,4 +1,7 @@
 // Finds the members whose wrappers are gone, and starts new ones.
+//
+// A new wrapper has the environment of whoever starts it. If that's part of a logger, it also ends
+// with that logger. So while any wrapper is alive, a command leaves new ones to the wrappers.
 import exec
 import io
 import tasks
@@ -6,8 +9,10 @@ import ./folder { Folder }
 import ./locks
 import ./logs
 import ./member { Event, Member }
+import ./plan { Name }
 import ./problem
-import ./records { Turn }
+import ./records { Turn, View }
+import ./summons
 
 // A repair keeps its turn for this long if a new wrapper freezes, so it has to be less than the
 // time that `start`, `resume` and `restart` wait for theirs.
@@ -31,6 +36,58 @@ pub spec fn is_charge_for_a_fall(members: [Member], at: Size, event: Event) -> B
     and at < members.size
     and last has_fallen(_, fallen) returned true
     and fallen == members[at]
+}
+
+// One that has left the ring counts too. It still makes repairs, and may yet rejoin.
+pub fn is_any_wrapper_alive(folder: Folder, members: [Member]) -> Bool {
+  claim result == locks.is_held(folder, _, :wrapper) returned true
+  claim result or every member in members { locks.is_held(folder, member.name(), :wrapper) called }
+
+  for member in members {
+    // A lock that can't be looked at is reported by the repair.
+    if locks.is_held(folder, member.name(), :wrapper) catch _ { false } { return true }
+  }
+
+  false
+}
+
+// A command's part of a repair, when the rest is left to the wrappers.
+pub fn charge_falls(folder: Folder, edit turn: Turn) {
+  claim before Turn.record(changed, at, event) { is_charge_for_a_fall(changed.members, at, event) }
+
+  var problems = List<Text>()
+  for at in 0..turn.members.size {
+    _ = {
+      if has_fallen(folder, turn.members[at]) { turn.record(at, :crash(:wrapper_died)) }
+    } catch e {
+      problems.push("can't repair {turn.members[at].name()}: {e}")
+    }
+  }
+
+  if turn.has_news() { turn.save() }
+  if not problems.is_empty() { fail problem.of(problems.join("; ")) }
+}
+
+pub type Outcome = repaired | no_wrapper_alive | wrappers_held_up
+
+// Has the wrappers repair the ring, and waits for as long as they're getting on with it. Call this
+// outside a turn.
+pub fn leave_to_wrappers(folder: Folder) -> Outcome {
+  var view = View(), awaited = Set<Name>(), changed = Clock.monotonic()
+  loop {
+    view.refresh(folder)
+    fallen = Set<Name>.of(view.members.filter_map(member => {
+      if has_fallen(folder, member) catch _ { false } { member.logger.name } else { none }
+    }))
+
+    if fallen.is_empty() { return :repaired }
+    if not is_any_wrapper_alive(folder, view.members) { return :no_wrapper_alive }
+    if not awaited.has_all(fallen) { summons.call_for_repairs(folder) }
+    if fallen != awaited { changed = Clock.monotonic() }
+    if Clock.monotonic() - changed >= summons.patience { return :wrappers_held_up }
+    awaited = fallen
+    _ = tasks.sleep(10ms)
+  }
 }
 
 // The wrappers that this process has started. They don't depend on it.

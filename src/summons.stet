@@ -12,7 +12,7 @@ import ./locks
 import ./plan { Name }
 
 // How long a command waits for all of its answers, since a frozen wrapper gives none.
-const patience = 3s
+pub const patience = 3s
 
 // Each is different from the one before.
 pub type Summons = distinct Text
@@ -31,7 +31,9 @@ fn read(folder: Folder, name: Str, slip: Slip) -> Summons? {
   })
 }
 
-pub fn send(folder: Folder, name: Str) {
+pub fn send(folder: Folder, name: Str) { renew(folder, name) }
+
+fn renew(folder: Folder, name: Str) {
   claim before io.save(path, _, _) { path.display() == path_of(folder, name, :summons).display() }
 
   io.save(path_of(folder, name, :summons), "{Random.below(Int.max_value())}\n", durable: false)
@@ -48,9 +50,17 @@ pub fn answer(folder: Folder, name: Str, summons: Summons) {
   }
 }
 
+// A call for repairs is a summons to the whole ring. Each wrapper looks at every lock at once, so
+// any that isn't held up will do, and none answers.
+const whole_ring = "whole.ring"  // No logger can have this name, since it has a dot.
+
+pub fn call_for_repairs(folder: Folder) { renew(folder, whole_ring) }
+
+pub fn latest_call(folder: Folder) -> Summons? { latest(folder, whole_ring) }
+
 // Call this outside a turn, since a wrapper may be waiting for one.
-pub fn wait_for_answers(folder: Folder, names: [Name]) {
-  deadline = Clock.monotonic() + patience
+pub fn wait_for_answers(folder: Folder, names: [Name], began: MonotonicTime) {
+  deadline = began + patience
   for name in names {
     // A wrapper whose files can't be looked at may still be there.
     while is_answer_due(folder, name) catch _ { true } {

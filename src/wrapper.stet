@@ -39,6 +39,7 @@ type Wrapper {
   answered: Summons?,
   is_summoned: Bool = false,  // A summons has been answered since its latest signal or run.
   repairer: Repairer = Repairer(),
+  heeded: Summons?,  // The latest call for repairs.
   next_patrol: MonotonicTime,
   known_problems: List<Text> = [],  // These have been logged.
 }
@@ -59,6 +60,7 @@ pub fn serve(folder: Folder, name: Str) {
   sockets.receive_signals([:term, :int], signals => {
     // Whoever started this wrapper keeps its turn until the lock is taken, so no summons is missed.
     answered = summons.latest(folder, name)
+    heeded = summons.latest_call(folder)
     lock = locks.acquire(folder, name, :wrapper)
     locks.sign(lock)
     if answered is some(latest) { summons.answer(folder, name, latest) }
@@ -68,6 +70,7 @@ pub fn serve(folder: Folder, name: Str) {
       name,
       lock,
       answered,
+      heeded,
       count: Count(now),
       idle_since: now,
       next_patrol: now + patrol_interval,
@@ -80,6 +83,9 @@ pub fn serve(folder: Folder, name: Str) {
       // it's answered. If it can't be read, the next round tries again.
       unanswered = wrapper.unanswered_summons() catch _ { none }
       while unanswered is not none and signals.next(wait: 0s) is not none { wrapper.begin_exit() }
+
+      // This comes before the records are read, since they say what the call is about.
+      wrapper.heed_call() catch _ {}
 
       pause = wrapper.round()
       if wrapper.lock is none { return }
@@ -190,6 +196,12 @@ fn Wrapper.sees_a_fall(edit self) -> Bool {
   at = ring.position_of(@view.members, @name) else return false
   neighbor = ring.watched_by(@view.members, at) else return false
   repair.has_fallen(@folder, @view.members[neighbor])
+}
+
+fn Wrapper.heed_call(edit self) {
+  latest = summons.latest_call(@folder)
+  if latest != @heeded { @next_patrol = Clock.monotonic() }
+  @heeded = latest
 }
 
 fn Wrapper.unanswered_summons(self) -> Summons? {
