@@ -2522,6 +2522,68 @@ test "no command succeeds and leaves the ring down, whenever in its wait the wra
   })
 }
 
+fn rename_plant() {
+  // The simulated machine has no /proc of its own.
+  for device in Device.all {
+    pid = wrapper_of(device.name)
+    write_file("/proc/{pid}/cmdline", process_with_pid(pid).words().join("\u{0}") + "\u{0}")
+  }
+
+  on_the_machine(() => io.rename("plant", "moved"))
+}
+
+// What else is going on when FOLDER is renamed.
+type Complication = nothing | old_name_reused | wrapper_frozen | logger_being_stopped
+
+test "after a rename, a command leaves the ring as it would have after a power cut" {
+  set_time_limit(120s)
+  command = each("start moved", "resume moved bus", "restart moved bus", "restart moved --all")
+  complication = each(Complication.all)
+
+  // No wrapper has noticed yet, only silo's is left, or all have gone.
+  pause = each(0s, 1s, 4s)
+  with_plant(() => {
+    make_stubborn("silo")
+    start_with_stop_seconds(3)
+    if complication is :wrapper_frozen { freeze_wrapper("dryer") }
+    if complication is :logger_being_stopped {
+      _ = start_command("stop plant silo")
+      wait(500ms)
+    }
+
+    dryer = process_with_pid(wrapper_of("dryer"))
+    rename_plant()
+    if complication is :old_name_reused { on_the_machine(() => io.make_folders("plant")) }
+    wait(pause)
+    running = start_command(command)
+    wait(4s)
+    if complication is :wrapper_frozen { dryer.signal(:cont) }
+    expect running.wait_for_exit(1s) == 0
+
+    wait(3s)
+    status = run_command("status moved")
+    loggers = if complication is :logger_being_stopped { 2 } else { 3 }
+    expect status.exit_code == 0 and status.stdout.count("running") == loggers
+    expect launches().size == 3 + loggers
+    expect not run_command("history moved").stdout.contains("crashed")
+  })
+}
+
+test "a command fails, and changes nothing, if a wrapper from before a rename doesn't leave" {
+  with_plant(() => {
+    start_plant()
+    freeze_wrapper("bus")
+    rename_plant()
+    saved = read_file("moved/records.json")
+    expect run_command("start moved") == CommandResult {
+      exit_code: 1,
+      stderr: "logring: moved has been renamed, and the old wrapper of bus hasn't left\n",
+    }
+
+    expect read_file("moved/records.json") == saved
+  })
+}
+
 // What follows is a plain model of the plant, written from README.md and NOTES.md. It shares no
 // code with the program, and only says where the ring comes to rest.
 table Device | allowance: Int {
