@@ -115,4 +115,6 @@
   the missing file. To mend that, `stop` it, which is recorded though it fails, and `resume` it.
 - Before a command makes a removed lock file again, it waits that logger's `stop_seconds` and
   10 s more, since nothing else shows that it has ended.
+- A command knows a wrapper from before a rename by its command line in /proc. One that's hidden there,
+  or that couldn't note its process id in its lock file, passes for a working one.
 - A wrapper whose lock file is replaced by another, as by a reinstall, ends its logger and leaves.

@@ -115,6 +115,13 @@ to logs/NAME.log, and its wrapper's complaints to logs/NAME.wrapper.log. They ke
 them by copying and truncating. Rotate history.log by renaming it, and leave locks/ and records.json
 alone. NOTES.md has the finer rules.
 
+**Renaming FOLDER,** or a folder above it, ends the ring. Each wrapper ends its logger as a `stop` would,
+records nothing and leaves, and `status` then shows the loggers as down. `start`, `resume` or `restart` on
+the new name waits for that, and brings the ring back as after a power cut, with nothing charged. It exits
+with 1 if an old wrapper is still there 10 s after its `stop_seconds`. Run it from outside the ring, since
+a logger would be ended while it waited. If you put the old name back before a logger has ended, that end
+counts as the logger's own, and so may be a crash.
+
 While a logger's log can't be opened, its start waits and costs no allowance, and `status` says why.
 It starts by itself once the log can be opened, if any wrapper is alive.
 

@@ -11,6 +11,7 @@ import ./progress { Progress, Request, Stage }
 import ./records { Turn, View }
 import ./repair { Repairer }
 import ./ring
+import ./strays
 import ./summons
 import ./wording
 
@@ -57,7 +58,9 @@ pub fn start(folder: Folder) -> Bool {
   }
 
   // If the records list loggers, it goes on to start them, whatever is wrong with ring.json.
-  claim start_all called or every begin_turn returned turn { turn.members.is_empty() }
+  claim after begin_turn_without_strays returned turn {
+    turn.members.is_empty() or start_all called
+  }
 
   // It takes all of an edit or none of it, and says which.
   claim before start_all(_, turn, loggers, _) {
@@ -68,7 +71,7 @@ pub fn start(folder: Folder) -> Bool {
   claim if succeeds { result == (accepted_plan returned _) }
 
   outlasted = outlast_removed_locks(folder)
-  turn = begin_turn(folder)
+  turn = begin_turn_without_strays(folder)
   var refusal: Text? = none
   loggers = accepted_plan(folder, turn.members) catch e {
     if turn.members.is_empty() { fail e }
@@ -118,7 +121,7 @@ pub fn resume(folder: Folder, selection: Selection) {
   }
 
   outlasted = outlast_removed_locks(folder)
-  var turn = begin_turn(folder)
+  var turn = begin_turn_without_strays(folder)
   take_up(folder, edit turn, accepted_plan(folder, turn.members), outlasted)
   positions = selection.positions_in(turn.members)
   for at in positions {
@@ -165,7 +168,7 @@ pub fn restart(folder: Folder, selection: Selection) {
 
   outlasted = outlast_removed_locks(folder)
   wait_for_reports(folder, selection)
-  var turn = begin_turn(folder)
+  var turn = begin_turn_without_strays(folder)
   loggers = accepted_plan(folder, turn.members)
 
   // An unknown name is refused before `take_up` makes any lock file.
@@ -390,6 +393,28 @@ fn begin_turn(folder: Folder) -> Turn {
   }
 
   Turn.begin(folder, actor, forever)
+}
+
+// A wrapper from before FOLDER was renamed can't be counted on, so this waits until they've all
+// left. The ring is then down, as after a power cut.
+fn begin_turn_without_strays(folder: Folder) -> Turn {
+  began = Clock.monotonic()
+  loop {
+    turn = begin_turn(folder)
+    at = turn.members.find_where(member => strays.is_stray(folder, member.name())) else return turn
+    logger = copy turn.members[at].logger
+    _ = take turn
+
+    while strays.is_stray(folder, logger.name) {
+      if Clock.monotonic() - began > logger.stop_seconds + stop_margin {
+        fail problem.of(
+          "{folder.top} has been renamed, and the old wrapper of {logger.name} hasn't left"
+        )
+      }
+
+      _ = tasks.sleep(20ms)
+    }
+  }
 }
 
 // Returns the loggers in ring.json, and fails if these members can't take that file up.
