@@ -2584,6 +2584,41 @@ test "a command fails, and changes nothing, if a wrapper from before a rename do
   })
 }
 
+fn history_file() -> Text { read_file("plant/history.log") else "" }
+
+// Returns the lines that follow `earlier` in the history, without their times.
+fn history_after(earlier: Str) -> List<Text> {
+  history = history_file()
+  expect run_command("history plant") == CommandResult { stdout: history }
+  expect history.starts_with(earlier)
+  history[earlier.size..].lines().map(line => Text(line[25..]))
+}
+
+test "a history that's joined up again is kept, and so is a note" {
+  ending = each("", "\n")
+  with_plant(() => {
+    Exec.register("log-silo", Script { code: 1 })
+    start_plant()
+    rotated = history_file()
+    remove_file("plant/history.log")
+    restart("bus", ["bus"])
+    wait(2s)
+
+    joined = rotated + history_file()
+    write_file("plant/history.log", joined)
+    expect history_after(joined).is_empty()
+    restart("bus", ["bus"])
+    expect history_after(joined)[0] == "bus: asked to restart [the operator]"
+    wait(2s)
+
+    noted = history_file() + "probe changed"
+    kill_logger("bus")
+    write_file("plant/history.log", noted + ending)
+    wait(500ms)
+    expect history_after(noted + "\n") == ["bus: crashed (SIGKILL), restart 1 of 5 [bus]"]
+  })
+}
+
 // What follows is a plain model of the plant, written from README.md and NOTES.md. It shares no
 // code with the program, and only says where the ring comes to rest.
 table Device | allowance: Int {
