@@ -99,3 +99,100 @@ test "a change that's cut short just after a rotation leaves no line either" {
     == List.filled(restarts, Text("dryer: crashed (its wrapper died), restart 1 of 2 [bus]"))
       + ["dryer: stopped [operator]"]
 }
+
+type Edit =
+  | untouched
+  | add(List<u8>)
+  | put_in_front(List<u8>)
+  | cut(u8)
+  | repeat_all
+  | rotate
+  | join
+
+type Edits = List<Edit> where it.size <= 8
+
+fn contents_of(path: Path) -> List<u8> {
+  io.read(path) catch io.Error { reason: :missing, .. } { [] }
+}
+
+// Returns the history as the edit left it.
+fn make(change: Edit) -> List<u8> {
+  had = contents_of(plant().history())
+  edited: List<u8> = match change {
+    :untouched => return had
+    :add(note) => had + note
+    :put_in_front(note) => note + had
+    :cut(size) => copy had.first_items(size)
+    :repeat_all => had + had
+    :rotate => {
+      io.save("plant/history.1", had)
+      io.remove(plant().history())
+      return []
+    }
+    :join => contents_of("plant/history.1") + had
+  }
+
+  io.save(plant().history(), edited)
+  edited
+}
+
+// Returns the lines that follow what was `kept`, without their times.
+fn lines_after(kept: [u8]) -> List<Text> {
+  whole_lines = if kept.is_empty() or kept.ends_with("\n") {
+    copy kept
+  } else {
+    concat([kept, "\n"])
+  }
+
+  history = contents_of(plant().history())
+  expect history.starts_with(whole_lines)
+  history[whole_lines.size..].utf8_lossy().lines().map(line => Text(line[25..]))
+}
+
+test "however the history is edited, a save only adds its own lines" (edits: Edits) {
+  set_up()
+  report("operator", [:stop])
+  for change in edits {
+    kept = make(change)
+    report("operator", [:resume, :stop])
+    expect lines_after(kept)
+      == ["dryer: resumed, with a full allowance [operator]", "dryer: stopped [operator]"]
+  }
+}
+
+test "a change that's cut short after an edit leaves no line, and takes none" {
+  change = each(Edit.add(concat(["a note"])), Edit.repeat_all, Edit.cut(30))
+  set_up()
+  report("dryer", [:launch])
+  kept = make(change)
+  simulate(() => sim.with_crashes(() => {
+    report("bus", [:crash(:wrapper_died)]) catch _ {}
+  }))
+
+  Disk.restart(Sim.below(9))
+
+  report("operator", [:stop])
+  restarts = read_members(plant())[0].restarts_ever
+  expect lines_after(kept)
+    == List.filled(restarts, Text("dryer: crashed (its wrapper died), restart 1 of 2 [bus]"))
+      + ["dryer: stopped [operator]"]
+}
+
+test "an edit after a change that was cut short is kept, and that change's whole line isn't" {
+  note = concat(["a note\n"])
+  change = each(Edit.add(note), Edit.put_in_front(note))
+  set_up()
+  report("dryer", [:launch])
+  simulate(() => sim.with_crashes(() => {
+    report("bus", [:crash(:wrapper_died)]) catch _ {}
+  }))
+
+  Disk.restart(Sim.below(9))
+
+  _ = make(change)
+  report("operator", [:stop])
+  history = contents_of(plant().history()).utf8_lossy()
+  expect history.count("a note\n") == 1 and history.count("dryer: starting [dryer]\n") == 1
+  expect history.count("dryer: crashed (its wrapper died), restart 1 of 2 [bus]\n")
+    == read_members(plant())[0].restarts_ever
+}
