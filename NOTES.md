@@ -25,6 +25,7 @@
 14. Loggers that I don't ask to restart run on as the same processes.
 15. Once `asked to restart` is in the records, the restart goes through even if the command is killed.
 16. While the ring is up, who starts a logger affects neither its environment nor its lifetime.
+17. No saved line of the history is ever lost or altered by logring.
 
 ## Other rules
 - Exit code 0 is a planned end, so that logger isn't restarted, unless it's on record as having gone

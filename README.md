@@ -112,8 +112,22 @@ with 3. If no loggers are saved, or the records are damaged, it starts nothing a
 FOLDER has to be on a local disk, and whoever can write there can choose what runs. It may be a
 symbolic link, but ring.json and logs/ can't be links that lead out of it. Each logger's output goes
 to logs/NAME.log, and its wrapper's complaints to logs/NAME.wrapper.log. They keep those open, so rotate
-them by copying and truncating. Rotate history.log by renaming it, and leave locks/ and records.json
-alone. NOTES.md has the finer rules.
+them by copying and truncating. Leave locks/, records.json and history.pending alone. NOTES.md has the
+finer rules.
+
+**history.log is yours to edit.** Rotate it by renaming it, join the parts up again, or add notes. What you
+put there is kept, `history` prints it, and the next entry begins on a new line. If you replace the file
+while the ring is up, do it under `flock FOLDER`, or your copy may miss an entry that's being added.
+
+A change that's cut short, as by a kill or a power cut, leaves no line: `history` leaves it out, and the next
+change removes it. But its text stays:
+- if you edit the file before that next change, and the text is then incomplete, altered, nearer the start
+  or in another file;
+- if your own text follows it, and there's no room to make a new copy of the file;
+- if the change was an earlier release's.
+
+Wrappers of an earlier release still cut off whatever you add, so replace them first, by the first two steps
+of the upgrade below and a `resume`.
 
 **Renaming FOLDER,** or a folder above it, ends the ring. Each wrapper ends its logger as a `stop` would,
 records nothing and leaves, and `status` then shows the loggers as down. `start`, `resume` or `restart` on

@@ -20,6 +20,8 @@ pub fn Folder.records(self) -> Path { "{@top}/records.json" }
 
 pub fn Folder.history(self) -> Path { "{@top}/history.log" }
 
+pub fn Folder.pending_history(self) -> Path { "{@top}/history.pending" }
+
 // The lock on the records is the folder itself, since each save puts a new file in their place.
 pub fn Folder.turn_lock(self) -> Path { "{@top}/" }
 

@@ -2,6 +2,7 @@
 import cli
 import io
 import ./folder { Folder }
+import ./history
 import ./locks
 import ./logs
 import ./operator { Selection }
@@ -64,6 +65,11 @@ claim never uses operator.bring_up except [operator.start, operator.resume]
 
 // Only a turn replaces the records.
 claim never uses io.save except [Turn.save, summons.renew, summons.answer, logs.post]
+
+// Nothing shortens the history or writes over it, except to take out a change that was cut short.
+claim never uses io.File.resize except [history.take_back, locks.sign]
+claim never uses io.File.write_at except [history.take_back, locks.sign]
+claim never uses io.update except [history.take_back]
 
 // No other code changes a file, so none can remove the records or a lock. A spawn opens a log.
 claim never uses files except [

@@ -2,6 +2,7 @@
 import exec { Script }
 import file_details
 import io
+import sim
 import system
 import tasks
 import unix
@@ -2616,6 +2617,28 @@ test "a history that's joined up again is kept, and so is a note" {
     write_file("plant/history.log", noted + ending)
     wait(500ms)
     expect history_after(noted + "\n") == ["bus: crashed (SIGKILL), restart 1 of 5 [bus]"]
+  })
+}
+
+test "a note that's added at any step of a save is kept" {
+  set_time_limit(120s)
+  operation = each(1..=70)
+  with_plant(() => {
+    succeeds_quietly("start plant")
+    power_loss()
+    (_, added) = sim.pause_at_file_operation(
+      operation,
+      1m,
+      () => succeeds_quietly("stop plant silo"),
+      _ => main_host().edit_disk(disk => disk.files["plant/history.log"] += "a note\n".bytes),
+    )
+
+    if operation == 70 { expect added is none }  // So no step was left out.
+    succeeds_quietly("stop plant bus")
+    expect history_file().lines().count(line => line == "a note")
+      == if added is none { 0 } else { 1 }
+    expect history_with(": stopped")
+      == ["silo: stopped [the operator]", "bus: stopped [the operator]"]
   })
 }
 

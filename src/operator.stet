@@ -221,13 +221,18 @@ fn ask_for_restarts(folder: Folder, take turn: Turn, names: [Name], edit progres
         and names.has(changed.members[at].logger.name))
   }
 
+  claim before Turn.save(_) { Turn.save never failed }
+
   for name in names { summons.send(folder, name) }
 
   // An outage is saved before there's a wrapper, which would take it for a crash. The repair comes
   // next, so that no restart hides a wrapper's death.
   turn.save()
   var repairer = repairer_for(folder, turn)
-  repair_with(folder, edit turn, edit repairer) catch e { progress.problems.push("{e}") }
+  repair_with(folder, edit turn, edit repairer) catch e {
+    if turn.has_news() { fail e }  // It was the save that failed.
+    progress.problems.push("{e}")
+  }
 
   for at in 0..turn.members.size {
     invariant repairer is none or last repair.is_any_wrapper_alive returned false

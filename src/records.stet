@@ -3,11 +3,11 @@
 //
 // A change adds its lines to the history first, and then replaces records.json, which says how long
 // the history is. So after a crash both have the change, or neither does.
-import error
 import io
 import json { Json }
 import time
 import ./folder { Folder }
+import ./history
 import ./locks
 import ./member { Event, Member }
 import ./plan { Logger }
@@ -50,19 +50,15 @@ fn store(folder: Folder, saved: Saved) {
   io.save(folder.records(), json.pretty(json.encode(saved)) + "\n")
 }
 
-fn not_started(folder: Folder) -> error.Error {
-  problem.of("no ring has been started in {folder.top}")
+fn load_started(folder: Folder) -> Saved {
+  load(folder) else fail problem.of("no ring has been started in {folder.top}")
 }
 
-pub fn read_members(folder: Folder) -> List<Member> {
-  saved = load(folder) else fail not_started(folder)
-  saved.members
-}
+pub fn read_members(folder: Folder) -> List<Member> { load_started(folder).members }
 
 pub fn print_history(folder: Folder) {
-  saved = load(folder) else fail not_started(folder)
-  history = io.open(folder.history()) catch io.Error { reason: :missing, .. } { return }
-  history.read_with(max_bytes: saved.history_size, piece => io.write_stdout(piece))
+  _ = load_started(folder)
+  history.print(folder, () => load_started(folder).history_size)
 }
 
 // The members as they were last read. It's cheap to refresh when nothing has changed.
@@ -183,6 +179,7 @@ fn line_of(now: Moment, member: Member, what: Str, by: Str) -> Text {
 
 pub fn Turn.has_news(self) -> Bool { not @unsaved_lines.is_empty() }
 
+// One that fails may still have been made, so don't try again in the same turn.
 pub fn Turn.save(edit self) {
   // No change is saved until its lines are on the disk, and the records then count those lines.
   claim before store(_, saved) {
@@ -203,6 +200,12 @@ pub fn Turn.save(edit self) {
 
   history_size = if @has_news() { @extend_history() } else { @history_size }
   store(@folder, Saved { members: @members, history_size })
+
+  // Otherwise the next change does.
+  if @has_news() {
+    history.drop_copy(@folder) catch _ {}
+  }
+
   @history_size = history_size
   @unsaved_lines.clear()
 }
@@ -210,33 +213,24 @@ pub fn Turn.save(edit self) {
 // Returns the history's new size.
 fn Turn.extend_history(self) -> Size {
   claim if succeeds {
-    any io.File.write_at(_, at, lines) returned _ {
-      lines == @unsaved_lines.bytes and result == at + lines.size
-    } and after io.File.write_at returned _ { io.File.sync returned _ }
+    any history.add(_, _, at, lines) returned _ {
+      lines == @unsaved_lines and result == at + lines.size
+    }
   }
 
-  // Nothing that an earlier change saved is cut off or written over.
-  claim before io.File.resize(_, end) {
-    any io.File.size returned size { end >= min(size, @history_size) }
+  // Until this change is saved, the records say where its lines begin.
+  claim before history.add(_, _, at, _) {
+    at == @history_size or save_history_size(_, at) returned _
   }
 
-  claim before io.File.write_at(_, at, _) {
-    any io.File.size returned size { at == min(size, @history_size) }
-  }
-
-  history = io.open_to_write(@folder.history())
-
-  // It's longer than was saved if a change was cut short, and shorter if it has been rotated.
-  end = min(history.size(), @history_size)
-  if end < @history_size { save_history_size(@folder, end) }
-  history.resize(end)
-  history.write_at(end, @unsaved_lines)
-  history.sync()
+  history.take_back(@folder, @history_size)
+  file = history.open(@folder)
+  end = file.size()
+  if end != @history_size { save_history_size(@folder, end) }  // It has been rotated or edited.
+  history.add(@folder, file, end, @unsaved_lines)
   end + @unsaved_lines.size
 }
 
-// After a rotation the saved size is too large, so the lines of a change that's cut short would
-// pass for saved ones.
 fn save_history_size(folder: Folder, history_size: Size) {
   saved = load(folder) else return
   store(folder, Saved { ..saved, history_size })

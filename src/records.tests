@@ -1,3 +1,4 @@
+import error
 import sim
 import system { FakeDisk }
 

@@ -10,9 +10,9 @@ pub fn is_stray(folder: Folder, name: Str) -> Bool {
   claim never uses files except [files.read, io.File.lock]
 
   {
-    locks.is_held(folder, name, :wrapper)
-      and path_known_to(folder, name) is some(path)
+    path_known_to(folder, name) is some(path)
       and not io.is_same_file(path, folder.top)
+      and locks.is_held(folder, name, :wrapper)
   } catch _ {
     false
   }

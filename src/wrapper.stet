@@ -90,6 +90,9 @@ pub fn serve(folder: Folder, name: Str) {
       pause = wrapper.round()
       if wrapper.lock is none { return }
       if unanswered is some(latest) { wrapper.answer(latest) }
+
+      // The round may have waited for a command's turn, and now that command is waiting for it.
+      if (wrapper.unanswered_summons() catch _ { none }) is not none { continue }
       if signals.next(wait: pause) is not none { wrapper.begin_exit() }
     }
   })
