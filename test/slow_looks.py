@@ -1,0 +1,73 @@
+#!/usr/bin/env python3
+"""A `writes` that's slow to answer, which strace imitates. $SECONDS_SLOW is how long the first case runs."""
+import contextlib
+import os
+import shutil
+import subprocess
+import sys
+import time
+
+from harness import Ring, kill, logger, side_by_side, until
+
+WRITER = "until test -e hang; do echo 1 >out/$(date +%s%N); sleep 0.5; done; exec sleep 300"
+
+if not shutil.which("strace") or subprocess.run(["strace", "-qo", "/dev/null", "true"]).returncode:
+    with open(os.environ["SKIP_FILE"], "w") as reason:
+        reason.write("strace can't be run")
+    sys.exit()
+
+
+@contextlib.contextmanager
+def delayed(ring, calls, path, seconds):
+    """Delays each of those calls that a's wrapper makes on that path."""
+    wrapper = ring.lines("locks/a.wrapper")[0]
+    inject = f"inject={calls}:delay_enter={int(seconds * 1000)}ms"
+    words = ["strace", "-fo", "/dev/null", "-e", f"trace={calls}", "-e", inject, "-P", path, "-p", wrapper]
+    with subprocess.Popen(words, stderr=subprocess.PIPE, text=True) as tracer:
+        try:
+            said = tracer.stderr.readline()
+            assert "attached" in said, said
+            yield
+        finally:
+            tracer.terminate()
+
+
+def is_slow_to_list():
+    loggers = [logger("a", WRITER, quiet_seconds=2, restarts=1, writes="out"), logger("b", needs=["a"])]
+    with Ring("listing", loggers) as ring:
+        os.mkdir(f"{ring.folder}/out")
+        ring.run("start")
+        with delayed(ring, "getdents64", f"{ring.folder}/out", 1.5):  # A listing takes two calls.
+            time.sleep(int(os.environ.get("SECONDS_SLOW", 20)))
+            assert [(ring.state(name), ring.used(name)[0]) for name in "ab"] == [("running", "0")] * 2
+            os.mknod(f"{ring.folder}/hang")
+            until("it's charged", lambda: ring.history_with("crashed"), 20)
+        assert ring.history_with("crashed") == ["a: crashed (it went quiet), restart 1 of 1 [a]"]
+
+
+def holds_up_nobody_else():
+    a = logger("a", WRITER, quiet_seconds=5, writes="out", pause_seconds=2)
+    with Ring("others", [a, logger("b"), logger("c")]) as ring:
+        os.mkdir(f"{ring.folder}/out")
+        os.mknod(f"{ring.folder}/out/old")
+        ring.run("start")
+        ring.until_running(3)
+        kill(ring.pid("a"))
+        until("it has crashed", lambda: ring.history_with("crashed"))
+        with delayed(ring, "%file", f"{ring.folder}/out/old", 20):
+            answered = time.monotonic() + 20
+            time.sleep(3)
+            for victim in ("pid", "wrapper"):  # a's wrapper is the one that watches b's.
+                starts = ring.lines("starts").count("b")
+                kill(ring.pid("b", victim))
+                until("b is back", lambda: ring.lines("starts").count("b") > starts and ring.state("b") == "running", 5)
+            for command in ("restart", "stop"):
+                began = time.monotonic()
+                ring.run(command, "c")
+                assert time.monotonic() - began < 5
+            time.sleep(max(answered - time.monotonic(), 0))
+        until("a is running", lambda: ring.state("a") == "running")
+        assert ring.used("a") == "1 of 5"
+
+
+side_by_side([(is_slow_to_list,), (holds_up_nobody_else,)])
