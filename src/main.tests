@@ -1919,6 +1919,78 @@ test "a logger isn't charged for a mount that came back in time" {
   })
 }
 
+// Like `write_for`, but it gets through while /srv is giving the wrapper no answer.
+fn write_behind_a_stall(length: Duration) {
+  for _ in 0..length.ms() / 500 {
+    main_host().edit_disk(disk => disk.files["/srv/c.csv"] += "1\n".bytes)
+    wait(500ms)
+  }
+}
+
+fn start_writing_to_srv() {
+  for name in ["c", "old"] { write_file("/srv/{name}.csv", "1\n") }
+  _ = start_with("silo", `"quiet_seconds": 2, "writes": "/srv"`)
+  write_behind_a_stall(3s)
+}
+
+table Snag | path: Str {
+  listing  | "/srv"
+  one_file | "/srv/old.csv"
+}
+
+type SnagSeconds = Int where 1 <= it <= 29
+type Snags = List<(Snag, SnagSeconds)> where 1 <= it.size <= 2
+
+test "a logger that keeps writing is never charged, however slowly its writes answers" (
+  snags: Snags,
+) {
+  set_time_limit(120s)
+  with_plant(() => {
+    start_writing_to_srv()
+    for (snag, seconds) in snags {
+      set_disk_fault(:stalled(snag.path))
+      write_behind_a_stall(Duration.from_seconds(seconds))
+      set_disk_fault(:ok)
+      write_behind_a_stall(1s)
+    }
+
+    expect history_with("crashed").is_empty() and read_file("plant/logs/silo.wrapper.log") == ""
+    goes_quiet_in("silo", 1500ms)
+  })
+}
+
+type Phase = running | ending | being_started | being_given_a_wrapper
+
+test "whenever a look hangs, it holds up no other logger, and no command" {
+  set_time_limit(120s)
+  phase = each(Phase.all)
+  snag = each(Snag.all)
+  with_plant(() => {
+    start_writing_to_srv()
+    if phase is :being_started {
+      kill_logger("silo")
+      wait(500ms)
+    }
+
+    set_disk_fault(:stalled(snag.path))
+    if phase is :ending { kill_logger("silo") }
+    if phase is :being_given_a_wrapper { signal_wrapper("silo", :kill) }
+    write_behind_a_stall(3s)
+
+    signal_wrapper("bus", :kill)  // silo is the one that watches it.
+    write_behind_a_stall(3s)
+    expect state_of("bus") == "running" and launches_of("bus") == 2
+    for command in ["restart plant dryer", "stop plant dryer", "resume plant --all"] {
+      expect start_command(command).wait_for_exit(1s) == 0
+    }
+
+    set_disk_fault(:ok)
+    write_behind_a_stall(3s)
+    expect state_of("silo") == "running"
+    expect crashes_of("silo").size == if phase is :running { 0 } else { 1 }
+  })
+}
+
 type Tenths = Int where 0 <= it <= 45
 type Gaps = List<Tenths> where it.size <= 8
 
