@@ -26,6 +26,7 @@
 15. Once `asked to restart` is in the records, the restart goes through even if the command is killed.
 16. While the ring is up, who starts a logger affects neither its environment nor its lifetime.
 17. No saved line of the history is ever lost or altered by logring.
+18. A logger that keeps giving signs is never ended as quiet while its `writes` answers.
 
 ## Other rules
 - Exit code 0 is a planned end, so that logger isn't restarted, unless it's on record as having gone
@@ -51,16 +52,20 @@
   logger is asked to restart.
 - A logger that's on record as running stays so when an edit gives it `quiet_seconds`.
 - A logger whose quiet time was up while the records couldn't be saved isn't charged, if it has given
-  a sign again by the time that they can be.
+  a sign again by the time that they can be, and a look has found it. That look gets 100 ms.
 - A sign is known only to lie between two looks. The count goes by the later one, and a refill by the
   earlier one.
 - Emptying a logger's log may hide a line, so it begins the count afresh, but isn't a sign.
 - A `writes` with a NUL in it is a mistake in ring.json.
 - In a `writes` folder, a link counts as the file that it leads to, and a folder doesn't count.
-- What's in `writes` when an edit names it, or when it can first be looked at, is no sign. Signs that
-  were found before an edit still count toward running and steady.
-- While the mount that has `writes` doesn't answer, the pause between looks doubles. There's always a
-  look when the time is up.
+- What's in `writes` when an edit names it, or when it can first be looked at, is no sign, but that
+  look begins the count afresh. Signs that were found before an edit still count toward running and steady.
+- A new file that a listing found is a sign even if it has gone before it's looked at. If `writes` is
+  FOLDER, records.json and history.log don't count.
+- Once `writes` has gone 30 s with no answer, the pause between looks doubles, and there's always a look
+  when the time is up. Each gets 1 s for its first answer, and 30 s for any other. A wrapper can have 64
+  looks stuck at once, and then makes no more until one returns.
+- The last look of a run gets 1 s. A sign that it hasn't found by then earns no refill.
 - A need that was restarted while a wrapper was held up still begins the count afresh. One whose locks
   can't be looked at is judged by its record.
 - If `start`, `resume` or `restart` finds no wrapper alive, as after a power cut, it brings back the

@@ -147,13 +147,13 @@ needn't exist yet, and is never changed. What was there before the run is no sig
 that goes away or can't be looked at.
 
 **Changes that someone else makes may count,** and so hide a hang or refill an allowance. Give each
-logger a file or a folder of its own, and not FOLDER itself, whose records change. Emptying a log, as a
+logger a file or a folder of its own, and not FOLDER itself, where others make files. Emptying a log, as a
 rotation does, begins the count afresh.
 
 Quiet time runs from the start of the run, or from its latest sign, whatever the clock is set to. It
 doesn't run while one of the logger's `needs` isn't running. It begins afresh when they all are, and
 when an edit to either setting is taken up. Within 2 s of the time being up, unless its wrapper is held
-up, the logger is put on record as `crashed (it went quiet)`. Only once that's saved does it get
+up or `writes` is slow, the logger is put on record as `crashed (it went quiet)`. Only once that's saved does it get
 SIGTERM, and then SIGKILL. However it ends, that's one crash.
 
 Such a logger counts as running only once it has given a sign, and has lasted `ready_seconds`. Its run
@@ -168,10 +168,18 @@ is steady only once it has given a sign after both that and `steady_seconds`.
 - Only a logger's own `needs` hold its count. List every logger that its readings depend on.
 - A prerequisite has to give signs by itself, since its dependents wait for its first one.
 
-Every file in a `writes` folder is looked at about twice a second, or more often in a small one.
-With 100,000 files that took a third of a processor, and a hang went on record 1.4 s after its time was
-up. Many more would hold the wrapper up. A mount that doesn't answer within 1 s can't be looked at, but
-one that hangs partway through a folder's files holds the wrapper up, so prefer a local disk.
+**A slow `writes`.** A look goes over every file there, and the next begins within half a second. It holds
+up no other logger and no command, however long it takes. But:
+- **A hang may be noticed late,** since a look that's under way isn't silence. It takes a whole look that
+  began after the time was up, which can add the length of about four looks.
+- **The logger's own start waits for one look,** to see what's there already. It counts as running only
+  after another.
+- **After 30 s with no answer, the place can't be looked at,** and the wrapper's log says so. Any answer,
+  such as a part of a listing or one file's size, begins the 30 s again. All of that time is then quiet
+  time, even if just one file has hung, and a start that was waiting goes ahead.
+
+With 100,000 files, a hang went on record 1.5 s after its time was up. With 3,000,000, a look took 15 to
+20 s, a whole processor and up to 700 MB, and a hang went on record 35 s late. So clear out old readings.
 
 ### Upgrading before you use them
 Replacing the program doesn't disturb a ring that uses neither setting. But its wrappers stay the old

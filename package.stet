@@ -5,4 +5,4 @@ limits src/main.stet
   may read anything  // A logger's `writes` may be anywhere.
   may edit args
   may run anything
-  only src/readings, src/strays may use system.any_path
+  only src/strays, src/surveys may use system.any_path

@@ -20,6 +20,10 @@ pub fn Folder.records(self) -> Path { "{@top}/records.json" }
 
 pub fn Folder.history(self) -> Path { "{@top}/history.log" }
 
+// The names of those two. A start is saved after the first look at a logger's `writes`, and mustn't
+// pass for a sign if that's FOLDER itself.
+pub const changed_by_a_start: List<Text> = ["records.json", "history.log"]
+
 pub fn Folder.pending_history(self) -> Path { "{@top}/history.pending" }
 
 // The lock on the records is the folder itself, since each save puts a new file in their place.

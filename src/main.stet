@@ -1,6 +1,9 @@
 // logring keeps a group of loggers alive without a supervisor. README.md says how to use it.
 import cli
+import cores
 import io
+import sockets
+import tasks
 import ./folder { Folder }
 import ./history
 import ./locks
@@ -13,6 +16,7 @@ import ./ring
 import ./run { Run }
 import ./status
 import ./summons
+import ./surveys { Surveyors }
 import ./wrapper
 
 // A logger is started only in a turn, and only if its record said `waiting` when that turn began.
@@ -118,6 +122,20 @@ fn select(names: [Name], scope: Scope) -> Selection {
 
 fn folder_at(top: cli.File) -> Folder { Folder { top: top.path() } }
 
+fn wrap(folder: Folder, name: Name) {
+  sockets.receive_signals(
+    [:term, :int],
+    signals => cores.with_threads(
+      Surveyors,
+      () => {
+        wrapper.serve(folder, name, signals)
+        tasks.quit(0)  // A return would wait for any look that has hung.
+      },
+      order => surveys.carry_out(order),
+    ),
+  )
+}
+
 fn perform(action: Action) -> u8 {
   // A command starts a wrapper only if it has found none alive, or has waited for them in vain.
   claim before Repairer.start_wrapper(_, _, _) {
@@ -150,7 +168,7 @@ fn perform(action: Action) -> u8 {
     :restart(top, names, scope) => operator.restart(folder_at(top), select(names, scope))
     :status(top) => if not status.print(folder_at(top)) { return trouble_code }
     :history(top) => records.print_history(folder_at(top))
-    :wrap(top, name) => wrapper.serve(folder_at(top), name)
+    :wrap(top, name) => wrap(folder_at(top), name)
   }
 
   0

@@ -1897,8 +1897,14 @@ test "a mount that hangs is no sign, and keeps no wrapper from its work" {
     signal_wrapper("bus", :kill)
     wait(2s)
     expect crashes_of("bus") == ["bus: crashed (its wrapper died), restart 1 of 5 [silo]"]
-    goes_quiet_in("silo", 15800ms)
+    expect read_file("plant/logs/silo.wrapper.log") == ""
+    goes_quiet_in("silo", 26s)
+    wait(100ms)
+    expect read_file("plant/logs/silo.wrapper.log")?.count("/srv has given no answer for 30 s") == 1
 
+    // Its next start waits as long for a first look, and then goes ahead without.
+    wait(29s)
+    expect state_of("silo") == "waiting"
     wait(5s)
     expect state_of("silo") == "starting"
     expect start_command("stop plant silo").wait_for_exit(2s) == 0
@@ -1956,6 +1962,87 @@ test "a logger that keeps writing is never charged, however slowly its writes an
 
     expect history_with("crashed").is_empty() and read_file("plant/logs/silo.wrapper.log") == ""
     goes_quiet_in("silo", 1500ms)
+  })
+}
+
+test "a place that has stopped answering doesn't shorten quiet_seconds, and may yet come back" {
+  is_back_in_time = each(false, true)
+  with_plant(() => {
+    write_file("/srv/c.csv", "1\n")
+    _ = start_with("silo", `"quiet_seconds": 50, "writes": "/srv"`)
+    write_behind_a_stall(1s)
+    set_disk_fault(:stalled("/srv"))
+    write_behind_a_stall(49s)
+    if is_back_in_time {
+      set_disk_fault(:ok)
+      write_behind_a_stall(15s)
+      expect crashes_of("silo").is_empty()
+    } else {
+      // The folder's own stat still answers, so the second look gets its 30 s too.
+      goes_quiet_in("silo", 11s)
+      set_disk_fault(:ok)
+    }
+  })
+}
+
+test "the time that a wrapper is frozen doesn't count against a look" {
+  with_plant(() => {
+    start_writing_to_srv()
+    set_disk_fault(:stalled("/srv"))
+    write_behind_a_stall(1s)
+    freeze_wrapper("silo")
+    write_behind_a_stall(35s)
+    thaw_wrapper("silo")
+    write_behind_a_stall(2s)
+    set_disk_fault(:ok)
+    write_behind_a_stall(1s)
+    expect crashes_of("silo").is_empty()
+  })
+}
+
+test "a start waits for a slow first look, so that its first sign is told from what was there" {
+  with_plant(() => {
+    write_file("/srv/c.csv", "1\n")
+    set("silo", `"quiet_seconds": 20, "writes": "/srv"`)
+    set_disk_fault(:stalled("/srv"))
+    start_plant()
+    write_behind_a_stall(1s)
+    expect launches_of("silo") == 0
+
+    set_disk_fault(:ok)
+    wait(2s)
+    expect state_of("silo") == "starting"
+    write_behind_a_stall(500ms)
+    expect state_of("silo") == "running"
+  })
+}
+
+test "a sign that a slow first look may have hidden begins the count afresh" {
+  with_plant(() => {
+    write_file("/srv/c.csv", "1\n")
+    start_plant()
+    set("silo", `"quiet_seconds": 2, "writes": "/srv"`)
+    set_disk_fault(:stalled("/srv"))
+    succeeds_quietly("start plant")
+    write_behind_a_stall(5s)
+    set_disk_fault(:ok)
+    goes_quiet_in("silo", 2s)
+  })
+}
+
+test "a logger whose files each replace the last gives signs, though a look never catches one" {
+  with_plant(() => {
+    write_file("/srv/old.csv", "1\n")
+    _ = start_with("silo", `"quiet_seconds": 2, "writes": "/srv"`)
+    for day in 1..=5 {
+      main_host().edit_disk(disk => { disk.files["/srv/{day}.csv"] = [] })
+      set_disk_fault(:stalled("/srv/{day}.csv"))
+      wait(1s)
+      main_host().edit_disk(disk => { _ = disk.files.swap_remove("/srv/{day}.csv") })
+    }
+
+    set_disk_fault(:ok)
+    expect crashes_of("silo").is_empty() and state_of("silo") == "running"
   })
 }
 

@@ -1,96 +1,82 @@
 // The file or folder that a logger `writes`, and whether anything there is new.
-import cores
-import io
-import system { FileTime }
-import tasks
 import ./folder { Folder }
-import ./quiet { Finding }
+import ./quiet { Look }
+import ./surveys { Desk, Order, Survey, Surveyors }
 
-// A mount that hasn't answered by then can't be looked at, and mustn't hold the wrapper up.
-const patience = 1s
+// A place that has given no answer for this long can't be looked at.
+pub const silence_limit = 30s
 
-// A time of modification is only compared for equality, so setting the clock doesn't matter.
-pub data Mark { size: Int, modified: FileTime }
+// From then on, each new look gets this long for its first answer.
+const retry_patience = 1s
 
-// A file had this mark at some moment after `at`. It's none if it has never been seen.
-pub data Seen { mark: Mark?, at: MonotonicTime }
+// A longer gap between two checks means that the wrapper was held up, and perhaps its threads too.
+const longest_check = 1s
 
-pub fn seen(stat: io.Stat, at: MonotonicTime) -> Seen {
-  Seen { mark: Mark { size: stat.size, modified: stat.modified }, at }
-}
-
-// The files that were there, by name. If `writes` is itself a file, that name is empty.
-data Survey { files: Map<Text, Seen>, at: MonotonicTime }
+// `order` is none once a thread has taken it.
+data Attempt { order: Order?, began: MonotonicTime, checked: MonotonicTime }
 
 pub type Readings {
   pub readonly writes: Text,
-  latest: Survey? = none,
-  stalled_since: MonotonicTime? = none,
+  latest: Frozen<Survey>? = none,
+  attempt: Attempt? = none,
+  answer_count: Int = 0,
+  silence: Duration = 0s,  // How long looks have waited since the latest answer.
+  pub readonly stalled_since: MonotonicTime? = none,  // No look has finished since one was dropped.
   pub readonly pause: Duration = 0s,  // How long to leave it before the next look.
 }
 
 pub fn Readings.new(writes: Str) -> Readings { Readings { writes } }
 
-// The first look that succeeds only notes what's there.
-pub fn Readings.look(edit self, folder: Folder, began: MonotonicTime) -> Finding {
-  claim never uses files except [files.read]
+// Begins a look unless one is under way, and returns none if it isn't over within `wait`.
+pub fn Readings.look(edit self, folder: Folder, wait: Duration) -> Look? {
+  // The wrapper's own thread never touches the place, so it can't hang there.
+  claim never uses files
 
-  stalled_since = @stalled_since.take() else began
-  files = @survey(folder, began) catch e {
-    @pause = 0s
-    if e is cores.Interrupted(_) {
-      // Each look that's abandoned keeps a thread until the mount answers, so they get rarer.
-      @stalled_since = stalled_since
-      @pause = Clock.monotonic() - stalled_since
-    }
+  // A look is over only when its report is in, or after 30 s with no answer.
+  claim if result is not none { Desk.take_report returned some(_) or @silence >= 30s }
 
-    return :nothing
+  var attempt = @attempt.take() else @new_attempt(folder)
+  if attempt.order is some(order) and Surveyors.start(order) { attempt.order = none }
+  _ = surveys.handed_in.wait_until(wait, () => Desk.has_report())
+
+  now = Clock.monotonic()
+  @count_silence(now - replace(edit attempt.checked, now))
+  if Desk.take_report() is some(report) {
+    @latest = report.latest
+    @stalled_since = none
+
+    // So that a large folder doesn't keep a processor busy.
+    @pause = min((now - attempt.began) * 20, 500ms)
+    return Look { began: attempt.began, ended: Clock.monotonic(), finding: report.finding }
   }
 
-  finding = if @latest is some(before) { news(before, files) } else { :nothing }
-  @latest = Survey { files, at: began }
-
-  // So that a large folder doesn't keep a processor busy.
-  @pause = min((Clock.monotonic() - began) * 20, 500ms)
-  finding
-}
-
-fn Readings.survey(self, folder: Folder, began: MonotonicTime) -> Map<Text, Seen> {
-  path = system.any_path(
-    if @writes.starts_with("/") { @writes } else { "{folder.top.encoded()}/{@writes}" }
-  )
-
-  var files = Map<Text, Seen>()
-  (some(top), names) =
-    tasks.limit_waits(patience, () => cores.without_blocking(() => list(path))) else return files
-  if top.kind is not :folder { files[""] = seen(top, began) }
-
-  // These calls have no time limit, since that would make them ten times as slow.
-  for name in names {
-    file: Path = "{path}/{name}"
-    found = io.stat(file.any_links()) catch _ {
-      // It hasn't gone, so it won't have appeared if it's there at the next look.
-      files[name] = @latest?.files.get(name) else Seen { mark: none, at: began }
-      continue
-    }
-
-    if found is some(stat) and stat.kind is not :folder { files[name] = seen(stat, began) }
+  if @silence < silence_limit or now - attempt.began < retry_patience {
+    @attempt = attempt
+    return none
   }
 
-  files
+  // Each look that's dropped keeps a thread until the place answers, so they get rarer.
+  stalled_since = @stalled_since else now
+  @stalled_since = stalled_since
+  @pause = now - stalled_since
+  Look { began: now, ended: now, finding: :nothing }
 }
 
-fn list(path: Path) -> (io.Stat?, List<Text>) {
-  top = io.stat(path)
-  (top, if top?.kind is some(:folder) { io.list_names(path) } else { [] })
+fn Readings.new_attempt(self, folder: Folder) -> Attempt {
+  began = Clock.monotonic()
+  order = Order {
+    number: Desk.next_number(),
+    top: folder.top.encoded(),
+    writes: @writes,
+    began,
+    before: @latest,
+  }
+
+  Attempt { order, began, checked: began }
 }
 
-fn news(before: Survey, files: Map<Text, Seen>) -> Finding {
-  times = files.filter_map((name, now) => {
-    mark = try now.mark
-    was = before.files.get(name) else return before.at
-    if (try was.mark) == mark { none } else { was.at }
-  })
-
-  if times.max() is some(not_before) { :sign(not_before) } else { :nothing }
+fn Readings.count_silence(edit self, waited: Duration) {
+  answer_count = Desk.answer_count()
+  @silence = if answer_count == @answer_count { @silence + min(waited, longest_check) } else { 0s }
+  @answer_count = answer_count
 }

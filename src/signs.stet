@@ -5,8 +5,9 @@ import ./locks
 import ./member { Member }
 import ./plan { Logger }
 import ./quiet { Finding, Look, Needs }
-import ./readings { Readings, Seen }
+import ./readings { Readings }
 import ./ring
+import ./surveys { Seen }
 
 pub type Lookout {
   log: io.File,  // The file that the logger was given, whatever has become of its name.
@@ -16,39 +17,59 @@ pub type Lookout {
   next_look: MonotonicTime,
 }
 
-// Call this just before the logger starts, since what's there already is no sign.
-pub fn Lookout.new(folder: Folder, logger: Logger, take log: io.File) -> Lookout {
+// Call this just before the logger starts, since what's there already is no sign. If it has
+// `writes`, `readings` has had its first look.
+pub fn Lookout.new(take log: io.File, take readings: Readings?) -> Lookout {
   now = Clock.monotonic()
-  var lookout = Lookout { log, last_look: now, next_look: now }
-  _ = lookout.look(folder, logger, is_urgent: true)
+  var lookout = Lookout { log, readings, last_look: now, next_look: now }
+  if lookout.readings is none { _ = lookout.look_at_log(now) }
   lookout
 }
 
-// Slow looks are spaced out. One that's skipped knows no more than the last one did.
-pub fn Lookout.look(edit self, folder: Folder, logger: Logger, is_urgent: Bool) -> Look {
+// Slow looks are spaced out. One that's skipped, or isn't over within `wait`, knows no more than
+// the last one did.
+pub fn Lookout.look(
+  edit self,
+  folder: Folder,
+  logger: Logger,
+  is_urgent: Bool,
+  wait: Duration,
+) -> Look {
+  // So a look that's still under way adds no quiet time.
+  claim if Readings.look returned none { result.began == old @last_look }
+
   began = Clock.monotonic()
-  if began < @next_look and not is_urgent {
-    return Look { began: @last_look, ended: began, finding: :nothing }
-  }
+  if began < @next_look and not is_urgent { return @no_news() }
+  @next_look = began
 
   if @readings?.writes != logger.writes {
     @readings = logger.writes.map(writes => Readings(writes))
   }
 
-  finding = match edit @readings {
-    some(place) => place.look(folder, began)
-    none => @look_at_log(began)
+  look = match edit @readings {
+    some(place) => place.look(folder, wait) else return @no_news()
+    none => Look { began, finding: @look_at_log(began), ended: Clock.monotonic() }
   }
 
-  ended = Clock.monotonic()
-  @last_look = began
-  @next_look = ended + (@readings?.pause else 0s)
-  Look { began, ended, finding }
+  @last_look = look.began
+  @next_look = look.ended + (@readings?.pause else 0s)
+  look
+}
+
+fn Lookout.no_news(self) -> Look {
+  Look { began: @last_look, ended: Clock.monotonic(), finding: :nothing }
+}
+
+// What to say in the wrapper's log.
+pub fn Lookout.problem(self) -> Text? {
+  place = try @readings
+  if place.stalled_since is none { return none }
+  "{place.writes} has given no answer for {readings.silence_limit.seconds()} s, so it can't be looked at"
 }
 
 fn Lookout.look_at_log(edit self, began: MonotonicTime) -> Finding {
   stat = @log.stat() catch _ { return :nothing }
-  now = readings.seen(stat, began)
+  now = surveys.seen(stat, began)
   before = replace(edit @printed, now) else return :nothing
   if now.mark == before.mark { return :nothing }
 

@@ -9,6 +9,7 @@ import ./logs
 import ./member { Cause, Member }
 import ./problem
 import ./quiet { Count }
+import ./readings { Readings }
 import ./records { Turn, View }
 import ./repair { Repairer }
 import ./ring
@@ -23,6 +24,11 @@ const patrol_interval = 10s
 const turn_patience = 5s
 const retry_pause = 1s
 
+// How long a round waits for a look at `writes`, which then goes on without it. The one after a
+// run's end gets longer, as it's the last chance to find a sign that earns a refill.
+const look_patience = 100ms
+const last_look_patience = 1s
+
 type Wrapper {
   folder: Folder,
   name: Text,
@@ -32,6 +38,7 @@ type Wrapper {
   // A run that this wrapper didn't start was an earlier wrapper's.
   last_end: Cause = :wrapper_died,
   last_seen_age: Duration? = none,
+  first_look: Readings? = none,  // The look that a launch is waiting for.
   lookout: Lookout? = none,
   count: Count,
   idle_since: MonotonicTime,
@@ -50,52 +57,50 @@ spec fn is_started(members: [Member], name: Str) -> Bool {
   ring.record_of(members, name) is some(member) and member.state is :starting | :running(_)
 }
 
-pub fn serve(folder: Folder, name: Str) {
+pub fn serve(folder: Folder, name: Str, signals: sockets.SignalQueue) {
   claim before Turn.record(_, _, event) { event is not :resume | :restart | :outage | :stop }
   claim never uses Turn.adopt
   claim never uses Run.start except [Wrapper.launch]
   claim never uses Turn.record except [Wrapper.take_turn, Repairer.repair_ring]
   claim if succeeds { Wrapper.leave called or io.exists returned false }
 
-  sockets.receive_signals([:term, :int], signals => {
-    // Whoever started this wrapper keeps its turn until the lock is taken, so no summons is missed.
-    answered = summons.latest(folder, name)
-    heeded = summons.latest_call(folder)
-    lock = locks.acquire(folder, name, :wrapper)
-    locks.sign(lock)
-    if answered is some(latest) { summons.answer(folder, name, latest) }
-    now = Clock.monotonic()
-    var wrapper = Wrapper {
-      folder,
-      name,
-      lock,
-      answered,
-      heeded,
-      count: Count(now),
-      idle_since: now,
-      next_patrol: now + patrol_interval,
-    }
+  // Whoever started this wrapper keeps its turn until the lock is taken, so no summons is missed.
+  answered = summons.latest(folder, name)
+  heeded = summons.latest_call(folder)
+  lock = locks.acquire(folder, name, :wrapper)
+  locks.sign(lock)
+  if answered is some(latest) { summons.answer(folder, name, latest) }
+  now = Clock.monotonic()
+  var wrapper = Wrapper {
+    folder,
+    name,
+    lock,
+    answered,
+    heeded,
+    count: Count(now),
+    idle_since: now,
+    next_patrol: now + patrol_interval,
+  }
 
-    loop {
-      invariant wrapper.lock is not none
+  loop {
+    invariant wrapper.lock is not none
 
-      // The summons is read first, so that any signal or exit that came before it is seen before
-      // it's answered. If it can't be read, the next round tries again.
-      unanswered = wrapper.unanswered_summons() catch _ { none }
-      while unanswered is not none and signals.next(wait: 0s) is not none { wrapper.begin_exit() }
+    // The summons is read first, so that any signal or exit that came before it is seen before
+    // it's answered. If it can't be read, the next round tries again.
+    unanswered = wrapper.unanswered_summons() catch _ { none }
+    while unanswered is not none and signals.next(wait: 0s) is not none { wrapper.begin_exit() }
 
-      // This comes before the records are read, since they say what the call is about.
-      wrapper.heed_call() catch _ {}
+    // This comes before the records are read, since they say what the call is about.
+    wrapper.heed_call() catch _ {}
 
-      pause = wrapper.round()
-      if wrapper.lock is none { return }
-      if unanswered is some(latest) { wrapper.answer(latest) }
+    pause = wrapper.round()
+    if wrapper.lock is none { return }
+    if unanswered is some(latest) { wrapper.answer(latest) }
 
-      // The round may have waited for a command's turn, and now that command is waiting for it.
-      if (wrapper.unanswered_summons() catch _ { none }) is not none { continue }
-      if signals.next(wait: pause) is not none { wrapper.begin_exit() }
-    }
-  })
+    // The round may have waited for a command's turn, and now that command is waiting for it.
+    if (wrapper.unanswered_summons() catch _ { none }) is not none { continue }
+    if signals.next(wait: pause) is not none { wrapper.begin_exit() }
+  }
 }
 
 // Returns how long to wait before the next round. No failure ends a wrapper, since its logger would
@@ -150,6 +155,8 @@ fn Wrapper.round(edit self) -> Duration {
     problems.push("{e}")
   }
 
+  has_failed = not problems.is_empty()
+  if @lookout?.problem() is some(stall) { problems.push(stall) }
   for problem in problems {
     if not @known_problems.has(problem) {
       logs.complain(@folder, @name, "{time.format_ms(Clock.now())} {problem}")
@@ -157,7 +164,7 @@ fn Wrapper.round(edit self) -> Duration {
   }
 
   @known_problems = problems
-  if @known_problems.is_empty() { return tick }
+  if not has_failed { return tick }
 
   // A sign and the end of the count may each be seen a pause late, and both have to fit in 2 s.
   if @count.is_on() { retry_pause / 2 } else { retry_pause }
@@ -239,7 +246,8 @@ fn Wrapper.look_for_signs(edit self, members: [Member]) {
       @count.switch_off()
     } else {
       is_urgent = @run is none or @count.is_look_urgent(logger, Clock.monotonic())
-      look = lookout.look(@folder, logger, is_urgent)
+      wait = if @run is none { last_look_patience } else { look_patience }
+      look = lookout.look(@folder, logger, is_urgent, wait)
       @count.add(logger, look, signs.running_needs(@folder, members, logger))
     }
   }
@@ -259,12 +267,24 @@ fn Wrapper.tend_logger(edit self) {
     @run is some(run) and run.is_stopping()
   }
 
-  match @next_step(@view.members) {
+  step = @next_step(@view.members)
+  if step is not :launch { @first_look = none }
+  match step {
     :wait => {}
     :stop_logger => @stop_logger()
     :leave if not io.exists(@folder.top) => @lock = none
-    :record(_) | :launch | :leave => @take_turn()
+    :record(_) | :leave => @take_turn(none)
+    :launch => if @has_had_first_look() { @take_turn(@first_look.take()) }
   }
+}
+
+// What's in `writes` before a run is no sign. Finding that out may be slow, so it's done before the
+// turn.
+fn Wrapper.has_had_first_look(edit self) -> Bool {
+  writes = @view.members[@own_position(@view.members)].logger.writes
+  if @first_look?.writes != writes { @first_look = writes.map(place => Readings(place)) }
+  edit first_look = @first_look else return true
+  first_look.look(@folder, look_patience) is not none
 }
 
 fn Wrapper.end_run(edit self, cause: Cause) {
@@ -311,7 +331,7 @@ fn Wrapper.next_step(self, members: [Member]) -> Step {
   duty.next_step(members[at], sight)
 }
 
-fn Wrapper.take_turn(edit self) {
+fn Wrapper.take_turn(edit self, take first_look: Readings?) {
   // The end of a started logger is saved, and is a crash unless its exit code was 0. If it's owed
   // a refill, that's saved instead, and the end is left for the next round.
   claim if succeeds
@@ -371,9 +391,9 @@ fn Wrapper.take_turn(edit self) {
   match @next_step(turn.members) {
     :wait => {}
     :stop_logger => @stop_logger()
-    :launch => @launch(edit turn)
+    :launch => @launch(edit turn, first_look)
     :record(event) => {
-      turn.record(@own_position(turn), event)
+      turn.record(@own_position(turn.members), event)
       turn.save()
       if event is :exit(:wrapper_signaled) { @is_told_to_exit = false }
     }
@@ -391,11 +411,11 @@ fn Wrapper.leave(edit self, edit turn: Turn) {
   @repairer.repair_ring(@folder, edit turn)
 }
 
-fn Wrapper.own_position(self, turn: Turn) -> Size {
-  ring.position_of(turn.members, @name) else panic("only a member has something to record")
+fn Wrapper.own_position(self, members: [Member]) -> Size {
+  ring.position_of(members, @name) else panic("only a member has something to record")
 }
 
-fn Wrapper.launch(edit self, edit turn: Turn) {
+fn Wrapper.launch(edit self, edit turn: Turn, take first_look: Readings?) {
   proved require not @is_told_to_exit
 
   // No logger is started without its lock, or before the start is on record.
@@ -409,7 +429,10 @@ fn Wrapper.launch(edit self, edit turn: Turn) {
   // The command that asked for this run doesn't undo its end.
   claim Run.start never called or not @is_summoned
 
-  at = @own_position(turn)
+  // If the records changed before the turn began, the next round takes that look.
+  at = @own_position(turn.members)
+  if first_look?.writes != turn.members[at].logger.writes { return }
+
   lock = locks.acquire(@folder, @name, :logger)
   (log, output) = logs.open(@folder, @name)
   turn.record(at, :launch)
@@ -419,7 +442,7 @@ fn Wrapper.launch(edit self, edit turn: Turn) {
   @last_seen_age = none
   @is_summoned = false
   turn.save()
-  lookout = Lookout(@folder, turn.members[at].logger, log)
+  lookout = Lookout(log, first_look)
   @run = Run.start(@folder, turn.members[at].logger, lock, output) catch CannotStart { why } {
     return @end_run(:cannot_start(why))
   }
