@@ -1,11 +1,7 @@
 # Notes
 
 ## Open questions
-- Should `restart` of a logger that I stopped count as a failure? Rule 3 keeps it stopped, even if it's
-  named. For now the command prints `NAME stays stopped` and exits with 0, as `start` does.
-- Should a crash that came before a `restart`, and wasn't on record yet, be charged? For now it is, by
-  rule 1, so ALLOWANCE may then differ from what `status` last showed. The command waits up to 3 s for
-  the wrapper to record it. It's lost in the restart if that takes longer, or if `status` would miss it.
+None.
 
 ## Rules that must always hold
 1. While one wrapper survives, every crashed member is noticed.
@@ -79,6 +75,10 @@
 - `start`, `resume` and `restart` wait until the wrappers are up and have answered, even if they then
   report a failure. A wrapper of an earlier release doesn't answer, so it costs them the whole 3 s.
 - If `resume` undoes a planned end that wasn't on record yet, it doesn't refill that allowance.
+- `restart` of a logger that I stopped isn't a failure. It prints `NAME stays stopped` and exits with 0.
+- A crash that came before a `restart`, and wasn't on record yet, is charged, so ALLOWANCE may then differ
+  from what `status` last showed. The command waits up to 3 s for the wrapper to record it. It's lost in
+  the restart if that takes longer, or if `status` would miss it.
 - `restart` doesn't wait for the new process. A logger whose need is stopped is ended, is reported as
   restarted, and waits. One that was waiting already gets the line in the history too.
 - A `stop`, or SIGTERM to the wrapper, that comes while `restart` waits for the old process stands.
@@ -113,7 +113,8 @@
   so on a full disk, or if the records are damaged. A process that's frozen while it changes them holds
   up restarts and `stop` too, until it's continued or killed. SIGTERM to a wrapper still ends its logger.
 - If a wrapper keeps the records locked for about 5 s with nothing saved, frozen or just slow, `start`,
-  `resume` and `restart` exit with 1 and change nothing. For any other process, they go on waiting.
+  `resume` and `restart` exit with 1. They've changed nothing, unless they were already waiting for a new
+  wrapper. For any other process, they go on waiting.
 - Removing records.json ends the ring, and forgets the stops and the counts. It's the way to recover
   from damaged records. A save that's under way puts the file back, unless it's removed by
   `flock FOLDER rm FOLDER/records.json`.

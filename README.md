@@ -52,6 +52,10 @@ that comes during the command, or while that wrapper is frozen or held up, may g
 waits 3 s in all for the wrappers to answer, and then returns without them. If a wrapper is frozen
 while it's changing the records, the command can do nothing, and exits with 1 after about 5 s.
 
+SIGTERM that reaches a logger before its wrapper can count as a crash, and so spend its allowance or give up
+on it. **So a shutdown should signal the wrappers first,** and let them end their loggers. Their process ids
+are in `status`, and in locks/NAME.wrapper.
+
 ## Restarting a logger
 After you recalibrate a probe or change a command, run `logring restart plant dryer`. It takes up
 ring.json as `resume` does, and changes nothing if that's refused or a name is unknown.
@@ -64,9 +68,8 @@ with no refill, so the next crash may give up on it again.
 The command returns once the old processes have ended, and doesn't wait for the new ones, so check
 `status`. It prints `NAME restarted` for each, in the order that they start in, and says why of any
 other. It exits with 1 if one is still there 10 s after its `stop_seconds`. Once `history` shows
-`NAME: asked to restart`, the wrapper sees the restart through, whatever becomes of the command.
-
-To get `restart`, just replace the program. The previous release's wrappers carry it out as they are.
+`NAME: asked to restart`, the wrappers see the restart through, whatever becomes of the command. If they've
+all died meanwhile, the command brings the ring back itself, or says why it can't and exits with 1.
 
 ## The ring's environment, and who may run a command
 A ring has one environment, that of the `start`, `resume` or `restart` that brought it up when no wrapper
@@ -102,7 +105,7 @@ with 3. If no loggers are saved, or the records are damaged, it starts nothing a
 | `command` | | The program and its arguments. It runs in FOLDER, and has to stay in the foreground. |
 | `needs` | `[]` | The loggers that have to be running before this one starts. |
 | `restarts` | 5 | Its allowance. The crash after that many restarts gives up on it. |
-| `steady_seconds` | 600 | A run this long refills the allowance. |
+| `steady_seconds` | 600 | A run this long refills the allowance. A refill takes `ready_seconds` as well, if that's longer. |
 | `ready_seconds` | 1 | How long after its start it counts as running. |
 | `pause_seconds` | 1 | The wait before a restart. |
 | `stop_seconds` | 10 | The time between SIGTERM and SIGKILL. |
@@ -126,8 +129,7 @@ change removes it. But its text stays:
 - if your own text follows it, and there's no room to make a new copy of the file;
 - if the change was an earlier release's.
 
-Wrappers of an earlier release still cut off whatever you add, so replace them first, by the first two steps
-of the upgrade below and a `resume`.
+Wrappers of an earlier release still cut off whatever you add, so replace them first, as below.
 
 **Renaming FOLDER,** or a folder above it, ends the ring. Each wrapper ends its logger as a `stop` would,
 records nothing and leaves, and `status` then shows the loggers as down. `start`, `resume` or `restart` on
@@ -181,16 +183,18 @@ up no other logger and no command, however long it takes. But:
 With 100,000 files, a hang went on record 1.5 s after its time was up. With 3,000,000, a look took 15 to
 20 s, a whole processor and up to 700 MB, and a hang went on record 35 s late. So clear out old readings.
 
-### Upgrading before you use them
-Replacing the program doesn't disturb a ring that uses neither setting. But its wrappers stay the old
-ones, as do those that they start, and they can't read records that have either setting. So:
+## Upgrading
+Replacing the program doesn't disturb a ring, and every command works with its wrappers. But they stay the
+old ones, as do all that are started while one is alive. They cut off what you add to history.log, and take
+a slow `writes` for silence. Those from before `quiet_seconds` and `writes` can't read records that have
+either setting. To replace them:
 
 1. Replace the program, and note in `status` which loggers are in use.
 2. Run `stop FOLDER --all`, and see it succeed.
-3. Edit ring.json, and `resume` those loggers. That refills their allowances. `resume --all` would lift
+3. Make any edit to ring.json, and `resume` those loggers. That refills their allowances. `resume --all` would lift
    your earlier stops too.
 
-If a setting was taken up too soon, the loggers run on, but the old wrappers restart and stop nothing,
+If one of those settings was taken up too soon, the loggers run on, but the old wrappers restart and stop nothing,
 and their logs say that the records are damaged. Take it out and run `start`, and then upgrade as above.
 Once a logger has gone quiet, an earlier release may no longer be able to read the records.
 
@@ -214,7 +218,7 @@ time for which a process has the records locked. Three gaps apply to every rule 
 - How soon things happen, and that the calls succeed, are only tested. A wrapper that can't look at a
   lock or save the records may get no further until it can.
 - That commands and wrappers together get a logger running, and leave the others running, is only
-  tested. REVIEWS.md has two cases in which they don't.
+  tested.
 
 The rules:
 
@@ -246,19 +250,23 @@ The rules:
   `restarts` + 1 starts. A run stops being timed once the system says that its process is gone. The rest
   of timing it, to see whether it's steady or ready, is only tested.
 - **A restart on request.** Asking a logger to restart puts it back to waiting, unless it's stopped, and
-  changes neither of its counts. `restart` asks only loggers that it was given, and only once it has
-  found or started a wrapper for each. Like `start`, it may also charge any logger whose wrapper has
+  changes neither of its counts. `restart` asks only loggers that it was given. Unless it has found a
+  wrapper of the ring alive, it has first found or started one for each. Like `start`, it may also charge any logger whose wrapper has
   died. It changes no file until ring.json and the names have been accepted. A wrapper that finds its
   logger waiting and still alive sends it SIGTERM, and records nothing of that end, unless the wrapper
   itself was told to exit. The rest is only tested: that every named logger is asked, that the restart is
   saved and goes through if the command is killed, the wait for the old process, and what's printed.
+- **Who starts a wrapper.** A command starts one only if it has just found no wrapper alive, or its wait
+  for them to do it has run out. The length of that wait, that a wrapper and its logger inherit the
+  environment and outlive the caller, and all that follows a rename, are only tested.
 - **Going quiet.** A wrapper decides to charge its live logger exactly when its quiet time is past
   `quiet_seconds`, unless it was told to exit or has a refill to save first. Once that crash is on
   record, the end of that run isn't charged again. Quiet time goes back to 0 when the wrapper finds a
   sign, or a need that's down, and is counted only up to its latest look. A logger with `quiet_seconds`
   is recorded as running only after a sign, and as steady only after a sign that came `steady_seconds`
-  or more into its run. Finding the signs and timing them, looking often enough, and that SIGTERM comes
-  only after the save, are only tested.
+  or more into its run. A look at `writes` counts only once it has finished, or its count of time with no
+  answer has reached 30 s. Keeping that count, finding the signs and timing them, looking often enough, that
+  a slow look holds nobody else up, and that SIGTERM comes only after the save, are only tested.
 - **Prerequisites first.** A logger is started only if each logger that it needs was *seen running* in
   that same turn: it was on record as running, its own lock and its wrapper's were held, and the system
   didn't say that its process was gone. One may still crash just after that look. That a logger does
@@ -272,8 +280,10 @@ The rules:
   meanwhile, are only tested.
 - **The records show it.** A start is saved before it's made. Each event that changes a record adds one
   line to the history. The line names the logger, and for a crash says whether it's restarted or given up
-  on. The change isn't saved until its line has been written and synced. What's left after a power cut or
-  a rotation is only tested, and so is what `status` and `history` print.
+  on. The change isn't saved until its line has been written and synced. The history is only appended
+  to, except to take out a change that the records don't show as saved. What's picked for that lies past
+  where the change began, and is only its own text or zeros. What's left after a power cut, a rotation or
+  an edit is only tested, and so is what `status` and `history` print.
 - **`status` finds all well** only if each logger is on record as stopped or exited, or was seen running
   as above. One that's still starting is judged by its locks alone. Turning that into an exit code, and
   that it raises no false alarm, are only tested.
@@ -289,5 +299,7 @@ The tests in src/ run the program on a simulated machine, with kills, frozen wra
 full disk and racing commands. One plays generated seasons of kills, hangs, commands and spoiled edits,
 and after each step compares the states, the counts and the history with a plain model's. The scripts
 in test/ use real processes: they kill them at random while checking for a second copy, race signals
-against commands, let loggers go quiet, restart them, and have one survivor bring back a ring of 100. A
-mount that hangs is tried only on the simulated machine, and an earlier release's wrappers only by hand.
+against commands, let loggers go quiet, restart them, run commands from loggers and other shells, rename
+FOLDER, slow looks down with `strace`, and have one survivor bring back a ring of 100. slow/huge_folder.py
+tries 3,000,000 files, and isn't part of `stet test`. A mount that hangs is only imitated, and an earlier
+release's wrappers are tried only by hand.
