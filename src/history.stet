@@ -9,7 +9,7 @@ import json { Json }
 import unix { FileControl }
 import ./folder { Folder }
 
-// Lines that were to go at this offset.
+// Lines that were to go at this offset. They begin with a newline if the history didn't end in one.
 data Pending { at: Size, lines: Text }
 
 Pending is Json { is_saved = true }
@@ -32,31 +32,35 @@ fn read_pending(folder: Folder) -> List<u8>? {
   io.read(folder.pending_history()) catch io.Error { reason: :missing | :denied, .. } { [] }
 }
 
-// Finds the lines whole, wherever an edit has pushed them, or else a part that ends the history.
-// A power cut may have left zeros in that.
+// Finds as much of the lines as ends the history, where a power cut may have left zeros. Or else
+// finds them whole, wherever an edit has pushed them.
 fn Pending.remains_in(self, history: [u8]) -> Span? {
   // They include nothing that was there before the change, and no text but its own.
   claim if result is some(span) {
     @at <= span.from
       and span.to <= history.size
-      and span.to - span.from <= @lines.size
-      and every at in span.from..span.to {
-        history[at] == @lines[at - span.from] or history[at] == 0
-      }
+      and (history[span.from..span.to] == @lines.trim_prefix("\n").bytes
+        or (span.to - span.from <= @lines.size
+          and every at, byte in history[span.from..span.to] { byte == @lines[at] or byte == 0 }))
   }
 
   if history.size <= @at { return none }
   tail = history[@at..]
-  if tail.find_bytes(@lines) is some(at) {
-    return Span { from: @at + at, to: @at + at + @lines.size }
-  }
+  if is_part_of(@lines, tail) { return Span { from: @at, to: history.size } }
 
-  if tail.size > @lines.size { return none }
+  // A newline in front of them stays, to keep the notes on either side apart.
+  lines = @lines.trim_prefix("\n")
+  from = @at + try tail.find_bytes(lines)
+  Span { from, to: from + lines.size }
+}
+
+fn is_part_of(lines: [u8], tail: [u8]) -> Bool {
+  if tail.size > lines.size { return false }
   for at, byte in tail {
-    if byte != @lines[at] and byte != 0 { return none }
+    if byte != lines[at] and byte != 0 { return false }
   }
 
-  Span { from: @at, to: history.size }
+  true
 }
 
 fn Pending.removed_from(self, history: [u8]) -> List<u8> {
@@ -64,8 +68,8 @@ fn Pending.removed_from(self, history: [u8]) -> List<u8> {
   history[..span.from] + history[span.to..]
 }
 
-// This takes no turn. So it looks at the history, the copy and the records in the reverse of the
-// order in which a change is undone, and prints nothing that was added after the first look.
+// This takes no turn. It notes the history's size first, so that any unsaved line within that has
+// its copy by the time that's read. The records come last, in case it has been saved by then.
 pub fn print<E>(folder: Folder, saved_size: fn() -> Size fails E | io.Error) {
   history = io.open(folder.history()) catch io.Error { reason: :missing, .. } { return }
   size = history.size()
@@ -112,42 +116,35 @@ pub fn drop_copy(folder: Folder) { io.remove(folder.pending_history(), durable: 
 
 // Opens the history so that every write goes to its end, even if someone else is adding to it.
 pub fn open(folder: Folder) -> io.File {
-  history = match FileControl.open_append(:path(folder.history()), 0o666) {
+  match FileControl.open_append(:path(folder.history()), 0o666) {
     :ok(opened) => io.File.of(opened, folder.history().display())
     :failed(reason) => fail io.error(folder.history(), reason)
   }
-
-  finish_last_line(folder, history)
-  history
 }
 
-fn finish_last_line(folder: Folder, history: io.File) {
-  readable = io.open(folder.history()) catch io.Error { reason: :missing, .. } { return }
-  size = readable.size()
-  if size > 0 and readable.read_exact(size - 1, 1) is some(last) and last[0] != '\n' {
-    append(history, "\n")
+// Returns how many bytes were added. `saved_size` has to be both the history's size and the one in
+// the records.
+pub fn add(folder: Folder, history: io.File, saved_size: Size, lines: Str) -> Size {
+  claim before FileControl.append(_, _) { io.stage(_, _, _, true) returned _ }
+  claim if succeeds {
+    any FileControl.append(_, added) returned :done {
+      added.ends_with(lines) and result == added.size
+    } and after FileControl.append returned _ { io.File.sync returned _ }
   }
-}
-
-// `saved_size` has to be both the history's size and the one in the records.
-pub fn add(folder: Folder, history: io.File, saved_size: Size, lines: Str) {
-  claim before append(_, _) { io.stage(_, _, _, true) returned _ }
-  claim if succeeds { last append(_, lines) returned _ }
 
   // The copy is as private as the records are.
-  copied = json.encode(Pending { at: saved_size, lines })
-  io.stage(folder.records(), copied, at: folder.pending_history())
+  pending = Pending { at: saved_size, lines: on_a_new_line(folder, lines) }
+  io.stage(folder.records(), json.encode(pending), at: folder.pending_history())
 
-  finish_last_line(folder, history)  // A note may have been added meanwhile.
-  append(history, lines)
-}
-
-fn append(history: io.File, text: Str) {
-  claim if succeeds {
-    FileControl.append(_, text.bytes) returned :done
-      and after FileControl.append returned _ { io.File.sync returned _ }
-  }
-
+  text = on_a_new_line(folder, lines)  // A note may have been added meanwhile.
   if FileControl.append(history.handle, text) is :failed(reason) { fail history.error(reason) }
   history.sync()
+  text.size
+}
+
+fn on_a_new_line(folder: Folder, lines: Str) -> Text {
+  history = io.open(folder.history()) catch io.Error { reason: :missing, .. } { return lines }
+  size = history.size()
+  is_unfinished = size > 0 and history.read_exact(size - 1, 1) is some(last) and last[0] != '\n'
+  if is_unfinished { "\n" + lines } else { lines }
 }

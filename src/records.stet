@@ -213,8 +213,8 @@ pub fn Turn.save(edit self) {
 // Returns the history's new size.
 fn Turn.extend_history(self) -> Size {
   claim if succeeds {
-    any history.add(_, _, at, lines) returned _ {
-      lines == @unsaved_lines and result == at + lines.size
+    any history.add(_, _, at, lines) returned added {
+      lines == @unsaved_lines and result == at + added
     }
   }
 
@@ -227,8 +227,7 @@ fn Turn.extend_history(self) -> Size {
   file = history.open(@folder)
   end = file.size()
   if end != @history_size { save_history_size(@folder, end) }  // It has been rotated or edited.
-  history.add(@folder, file, end, @unsaved_lines)
-  end + @unsaved_lines.size
+  end + history.add(@folder, file, end, @unsaved_lines)
 }
 
 fn save_history_size(folder: Folder, history_size: Size) {

@@ -29,7 +29,7 @@ def delayed(ring, calls, path, seconds):
             assert "attached" in said, said
             yield
         finally:
-            tracer.terminate()
+            tracer.kill()  # It can hang on SIGTERM while a call is being delayed.
 
 
 def is_slow_to_list():
