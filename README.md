@@ -181,7 +181,8 @@ up no other logger and no command, however long it takes. But:
   time, even if just one file has hung, and a start that was waiting goes ahead.
 
 With 100,000 files, a hang went on record 1.5 s after its time was up. With 3,000,000, a look took 15 to
-20 s, a whole processor and up to 700 MB, and a hang went on record 35 s late. So clear out old readings.
+20 s, a whole processor and up to 700 MB, and a hang went on record 35 to 50 s late. So clear out old
+readings.
 
 ## Upgrading
 Replacing the program doesn't disturb a ring, and every command works with its wrappers. But they stay the
