@@ -2411,6 +2411,26 @@ test "what comes while restart waits stands, costs nothing, and is reported" {
   })
 }
 
+test "a second restart waits for the same old process as the first" {
+  with_plant(() => {
+    make_stubborn("silo")
+    start_with_stop_seconds(3)
+    earlier = pid_of("silo")
+    first = start_command("restart plant silo")
+    wait(1s)
+    restart("silo", ["silo"])
+    expect is_gone(earlier)
+    expect first.wait_for_exit(1s) == 0 and first.stdout() == "silo restarted\n"
+
+    wait(2s)
+    status_is(0, [
+      "bus running # # dryer 0 of 5 used 0",
+      "dryer running # # silo 0 of 2 used 0",
+      "silo running # # bus 0 of 2 used 0",
+    ])
+  })
+}
+
 test "a planned end that restart undoes isn't reported as standing" {
   end = each(PlannedEnd.all)
   with_plant(() => {

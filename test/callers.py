@@ -37,6 +37,36 @@ def outlives_the_logger_that_brought_it_back(command, end):
             until("nothing is left", lambda: not ring.processes(), 3)
 
 
+def outlives_a_caller_in_another_ring():
+    with Ring("called", [logger("a"), logger("b")]) as ring:
+        ring.run("start")
+        ring.until_running(2)
+        ring.run("stop", "a")
+
+        script = f"{shlex.join([PROGRAM, 'resume', ring.folder, 'a'])} && touch done; exec sleep 300"
+        with Ring("calling", [logger("cal", script)]) as other:
+            other.run("start")
+            until("cal has resumed a", lambda: os.path.exists(f"{other.folder}/done"))
+            ring.until_running(3)
+            pids = ring.pids()
+            other.run("stop", "cal")
+            time.sleep(2)
+            assert ring.state("a") == ring.state("b") == "running" and ring.pids() == pids
+
+
+def restarts_itself(selection, starts):
+    script = "until test -e ok; do sleep 0.1; done; "
+    script += f"mkdir once && {shlex.quote(PROGRAM)} restart . {selection}; exec sleep 300"
+    with Ring(f"itself-{selection}", [logger("a"), logger("cal", script)]) as ring:
+        ring.run("start")
+        ring.until_running(2)
+        os.mknod(f"{ring.folder}/ok")
+        ring.until_running(len(starts))
+        time.sleep(2)
+        assert sorted(ring.lines("starts")) == starts
+        assert [(ring.state(name), ring.used(name)) for name in ("a", "cal")] == [("running", "0 of 5")] * 2
+
+
 def environment_of(pid):
     with open(f"/proc/{pid}/environ") as variables:
         return dict(each.split("=", 1) for each in variables.read().split("\0")[:-1])
@@ -87,4 +117,9 @@ side_by_side([
     (outlives_the_logger_that_brought_it_back, command, end)
     for command in ("restart", "resume")
     for end in ("restart", "stop", "SIGUSR1", "SIGKILL")
-] + [(has_one_environment,)])
+] + [
+    (outlives_a_caller_in_another_ring,),
+    (restarts_itself, "cal", ["a", "cal", "cal"]),
+    (restarts_itself, "--all", ["a", "a", "cal", "cal"]),
+    (has_one_environment,),
+])

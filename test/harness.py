@@ -60,8 +60,11 @@ def logger(name, script="exec sleep 300", **settings):
 class Ring:
     """Starts a ring in a new folder, and leaves none of its processes behind."""
 
-    def __init__(self, folder, loggers):
+    def __init__(self, folder, loggers=None):
+        """Without `loggers`, the folder has to have a ring already."""
         self.folder = os.path.realpath(folder)
+        if loggers is None:
+            return
         os.mkdir(self.folder)
         with open(f"{self.folder}/ring.json", "w") as plan:
             json.dump({"loggers": loggers}, plan)
@@ -138,6 +141,10 @@ class Ring:
 
     def pid(self, name, column="pid"):
         return int(self.status()[name][column])
+
+    def pids(self):
+        """Each logger's process and its wrapper's, as `status` shows them."""
+        return {name: (row["pid"], row["wrapper"]) for name, row in self.status().items()}
 
     def lines(self, name):
         try:

@@ -43,8 +43,41 @@ def ends_if_nothing_follows():
         assert [ring.state(name) for name in "abc"] == ["down", "down", "stopped"]
 
 
+def stop_waits_for_the_old_process():
+    a = logger("a", "trap 'sleep 2; exit 0' TERM; sleep 300 & wait", stop_seconds=10)
+    with Ring("stopped", [a, logger("b")]) as ring:
+        ring.run("start")
+        ring.until_running(2)
+        earlier = ring.pid("a")
+        os.rename(ring.folder, f"{ring.folder}-new")
+        ring.folder += "-new"
+        ring.run("stop", "a")
+        assert not is_alive(earlier)
+
+        assert ring.run("start") == "a stays stopped\n"
+        ring.until_running(3)
+        assert (ring.state("a"), ring.state("b"), ring.used("b")) == ("stopped", "running", "0 of 5")
+
+
+def a_link_or_a_copy_is_no_rename():
+    with Ring("original", [logger("a"), logger("b")]) as ring:
+        ring.run("start")
+        ring.until_running(2)
+        pids = ring.pids()
+        os.symlink(ring.folder, "link")
+        subprocess.run([PROGRAM, "start", "link"], check=True, timeout=2)
+        assert ring.pids() == pids
+
+        subprocess.run(["cp", "-a", ring.folder, "copy"], check=True)
+        with Ring("copy") as copy:
+            subprocess.run([PROGRAM, "start", "copy"], check=True, timeout=2)
+            copy.until_running(4)  # It has the original's two starts as well.
+            assert [(copy.state(name), copy.used(name)) for name in "ab"] == [("running", "0 of 5")] * 2
+            assert ring.pids() == pids
+
+
 side_by_side([
     (comes_back, command, pause)
     for command in (["start"], ["restart", "--all"], ["resume", "a", "b"])
     for pause in (0, 2)
-] + [(ends_if_nothing_follows,)])
+] + [(ends_if_nothing_follows,), (stop_waits_for_the_old_process,), (a_link_or_a_copy_is_no_rename,)])

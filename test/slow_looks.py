@@ -18,11 +18,12 @@ if not shutil.which("strace") or subprocess.run(["strace", "-qo", "/dev/null", "
 
 
 @contextlib.contextmanager
-def delayed(ring, calls, path, seconds):
-    """Delays each of those calls that a's wrapper makes on that path."""
+def delayed(ring, calls, paths, seconds):
+    """Delays each of those calls that a's wrapper makes on those paths."""
     wrapper = ring.lines("locks/a.wrapper")[0]
     inject = f"inject={calls}:delay_enter={int(seconds * 1000)}ms"
-    words = ["strace", "-fo", "/dev/null", "-e", f"trace={calls}", "-e", inject, "-P", path, "-p", wrapper]
+    words = ["strace", "-fo", "/dev/null", "-e", f"trace={calls}", "-e", inject, "-p", wrapper]
+    words += [f"--trace-path={ring.folder}/{path}" for path in paths]
     with subprocess.Popen(words, stderr=subprocess.PIPE, text=True) as tracer:
         try:
             said = tracer.stderr.readline()
@@ -37,12 +38,27 @@ def is_slow_to_list():
     with Ring("listing", loggers) as ring:
         os.mkdir(f"{ring.folder}/out")
         ring.run("start")
-        with delayed(ring, "getdents64", f"{ring.folder}/out", 1.5):  # A listing takes two calls.
+        with delayed(ring, "getdents64", ["out"], 1.5):  # A listing takes two calls.
             time.sleep(int(os.environ.get("SECONDS_SLOW", 20)))
             assert [(ring.state(name), ring.used(name)[0]) for name in "ab"] == [("running", "0")] * 2
             os.mknod(f"{ring.folder}/hang")
             until("it's charged", lambda: ring.history_with("crashed"), 20)
         assert ring.history_with("crashed") == ["a: crashed (it went quiet), restart 1 of 1 [a]"]
+
+
+def a_look_takes_40_s(seconds):
+    """Each file answers in 5 s, so the look is never silent for 30 s."""
+    with Ring("long", [logger("a", "while echo 1 >>out/new; do sleep 0.5; done", quiet_seconds=2, restarts=0, writes="out")]) as ring:
+        others = [f"out/old-{number}" for number in range(8)]
+        os.mkdir(f"{ring.folder}/out")
+        for path in others:
+            os.mknod(f"{ring.folder}/{path}")
+        ring.run("start")
+        ring.until_running(1)
+        with delayed(ring, "%file", others, 5):
+            time.sleep(seconds)
+            assert (ring.state("a"), ring.used("a")) == ("running", "0 of 0")
+            assert ring.lines("logs/a.wrapper.log") == []
 
 
 def holds_up_nobody_else():
@@ -54,7 +70,7 @@ def holds_up_nobody_else():
         ring.until_running(3)
         kill(ring.pid("a"))
         until("it has crashed", lambda: ring.history_with("crashed"))
-        with delayed(ring, "%file", f"{ring.folder}/out/old", 20):
+        with delayed(ring, "%file", ["out/old"], 20):
             answered = time.monotonic() + 20
             time.sleep(3)
             for victim in ("pid", "wrapper"):  # a's wrapper is the one that watches b's.
@@ -70,4 +86,5 @@ def holds_up_nobody_else():
         assert ring.used("a") == "1 of 5"
 
 
-side_by_side([(is_slow_to_list,), (holds_up_nobody_else,)])
+if __name__ == "__main__":
+    side_by_side([(is_slow_to_list,), (a_look_takes_40_s, 45), (holds_up_nobody_else,)])

@@ -1,0 +1,9 @@
+#!/usr/bin/env python3
+"""Two whole looks of 40 s, where the gate has time for one. Run it in an empty folder, with $PROGRAM set."""
+import os
+import sys
+
+sys.path.insert(0, os.path.join(os.path.dirname(os.path.abspath(__file__)), "..", "test"))
+from slow_looks import a_look_takes_40_s
+
+a_look_takes_40_s(90)
