@@ -8,13 +8,15 @@ import ./folder { Folder }
 import ./history
 import ./locks
 import ./logs
-import ./operator { Selection }
+import ./operator
 import ./plan { Name }
 import ./records { Turn }
 import ./repair { Repairer }
 import ./ring
 import ./run { Run }
+import ./selection { Selection }
 import ./status
+import ./stopping
 import ./summons
 import ./surveys { Surveyors }
 import ./wrapper
@@ -60,7 +62,7 @@ claim never uses Turn.record except [
   operator.start,
   operator.resume,
   operator.restart,
-  operator.stop,
+  stopping.stop,
   wrapper.serve,
 ]
 
@@ -155,7 +157,7 @@ fn perform(action: Action) -> u8 {
 
   // `stop` is given all that the command line names.
   claim if succeeds and action is :stop(_, names, scope) {
-    any operator.stop(_, selection) returned _ {
+    any stopping.stop(_, selection) returned _ {
       selection == if scope.all { :all } else { :named(names) }
     }
   }
@@ -163,7 +165,7 @@ fn perform(action: Action) -> u8 {
   match action {
     :check(top) => operator.check(folder_at(top))
     :start(top) => if not operator.start(folder_at(top)) { return trouble_code }
-    :stop(top, names, scope) => operator.stop(folder_at(top), select(names, scope))
+    :stop(top, names, scope) => stopping.stop(folder_at(top), select(names, scope))
     :resume(top, names, scope) => operator.resume(folder_at(top), select(names, scope))
     :restart(top, names, scope) => operator.restart(folder_at(top), select(names, scope))
     :status(top) => if not status.print(folder_at(top)) { return trouble_code }

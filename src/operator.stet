@@ -1,4 +1,4 @@
-// The commands that change a ring, and the check that they would take ring.json.
+// The commands that bring a ring up, and the check that they would take ring.json.
 import io
 import system
 import tasks
@@ -11,39 +11,16 @@ import ./progress { Progress, Request, Stage }
 import ./records { Turn, View }
 import ./repair { Repairer }
 import ./ring
+import ./selection { Selection }
 import ./strays
 import ./summons
 import ./wording
-
-// No logger can have this name, since it has a space.
-const actor = "the operator"
-
-// How long past a logger's `stop_seconds` to wait for it to be gone.
-const stop_margin = 10s
 
 // How long a command other than `stop` waits for a wrapper's turn while nothing is being saved.
 const stall_limit = 4s
 
 // How long `restart` waits for wrappers to record the ends that came before it.
 const report_patience = 3s
-
-pub type Selection = all | named(List<Name>)
-
-spec fn Selection.covers(self, member: Member) -> Bool {
-  match self {
-    :all => true
-    :named(names) => names.has(member.logger.name)
-  }
-}
-
-spec fn Selection.is_stopped_in(self, members: [Member]) -> Bool {
-  match self {
-    :all => every member in members { member.state is :stopped }
-    :named(names) => every name in names {
-      ring.record_of(members, name) is some(member) and member.state is :stopped
-    }
-  }
-}
 
 pub fn check(folder: Folder) {
   var view = View()
@@ -179,7 +156,7 @@ pub fn restart(folder: Folder, selection: Selection) {
   var progress = Progress {}
   _ = {
     ask_for_restarts(folder, turn, names, edit progress)
-    progress.wait_for_ends(folder, stop_margin)
+    progress.wait_for_ends(folder)
   } catch e {
     muster(folder, names) catch _ {}
     fail e
@@ -298,94 +275,11 @@ fn ask_to_restart(folder: Folder, edit turn: Turn, edit repairer: Repairer?, at:
   if has_process { :ending } else { :restarted }
 }
 
-// Returns once the loggers have ended. Their wrappers see the stop in the records, and end them.
-pub fn stop(folder: Folder, selection: Selection) {
-  claim before Turn.record(turn, at, event) {
-    event is :stop and at < turn.members.size and selection.covers(turn.members[at])
-  }
-
-  // If it succeeds, each logger that it was given has been saved as stopped.
-  claim if succeeds {
-    any Turn.save(turn) returned _ { selection.is_stopped_in(turn.members) }
-  }
-
-  stopped = record_stops(folder, selection)
-  began = Clock.monotonic()
-  var view = View()
-  for member in stopped {
-    while is_still_stopping(folder, edit view, member.name()) {
-      if Clock.monotonic() - began > member.logger.stop_seconds + stop_margin {
-        fail problem.of("the stop is on record, but {member.name()} hasn't ended")
-      }
-
-      _ = tasks.sleep(20ms)
-    }
-  }
-}
-
-// It's no use waiting for a logger that someone else has resumed meanwhile.
-fn is_still_stopping(folder: Folder, edit view: View, name: Str) -> Bool {
-  view.refresh(folder)
-  if view.members.any(member => member.name() == name and member.state.is_in_ring()) {
-    return false
-  }
-
-  locks.is_held(folder, name, :wrapper) or locks.is_held(folder, name, :logger)
-}
-
-// This doesn't read ring.json, so that a mistake there can't keep anyone from stopping a logger.
-fn record_stops(folder: Folder, selection: Selection) -> List<Member> {
-  claim if succeeds {
-    any Turn.save(turn) returned _ { selection.is_stopped_in(turn.members) }
-  }
-
-  var turn = Turn.begin(folder, actor, forever)
-  if turn.members.is_empty() {
-    fail problem.of("there are no loggers to stop in {folder.top}")
-  }
-
-  positions = selection.positions_in(turn.members)
-  for done, at in positions {
-    invariant every each in positions[..done] { turn.members[each].state is :stopped }
-
-    turn.record(at, :stop)
-  }
-
-  // Stopping renames nobody, so each name is still where it was found.
-  prove if selection is :named(names) {
-    every i, name in names { ring.position_of(turn.members, name) == positions[i] }
-  }
-
-  turn.save()
-  positions.map(at => turn.members[at])
-}
-
-fn Selection.has(self, name: Name) -> Bool {
-  if self is :named(names) { names.has(name) } else { true }
-}
-
-fn Selection.positions_in(self, members: [Member]) -> List<Size> {
-  claim if succeeds {
-    match self {
-      :all => result.size == members.size and every at, position in result { position == at }
-      :named(names) => result.size == names.size
-        and every at, name in names { ring.position_of(members, name) == result[at] }
-    }
-  }
-
-  match self {
-    :all => List.filled_by(members.size, at => Size(at))
-    :named(names) => names.map(name => {
-      ring.position_of(members, name) else fail problem.of("no logger is named {name}")
-    })
-  }
-}
-
 // A wrapper that's frozen in its turn keeps it, so this gives up if that may have happened.
 fn begin_turn(folder: Folder) -> Turn {
   var records = io.stat(folder.records()), deadline = Clock.monotonic() + stall_limit
   while Clock.monotonic() < deadline {
-    return Turn.begin(folder, actor, 1s) catch io.Error { reason: :busy, .. } {
+    return Turn.begin(folder, wording.operator, 1s) catch io.Error { reason: :busy, .. } {
       latest = io.stat(folder.records())
       if latest != records { deadline = Clock.monotonic() + stall_limit }
       records = latest
@@ -397,7 +291,7 @@ fn begin_turn(folder: Folder) -> Turn {
     fail problem.of("a wrapper is keeping the records locked, and may be frozen")
   }
 
-  Turn.begin(folder, actor, forever)
+  Turn.begin(folder, wording.operator, forever)
 }
 
 // A wrapper from before FOLDER was renamed can't be counted on, so this waits until they've all
@@ -411,7 +305,7 @@ fn begin_turn_without_strays(folder: Folder) -> Turn {
     _ = take turn
 
     while strays.is_stray(folder, logger.name) {
-      if Clock.monotonic() - began > logger.stop_seconds + stop_margin {
+      if Clock.monotonic() - began > logger.longest_end() {
         fail problem.of(
           "{folder.top} has been renamed, and the old wrapper of {logger.name} hasn't left"
         )
@@ -462,7 +356,7 @@ fn outlast_removed_locks(folder: Folder) -> List<Name> {
   })
 
   slowest = unseen.max_by(member => member.logger.stop_seconds) else return []
-  limit = slowest.logger.stop_seconds + stop_margin
+  limit = slowest.logger.longest_end()
   Log.line(
     "a lock file of {slowest.name()} is missing, so waiting {limit} in case it's still ending"
   )
@@ -540,7 +434,7 @@ fn see_to_wrappers(folder: Folder) {
     if outcome is :repaired { return }
 
     // The wrappers may only have been waiting for a turn, so they get another try after it.
-    var turn = Turn.begin(folder, actor, 0s) catch io.Error { reason: :busy, .. } {
+    var turn = Turn.begin(folder, wording.operator, 0s) catch io.Error { reason: :busy, .. } {
       _next = begin_turn(folder)
       continue
     }

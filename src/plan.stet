@@ -37,6 +37,9 @@ pub data Logger {
 
 pub Logger is Json
 
+// How long a command waits for this logger to be gone, once it has been asked to end.
+pub fn Logger.longest_end(self) -> Duration { @stop_seconds + 10s }
+
 data PlanFile is Json { loggers: List<Logger> }
 
 pub type Mistake =

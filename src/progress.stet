@@ -22,9 +22,9 @@ pub data Progress {
   problems: List<Text> = [],     // What went wrong with the rest of the ring.
 }
 
-// Waits until each old process has ended, or is `margin` past its `stop_seconds`. They're all
-// looked at in each round, since a logger's lock soon passes to its next process.
-pub fn Progress.wait_for_ends(edit self, folder: Folder, margin: Duration) {
+// Waits until each old process has ended, or is overdue. They're all looked at in each round,
+// since a logger's lock soon passes to its next process.
+pub fn Progress.wait_for_ends(edit self, folder: Folder) {
   began = Clock.monotonic()
   var view = View()
   while @requests.any(request => request.stage is :ending) {
@@ -35,7 +35,7 @@ pub fn Progress.wait_for_ends(edit self, folder: Folder, margin: Duration) {
       if request.stage is not :ending { continue }
       name = request.logger.name
       request.stage = look(folder, view.members, name)
-      if request.stage is :ending and waited > request.logger.stop_seconds + margin {
+      if request.stage is :ending and waited > request.logger.longest_end() {
         request.stage = :failed("the restart is on record, but {name} hasn't ended")
       }
     }

@@ -2,6 +2,9 @@
 import unix
 import ./member { Cause, Event, Member, State }
 
+// Who a command's changes are by. No logger can have this name, since it has a space.
+pub const operator = "the operator"
+
 pub table of_state(state: State) -> Str {
   :waiting    => "waiting"
   :starting   => "starting"
