@@ -5,27 +5,34 @@ import tasks
 import ./folder { Folder }
 import ./locks
 import ./member { Member }
+import ./opening { Opening }
 import ./plan { Logger, Name }
-import ./problem
 import ./progress { Progress, Request, Stage }
 import ./records { Turn, View }
 import ./repair { Repairer }
 import ./ring
 import ./selection { Selection }
-import ./strays
 import ./summons
 import ./wording
-
-// How long a command other than `stop` waits for a wrapper's turn while nothing is being saved.
-const stall_limit = 4s
-
-// How long `restart` waits for wrappers to record the ends that came before it.
-const report_patience = 3s
 
 pub fn check(folder: Folder) {
   var view = View()
   view.refresh(folder)
   for logger in accepted_plan(folder, view.members) { Console.print(logger.name) }
+}
+
+// Returns the loggers in ring.json, and fails if these members can't take that file up.
+fn accepted_plan(folder: Folder, members: [Member]) -> List<Logger> {
+  claim never uses files except [files.read]
+  claim if succeeds {
+    every member in members {
+      not member.state.is_in_ring() or any logger in result { logger.name == member.logger.name }
+    }
+  }
+
+  loggers = folder.read_plan()
+  _ = ring.adopt(members, loggers)
+  loggers
 }
 
 // Returns false if it used the saved settings in place of ring.json.
@@ -35,29 +42,26 @@ pub fn start(folder: Folder) -> Bool {
   }
 
   // If the records list loggers, it goes on to start them, whatever is wrong with ring.json.
-  claim after begin_turn_without_strays returned turn {
-    turn.members.is_empty() or start_all called
-  }
+  claim after Opening.begin returned opened { opened.turn.members.is_empty() or start_all called }
 
   // It takes all of an edit or none of it, and says which.
-  claim before start_all(_, turn, loggers, _) {
+  claim before start_all(_, opened, loggers) {
     accepted_plan returned loggers
-      or (accepted_plan failed _ and loggers == turn.members.map(member => member.logger))
+      or (accepted_plan failed _ and loggers == opened.turn.members.map(member => member.logger))
   }
 
   claim if succeeds { result == (accepted_plan returned _) }
 
-  outlasted = outlast_removed_locks(folder)
-  turn = begin_turn_without_strays(folder)
+  opened = Opening.begin(folder)
   var refusal: Text? = none
-  loggers = accepted_plan(folder, turn.members) catch e {
-    if turn.members.is_empty() { fail e }
+  loggers = accepted_plan(folder, opened.turn.members) catch e {
+    if opened.turn.members.is_empty() { fail e }
     refusal = "{e}"
-    turn.members.map(member => member.logger)
+    opened.turn.members.map(member => member.logger)
   }
 
   // Nothing is printed until the turn has ended, or a paused terminal would hold up the whole ring.
-  members = start_all(folder, turn, loggers, outlasted) catch e {
+  members = start_all(folder, opened, loggers) catch e {
     if refusal is some(why) { report_refusal(why) }
     fail e
   }
@@ -71,15 +75,10 @@ pub fn start(folder: Folder) -> Bool {
   refusal is none
 }
 
-fn start_all(
-  folder: Folder,
-  take turn: Turn,
-  loggers: [Logger],
-  outlasted: [Name],
-) -> List<Member> {
+fn start_all(folder: Folder, take opened: Opening, loggers: [Logger]) -> List<Member> {
   claim before Turn.adopt(_, adopted) { adopted == loggers }
 
-  take_up(folder, edit turn, loggers, outlasted)
+  var turn = opened.take_up(folder, loggers)
   for at in 0..turn.members.size { turn.record(at, :start) }
   bring_up(folder, turn, loggers.map(logger => logger.name))
 }
@@ -97,9 +96,9 @@ pub fn resume(folder: Folder, selection: Selection) {
       or (event is :resume and at < turn.members.size and selection.covers(turn.members[at]))
   }
 
-  outlasted = outlast_removed_locks(folder)
-  var turn = begin_turn_without_strays(folder)
-  take_up(folder, edit turn, accepted_plan(folder, turn.members), outlasted)
+  opened = Opening.begin(folder)
+  loggers = accepted_plan(folder, opened.turn.members)
+  var turn = opened.take_up(folder, loggers)
   positions = selection.positions_in(turn.members)
   for at in positions {
     invariant every each in positions {
@@ -129,28 +128,26 @@ pub fn restart(folder: Folder, selection: Selection) {
     io.lock,
     io.File.lock,
     io.Folder.lock,
-    take_up,
+    Opening.take_up,
     ask_for_restarts,
     muster,
   ]
-  claim before take_up(_, _, loggers, _) {
+  claim before Opening.take_up(_, _, loggers) {
     accepted_plan returned loggers and Selection.positions_in(selection, _) returned _
   }
 
-  claim before ask_for_restarts(_, _, _, _) { take_up returned _ }
-  claim before muster(_, _) { take_up returned _ }
+  claim before ask_for_restarts(_, _, _, _) { Opening.take_up returned _ }
+  claim before muster(_, _) { Opening.take_up returned _ }
 
   // As in `bring_up`, even a command that fails waits for its answers.
   claim after summons.send returned _ { summons.wait_for_answers called }
 
-  outlasted = outlast_removed_locks(folder)
-  wait_for_reports(folder, selection)
-  var turn = begin_turn_without_strays(folder)
-  loggers = accepted_plan(folder, turn.members)
+  opened = Opening.begin(folder, to_restart: selection)
+  loggers = accepted_plan(folder, opened.turn.members)
 
   // An unknown name is refused before `take_up` makes any lock file.
-  _ = selection.positions_in(ring.adopt(turn.members, loggers))
-  take_up(folder, edit turn, loggers, outlasted)
+  _ = selection.positions_in(ring.adopt(opened.turn.members, loggers))
+  turn = opened.take_up(folder, loggers)
 
   names = loggers.map(logger => logger.name).filter(name => selection.has(name))
   var progress = Progress {}
@@ -164,29 +161,6 @@ pub fn restart(folder: Folder, selection: Selection) {
 
   muster(folder, names) catch e { progress.note_failed_repair(folder, "{e}") }
   progress.report()
-}
-
-// A wrapper reports no end once its logger is waiting, so a restart would hide a crash that isn't
-// on record yet.
-fn wait_for_reports(folder: Folder, selection: Selection) {
-  deadline = Clock.monotonic() + report_patience
-  var view = View()
-  while Clock.monotonic() < deadline {
-    view.refresh(folder)
-    is_any_due = view.members.any(member => {
-      // A lock that can't be looked at is reported in the turn.
-      selection.has(member.logger.name) and (is_report_due(folder, member) catch _ { false })
-    })
-
-    if not is_any_due { return }
-    _ = tasks.sleep(20ms)
-  }
-}
-
-fn is_report_due(folder: Folder, member: Member) -> Bool {
-  member.state.is_started()
-    and locks.is_held(folder, member.name(), :wrapper)
-    and not locks.is_alive(folder, member)
 }
 
 // Ends the turn. Trouble with one member doesn't keep the others from being restarted.
@@ -275,111 +249,6 @@ fn ask_to_restart(folder: Folder, edit turn: Turn, edit repairer: Repairer?, at:
   if has_process { :ending } else { :restarted }
 }
 
-// A wrapper that's frozen in its turn keeps it, so this gives up if that may have happened.
-fn begin_turn(folder: Folder) -> Turn {
-  var records = io.stat(folder.records()), deadline = Clock.monotonic() + stall_limit
-  while Clock.monotonic() < deadline {
-    return Turn.begin(folder, wording.operator, 1s) catch io.Error { reason: :busy, .. } {
-      latest = io.stat(folder.records())
-      if latest != records { deadline = Clock.monotonic() + stall_limit }
-      records = latest
-      continue
-    }
-  }
-
-  if locks.is_turn_flagged(folder) {
-    fail problem.of("a wrapper is keeping the records locked, and may be frozen")
-  }
-
-  Turn.begin(folder, wording.operator, forever)
-}
-
-// A wrapper from before FOLDER was renamed can't be counted on, so this waits until they've all
-// left. The ring is then down, as after a power cut.
-fn begin_turn_without_strays(folder: Folder) -> Turn {
-  began = Clock.monotonic()
-  loop {
-    turn = begin_turn(folder)
-    at = turn.members.find_where(member => strays.is_stray(folder, member.name())) else return turn
-    logger = copy turn.members[at].logger
-    _ = take turn
-
-    while strays.is_stray(folder, logger.name) {
-      if Clock.monotonic() - began > logger.longest_end() {
-        fail problem.of(
-          "{folder.top} has been renamed, and the old wrapper of {logger.name} hasn't left"
-        )
-      }
-
-      _ = tasks.sleep(20ms)
-    }
-  }
-}
-
-// Returns the loggers in ring.json, and fails if these members can't take that file up.
-fn accepted_plan(folder: Folder, members: [Member]) -> List<Logger> {
-  claim never uses files except [files.read]
-  claim if succeeds {
-    every member in members {
-      not member.state.is_in_ring() or any logger in result { logger.name == member.logger.name }
-    }
-  }
-
-  loggers = folder.read_plan()
-  _ = ring.adopt(members, loggers)
-  loggers
-}
-
-// Wrappers never read ring.json. They use the records' copy, so they all go by the same settings.
-fn take_up(folder: Folder, edit turn: Turn, loggers: [Logger], outlasted: [Name]) {
-  for logger in loggers {
-    needs_locks = match ring.position_of(turn.members, logger.name) {
-      some(at) => outlasted.has(logger.name) and not turn.members[at].state.is_in_ring()
-      none => true
-    }
-
-    if needs_locks { locks.create(folder, logger.name) }
-  }
-
-  record_any_outage(folder, edit turn)
-  turn.adopt(loggers)
-}
-
-// A logger that has left the ring may still be ending. If one of its lock files was removed,
-// nothing shows that, so this waits out its time before the file is made again. Returns their
-// names.
-fn outlast_removed_locks(folder: Folder) -> List<Name> {
-  var view = View()
-  view.refresh(folder)
-  unseen = view.members.filter(member => {
-    not member.state.is_in_ring() and locks.is_either_missing(folder, member.name())
-  })
-
-  slowest = unseen.max_by(member => member.logger.stop_seconds) else return []
-  limit = slowest.logger.longest_end()
-  Log.line(
-    "a lock file of {slowest.name()} is missing, so waiting {limit} in case it's still ending"
-  )
-  _ = tasks.sleep(limit)
-  unseen.map(member => member.logger.name)
-}
-
-// A power cut isn't the loggers' fault, so it doesn't spend their allowances.
-fn record_any_outage(folder: Folder, edit turn: Turn) {
-  // That's the only restart that isn't charged, so it's granted only if the whole ring is down.
-  claim before Turn.record(_, _, event) {
-    event is :outage and every member in old turn.members {
-      not member.state.is_in_ring() or locks.is_held(folder, member.name(), :wrapper) returned false
-    }
-  }
-
-  for member in turn.members {
-    if member.state.is_in_ring() and not repair.has_fallen(folder, member) { return }
-  }
-
-  for at in 0..turn.members.size { turn.record(at, :outage) }
-}
-
 // Ends the turn, and returns the members as it left them. `names` are those that were asked for.
 fn bring_up(folder: Folder, take turn: Turn, names: [Name]) -> List<Member> {
   // Even a command that fails waits, so that its summonses can't undo an end that follows it.
@@ -435,7 +304,7 @@ fn see_to_wrappers(folder: Folder) {
 
     // The wrappers may only have been waiting for a turn, so they get another try after it.
     var turn = Turn.begin(folder, wording.operator, 0s) catch io.Error { reason: :busy, .. } {
-      _next = begin_turn(folder)
+      _next = opening.begin_turn(folder)
       continue
     }
 
@@ -443,7 +312,7 @@ fn see_to_wrappers(folder: Folder) {
       continue
     }
 
-    record_any_outage(folder, edit turn)
+    repair.record_any_outage(folder, edit turn)
     if turn.has_news() { turn.save() }
     var repairer = Repairer()
     return repairer.repair_ring(folder, edit turn)

@@ -51,6 +51,22 @@ pub fn is_any_wrapper_alive(folder: Folder, members: [Member]) -> Bool {
   false
 }
 
+// A power cut isn't the loggers' fault, so it doesn't spend their allowances.
+pub fn record_any_outage(folder: Folder, edit turn: Turn) {
+  // That's the only restart that isn't charged, so it's granted only if the whole ring is down.
+  claim before Turn.record(_, _, event) {
+    event is :outage and every member in old turn.members {
+      not member.state.is_in_ring() or locks.is_held(folder, member.name(), :wrapper) returned false
+    }
+  }
+
+  for member in turn.members {
+    if member.state.is_in_ring() and not has_fallen(folder, member) { return }
+  }
+
+  for at in 0..turn.members.size { turn.record(at, :outage) }
+}
+
 // A command's part of a repair, when the rest is left to the wrappers.
 pub fn charge_falls(folder: Folder, edit turn: Turn) {
   claim before Turn.record(changed, at, event) { is_charge_for_a_fall(changed.members, at, event) }
