@@ -180,13 +180,13 @@ fn ask_for_restarts(folder: Folder, take turn: Turn, names: [Name], edit progres
   // next, so that no restart hides a wrapper's death.
   turn.save()
   var repairer = repairer_for(folder, turn)
-  repair_with(folder, edit turn, edit repairer) catch e {
+  repairer.repair_ring(folder, edit turn) catch e {
     if turn.has_news() { fail e }  // It was the save that failed.
     progress.problems.push("{e}")
   }
 
   for at in 0..turn.members.size {
-    invariant repairer is none or last repair.is_any_wrapper_alive returned false
+    invariant repairer.starter is :live_wrappers or last repair.is_any_wrapper_alive returned false
 
     logger = turn.members[at].logger
     if not names.has(logger.name) { continue }
@@ -200,7 +200,7 @@ fn ask_for_restarts(folder: Folder, take turn: Turn, names: [Name], edit progres
   if turn.has_news() { turn.save() }
 }
 
-fn ask_to_restart(folder: Folder, edit turn: Turn, edit repairer: Repairer?, at: Size) -> Stage {
+fn ask_to_restart(folder: Folder, edit turn: Turn, edit repairer: Repairer, at: Size) -> Stage {
   require at < turn.members.size
 
   // Only that logger changes, and only by being asked for another start.
@@ -218,11 +218,11 @@ fn ask_to_restart(folder: Folder, edit turn: Turn, edit repairer: Repairer?, at:
     asked == at and event is :restart and changed.members == old turn.members
   }
 
-  claim (repairer is none) == (old repairer is none)
+  claim repairer.starter == old repairer.starter
 
   // It has a wrapper by then, unless that's left to the others.
   claim before Turn.record(asked, _, _) {
-    old repairer is none
+    old repairer.starter is :live_wrappers
       or locks.is_held(folder, asked.members[at].name(), :wrapper) returned true
       or Repairer.start_wrapper(name: asked.members[at].name()) returned _
   }
@@ -234,9 +234,8 @@ fn ask_to_restart(folder: Folder, edit turn: Turn, edit repairer: Repairer?, at:
   has_process = locks.is_held(folder, member.name(), :logger)
 
   // With no other alive, its wrapper comes first, in case this command is killed.
-  if not locks.is_held(folder, member.name(), :wrapper) and edit repairer is some(own) {
-    own.start_wrapper(folder, member.name())
-    turn.note(at, "has a new wrapper")
+  if not locks.is_held(folder, member.name(), :wrapper) {
+    repairer.give_wrapper(folder, edit turn, at)
   }
 
   // The event wouldn't change a waiting logger, and so would leave no line.
@@ -267,20 +266,14 @@ fn summon_and_repair(folder: Folder, take turn: Turn, names: [Name]) -> List<Mem
   for name in names { summons.send(folder, name) }
   turn.save()
   var repairer = repairer_for(folder, turn)
-  repair_with(folder, edit turn, edit repairer)
+  repairer.repair_ring(folder, edit turn)
   turn.members
 }
 
-// Returns none if new wrappers are to be left to those that are alive.
-fn repairer_for(folder: Folder, turn: Turn) -> Repairer? {
-  if repair.is_any_wrapper_alive(folder, turn.members) { none } else { Repairer() }
-}
-
-fn repair_with(folder: Folder, edit turn: Turn, edit repairer: Repairer?) {
-  match edit repairer {
-    some(own) => own.repair_ring(folder, edit turn)
-    none => repair.charge_falls(folder, edit turn)
-  }
+fn repairer_for(folder: Folder, turn: Turn) -> Repairer {
+  Repairer(
+    if repair.is_any_wrapper_alive(folder, turn.members) { :live_wrappers } else { :this_process }
+  )
 }
 
 // Waits, outside a turn, until every member of the ring has a wrapper and these have answered.
@@ -314,7 +307,7 @@ fn see_to_wrappers(folder: Folder) {
 
     repair.record_any_outage(folder, edit turn)
     if turn.has_news() { turn.save() }
-    var repairer = Repairer()
+    var repairer = Repairer(:this_process)
     return repairer.repair_ring(folder, edit turn)
   }
 }

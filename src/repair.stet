@@ -67,23 +67,6 @@ pub fn record_any_outage(folder: Folder, edit turn: Turn) {
   for at in 0..turn.members.size { turn.record(at, :outage) }
 }
 
-// A command's part of a repair, when the rest is left to the wrappers.
-pub fn charge_falls(folder: Folder, edit turn: Turn) {
-  claim before Turn.record(changed, at, event) { is_charge_for_a_fall(changed.members, at, event) }
-
-  var problems = List<Text>()
-  for at in 0..turn.members.size {
-    _ = {
-      if has_fallen(folder, turn.members[at]) { turn.record(at, :crash(:wrapper_died)) }
-    } catch e {
-      problems.push("can't repair {turn.members[at].name()}: {e}")
-    }
-  }
-
-  if turn.has_news() { turn.save() }
-  if not problems.is_empty() { fail problem.of(problems.join("; ")) }
-}
-
 pub type Outcome = repaired | no_wrapper_alive | wrappers_held_up
 
 // Has the wrappers repair the ring, and waits for as long as they're getting on with it. Call this
@@ -106,10 +89,16 @@ pub fn leave_to_wrappers(folder: Folder) -> Outcome {
   }
 }
 
-// The wrappers that this process has started. They don't depend on it.
-pub type Repairer { started: List<exec.ChildId> = [] }
+// Who starts a wrapper that a repair finds missing.
+pub type Starter = this_process | live_wrappers
 
-pub fn Repairer.new() -> Repairer { Repairer {} }
+pub type Repairer {
+  pub readonly starter: Starter,
+  started: List<exec.ChildId> = [],  // This process's wrappers. They don't depend on it.
+}
+  claim every method { @starter == old @starter }
+
+pub fn Repairer.new(starter: Starter) -> Repairer { Repairer { starter } }
 
 // Collects the wrappers that have ended, which would otherwise stay as zombies all season.
 pub fn Repairer.reap(edit self) {
@@ -145,7 +134,7 @@ fn Repairer.repair_member(edit self, folder: Folder, edit turn: Turn, at: Size) 
   claim turn.members.size == old turn.members.size
 
   // A member that has fallen is charged with a crash, and gets a new wrapper unless that was its
-  // last.
+  // last, or the live wrappers are to start it.
   claim has_fallen(folder, (old turn.members)[at]) called
   claim if has_fallen returned true {
     turn.members[at] == (old turn.members)[at].after(:crash(:wrapper_died))
@@ -155,6 +144,7 @@ fn Repairer.repair_member(edit self, folder: Folder, edit turn: Turn, at: Size) 
 
   claim has_fallen never returned true
     or turn.members[at].state is :given_up
+    or @starter is :live_wrappers
     or Repairer.start_wrapper(name: turn.members[at].name()) called
   claim before Turn.record(changed, charged, event) {
     charged == at and is_charge_for_a_fall(changed.members, charged, event)
@@ -166,14 +156,20 @@ fn Repairer.repair_member(edit self, folder: Folder, edit turn: Turn, at: Size) 
 
   // This costs nothing if its logger wasn't started.
   turn.record(at, :crash(:wrapper_died))
-  if turn.members[at].state is :given_up { return }
+  if turn.members[at].state is not :given_up { @give_wrapper(folder, edit turn, at) }
+}
 
+// Call this for a member that has none. If it's left to the live wrappers, they'll find it missing.
+pub fn Repairer.give_wrapper(edit self, folder: Folder, edit turn: Turn, at: Size) {
+  require at < turn.members.size
+
+  if @starter is :live_wrappers { return }
   @start_wrapper(folder, turn.members[at].name())
   turn.note(at, "has a new wrapper")
 }
 
 // Returns once the wrapper holds its lock, so that nobody takes it for fallen in the next turn.
-pub fn Repairer.start_wrapper(edit self, folder: Folder, name: Str) {
+fn Repairer.start_wrapper(edit self, folder: Folder, name: Str) {
   options = exec.Start {
     argv0: "logring",
     folder: folder.top.any_links(),  // So that it doesn't keep the operator's own folder in use.

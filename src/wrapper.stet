@@ -45,12 +45,15 @@ type Wrapper {
   is_told_to_exit: Bool = false,
   answered: Summons?,
   is_summoned: Bool = false,  // A summons has been answered since its latest signal or run.
-  repairer: Repairer = Repairer(),
+  repairer: Repairer = Repairer(:this_process),
   heeded: Summons?,  // The latest call for repairs.
   next_patrol: MonotonicTime,
   known_problems: List<Text> = [],  // These have been logged.
 }
   claim if @is_told_to_exit and @run is some(run) { run.is_stopping() }
+
+  // A wrapper never leaves a repair to the others.
+  claim @repairer.starter is :this_process
 
 // Whether the records say that this logger should have a process.
 spec fn is_started(members: [Member], name: Str) -> Bool {
