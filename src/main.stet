@@ -12,6 +12,7 @@ import ./operator
 import ./plan { Name }
 import ./records { Turn }
 import ./repair { Repairer }
+import ./revival
 import ./ring
 import ./run { Run }
 import ./selection { Selection }
@@ -66,8 +67,8 @@ claim never uses Turn.record except [
   wrapper.serve,
 ]
 
-claim never uses summons.send except [operator.bring_up, operator.restart]
-claim never uses operator.bring_up except [operator.start, operator.resume]
+claim never uses summons.send except [revival.bring_up]
+claim never uses revival.bring_up except [operator.start, operator.resume, operator.restart]
 
 // Only a turn replaces the records.
 claim never uses io.save except [Turn.save, summons.renew, summons.answer, logs.post]
@@ -143,7 +144,7 @@ fn perform(action: Action) -> u8 {
   claim before Repairer.start_wrapper(_, _, _) {
     action is :wrap(_, _)
       or last repair.is_any_wrapper_alive returned false
-      or last repair.leave_to_wrappers returned :wrappers_held_up
+      or last revival.wait_for_repairs returned :wrappers_held_up
   }
 
   claim before operator.resume(_, selection) {

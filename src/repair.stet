@@ -1,7 +1,4 @@
 // Finds the members whose wrappers are gone, and starts new ones.
-//
-// A new wrapper has the environment of whoever starts it. If that's part of a logger, it also ends
-// with that logger. So while any wrapper is alive, a command leaves new ones to the wrappers.
 import exec
 import io
 import tasks
@@ -9,10 +6,8 @@ import ./folder { Folder }
 import ./locks
 import ./logs
 import ./member { Event, Member }
-import ./plan { Name }
 import ./problem
 import ./records { Turn, View }
-import ./summons
 
 // A repair keeps its turn for this long if a new wrapper freezes, so it has to be less than the
 // time that `start`, `resume` and `restart` wait for theirs.
@@ -65,28 +60,6 @@ pub fn record_any_outage(folder: Folder, edit turn: Turn) {
   }
 
   for at in 0..turn.members.size { turn.record(at, :outage) }
-}
-
-pub type Outcome = repaired | no_wrapper_alive | wrappers_held_up
-
-// Has the wrappers repair the ring, and waits for as long as they're getting on with it. Call this
-// outside a turn.
-pub fn leave_to_wrappers(folder: Folder) -> Outcome {
-  var view = View(), awaited = Set<Name>(), changed = Clock.monotonic()
-  loop {
-    view.refresh(folder)
-    fallen = Set<Name>.of(view.members.filter_map(member => {
-      if has_fallen(folder, member) catch _ { false } { member.logger.name } else { none }
-    }))
-
-    if fallen.is_empty() { return :repaired }
-    if not is_any_wrapper_alive(folder, view.members) { return :no_wrapper_alive }
-    if not awaited.has_all(fallen) { summons.call_for_repairs(folder) }
-    if fallen != awaited { changed = Clock.monotonic() }
-    if Clock.monotonic() - changed >= summons.patience { return :wrappers_held_up }
-    awaited = fallen
-    _ = tasks.sleep(10ms)
-  }
 }
 
 // Who starts a wrapper that a repair finds missing.

@@ -1,12 +1,14 @@
-// How far `restart` has got with each logger. The wrappers do the work, so this only looks.
+// A restart on request: putting it on record, and following it while the wrappers do the work.
 import tasks
 import ./folder { Folder }
 import ./locks
 import ./member { Member }
 import ./plan { Logger }
 import ./problem
-import ./records { View }
+import ./records { Turn, View }
+import ./repair { Repairer }
 import ./ring
+import ./wording
 
 pub type Stage =
   | ending  // Its restart is on record, and its old process may still be there.
@@ -17,24 +19,68 @@ pub type Stage =
 
 pub data Request { logger: Logger, stage: Stage }
 
-pub data Progress {
-  requests: List<Request> = [],  // In the order that the loggers start in.
-  problems: List<Text> = [],     // What went wrong with the rest of the ring.
+// Call `repair_ring` first, or this could hide the death of that logger's wrapper.
+pub fn ask(folder: Folder, edit turn: Turn, edit repairer: Repairer, at: Size) -> Stage {
+  require at < turn.members.size
+
+  // Only that logger changes, and only by being asked for another start.
+  claim turn.members.size == old turn.members.size
+  claim every other in 0..turn.members.size {
+    turn.members[other]
+      == if succeeds and other == at {
+        (old turn.members)[at].after(:restart)
+      } else {
+        (old turn.members)[other]
+      }
+  }
+
+  claim before Turn.record(changed, asked, event) {
+    asked == at and event is :restart and changed.members == old turn.members
+  }
+
+  claim repairer.starter == old repairer.starter
+
+  // It has a wrapper by then, unless that's left to the others.
+  claim before Turn.record(asked, _, _) {
+    old repairer.starter is :live_wrappers
+      or locks.is_held(folder, asked.members[at].name(), :wrapper) returned true
+      or Repairer.start_wrapper(name: asked.members[at].name()) returned _
+  }
+
+  member = turn.members[at]
+  if member.state is :stopped { return :stopped }
+
+  // This fails if the lock file is missing, when the logger could be ended but not started again.
+  has_process = locks.is_held(folder, member.name(), :logger)
+
+  // With no other alive, its wrapper comes first, in case this command is killed.
+  if not locks.is_held(folder, member.name(), :wrapper) {
+    repairer.give_wrapper(folder, edit turn, at)
+  }
+
+  // The event wouldn't change a waiting logger, and so would leave no line.
+  if member.state is :waiting {
+    turn.note(at, wording.of_event(:restart, member))
+  } else {
+    turn.record(at, :restart)
+  }
+
+  if has_process { :ending } else { :restarted }
 }
 
 // Waits until each old process has ended, or is overdue. They're all looked at in each round,
 // since a logger's lock soon passes to its next process.
-pub fn Progress.wait_for_ends(edit self, folder: Folder) {
+pub fn wait_for_ends(folder: Folder, edit requests: [Request]) {
   began = Clock.monotonic()
   var view = View()
-  while @requests.any(request => request.stage is :ending) {
+  while requests.any(request => request.stage is :ending) {
     _ = tasks.sleep(20ms)
     waited = Clock.monotonic() - began
     view.refresh(folder)
-    for edit request in @requests {
+    for edit request in requests {
       if request.stage is not :ending { continue }
       name = request.logger.name
-      request.stage = look(folder, view.members, name)
+      request.stage = stage_of(folder, view.members, name)
       if request.stage is :ending and waited > request.logger.longest_end() {
         request.stage = :failed("the restart is on record, but {name} hasn't ended")
       }
@@ -42,7 +88,7 @@ pub fn Progress.wait_for_ends(edit self, folder: Folder) {
   }
 }
 
-fn look(folder: Folder, members: [Member], name: Str) -> Stage {
+fn stage_of(folder: Folder, members: [Member], name: Str) -> Stage {
   // It's called restarted only if its lock was free or has passed on, and never if it's stopped.
   claim if succeeds and result is :restarted {
     ring.record_of(members, name) is some(member)
@@ -67,9 +113,8 @@ fn look(folder: Folder, members: [Member], name: Str) -> Stage {
 }
 
 // The ring couldn't be repaired, so a logger that has no wrapper won't be started again.
-pub fn Progress.note_failed_repair(edit self, folder: Folder, why: Str) {
-  @problems.push_unique(why)
-  for edit request in @requests {
+pub fn fail_those_without_wrappers(folder: Folder, edit requests: [Request]) {
+  for edit request in requests {
     name = request.logger.name
     if request.stage is :restarted
         and not (locks.is_held(folder, name, :wrapper) catch _ { false }) {
@@ -78,10 +123,10 @@ pub fn Progress.note_failed_repair(edit self, folder: Folder, why: Str) {
   }
 }
 
-// Prints what became of each logger, and then fails if anything went wrong.
-pub fn Progress.report(self) {
-  var problems = copy @problems
-  for request in @requests {
+// Prints what became of each logger, and then fails if anything went wrong. `problems` are those of
+// the rest of the ring.
+pub fn report(requests: [Request], take problems: List<Text>) {
+  for request in requests {
     name = request.logger.name
     match request.stage {
       :ending => panic("it has been waited for")
