@@ -21,6 +21,13 @@ const plant = """
   ]}
   """
 
+// Those loggers, in the order that they start in.
+table Device | allowance: Int {
+  bus        | 5
+  dryer      | 2
+  silo       | 2
+}
+
 // A wrapper notes the HOME that it has inherited, which stands for its loggers' whole environment.
 fn wrapper_main(_program: Str) -> u8 {
   if Env.get("HOME") is some(home) {
@@ -47,6 +54,27 @@ fn succeeds_quietly(arguments: Str) { expect run_command(arguments) == CommandRe
 fn start_plant() {
   succeeds_quietly("start plant")
   wait(3s)
+}
+
+// Gives one logger these further settings in ring.json.
+fn set(name: Str, settings: Str) {
+  write_file("plant/ring.json", plant.replace("\"log-{name}\"]", "\"log-{name}\"], {settings}"))
+}
+
+// Gives silo that `stop_seconds`, and has the ring take it up.
+fn start_with_stop_seconds(seconds: Int) {
+  set("silo", "\"stop_seconds\": {seconds}")
+  start_plant()
+}
+
+// Has the logger ignore SIGTERM in its next run, or in every run.
+fn make_stubborn(name: Str, in_every_run: Bool = false) {
+  script = Script { steps: [:sleep(1000h)], ignores_signals: true }
+  if in_every_run {
+    Exec.register("log-{name}", script)
+  } else {
+    Exec.register_once("log-{name}", script)
+  }
 }
 
 fn wrapper_of(name: Str) -> Int {
@@ -97,6 +125,48 @@ fn kill_logger(name: Str) {
   expect main_host().run_function(() => unix.ProcessControl.signal(pid, :kill)) == :done
 }
 
+fn saved_records() -> Text {
+  read_file("plant/records.json") else panic("there are no records")
+}
+
+// A row of the status table, with single spaces, and with a # for each process id.
+data Row { text: Text, name: Text, state: Text, allowance: Text, restarts: Text, note: Text }
+
+data Status { exit_code: Int, rows: List<Row> }
+
+fn read_status(folder: Str = "plant") -> Status {
+  status = run_command("status {folder}")
+  Status { exit_code: status.exit_code, rows: status.stdout.lines()[1..].map(line => row_in(line)) }
+}
+
+fn row_in(line: Str) -> Row {
+  words = line.words().map(word => Text(if (word.to_int() else 0) > 1000 { "#" } else { word }))
+  Row {
+    text: words.join(" "),
+    name: words[0],
+    state: words[1],
+    allowance: words[5..9].join(" "),
+    restarts: words[9],
+    note: words[10..].join(" "),
+  }
+}
+
+fn Status.row_of(self, name: Str) -> Row {
+  @rows.first_where(row => row.name == name) else panic("it isn't listed")
+}
+
+fn Status.count(self, state: Str) -> Int { @rows.count(row => row.state == state) }
+
+fn row_of(name: Str) -> Row { read_status().row_of(name) }
+
+fn state_of(name: Str) -> Text { row_of(name).state }
+
+fn status_is(exit_code: Int, rows: [Str]) {
+  status = read_status()
+  expect status.rows.map(row => row.text).join("\n") == rows.join("\n")
+  expect status.exit_code == exit_code
+}
+
 test "check prints the order, or says what's wrong" {
   with_plant(() => {
     expect run_command("check plant") == CommandResult { stdout: "bus\ndryer\nsilo\n" }
@@ -137,7 +207,7 @@ test "check passes just the names that a ring can make all of its files for" {
 
     main_host().edit_disk(disk => disk.denied.push("plant/logs/{name}.log"))
     start_plant()
-    expect run_command("status plant").stdout.contains("its log can't be opened")
+    expect row_of(name).note.contains("its log can't be opened")
 
     main_host().edit_disk(disk => disk.denied.clear())
     expect start_command("start plant").wait_for_exit(1s) == 0  // Its wrapper has answered.
@@ -152,14 +222,14 @@ test "a longer name that an earlier release saved can still be stopped, and take
   with_plant(() => {
     start_plant()
     power_loss()
-    saved = read_file("plant/records.json") else panic("there are no records")
+    saved = saved_records()
     write_file("plant/records.json", saved.replace(`"silo"`, "\"{name}\""))
     for holder in ["wrapper", "logger"] { write_file("plant/locks/{name}.{holder}", "") }
 
     expect run_command("start plant").exit_code == 3
     succeeds_quietly("stop plant {name}")
     start_plant()
-    expect run_command("status plant").stdout.count("running") == 3
+    expect read_status().count("running") == 3
   })
 }
 
@@ -210,12 +280,14 @@ test "a logger that exits as planned is left alone until the next start" {
   })
 }
 
+fn allow_one_restart(steady_seconds: Int) {
+  settings = "\"restarts\": 1, \"steady_seconds\": {steady_seconds}"
+  write_file("plant/ring.json", plant.replace(`"restarts": 2`, settings))
+}
+
 test "crashes that come after steady runs never use up the allowance" {
   with_plant(() => {
-    write_file(
-      "plant/ring.json",
-      plant.replace(`"restarts": 2`, `"restarts": 1, "steady_seconds": 2`),
-    )
+    allow_one_restart(steady_seconds: 2)
     Exec.register("log-silo", Script { steps: [:sleep(3s)], code: 1 })
     start_plant()
     wait(11s)
@@ -227,10 +299,7 @@ test "crashes that come after steady runs never use up the allowance" {
 // Returns what the history says of silo's second crash. Its one restart was spent on the first, and
 // 3 s makes a steady run. The disk is full from partway through that run until after its end.
 fn verdict_on_a_run(length: Duration, full_after: Duration) -> Text {
-  write_file(
-    "plant/ring.json",
-    plant.replace(`"restarts": 2`, `"restarts": 1, "steady_seconds": 3`),
-  )
+  allow_one_restart(steady_seconds: 3)
   Exec.register_once("log-silo", Script { code: 1 })
   Exec.register_once("log-silo", Script { steps: [:sleep(length)], code: 2 })
   succeeds_quietly("start plant")
@@ -265,10 +334,7 @@ test "a run's length decides whether it refills the allowance, whenever the disk
 
 test "a steady run isn't counted again for a start that fails" {
   with_plant(() => {
-    write_file(
-      "plant/ring.json",
-      plant.replace(`"restarts": 2`, `"restarts": 1, "steady_seconds": 2`),
-    )
+    allow_one_restart(steady_seconds: 2)
     Exec.register_once("log-silo", Script { steps: [:sleep(3s)], code: 1 })
     Exec.register("log-silo", Script { runnable: false })
     start_plant()
@@ -319,7 +385,7 @@ test "the last wrapper restarts the others in prerequisite order" {
 
 test "a prerequisite that's outliving its wrapper holds up a restart" {
   with_plant(() => {
-    Exec.register_once("log-bus", Script { steps: [:sleep(1000h)], ignores_signals: true })
+    make_stubborn("bus")
     Exec.register_once("log-dryer", Script { steps: [:sleep(4s)], code: 1 })
     start_plant()
     freeze_wrapper("silo")  // It's the one that watches bus.
@@ -359,7 +425,7 @@ test "a start that follows SIGTERM brings the ring back, though no exit is on re
     succeeds_quietly("start plant")
     for device in Device.all { thaw_wrapper(device.name) }
     wait(4s)
-    expect run_command("status plant").stdout.count("running") == 3
+    expect read_status().count("running") == 3
     expect launches().size == 6 and history_with("crashed").is_empty()
   })
 }
@@ -403,7 +469,7 @@ test "a command has the same effect whether or not an earlier planned end is on 
     wait(500ms)
     if not is_on_record { thaw_wrapper("dryer") }
     wait(4s)
-    expect run_command("status plant").stdout.lines()[2].words().get(1) == state
+    expect state_of("dryer") == state
     expect history_with("crashed").is_empty()
   })
 }
@@ -454,21 +520,13 @@ type Moves = List<(Millis, Move)> where 1 <= it.size <= 5
 // What silo is doing when the moves begin.
 type Situation = running | slow_to_stop | waiting | beside_a_broken_member
 
-fn state_of(name: Str) -> Text {
-  rows = run_command("status plant").stdout.lines().map(row => row.words().map(word => Text(word)))
-  row = rows.first_where(row => row[0] == name) else panic("it isn't listed")
-  row[1]
-}
-
 test "of any commands and SIGTERMs, however close together, the last one stands" (
   situation: Situation,
   moves: Moves,
 ) {
   set_time_limit(120s)
   with_plant(() => {
-    if situation is :slow_to_stop {
-      Exec.register("log-silo", Script { steps: [:sleep(1000h)], ignores_signals: true })
-    }
+    if situation is :slow_to_stop { make_stubborn("silo", in_every_run: true) }
 
     start_with_stop_seconds(1)
     if situation is :waiting { kill_logger("silo") }
@@ -494,7 +552,7 @@ test "of any commands and SIGTERMs, however close together, the last one stands"
     }
 
     wait(6s)
-    saved = read_file("plant/records.json")?.cut_text("log-silo").1 else panic("it has no record")
+    saved = saved_records().cut_text("log-silo").1 else panic("it has no record")
     expect saved.contains(state)
     expect history_with("crashed").all(line => situation is :waiting and line.contains("SIGKILL"))
   })
@@ -602,7 +660,7 @@ test "start waits for a wrapper's turn for as long as the records are being chan
     command = start_command("start plant")
     for _ in 0..5 {
       wait(3s)
-      saved = read_file("plant/records.json") else panic("there are no records")
+      saved = saved_records()
       write_file("plant/records.json", saved + "\n")
     }
 
@@ -730,15 +788,16 @@ test "whatever keeps a log from being opened, any start waits for it at no cost"
       wait(5s)
       expect history_with("") == history and launches_of("silo") == 1
 
-      status = run_command("status plant")
+      status = read_status()
       expect status.exit_code == 3
-      expect status.stdout.lines()[3].contains("its log can't be opened")
+      expect status.row_of("silo").note.contains("its log can't be opened")
     })
 
     wait(3s)
-    status = run_command("status plant")
-    expect status.exit_code == 0 and not status.stdout.contains("can't be opened")
-    expect status.stdout.lines()[3].contains("{used} of 2 used")
+    status = read_status()
+    expect status.exit_code == 0
+      and not status.rows.any(row => row.note.contains("can't be opened"))
+    expect status.row_of("silo").allowance == "{used} of 2 used"
     expect launches_of("silo") == 2 and history_with("crashed").size == used
   })
 }
@@ -754,7 +813,7 @@ test "a logger's note is about its log while that can't be opened, and then abou
       })
 
       wait(2s)
-      expect run_command("status plant").stdout.lines()[2].ends_with(note)
+      expect row_of("dryer").note.ends_with(note)
     }
   })
 }
@@ -763,7 +822,7 @@ test "a wrapper's own log doesn't hold up its logger, and is used once it can be
   with_plant(() => {
     on_the_machine(() => io.make_folders("plant/logs/silo.wrapper.log"))
     start_plant()
-    expect run_command("status plant").exit_code == 0
+    expect read_status().exit_code == 0
 
     on_the_machine(() => io.remove("plant/logs/silo.wrapper.log"))
     write_file("plant/records.json", "\{")
@@ -816,7 +875,7 @@ test "a stopped prerequisite holds up a restart, and isn't started for it" {
 
 test "a logger that ignores SIGTERM is killed when its time is up" {
   with_plant(() => {
-    Exec.register("log-silo", Script { steps: [:sleep(1000h)], ignores_signals: true })
+    make_stubborn("silo", in_every_run: true)
     start_plant()
     stopping = start_command("stop plant --all")
     expect stopping.wait_for_exit(9s) is none
@@ -824,18 +883,9 @@ test "a logger that ignores SIGTERM is killed when its time is up" {
   })
 }
 
-// Gives silo that `stop_seconds` in ring.json, and has the ring take it up.
-fn start_with_stop_seconds(seconds: Int) {
-  write_file(
-    "plant/ring.json",
-    plant.replace(`"log-silo"]`, `"log-silo"], "stop_seconds": ` + "{seconds}"),
-  )
-  start_plant()
-}
-
 test "a longer stop_seconds applies to a logger that's already running" {
   with_plant(() => {
-    Exec.register("log-silo", Script { steps: [:sleep(1000h)], ignores_signals: true })
+    make_stubborn("silo", in_every_run: true)
     start_plant()
     start_with_stop_seconds(30)
     stopping = start_command("stop plant silo")
@@ -854,7 +904,7 @@ test "a logger has the latest stop_seconds to end in, however it's ended" (
 ) {
   set_time_limit(120s)
   with_plant(() => {
-    Exec.register("log-silo", Script { steps: [:sleep(1000h)], ignores_signals: true })
+    make_stubborn("silo", in_every_run: true)
     for seconds in [first, latest] { start_with_stop_seconds(seconds) }
 
     wrapper = process_with_pid(wrapper_of("silo"))
@@ -914,7 +964,7 @@ test "a command that's wrong changes nothing" {
 
 test "a logger that's resumed while it's stopping is started once it has ended" {
   with_plant(() => {
-    Exec.register("log-silo", Script { steps: [:sleep(1000h)], ignores_signals: true })
+    make_stubborn("silo", in_every_run: true)
     start_plant()
     stopping = start_command("stop plant silo")
     wait(1s)
@@ -925,17 +975,6 @@ test "a logger that's resumed while it's stopping is started once it has ended" 
     wait(2s)
     expect launches_of("silo") == 2
   })
-}
-
-// The status table's rows, with single spaces, and with a # for each process id.
-fn status_is(exit_code: Int, rows: [Str]) {
-  status = run_command("status plant")
-  found = status.stdout.lines()[1..].map(line => {
-    line.words().map(word => if (word.to_int() else 0) > 1000 { "#" } else { word }).join(" ")
-  })
-
-  expect found.join("\n") == rows.join("\n")
-  expect status.exit_code == exit_code
 }
 
 test "status shows restarts, and who has been given up on" {
@@ -1105,7 +1144,7 @@ test "a crashed prerequisite holds up a restart though another process has its i
     set_disk_fault(:ok)
 
     // The simulated machine doesn't reuse ids, so bus's record is given silo's.
-    saved = read_file("plant/records.json") else panic("there are no records")
+    saved = saved_records()
     write_file("plant/records.json", saved.replace("{pid_of("bus")}", "{pid_of("silo")}"))
     kill_logger("dryer")
     wait(4s)
@@ -1129,9 +1168,9 @@ test "whatever fails in a repair or a stop, the records hold and the ring comes 
 
     expect run_command("start plant").exit_code == 0
     wait(5s)
-    status = run_command("status plant").stdout
+    status = read_status()
     if stop.exit_code == 0 {
-      expect status.contains("stopped") and launches_of("dryer") == launches_at_stop
+      expect status.row_of("dryer").state == "stopped" and launches_of("dryer") == launches_at_stop
     }
 
     for name in ["bus", "dryer", "silo"] {
@@ -1223,7 +1262,7 @@ test "a lock file that was removed doesn't let a second copy start" {
 // Starts the plant with a silo that ignores SIGTERM. Returns the lock file that this copy was
 // given, which shows whether it's there even once the file has been removed.
 fn start_with_stubborn_silo() -> io.File {
-  Exec.register_once("log-silo", Script { steps: [:sleep(1000h)], ignores_signals: true })
+  make_stubborn("silo")
   start_plant()
   main_host().run_function(() => io.open("plant/locks/silo.logger") catch e { panic("{e}") })
 }
@@ -1339,7 +1378,7 @@ test "however a wrapper's lock is replaced, its logger ends up with one wrapper"
 
     expect earlier.wait_for_exit(1s) == 0
     wait(4s)
-    expect run_command("status plant").exit_code == 0
+    expect read_status().exit_code == 0
 
     // The logger that's on record is the one that's looked after.
     starts = launches_of(name)
@@ -1352,7 +1391,7 @@ test "however a wrapper's lock is replaced, its logger ends up with one wrapper"
 // Leaves bus alone in the ring. silo has been stopped too, but it ignores SIGTERM, so its wrapper
 // stays for one more second.
 fn stop_all_but_bus() {
-  Exec.register("log-silo", Script { steps: [:sleep(1000h)], ignores_signals: true })
+  make_stubborn("silo", in_every_run: true)
   start_plant()
   _ = start_command("stop plant dryer silo")
   wait(9s)
@@ -1394,11 +1433,6 @@ test "a wrapper leaves even if its last repair fails" {
     expect process_with_pid(wrapper_of("silo")).wait_for_exit(1s) == 0
     expect read_file("plant/logs/silo.wrapper.log")?.contains("can't repair bus") == true
   })
-}
-
-// Gives one logger these further settings in ring.json.
-fn set(name: Str, settings: Str) {
-  write_file("plant/ring.json", plant.replace("\"log-{name}\"]", "\"log-{name}\"], {settings}"))
 }
 
 test "a mistake in quiet_seconds or writes is named, and start uses the saved settings" {
@@ -1544,7 +1578,7 @@ type Sequel = nothing | wrapper_killed | stopped | started_again
 test "a quiet logger that's slow to end is charged once, whatever comes meanwhile" {
   sequel = each(Sequel.all)
   with_plant(() => {
-    Exec.register_once("log-silo", Script { steps: [:sleep(1000h)], ignores_signals: true })
+    make_stubborn("silo")
     log = start_with("silo", `"quiet_seconds": 2, "stop_seconds": 4`)
     goes_quiet_in("silo", 2s)
     wait(1s)
@@ -1559,9 +1593,10 @@ test "a quiet logger that's slow to end is charged once, whatever comes meanwhil
     wait(2900ms)
     expect launches_of("silo") == 1 or sequel is :wrapper_killed
     write_for(log, 6s)
-    row = run_command("status plant").stdout.lines()[3].words().map(word => Text(word))
-    expect row[1] == if sequel is :stopped { "stopped" } else { "running" }
-    expect row[5..].join(" ") == "1 of 2 used 1 last crash: it went quiet"
+    row = row_of("silo")
+    expect row.state == if sequel is :stopped { "stopped" } else { "running" }
+    expect row.allowance == "1 of 2 used" and row.restarts == "1"
+    expect row.note == "last crash: it went quiet"
     expect launches_of("silo") == if sequel is :stopped { 1 } else { 2 }
   })
 }
@@ -1754,7 +1789,7 @@ test "a late sign refills the allowance though the run ends before that can be s
     log = spend_a_restart()
     write_for(log, 0s)
     wait(1500ms)
-    saved = read_file("plant/records.json") else panic("there are no records")
+    saved = saved_records()
     if are_records_damaged { write_file("plant/records.json", "\{") }
     wait(2s)
     write_for(log, 0s)
@@ -2079,10 +2114,10 @@ test "whenever a look hangs, it holds up no other logger, and no command" {
 }
 
 type Tenths = Int where 0 <= it <= 45
-type Gaps = List<Tenths> where it.size <= 8
+type Silences = List<Tenths> where it.size <= 8
 
 test "whatever the gaps between signs, just the first that's too long is charged" (
-  gaps: Gaps,
+  silences: Silences,
   has_writes: Bool,
 ) {
   set_time_limit(120s)
@@ -2093,11 +2128,11 @@ test "whatever the gaps between signs, just the first that's too long is charged
         + if has_writes { `, "writes": "a.csv"` } else { "" },
     )
     file = if has_writes { file_at("plant/a.csv") } else { log }
-    for gap in gaps {
-      wait(Duration.from_ms(100 * gap))
+    for tenths in silences {
+      wait(Duration.from_ms(100 * tenths))
       write_for(file, 0s)
-      if gap < 20 { expect crashes_of("silo").is_empty() }
-      if gap >= 40 { expect crashes_of("silo").size == 1 }
+      if tenths < 20 { expect crashes_of("silo").is_empty() }
+      if tenths >= 40 { expect crashes_of("silo").size == 1 }
       if not crashes_of("silo").is_empty() { break }
     }
 
@@ -2115,7 +2150,7 @@ test "whatever fails as a logger goes quiet, it's charged once, and not signalle
 
     // A kill is another kind of crash, which other tests try.
     simulate(except: [:crash, :power_loss], () => wait(600ms))
-    is_saved = read_file("plant/records.json")?.contains("went_quiet") == true
+    is_saved = saved_records().contains("went_quiet")
     expect is_saved or Exec.signal never called
 
     wait(15s)  // If SIGTERM can't be sent, SIGKILL ends it.
@@ -2129,10 +2164,6 @@ test "whatever fails as a logger goes quiet, it's charged once, and not signalle
 fn restart(arguments: Str, names: [Str]) {
   expect run_command("restart plant {arguments}")
     == CommandResult { stdout: names.map(name => "{name} restarted\n").join("") }
-}
-
-fn make_stubborn(name: Str) {
-  Exec.register_once("log-{name}", Script { steps: [:sleep(1000h)], ignores_signals: true })
 }
 
 fn is_gone(pid: Int) -> Bool {
@@ -2189,7 +2220,7 @@ test "restart waits for SIGKILL, which is no crash even with no allowance" {
 
     wait(2s)
     expect state_of("bus") == "running" and launches()[3..] == ["bus"]
-    expect run_command("status plant").stdout.contains("0 of 0 used")
+    expect row_of("bus").allowance == "0 of 0 used"
   })
 }
 
@@ -2543,7 +2574,7 @@ test "whatever fails in a restart, it goes through exactly if it's on record, an
     crashes = crashes_of("silo")
     expect state_of("silo") == "running"
     expect history_with("starting").size == 1 + crashes.size + asks
-    expect run_command("status plant").stdout.contains("{crashes.size} of 5 used")
+    expect row_of("silo").allowance == "{crashes.size} of 5 used"
   })
 }
 
@@ -2553,21 +2584,21 @@ fn homes() -> List<Text> {
 }
 
 // Why silo has no wrapper.
-type Gap = stopped | exited | given_up | died_unnoticed | newly_listed
+type Vacancy = stopped | exited | given_up | died_unnoticed | newly_listed
 
-fn start_with_a_gap(gap: Gap) {
-  if gap is :given_up {
+fn start_with_a_vacancy(vacancy: Vacancy) {
+  if vacancy is :given_up {
     for _ in 0..3 { Exec.register_once("log-silo", Script { code: 1 }) }
   }
 
-  if gap is :newly_listed {
+  if vacancy is :newly_listed {
     write_file("plant/ring.json", plant.cut_text(",\n  \{\"name\": \"silo\"").0 + "]}")
   }
 
   succeeds_quietly("HOME=first start plant")
   wait(3s)
   write_file("plant/ring.json", plant)
-  match gap {
+  match vacancy {
     :stopped => succeeds_quietly("stop plant silo")
     :exited => signal_wrapper("silo", :term)
     :given_up | :newly_listed | :died_unnoticed => {}
@@ -2582,21 +2613,21 @@ type Company = both | all_but_its_watcher | one_that_is_stopping
 test "however a logger comes back, its wrapper descends from the command that brought the ring up" {
   set_time_limit(120s)
   company = each(Company.all)
-  (gap, command) = each(
-    (Gap.stopped, "resume plant silo"),
-    (Gap.exited, "start plant"),
-    (Gap.exited, "restart plant silo"),
-    (Gap.given_up, "resume plant silo"),
-    (Gap.given_up, "restart plant silo"),
-    (Gap.died_unnoticed, "start plant"),
-    (Gap.died_unnoticed, "restart plant silo"),
-    (Gap.newly_listed, "resume plant bus"),
-    (Gap.newly_listed, "restart plant silo"),
+  (vacancy, command) = each(
+    (Vacancy.stopped, "resume plant silo"),
+    (Vacancy.exited, "start plant"),
+    (Vacancy.exited, "restart plant silo"),
+    (Vacancy.given_up, "resume plant silo"),
+    (Vacancy.given_up, "restart plant silo"),
+    (Vacancy.died_unnoticed, "start plant"),
+    (Vacancy.died_unnoticed, "restart plant silo"),
+    (Vacancy.newly_listed, "resume plant bus"),
+    (Vacancy.newly_listed, "restart plant silo"),
   )
 
   with_plant(() => {
     make_stubborn("bus")
-    start_with_a_gap(gap)
+    start_with_a_vacancy(vacancy)
     match company {
       :both => {}
       :all_but_its_watcher => freeze_wrapper("dryer")
@@ -2606,7 +2637,7 @@ test "however a logger comes back, its wrapper descends from the command that br
       }
     }
 
-    if gap is :died_unnoticed { signal_wrapper("silo", :kill) }
+    if vacancy is :died_unnoticed { signal_wrapper("silo", :kill) }
     expect start_command("HOME=second {command}").wait_for_exit(4s) == 0
     expect homes() == ["first", "first", "first"]
     wait(3s)
@@ -2628,7 +2659,7 @@ test "a ring takes a new shell's environment once no wrapper is alive" {
 test "if every wrapper is held up, a command starts the new one itself within a few seconds" {
   command = each("resume plant silo", "resume plant --all")
   with_plant(() => {
-    start_with_a_gap(:stopped)
+    start_with_a_vacancy(:stopped)
     for name in ["bus", "dryer"] { freeze_wrapper(name) }
     expect start_command(command).wait_for_exit(3500ms) == 0
     wait(2s)
@@ -2638,7 +2669,7 @@ test "if every wrapper is held up, a command starts the new one itself within a 
 
 test "wrappers that are only waiting for the records still start the new one" {
   with_plant(() => {
-    start_with_a_gap(:stopped)
+    start_with_a_vacancy(:stopped)
     for name in ["bus", "dryer"] { freeze_wrapper(name) }
     command = start_command("HOME=second resume plant silo")
     wait(500ms)
@@ -2655,7 +2686,7 @@ test "a restart that's left to the wrappers goes through, whenever the command i
   set_time_limit(120s)
   killed_after = 20ms * each(1..10)
   with_plant(() => {
-    start_with_a_gap(:exited)
+    start_with_a_vacancy(:exited)
     command = start_command("HOME=second restart plant silo")
     if command.wait_for_exit(killed_after) is none { command.signal(:kill) }
     wait(2s)
@@ -2698,7 +2729,7 @@ test "no command succeeds and leaves the ring down, whenever in its wait the wra
     kill_every_wrapper()
     expect command.wait_for_exit(5s) == 0
     wait(3s)
-    expect run_command("status plant").stdout.count("running") == 3
+    expect read_status().count("running") == 3
   })
 }
 
@@ -2741,9 +2772,9 @@ test "after a rename, a command leaves the ring as it would have after a power c
     expect running.wait_for_exit(1s) == 0
 
     wait(3s)
-    status = run_command("status moved")
+    status = read_status("moved")
     loggers = if complication is :logger_being_stopped { 2 } else { 3 }
-    expect status.exit_code == 0 and status.stdout.count("running") == loggers
+    expect status.exit_code == 0 and status.count("running") == loggers
     expect launches().size == 3 + loggers
     expect not run_command("history moved").stdout.contains("crashed")
   })
@@ -2823,12 +2854,6 @@ test "a note that's added at any step of a save is kept" {
 
 // What follows is a plain model of the plant, written from README.md and NOTES.md. It shares no
 // code with the program, and only says where the ring comes to rest.
-table Device | allowance: Int {
-  bus        | 5
-  dryer      | 2
-  silo       | 2
-}
-
 type Fate = waiting | running | exited | stopped | given_up
 
 data Modeled {
@@ -3035,12 +3060,13 @@ fn settle(edit model: [Modeled]) {
   }
 
   wait(4s)
-  rows =
-    run_command("status plant").stdout.lines()[1..].map(row => row.words().map(word => Text(word)))
+  rows = read_status().rows
   for at, device in Device.all {
     logger = model[at]
-    expect rows[at][..2].join(" ") == "{device.name} {logger.fate.name.replace("_", "-")}"
-    expect rows[at][5..10].join(" ") == "{logger.used} of {device.allowance} used {logger.restarts}"
+    row = rows[at]
+    expect row.name == device.name and row.state == logger.fate.name.replace("_", "-")
+    expect row.allowance == "{logger.used} of {device.allowance} used"
+    expect row.restarts == "{logger.restarts}"
     expect launches_of(device.name) == logger.starts
     expect history_with("{device.name}: starting").size == logger.starts
     expect history_with("{device.name}: asked to restart").size == logger.asks

@@ -69,36 +69,37 @@ test "damaged records are refused, and not replaced" {
   expect io.read_text(plant().records()) == "\{"
 }
 
-test "whatever fails, a restart is in both the records and the history, or in neither" {
-  set_up()
-  report("dryer", [:launch])
+const restart_line = "dryer: crashed (its wrapper died), restart 1 of 2 [bus]"
+
+// Reports a crash while anything may fail, and then cuts the power. It may or may not be saved.
+fn cut_a_restart_short() {
   simulate(() => sim.with_crashes(() => {
     report("bus", [:crash(:wrapper_died)]) catch _ {}
   }))
 
   Disk.restart(Sim.below(9))
+}
 
+fn saved_restarts() -> Size { read_members(plant())[0].restarts_ever }
+
+fn saved_restart_lines() -> List<Text> { List.filled(saved_restarts(), Text(restart_line)) }
+
+test "whatever fails, a restart is in both the records and the history, or in neither" {
+  set_up()
+  report("dryer", [:launch])
+  cut_a_restart_short()
   report("operator", [:stop])
-  restarts = read_members(plant())[0].restarts_ever
-  expect history().count(line => line.contains("restart 1 of 2")) == restarts
-  expect history().size == 2 + restarts
+  expect history().count(line => line.contains("restart 1 of 2")) == saved_restarts()
+  expect history().size == 2 + saved_restarts()
 }
 
 test "a change that's cut short just after a rotation leaves no line either" {
   set_up()
   report("dryer", [:launch, :ready(7), :stop, :resume, :launch])
   io.rename(plant().history(), "plant/history.1")
-  simulate(() => sim.with_crashes(() => {
-    report("bus", [:crash(:wrapper_died)]) catch _ {}
-  }))
-
-  Disk.restart(Sim.below(9))
-
+  cut_a_restart_short()
   report("operator", [:stop])
-  restarts = read_members(plant())[0].restarts_ever
-  expect history()
-    == List.filled(restarts, Text("dryer: crashed (its wrapper died), restart 1 of 2 [bus]"))
-      + ["dryer: stopped [operator]"]
+  expect history() == saved_restart_lines() + ["dryer: stopped [operator]"]
 }
 
 type Edit =
@@ -166,17 +167,9 @@ test "a change that's cut short after an edit leaves no line, and takes none" {
   set_up()
   report("dryer", [:launch])
   kept = make(change)
-  simulate(() => sim.with_crashes(() => {
-    report("bus", [:crash(:wrapper_died)]) catch _ {}
-  }))
-
-  Disk.restart(Sim.below(9))
-
+  cut_a_restart_short()
   report("operator", [:stop])
-  restarts = read_members(plant())[0].restarts_ever
-  expect lines_after(kept)
-    == List.filled(restarts, Text("dryer: crashed (its wrapper died), restart 1 of 2 [bus]"))
-      + ["dryer: stopped [operator]"]
+  expect lines_after(kept) == saved_restart_lines() + ["dryer: stopped [operator]"]
 }
 
 test "an edit after a change that was cut short is kept, and that change's whole line isn't" {
@@ -184,16 +177,10 @@ test "an edit after a change that was cut short is kept, and that change's whole
   change = each(Edit.add(note), Edit.put_in_front(note))
   set_up()
   report("dryer", [:launch])
-  simulate(() => sim.with_crashes(() => {
-    report("bus", [:crash(:wrapper_died)]) catch _ {}
-  }))
-
-  Disk.restart(Sim.below(9))
-
+  cut_a_restart_short()
   _ = make(change)
   report("operator", [:stop])
   history = contents_of(plant().history()).utf8_lossy()
   expect history.count("a note\n") == 1 and history.count("dryer: starting [dryer]\n") == 1
-  expect history.count("dryer: crashed (its wrapper died), restart 1 of 2 [bus]\n")
-    == read_members(plant())[0].restarts_ever
+  expect history.count("{restart_line}\n") == saved_restarts()
 }
