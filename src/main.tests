@@ -10,10 +10,22 @@ import server/scenarios {
   CommandResult, main_host, move_clock, power_loss, process_with_pid, read_file, remove_file,
   run_command, set_disk_fault, start_command, wait, write_file,
 }
+import ./scenes/helpers/actions {
+  Call, PlannedEnd, end_dryer_unrecorded, freeze_wrapper, kill_logger, make_stubborn,
+  on_the_machine, plant_without_silo, restart, set, signal_wrapper, start_plant,
+  start_with_stop_seconds, succeeds_quietly, thaw_wrapper, while_the_records_are_busy,
+}
+import ./scenes/helpers/observations {
+  asks_on_record, crashes_of, history_with, is_free, is_gone, launches, launches_of, pid_of,
+  read_status, row_of, saved_records, state_of, status_is, wrapper_of,
+}
+import ./scenes/helpers/signs {
+  file_at, goes_quiet_in, leave_old_readings, start_with, until_launch, write_for,
+}
 
 with scenarios
 
-const plant = """
+pub const plant = """
   \{"loggers": [
     \{"name": "dryer", "command": ["log-dryer"], "needs": ["bus"], "restarts": 2},
     \{"name": "bus", "command": ["log-bus"]},
@@ -22,10 +34,10 @@ const plant = """
   """
 
 // Those loggers, in the order that they start in.
-table Device | allowance: Int {
-  bus        | 5
-  dryer      | 2
-  silo       | 2
+pub table Device | allowance: Int {
+  bus            | 5
+  dryer          | 2
+  silo           | 2
 }
 
 // A wrapper notes the HOME that it has inherited, which stands for its loggers' whole environment.
@@ -38,7 +50,7 @@ fn wrapper_main(_program: Str) -> u8 {
 }
 
 // Each logger runs all season, unless the scene gives it another script.
-fn with_plant(scene: fn()) {
+pub fn with_plant(scene: fn()) {
   files: [(Str, [u8])] = [("plant/ring.json", plant)]
   scenarios.run(main, autostart: false, files: files, other_programs: wrapper_main, () => {
     for name in ["bus", "dryer", "silo"] {
@@ -47,124 +59,6 @@ fn with_plant(scene: fn()) {
 
     scene()
   })
-}
-
-fn succeeds_quietly(arguments: Str) { expect run_command(arguments) == CommandResult {} }
-
-fn start_plant() {
-  succeeds_quietly("start plant")
-  wait(3s)
-}
-
-// Gives one logger these further settings in ring.json.
-fn set(name: Str, settings: Str) {
-  write_file("plant/ring.json", plant.replace("\"log-{name}\"]", "\"log-{name}\"], {settings}"))
-}
-
-// Gives silo that `stop_seconds`, and has the ring take it up.
-fn start_with_stop_seconds(seconds: Int) {
-  set("silo", "\"stop_seconds\": {seconds}")
-  start_plant()
-}
-
-// Has the logger ignore SIGTERM in its next run, or in every run.
-fn make_stubborn(name: Str, in_every_run: Bool = false) {
-  script = Script { steps: [:sleep(1000h)], ignores_signals: true }
-  if in_every_run {
-    Exec.register("log-{name}", script)
-  } else {
-    Exec.register_once("log-{name}", script)
-  }
-}
-
-fn wrapper_of(name: Str) -> Int {
-  read_file("plant/locks/{name}.wrapper")?.trim().to_int() else panic("it has had no wrapper")
-}
-
-fn signal_wrapper(name: Str, kind: unix.SignalKind) {
-  pid = wrapper_of(name)
-  expect main_host().run_function(() => unix.ProcessControl.signal(pid, kind)) == :done
-}
-
-// A frozen wrapper keeps its lock, and notices nothing.
-fn freeze_wrapper(name: Str) { process_with_pid(wrapper_of(name)).signal(:stop) }
-
-fn thaw_wrapper(name: Str) { process_with_pid(wrapper_of(name)).signal(:cont) }
-
-fn on_the_machine(work: fn() fails io.Error) {
-  main_host().run_function(() => work() catch e { panic("{e}") })
-}
-
-// Keeps every wrapper and command from taking a turn while `work` runs.
-fn while_the_records_are_busy(work: fn()) {
-  lock = main_host().run_function(() => io.lock("plant/") catch e { panic("{e}") })
-  work()
-  _ = take lock
-}
-
-// The loggers that have been started so far, in order.
-fn launches() -> List<Text> {
-  Exec.calls.filter_map(words => Text(try words[0].strip_prefix("log-")))
-}
-
-fn launches_of(name: Str) -> Int { launches().count(launched => launched == name) }
-
-// The history's lines that have this text, without their times.
-fn history_with(text: Str) -> List<Text> {
-  history = read_file("plant/history.log") else panic("there's no history")
-  history.lines().filter(line => line.contains(text)).map(line => Text(line[25..]))
-}
-
-fn pid_of(name: Str) -> Int {
-  started = history_with("{name}: running as process").last() else panic("it has never run")
-  started.words().get(4)?.to_int() else panic("the line has no process id")
-}
-
-fn kill_logger(name: Str) {
-  pid = pid_of(name)
-  expect main_host().run_function(() => unix.ProcessControl.signal(pid, :kill)) == :done
-}
-
-fn saved_records() -> Text {
-  read_file("plant/records.json") else panic("there are no records")
-}
-
-// A row of the status table, with single spaces, and with a # for each process id.
-data Row { text: Text, name: Text, state: Text, allowance: Text, restarts: Text, note: Text }
-
-data Status { exit_code: Int, rows: List<Row> }
-
-fn read_status(folder: Str = "plant") -> Status {
-  status = run_command("status {folder}")
-  Status { exit_code: status.exit_code, rows: status.stdout.lines()[1..].map(line => row_in(line)) }
-}
-
-fn row_in(line: Str) -> Row {
-  words = line.words().map(word => Text(if (word.to_int() else 0) > 1000 { "#" } else { word }))
-  Row {
-    text: words.join(" "),
-    name: words[0],
-    state: words[1],
-    allowance: words[5..9].join(" "),
-    restarts: words[9],
-    note: words[10..].join(" "),
-  }
-}
-
-fn Status.row_of(self, name: Str) -> Row {
-  @rows.first_where(row => row.name == name) else panic("it isn't listed")
-}
-
-fn Status.count(self, state: Str) -> Int { @rows.count(row => row.state == state) }
-
-fn row_of(name: Str) -> Row { read_status().row_of(name) }
-
-fn state_of(name: Str) -> Text { row_of(name).state }
-
-fn status_is(exit_code: Int, rows: [Str]) {
-  status = read_status()
-  expect status.rows.map(row => row.text).join("\n") == rows.join("\n")
-  expect status.exit_code == exit_code
 }
 
 test "check prints the order, or says what's wrong" {
@@ -430,20 +324,6 @@ test "a start that follows SIGTERM brings the ring back, though no exit is on re
   })
 }
 
-type PlannedEnd = told_while_running | told_while_waiting | exit_code_0
-
-// Has dryer come to a planned end that its wrapper can't record until it's thawed.
-fn end_dryer_unrecorded(end: PlannedEnd) {
-  if end is :exit_code_0 {
-    Exec.register_once("log-dryer", Script { steps: [:sleep(3s)] })
-  }
-
-  succeeds_quietly("start plant")
-  wait(if end is :told_while_waiting { 500ms } else { 3s })
-  freeze_wrapper("dryer")
-  if end is :exit_code_0 { wait(2s) } else { signal_wrapper("dryer", :term) }
-}
-
 test "a command has the same effect whether or not an earlier planned end is on record" {
   set_time_limit(120s)
   end = each(PlannedEnd.all)
@@ -505,12 +385,6 @@ test "SIGTERM stands though it comes as soon as start has returned" {
     expect launches().size == 3
     expect Device.all.all(device => process_with_pid(wrapper_of(device.name)).exit_code() == 0)
   })
-}
-
-table Call   | words: Str {
-  start      | "start plant"
-  resume     | "resume plant silo"
-  resume_all | "resume plant --all"
 }
 
 type Millis = Int where 0 <= it <= 400
@@ -1059,15 +933,6 @@ test "after a power cut, start uses the saved settings if ring.json is cut short
   })
 }
 
-// This leaves out silo, changes bus's command and adds mill.
-const plant_without_silo = """
-  \{"loggers": [
-    \{"name": "dryer", "command": ["log-dryer"], "needs": ["bus"], "restarts": 2},
-    \{"name": "bus", "command": ["log-new-bus"]},
-    \{"name": "mill", "command": ["log-mill"]}
-  ]}
-  """
-
 test "no part of an edit that leaves out a running logger is taken until that one is stopped" {
   with_plant(() => {
     Exec.register("log-mill", Script { steps: [:sleep(1000h)] })
@@ -1267,14 +1132,6 @@ fn start_with_stubborn_silo() -> io.File {
   main_host().run_function(() => io.open("plant/locks/silo.logger") catch e { panic("{e}") })
 }
 
-fn is_free(lock: io.File) -> Bool {
-  main_host().run_function(() => {
-    lock.lock(0s, shared: true) catch io.Error { reason: :busy, .. } { return false }
-    lock.unlock()
-    true
-  })
-}
-
 // Runs the commands one after another, and sees that silo comes back only after its first copy's
 // end.
 fn bring_back_one_copy(commands: [Str], first_copy: io.File) {
@@ -1453,47 +1310,6 @@ test "a mistake in quiet_seconds or writes is named, and start uses the saved se
     expect run_command("start plant").exit_code == 3
     expect read_file("plant/records.json") == saved
   })
-}
-
-fn until_launch(name: Str, number: Int) {
-  while launches_of(name) < number { wait(10ms) }
-}
-
-fn file_at(path: Path) -> io.File {
-  main_host().run_function(() => io.open_to_write(path) catch e { panic("{e}") })
-}
-
-// Returns its log, within 10 ms of its launch. A simulated logger's output doesn't reach its log,
-// so the tests print in its place.
-fn start_with(name: Str, settings: Str) -> io.File {
-  set(name, settings)
-  _ = start_command("start plant")
-  until_launch(name, 1)
-  file_at("plant/logs/{name}.log")
-}
-
-// Adds a line to the file now, and every 0.5 s until `length` has passed.
-fn write_for(file: io.File, length: Duration) {
-  for line in 0..=length.ms() / 500 {
-    if line > 0 { wait(500ms) }
-    on_the_machine(() => file.add("reading\n"))
-  }
-}
-
-fn crashes_of(name: Str) -> List<Text> { history_with("{name}: crashed") }
-
-// Its next crash is put on record after `time`, and within 2 s of that.
-fn goes_quiet_in(name: Str, time: Duration) {
-  crashes = crashes_of(name).size
-  wait(time - 20ms)
-  expect crashes_of(name).size == crashes
-  deadline = Clock.monotonic() + 2s
-  while crashes_of(name).size == crashes {
-    wait(20ms)
-    expect Clock.monotonic() <= deadline
-  }
-
-  expect crashes_of(name)[crashes].contains("(it went quiet)")
 }
 
 test "a logger that keeps hanging is given up on, and silent ones with no limit are left alone" {
@@ -1831,15 +1647,6 @@ type Change =
   | folder_added
   | deeper_file_grown
 
-// data/ has a link that can't be followed, which mustn't hide the rest.
-fn leave_old_readings() {
-  for path in ["plant/data/a.csv", "plant/data/old/b.csv", "/srv/c.csv"] { write_file(path, "1\n") }
-  on_the_machine(() => {
-    file_details.make_symlink("/srv/c.csv", "plant/data/c.csv")
-    file_details.make_symlink("loop", "plant/data/loop")
-  })
-}
-
 fn hide_for_a_while(path: Str) {
   main_host().edit_disk(disk => disk.denied.push(path))
   wait(1s)
@@ -2160,16 +1967,6 @@ test "whatever fails as a logger goes quiet, it's charged once, and not signalle
   })
 }
 
-// These are printed as restarted, in this order.
-fn restart(arguments: Str, names: [Str]) {
-  expect run_command("restart plant {arguments}")
-    == CommandResult { stdout: names.map(name => "{name} restarted\n").join("") }
-}
-
-fn is_gone(pid: Int) -> Bool {
-  main_host().run_function(() => unix.Machine.process(pid) is :failed(:missing))
-}
-
 test "restart gives one logger a new process, and keeps its counts" {
   with_plant(() => {
     start_plant()
@@ -2331,10 +2128,6 @@ test "restart fails if a process doesn't end, and still reports the others" {
     wait(2s)
     expect launches()[3..] == ["silo", "bus"] and history_with("crashed").is_empty()
   })
-}
-
-fn asks_on_record() -> Int {
-  run_command("history plant").stdout.count("asked to restart")
 }
 
 test "a restart that's on record needs no more of the command, though no wrapper was alive" {
@@ -2850,314 +2643,4 @@ test "a note that's added at any step of a save is kept" {
     expect history_with(": stopped")
       == ["silo: stopped [the operator]", "bus: stopped [the operator]"]
   })
-}
-
-// What follows is a plain model of the plant, written from README.md and NOTES.md. It shares no
-// code with the program, and only says where the ring comes to rest.
-type Fate = waiting | running | exited | stopped | given_up
-
-data Modeled {
-  fate: Fate = :waiting,
-  used: Int = 0,
-  restarts: Int = 0,
-  starts: Int = 0,
-  give_ups: Int = 0,
-  asks: Int = 0,
-}
-
-type Happening =
-  | kill_logger(Device)
-  | kill_wrapper(Device)
-  | kill_other_wrappers(Device)
-  | hang(Device)
-  | end_wrapper(Device)
-  | stop(Device)
-  | resume(Device)
-  | restart(Device)
-  | restart_all
-  | start
-  | power_cut
-  | botched_start(Flaw, after_a_power_cut: Bool)
-
-type Flaw =
-  | cut_short(size: u8)
-  | removed
-  | denied
-  | a_folder
-  | a_pipe
-  | a_link_that_leads_out
-  | misspelled_setting
-  | repeated_name
-  | unknown_need
-  | circular_needs
-  | silo_left_out
-
-type Season = List<Happening> where it.size <= 12
-
-fn Modeled.has_wrapper(self) -> Bool { @fate is :waiting | :running }
-
-fn crash(edit model: [Modeled], device: Device) {
-  edit logger = model[Int(device)]
-  if logger.fate is not :running { return }
-  if logger.used == device.allowance {
-    logger.fate = :given_up
-    logger.give_ups += 1
-  } else {
-    logger.fate = :waiting
-    logger.used += 1
-    logger.restarts += 1
-  }
-}
-
-// Kills those that have a wrapper, unless that would leave no survivor.
-fn kill_wrappers(edit model: [Modeled], devices: [Device]) {
-  if Device.all.all(device => devices.has(device) or not model[Int(device)].has_wrapper()) {
-    return
-  }
-
-  for device in devices {
-    if model[Int(device)].has_wrapper() { signal_wrapper(device.name, :kill) }
-    crash(edit model, device)
-  }
-}
-
-// Any part of this edit that was taken would show in the starts or in the allowances.
-fn spoil_plan(flaw: Flaw) {
-  edited = plant.replace("log-", "log-new-").replace(`"restarts": 2`, `"restarts": 9`)
-  write_file("plant/ring.json", match flaw {
-    :cut_short(size) => edited[..size % edited.size]
-    :misspelled_setting => edited.replace("needs", "need")
-    :repeated_name => edited.replace(`"silo"`, `"bus"`)
-    :unknown_need => edited.replace(`["bus"]`, `["mill"]`)
-    :circular_needs => edited.replace(`["bus"]`, `["dryer"]`)
-    :silo_left_out => edited.replace(`"silo"`, `"mill"`)
-    :removed | :denied | :a_folder | :a_pipe | :a_link_that_leads_out => edited
-  })
-
-  write_file("elsewhere/ring.json", edited)
-  if flaw is :removed | :a_folder | :a_pipe | :a_link_that_leads_out {
-    remove_file("plant/ring.json")
-  }
-
-  if flaw is :denied {
-    main_host().edit_disk(disk => disk.denied.push("plant/ring.json"))
-  }
-
-  on_the_machine(() => match flaw {
-    :a_folder => io.make_folders("plant/ring.json")
-    :a_pipe => file_details.make_pipe("plant/ring.json", 0o644)
-    :a_link_that_leads_out => file_details.make_symlink("../elsewhere/ring.json", "plant/ring.json")
-    else => {}
-  })
-}
-
-// The other commands refuse the file, and `start` does as it would have without the edit.
-fn botch_a_start(edit model: [Modeled], flaw: Flaw, after_a_power_cut: Bool) {
-  if flaw is :silo_left_out and not model[Int(Device.silo)].has_wrapper() { return }
-  spoil_plan(flaw)
-  if after_a_power_cut { cut_the_power(edit model) }
-
-  files = main_host().edit_disk(disk => disk.files)
-  for command in ["check plant", "resume plant --all", "restart plant --all"] {
-    expect run_command(command).exit_code == 1
-  }
-
-  expect main_host().edit_disk(disk => disk.files) == files
-
-  start(edit model, exit_code: 3)
-  main_host().edit_disk(disk => disk.denied.clear())
-  on_the_machine(() => io.remove("plant/ring.json"))
-  write_file("plant/ring.json", plant)
-}
-
-fn start(edit model: [Modeled], exit_code: Int) {
-  expect run_command("start plant").exit_code == exit_code
-  for edit logger in model {
-    if logger.fate is :exited { logger.fate = :waiting }
-  }
-}
-
-fn cut_the_power(edit model: [Modeled]) {
-  power_loss()
-  for edit logger in model {
-    if logger.fate is :running { logger.fate = :waiting }
-  }
-}
-
-// No logger here ever prints, so one hangs for as long as it's given `quiet_seconds`.
-fn hang(edit model: [Modeled], device: Device) {
-  start(edit model, exit_code: 0)
-  settle(edit model)
-  set(device.name, `"quiet_seconds": 1`)
-  start(edit model, exit_code: 0)
-  wait(1600ms)
-  if device is not :dryer or model[Int(Device.bus)].fate is :running { crash(edit model, device) }
-
-  write_file("plant/ring.json", plant)
-  start(edit model, exit_code: 0)
-}
-
-fn ask_for_restarts(edit model: [Modeled], arguments: Str, devices: [Device]) {
-  var stdout = ""
-  for device in devices {
-    edit logger = model[Int(device)]
-    if logger.fate is :stopped {
-      stdout.add("{device.name} stays stopped\n")
-    } else {
-      stdout.add("{device.name} restarted\n")
-      logger.fate = :waiting
-      logger.asks += 1
-    }
-  }
-
-  expect run_command("restart plant {arguments}") == CommandResult { stdout }
-}
-
-// Does it to both the plant and the model.
-fn play(edit model: [Modeled], happening: Happening) {
-  match happening {
-    :kill_logger(device) => {
-      if model[Int(device)].fate is :running { kill_logger(device.name) }
-      crash(edit model, device)
-    }
-    :kill_wrapper(device) => kill_wrappers(edit model, [device])
-    :kill_other_wrappers(device) =>
-      kill_wrappers(edit model, Device.all.filter(other => other != device))
-    :hang(device) => hang(edit model, device)
-    :end_wrapper(device) => if model[Int(device)].has_wrapper() {
-      signal_wrapper(device.name, :term)
-      model[Int(device)].fate = :exited
-    }
-    :stop(device) => {
-      succeeds_quietly("stop plant {device.name}")
-      model[Int(device)].fate = :stopped
-    }
-    :resume(device) => {
-      succeeds_quietly("resume plant {device.name}")
-      edit logger = model[Int(device)]
-      if not logger.has_wrapper() { logger = Modeled { ..logger, fate: :waiting, used: 0 } }
-    }
-    :restart(device) => ask_for_restarts(edit model, device.name, [device])
-    :restart_all => ask_for_restarts(edit model, "--all", Device.all)
-    :start => start(edit model, exit_code: 0)
-    :power_cut => {
-      cut_the_power(edit model)
-      start(edit model, exit_code: 0)
-    }
-    :botched_start(flaw, after_a_power_cut) => botch_a_start(edit model, flaw, after_a_power_cut)
-  }
-}
-
-// Starts what the model is waiting for, gives the plant time to do the same, and compares them.
-fn settle(edit model: [Modeled]) {
-  for device in Device.all {
-    is_held_up = device is :dryer and model[Int(Device.bus)].fate is not :running
-    edit logger = model[Int(device)]
-    if logger.fate is :waiting and not is_held_up {
-      logger.fate = :running
-      logger.starts += 1
-    }
-  }
-
-  wait(4s)
-  rows = read_status().rows
-  for at, device in Device.all {
-    logger = model[at]
-    row = rows[at]
-    expect row.name == device.name and row.state == logger.fate.name.replace("_", "-")
-    expect row.allowance == "{logger.used} of {device.allowance} used"
-    expect row.restarts == "{logger.restarts}"
-    expect launches_of(device.name) == logger.starts
-    expect history_with("{device.name}: starting").size == logger.starts
-    expect history_with("{device.name}: asked to restart").size == logger.asks
-
-    crashes = history_with("{device.name}: crashed")
-    expect crashes.count(line => line.contains(", restart ")) == logger.restarts
-    expect crashes.count(line => line.contains(", given up")) == logger.give_ups
-  }
-}
-
-fn agrees_with_the_model(season: [Happening]) {
-  with_plant(() => {
-    var model = List.filled(3, Modeled {})
-    play(edit model, :start)
-    settle(edit model)
-    for happening in season {
-      play(edit model, happening)
-      settle(edit model)
-    }
-  })
-}
-
-test "any season of kills and commands ends as the model says" (season: Season) {
-  set_time_limit(120s)
-  agrees_with_the_model(season)
-}
-
-test "one allowance lasts through every kind of crash, a planned exit and a power cut" {
-  agrees_with_the_model([
-    :kill_logger(:silo),
-    :end_wrapper(:silo),
-    :start,
-    :kill_wrapper(:silo),
-    :power_cut,
-    :kill_other_wrappers(:bus),
-    :start,
-    :resume(:silo),
-    :kill_logger(:silo),
-  ])
-}
-
-test "one allowance lasts through restarts on request, whatever state they find" {
-  agrees_with_the_model([
-    :kill_logger(:silo),
-    :restart(:silo),
-    :end_wrapper(:silo),
-    :stop(:bus),
-    :restart_all,
-    :restart(:dryer),
-    :kill_wrapper(:silo),
-    :kill_logger(:silo),
-    :restart(:silo),
-    :resume(:bus),
-    :kill_logger(:silo),
-  ])
-}
-
-test "a hang spends the same allowance as any other crash, unless a need is down" {
-  agrees_with_the_model([
-    :hang(:dryer),
-    :stop(:bus),
-    :hang(:dryer),
-    :resume(:bus),
-    :kill_wrapper(:dryer),
-    :hang(:dryer),
-    :power_cut,
-  ])
-}
-
-test "no flaw in ring.json keeps the ring down, lifts a stop or changes an allowance" {
-  set_time_limit(120s)
-  flaw = each(
-    Flaw.cut_short(0),
-    Flaw.cut_short(150),
-    Flaw.removed,
-    Flaw.denied,
-    Flaw.a_folder,
-    Flaw.a_pipe,
-    Flaw.a_link_that_leads_out,
-    Flaw.misspelled_setting,
-    Flaw.repeated_name,
-    Flaw.unknown_need,
-    Flaw.circular_needs,
-    Flaw.silo_left_out,
-  )
-
-  agrees_with_the_model([
-    :kill_logger(:silo),
-    :stop(:dryer),
-    :end_wrapper(:bus),
-    :botched_start(flaw, false),
-    :botched_start(flaw, true),
-  ])
 }
