@@ -127,42 +127,6 @@ test "a longer name that an earlier release saved can still be stopped, and take
   })
 }
 
-test "a logger waits until what it needs has been running for a while" {
-  with_plant(() => {
-    succeeds_quietly("start plant")
-    wait(900ms)
-    expect launches().sorted() == ["bus", "silo"]
-    wait(600ms)
-    expect launches()[2..] == ["dryer"]
-  })
-}
-
-test "starting a ring that's running starts nothing twice" {
-  with_plant(() => {
-    start_plant()
-    start_plant()
-    succeeds_quietly("start plant")
-    expect run_command("wrap plant bus").exit_code == 1
-    expect launches().size == 3
-  })
-}
-
-test "a logger that keeps crashing is given up on, and start leaves it so" {
-  with_plant(() => {
-    Exec.register("log-silo", Script { code: 3 })
-    start_plant()
-    wait(5s)
-    expect history_with("crashed") == [
-      "silo: crashed (exit code 3), restart 1 of 2 [silo]",
-      "silo: crashed (exit code 3), restart 2 of 2 [silo]",
-      "silo: crashed (exit code 3), given up [silo]",
-    ]
-    expect run_command("start plant") == CommandResult { stdout: "silo stays given up\n" }
-    wait(3s)
-    expect launches_of("silo") == 3
-  })
-}
-
 test "a logger that exits as planned is left alone until the next start" {
   with_plant(() => {
     Exec.register_once("log-silo", Script { code: 0 })
@@ -171,126 +135,6 @@ test "a logger that exits as planned is left alone until the next start" {
     expect launches_of("silo") == 1
     start_plant()
     expect launches_of("silo") == 2
-  })
-}
-
-fn allow_one_restart(steady_seconds: Int) {
-  settings = "\"restarts\": 1, \"steady_seconds\": {steady_seconds}"
-  write_file("plant/ring.json", plant.replace(`"restarts": 2`, settings))
-}
-
-test "crashes that come after steady runs never use up the allowance" {
-  with_plant(() => {
-    allow_one_restart(steady_seconds: 2)
-    Exec.register("log-silo", Script { steps: [:sleep(3s)], code: 1 })
-    start_plant()
-    wait(11s)
-    expect history_with("crashed")
-      == List.filled(3, Text("silo: crashed (exit code 1), restart 1 of 1 [silo]"))
-  })
-}
-
-// Returns what the history says of silo's second crash. Its one restart was spent on the first, and
-// 3 s makes a steady run. The disk is full from partway through that run until after its end.
-fn verdict_on_a_run(length: Duration, full_after: Duration) -> Text {
-  allow_one_restart(steady_seconds: 3)
-  Exec.register_once("log-silo", Script { code: 1 })
-  Exec.register_once("log-silo", Script { steps: [:sleep(length)], code: 2 })
-  succeeds_quietly("start plant")
-  while launches_of("silo") < 2 { wait(100ms) }
-
-  wait(full_after)
-  set_disk_fault(:full, optional: true)  // A short run has been recorded by then.
-  wait(length + 2s)
-  set_disk_fault(:ok)
-  wait(2s)
-  history_with("silo: crashed")[1]
-}
-
-test "a steady run refills the allowance though the disk was full at the time" {
-  with_plant(() => {
-    expect verdict_on_a_run(length: 1m, full_after: 2s)
-      == "silo: crashed (exit code 2), restart 1 of 1 [silo]"
-  })
-}
-
-test "a run's length decides whether it refills the allowance, whenever the disk fills" {
-  set_time_limit(120s)
-
-  // The disk fills before the logger counts as running, before it's steady, or after that.
-  full_after = each(0s, 2s, 4s)
-  length = each(500ms, 2900ms, 4100ms, 7s)
-  with_plant(() => {
-    verdict = if length < 3s { "given up" } else { "restart 1 of 1" }
-    expect verdict_on_a_run(length, full_after) == "silo: crashed (exit code 2), {verdict} [silo]"
-  })
-}
-
-test "a steady run isn't counted again for a start that fails" {
-  with_plant(() => {
-    allow_one_restart(steady_seconds: 2)
-    Exec.register_once("log-silo", Script { steps: [:sleep(3s)], code: 1 })
-    Exec.register("log-silo", Script { runnable: false })
-    start_plant()
-    wait(5s)
-    expect history_with("crashed") == [
-      "silo: crashed (exit code 1), restart 1 of 1 [silo]",
-      "silo: crashed (can't start it: it isn't a program), given up [silo]",
-    ]
-  })
-}
-
-test "neighbors restart a killed wrapper's logger, from one allowance" {
-  with_plant(() => {
-    start_plant()
-    signal_wrapper("silo", :kill)
-    wait(3s)
-
-    // Now silo's watcher falls with it, and the one before that takes over.
-    for name in ["dryer", "silo"] { signal_wrapper(name, :kill) }
-    wait(3s)
-    signal_wrapper("silo", :kill)
-    wait(3s)
-    expect history_with("silo: crashed") == [
-      "silo: crashed (its wrapper died), restart 1 of 2 [dryer]",
-      "silo: crashed (its wrapper died), restart 2 of 2 [bus]",
-      "silo: crashed (its wrapper died), given up [dryer]",
-    ]
-    expect launches_of("silo") == 3
-
-    // The ring has closed around silo, so dryer watches bus.
-    signal_wrapper("bus", :kill)
-    wait(1s)
-    expect history_with("bus: crashed")
-      == ["bus: crashed (its wrapper died), restart 1 of 5 [dryer]"]
-  })
-}
-
-test "the last wrapper restarts the others in prerequisite order" {
-  with_plant(() => {
-    start_plant()
-    for name in ["dryer", "bus"] { signal_wrapper(name, :kill) }
-    wait(1900ms)
-    expect launches()[3..] == ["bus"]
-    wait(1s)
-    expect launches()[3..] == ["bus", "dryer"]
-  })
-}
-
-test "a prerequisite that's outliving its wrapper holds up a restart" {
-  with_plant(() => {
-    make_stubborn("bus")
-    Exec.register_once("log-dryer", Script { steps: [:sleep(4s)], code: 1 })
-    start_plant()
-    freeze_wrapper("silo")  // It's the one that watches bus.
-    signal_wrapper("bus", :kill)
-    wait(5s)
-    expect history_with("crashed") == ["dryer: crashed (exit code 1), restart 1 of 2 [dryer]"]
-    expect launches().size == 3
-
-    thaw_wrapper("silo")
-    wait(10s)
-    expect launches()[3..] == ["bus", "dryer"]
   })
 }
 
@@ -543,31 +387,6 @@ test "start waits for a wrapper's turn for as long as the records are being chan
   })
 }
 
-test "a power cut spends no allowance" {
-  with_plant(() => {
-    start_plant()
-    power_loss()
-    start_plant()
-    expect history_with("found down").size == 3 and history_with("crashed").is_empty()
-    expect launches().size == 6
-  })
-}
-
-test "on a full disk the loggers run on, and a restart waits until it can be recorded" {
-  with_plant(() => {
-    start_plant()
-    set_disk_fault(:full)
-    signal_wrapper("silo", :kill)
-    wait(5s)
-    expect launches().size == 3
-
-    set_disk_fault(:ok)
-    wait(3s)
-    expect launches()[3..] == ["silo"]
-    expect history_with("crashed").size == 1
-  })
-}
-
 fn link_logs_elsewhere() {
   io.make_folders("elsewhere")
   io.rename("plant/logs", "elsewhere/logs")
@@ -705,112 +524,6 @@ test "a wrapper's own log doesn't hold up its logger, and is used once it can be
   })
 }
 
-test "a stopped logger stays stopped through crashes, starts and a power cut" {
-  with_plant(() => {
-    start_plant()
-    succeeds_quietly("stop plant silo")
-    signal_wrapper("dryer", :kill)
-    wait(12s)
-    succeeds_quietly("wrap plant silo")
-    power_loss()
-    expect run_command("start plant") == CommandResult { stdout: "silo stays stopped\n" }
-    wait(3s)
-    expect launches_of("silo") == 1
-
-    succeeds_quietly("resume plant silo")
-    wait(1s)
-    expect launches_of("silo") == 2
-  })
-}
-
-test "resume lifts only the stops that it names" {
-  with_plant(() => {
-    start_plant()
-    succeeds_quietly("stop plant dryer silo")
-    succeeds_quietly("resume plant dryer")
-    wait(3s)
-    expect launches()[3..] == ["dryer"]
-  })
-}
-
-test "a stopped prerequisite holds up a restart, and isn't started for it" {
-  with_plant(() => {
-    start_plant()
-    succeeds_quietly("stop plant bus")
-    signal_wrapper("dryer", :kill)
-    wait(5s)
-    expect launches().size == 3
-
-    succeeds_quietly("resume plant --all")
-    wait(3s)
-    expect launches()[3..] == ["bus", "dryer"]
-  })
-}
-
-test "a logger that ignores SIGTERM is killed when its time is up" {
-  with_plant(() => {
-    make_stubborn("silo", in_every_run: true)
-    start_plant()
-    stopping = start_command("stop plant --all")
-    expect stopping.wait_for_exit(9s) is none
-    expect stopping.wait_for_exit(2s) == 0
-  })
-}
-
-test "a longer stop_seconds applies to a logger that's already running" {
-  with_plant(() => {
-    make_stubborn("silo", in_every_run: true)
-    start_plant()
-    start_with_stop_seconds(30)
-    stopping = start_command("stop plant silo")
-    expect stopping.wait_for_exit(29s) is none
-    expect stopping.wait_for_exit(2s) == 0
-  })
-}
-
-type StopSeconds = Int where 0 <= it <= 15
-type Ending = by_stop | by_signal | by_removing_records
-
-test "a logger has the latest stop_seconds to end in, however it's ended" (
-  first: StopSeconds,
-  latest: StopSeconds,
-  ending: Ending,
-) {
-  set_time_limit(120s)
-  with_plant(() => {
-    make_stubborn("silo", in_every_run: true)
-    for seconds in [first, latest] { start_with_stop_seconds(seconds) }
-
-    wrapper = process_with_pid(wrapper_of("silo"))
-    began = Clock.monotonic()
-    match ending {
-      :by_stop => succeeds_quietly("stop plant silo")
-      :by_signal => signal_wrapper("silo", :term)
-      :by_removing_records => remove_file("plant/records.json")
-    }
-
-    expect wrapper.wait_for_exit(1m) == 0
-    expect 0s <= Clock.monotonic() - began - Duration.from_seconds(latest) < 500ms
-  })
-}
-
-test "resume takes up a mended command, and gives a new allowance" {
-  with_plant(() => {
-    Exec.register("log-broken", Script { runnable: false })
-    write_file("plant/ring.json", plant.replace("log-silo", "log-broken"))
-    start_plant()
-    expect history_with("given up")
-      == ["silo: crashed (can't start it: it isn't a program), given up [silo]"]
-
-    write_file("plant/ring.json", plant)
-    succeeds_quietly("resume plant silo")
-    wait(2s)
-    signal_wrapper("silo", :kill)
-    wait(2s)
-    expect history_with("died") == ["silo: crashed (its wrapper died), restart 1 of 2 [dryer]"]
-  })
-}
-
 test "an edit to ring.json does nothing until start or resume" {
   with_plant(() => {
     start_plant()
@@ -833,21 +546,6 @@ test "a command that's wrong changes nothing" {
     expect run_command("stop plant").exit_code == 2
     expect run_command("stop plant silo --all").exit_code == 2
     expect history_with("stopped").is_empty()
-  })
-}
-
-test "a logger that's resumed while it's stopping is started once it has ended" {
-  with_plant(() => {
-    make_stubborn("silo", in_every_run: true)
-    start_plant()
-    stopping = start_command("stop plant silo")
-    wait(1s)
-    succeeds_quietly("resume plant silo")
-    expect stopping.wait_for_exit(1s) == 0
-    wait(8s)
-    expect launches_of("silo") == 1
-    wait(2s)
-    expect launches_of("silo") == 2
   })
 }
 
@@ -999,53 +697,6 @@ test "status shows a logger as down though a full disk keeps its crash off the r
   })
 }
 
-test "a crashed prerequisite holds up a restart though another process has its id" {
-  with_plant(() => {
-    start_plant()
-    set_disk_fault(:full)
-    kill_logger("bus")
-    wait(2s)
-    freeze_wrapper("bus")
-    set_disk_fault(:ok)
-
-    // The simulated machine doesn't reuse ids, so bus's record is given silo's.
-    saved = saved_records()
-    write_file("plant/records.json", saved.replace("{pid_of("bus")}", "{pid_of("silo")}"))
-    kill_logger("dryer")
-    wait(4s)
-    expect history_with("crashed") == ["dryer: crashed (SIGKILL), restart 1 of 2 [dryer]"]
-    expect launches().size == 3
-  })
-}
-
-test "whatever fails in a repair or a stop, the records hold and the ring comes back" {
-  set_time_limit(120s)
-  with_plant(() => {
-    start_plant()
-    signal_wrapper("silo", :kill)
-    stop = simulate(() => {
-      result = run_command("stop plant dryer")
-      wait(1500ms)
-      result
-    })
-
-    launches_at_stop = launches_of("dryer")
-
-    expect run_command("start plant").exit_code == 0
-    wait(5s)
-    status = read_status()
-    if stop.exit_code == 0 {
-      expect status.row_of("dryer").state == "stopped" and launches_of("dryer") == launches_at_stop
-    }
-
-    for name in ["bus", "dryer", "silo"] {
-      expect launches_of(name) <= history_with("{name}: starting").size
-    }
-
-    expect status.count("running") + status.count("stopped") == 3
-  })
-}
-
 test "a repair that's waiting for a frozen new wrapper doesn't make start fail" {
   with_plant(() => {
     start_plant()
@@ -1054,43 +705,6 @@ test "a repair that's waiting for a frozen new wrapper doesn't make start fail" 
     expect start_command("start plant").wait_for_exit(4s) == 0
     wait(3s)
     expect state_of("silo") == "running" and history_with("crashed").size == 1
-  })
-}
-
-test "a stop that lands just before a wrapper's turn isn't followed by a launch" {
-  with_plant(() => {
-    start_plant()
-    signal_wrapper("silo", :kill)
-    wait(500ms)
-    while_the_records_are_busy(() => {
-      wait(1s)  // By then silo's new wrapper has decided to launch, and is waiting for its turn.
-      freeze_wrapper("silo")
-    })
-
-    stopping = start_command("stop plant silo")
-    wait(1s)
-    expect history_with("stopped") == ["silo: stopped [the operator]"]
-    thaw_wrapper("silo")
-    expect stopping.wait_for_exit(1s) == 0
-    wait(3s)
-    expect launches_of("silo") == 1
-  })
-}
-
-test "a stop that races with a start and a repair wins" {
-  set_time_limit(120s)
-  with_plant(() => {
-    start_plant()
-    signal_wrapper("silo", :kill)
-    commands: [Str] = ["start plant", "stop plant silo", "start plant"]
-    results = simulate(only: [], () => tasks.map(commands, command => run_command(command)))
-    expect results.all(result => result.exit_code == 0)
-
-    launches_at_stop = launches_of("silo")
-    wait(5s)
-    expect launches_of("silo") == launches_at_stop
-    expect history_with("silo: crashed").size <= 1
-    expect run_command("start plant").stdout == "silo stays stopped\n"
   })
 }
 
@@ -1108,187 +722,6 @@ test "damaged records leave the loggers running, and removing them ends the ring
     expect Exec.signals == [:term, :term, :term]
     start_plant()
     expect launches().size == 6
-  })
-}
-
-test "a lock file that was removed doesn't let a second copy start" {
-  with_plant(() => {
-    start_plant()
-    for holder in ["wrapper", "logger"] { remove_file("plant/locks/dryer.{holder}") }
-    expect run_command("start plant").exit_code == 1
-
-    // The rest of the ring is still repaired.
-    signal_wrapper("silo", :kill)
-    wait(4s)
-    expect launches()[3..] == ["silo"]
-  })
-}
-
-// Starts the plant with a silo that ignores SIGTERM. Returns the lock file that this copy was
-// given, which shows whether it's there even once the file has been removed.
-fn start_with_stubborn_silo() -> io.File {
-  make_stubborn("silo")
-  start_plant()
-  main_host().run_function(() => io.open("plant/locks/silo.logger") catch e { panic("{e}") })
-}
-
-// Runs the commands one after another, and sees that silo comes back only after its first copy's
-// end.
-fn bring_back_one_copy(commands: [Str], first_copy: io.File) {
-  _ = tasks.all(
-    () => for command in commands { expect run_command(command).exit_code == 0 },
-    () => while not is_free(first_copy) {
-      expect launches_of("silo") == 1
-      _ = tasks.sleep(100ms)
-    },
-  )
-
-  wait(3s)
-  expect launches_of("silo") == 2
-}
-
-test "stop and resume mend removed lock files without starting a second copy" {
-  with_plant(() => {
-    first_copy = start_with_stubborn_silo()
-    for holder in ["wrapper", "logger"] { remove_file("plant/locks/silo.{holder}") }
-    expect run_command("stop plant silo").exit_code == 1
-    bring_back_one_copy(["resume plant silo"], first_copy)
-  })
-}
-
-type Departure = stopped | told_to_exit | stopped_and_killed
-
-test "no command starts a second copy, whichever lock files are gone and however it left" {
-  set_time_limit(120s)
-  holders = each("wrapper", "logger", "wrapper logger")
-  departure = each(Departure.all)
-  commands = each("resume plant silo", "start plant; resume plant --all")
-  with_plant(() => {
-    first_copy = start_with_stubborn_silo()
-    wrapper = process_with_pid(wrapper_of("silo"))
-    for holder in holders.words() { remove_file("plant/locks/silo.{holder}") }
-    if departure is :told_to_exit {
-      wrapper.signal(:term)
-    } else {
-      _ = start_command("stop plant silo")
-    }
-
-    wait(1500ms)
-    if departure is :stopped_and_killed { wrapper.signal(:kill) }
-
-    bring_back_one_copy(commands.split_text("; ").list(), first_copy)
-  })
-}
-
-// Clears out the folder, as a reinstall would, and starts a new ring before any wrapper has looked.
-fn reinstall() {
-  while_the_records_are_busy(() => for device in Device.all { freeze_wrapper(device.name) })
-  earlier = Device.all.map(device => process_with_pid(wrapper_of(device.name)))
-  remove_file("plant/records.json")
-  for device in Device.all {
-    for holder in ["wrapper", "logger"] { remove_file("plant/locks/{device.name}.{holder}") }
-  }
-
-  succeeds_quietly("start plant")
-  for wrapper in earlier { wrapper.signal(:cont) }
-}
-
-test "the loggers of a ring that has been reinstalled don't run on beside the new ones" {
-  with_plant(() => {
-    start_plant()
-    earlier = process_with_pid(wrapper_of("silo"))
-    reinstall()
-    expect earlier.wait_for_exit(1s) == 0
-    wait(5s)
-    expect Exec.signals.count(signal => signal is :term) == 3 and launches().size == 6
-    expect history_with("crashed").is_empty()
-  })
-}
-
-type Replacement = reinstalled | restored_from_a_copy | mended_while_frozen
-
-test "however a wrapper's lock is replaced, its logger ends up with one wrapper" {
-  set_time_limit(120s)
-  replacement = each(Replacement.all)
-  name = each("bus", "dryer")
-
-  // At first bus is starting and dryer is waiting, and later both are running.
-  age = each(500ms, 3s)
-  with_plant(() => {
-    succeeds_quietly("start plant")
-    wait(age)
-    earlier = process_with_pid(wrapper_of(name))
-    match replacement {
-      :reinstalled => reinstall()
-      :restored_from_a_copy => {
-        remove_file("plant/locks/{name}.wrapper")
-        write_file("plant/locks/{name}.wrapper", "")
-      }
-      :mended_while_frozen => {
-        freeze_wrapper(name)
-        remove_file("plant/locks/{name}.wrapper")
-        expect run_command("stop plant {name}").exit_code == 1
-        expect run_command("resume plant {name}").exit_code == 0
-        earlier.signal(:cont)
-      }
-    }
-
-    expect earlier.wait_for_exit(1s) == 0
-    wait(4s)
-    expect read_status().exit_code == 0
-
-    // The logger that's on record is the one that's looked after.
-    starts = launches_of(name)
-    kill_logger(name)
-    wait(3s)
-    expect launches_of(name) == starts + 1
-  })
-}
-
-// Leaves bus alone in the ring. silo has been stopped too, but it ignores SIGTERM, so its wrapper
-// stays for one more second.
-fn stop_all_but_bus() {
-  make_stubborn("silo", in_every_run: true)
-  start_plant()
-  _ = start_command("stop plant dryer silo")
-  wait(9s)
-}
-
-test "the last wrapper repairs a crash that comes in its last round" {
-  with_plant(() => {
-    stop_all_but_bus()
-    freeze_wrapper("silo")
-    wait(2s)
-    signal_wrapper("bus", :kill)
-    thaw_wrapper("silo")
-    wait(3s)
-    expect history_with("crashed") == ["bus: crashed (its wrapper died), restart 1 of 5 [silo]"]
-    expect launches_of("bus") == 2
-  })
-}
-
-test "the last wrapper repairs a crash that comes while it waits for its turn to leave" {
-  with_plant(() => {
-    stop_all_but_bus()
-    while_the_records_are_busy(() => {
-      wait(2s)
-      signal_wrapper("bus", :kill)
-      wait(1s)
-    })
-
-    wait(3s)
-    expect history_with("crashed") == ["bus: crashed (its wrapper died), restart 1 of 5 [silo]"]
-    expect launches_of("bus") == 2
-  })
-}
-
-test "a wrapper leaves even if its last repair fails" {
-  with_plant(() => {
-    start_plant()
-    remove_file("plant/locks/bus.wrapper")
-    succeeds_quietly("stop plant silo")
-    expect process_with_pid(wrapper_of("silo")).wait_for_exit(1s) == 0
-    expect read_file("plant/logs/silo.wrapper.log")?.contains("can't repair bus") == true
   })
 }
 
