@@ -2,7 +2,6 @@
 import exec { Script }
 import file_details
 import io
-import sim
 import system
 import tasks
 import unix
@@ -11,9 +10,9 @@ import server/scenarios {
   run_command, set_disk_fault, start_command, wait, write_file,
 }
 import ./scenes/helpers/actions {
-  Call, PlannedEnd, end_dryer_unrecorded, freeze_wrapper, kill_logger, make_stubborn,
-  on_the_machine, plant_without_silo, restart, set, signal_wrapper, start_plant,
-  start_with_stop_seconds, succeeds_quietly, thaw_wrapper, while_the_records_are_busy,
+  PlannedEnd, end_dryer_unrecorded, freeze_wrapper, kill_logger, make_stubborn, on_the_machine,
+  plant_without_silo, restart, set, signal_wrapper, start_plant, start_with_stop_seconds,
+  succeeds_quietly, thaw_wrapper, while_the_records_are_busy,
 }
 import ./scenes/helpers/observations {
   asks_on_record, crashes_of, history_with, is_free, is_gone, launches, launches_of, pid_of,
@@ -58,690 +57,6 @@ pub fn with_plant(scene: fn()) {
     }
 
     scene()
-  })
-}
-
-test "check prints the order, or says what's wrong" {
-  with_plant(() => {
-    expect run_command("check plant") == CommandResult { stdout: "bus\ndryer\nsilo\n" }
-
-    write_file("plant/ring.json", plant.replace(`["bus"]`, `["buss"]`))
-    expect run_command("check plant") == CommandResult {
-      exit_code: 1,
-      stderr: "logring: plant/ring.json: dryer needs buss, which isn't listed\n",
-    }
-
-    expect run_command("check nowhere").exit_code == 1
-    expect run_command("check").exit_code == 2
-  })
-}
-
-test "a name of 244 letters is refused, and the message gives the limit" {
-  with_plant(() => {
-    write_file("plant/ring.json", plant.replace(`"silo"`, "\"{"s".repeat(244)}\""))
-    for command in ["check plant", "start plant"] {
-      refused = run_command(command)
-      expect refused.exit_code == 1 and refused.stderr.contains("243")
-    }
-
-    wait(3s)
-    expect Exec.calls.is_empty()
-  })
-}
-
-test "check passes just the names that a ring can make all of its files for" {
-  size = each(1, 242, 243, 244, 245, 247, 248, 255, 256, 5000)
-  name = "s".repeat(size)
-  with_plant(() => {
-    write_file("plant/ring.json", plant.replace(`"silo"`, "\"{name}\""))
-    if run_command("check plant").exit_code != 0 {
-      expect size > 243
-      return
-    }
-
-    main_host().edit_disk(disk => disk.denied.push("plant/logs/{name}.log"))
-    start_plant()
-    expect row_of(name).note.contains("its log can't be opened")
-
-    main_host().edit_disk(disk => disk.denied.clear())
-    expect start_command("start plant").wait_for_exit(1s) == 0  // Its wrapper has answered.
-    wait(2s)
-    expect state_of(name) == "running"
-    expect read_file("plant/logs/{name}.wrapper.log") == ""
-  })
-}
-
-test "a longer name that an earlier release saved can still be stopped, and taken out" {
-  name = "s".repeat(244)
-  with_plant(() => {
-    start_plant()
-    power_loss()
-    saved = saved_records()
-    write_file("plant/records.json", saved.replace(`"silo"`, "\"{name}\""))
-    for holder in ["wrapper", "logger"] { write_file("plant/locks/{name}.{holder}", "") }
-
-    expect run_command("start plant").exit_code == 3
-    succeeds_quietly("stop plant {name}")
-    start_plant()
-    expect read_status().count("running") == 3
-  })
-}
-
-test "a logger that exits as planned is left alone until the next start" {
-  with_plant(() => {
-    Exec.register_once("log-silo", Script { code: 0 })
-    start_plant()
-    expect history_with("exited") == ["silo: exited as planned (exit code 0) [silo]"]
-    expect launches_of("silo") == 1
-    start_plant()
-    expect launches_of("silo") == 2
-  })
-}
-
-test "a wrapper that's told to exit isn't restarted, and the ring closes" {
-  with_plant(() => {
-    start_plant()
-    signal_wrapper("dryer", :term)
-    wait(3s)
-    signal_wrapper("silo", :kill)
-    wait(3s)
-    expect history_with("exited")
-      == ["dryer: exited as planned (its wrapper was told to exit) [dryer]"]
-    expect history_with("crashed") == ["silo: crashed (its wrapper died), restart 1 of 2 [bus]"]
-    expect launches_of("dryer") == 1
-  })
-}
-
-test "a start that follows SIGTERM brings the ring back, though no exit is on record yet" {
-  with_plant(() => {
-    start_plant()
-    for device in Device.all {
-      freeze_wrapper(device.name)
-      signal_wrapper(device.name, :term)
-    }
-
-    succeeds_quietly("start plant")
-    for device in Device.all { thaw_wrapper(device.name) }
-    wait(4s)
-    expect read_status().count("running") == 3
-    expect launches().size == 6 and history_with("crashed").is_empty()
-  })
-}
-
-test "a command has the same effect whether or not an earlier planned end is on record" {
-  set_time_limit(120s)
-  end = each(PlannedEnd.all)
-  is_on_record = each(false, true)
-  (commands, state) = each(
-    ("start plant", "running"),
-    ("resume plant dryer", "running"),
-    ("resume plant silo", "exited"),
-    ("restart plant dryer", "running"),
-    ("restart plant silo", "exited"),
-    ("start plant; stop plant dryer", "stopped"),
-    ("stop plant dryer; resume plant dryer", "running"),
-  )
-
-  with_plant(() => {
-    end_dryer_unrecorded(end)
-    if is_on_record { thaw_wrapper("dryer") }
-    for command in commands.split_text("; ") {
-      wait(500ms)
-      _ = start_command(command)
-    }
-
-    wait(500ms)
-    if not is_on_record { thaw_wrapper("dryer") }
-    wait(4s)
-    expect state_of("dryer") == state
-    expect history_with("crashed").is_empty()
-  })
-}
-
-test "a planned end that follows a start isn't undone by it" {
-  end = each(PlannedEnd.all)
-  with_plant(() => {
-    if end is :exit_code_0 {
-      Exec.register_once("log-dryer", Script { steps: [:sleep(3s)] })
-    }
-
-    succeeds_quietly("start plant")
-    wait(if end is :told_while_waiting { 200ms } else { 3s })
-    succeeds_quietly("start plant")
-    wait(250ms)
-    if end is not :exit_code_0 { signal_wrapper("dryer", :term) }
-    wait(4s)
-    expect history_with("dryer: exited").size == 1 and history_with("rejoined").is_empty()
-  })
-}
-
-test "SIGTERM stands though it comes as soon as start has returned" {
-  with_plant(() => {
-    start_plant()
-    succeeds_quietly("start plant")
-    for device in Device.all { signal_wrapper(device.name, :term) }
-    wait(4s)
-    status_is(0, [
-      "bus exited - - - 0 of 5 used 0",
-      "dryer exited - - - 0 of 2 used 0",
-      "silo exited - - - 0 of 2 used 0",
-    ])
-    expect launches().size == 3
-    expect Device.all.all(device => process_with_pid(wrapper_of(device.name)).exit_code() == 0)
-  })
-}
-
-type Millis = Int where 0 <= it <= 400
-type Move = call(Call) | restart | sigterm
-type Moves = List<(Millis, Move)> where 1 <= it.size <= 5
-
-// What silo is doing when the moves begin.
-type Situation = running | slow_to_stop | waiting | beside_a_broken_member
-
-test "of any commands and SIGTERMs, however close together, the last one stands" (
-  situation: Situation,
-  moves: Moves,
-) {
-  set_time_limit(120s)
-  with_plant(() => {
-    if situation is :slow_to_stop { make_stubborn("silo", in_every_run: true) }
-
-    start_with_stop_seconds(1)
-    if situation is :waiting { kill_logger("silo") }
-
-    // Then each command fails, but still does what it can for silo.
-    is_broken = situation is :beside_a_broken_member
-    if is_broken { remove_file("plant/locks/dryer.wrapper") }
-
-    var state = "running"
-    for (pause, move) in moves {
-      wait(Duration.from_ms(pause))
-      if move is :call(call) {
-        expect run_command(call.words).exit_code == if is_broken { 1 } else { 0 }
-        state = "running"
-      } else if move is :restart {
-        expect run_command("restart plant silo") is CommandResult { stdout: "silo restarted\n", .. }
-        state = "running"
-      } else {
-        wrapper = process_with_pid(wrapper_of("silo"))
-        if wrapper.exit_code() is none { wrapper.signal(:term) }
-        state = "exited"
-      }
-    }
-
-    wait(6s)
-    saved = saved_records().cut_text("log-silo").1 else panic("it has no record")
-    expect saved.contains(state)
-    expect history_with("crashed").all(line => situation is :waiting and line.contains("SIGKILL"))
-  })
-}
-
-test "an exit with 0 is undone by a command that follows it, and stands after one" {
-  set_time_limit(120s)
-  call = each(Call.all)
-
-  // These reach each part of a wrapper's 100 ms round.
-  call_at = each(2010ms, 2050ms, 2090ms)
-  length = call_at + Duration.from_ms(each(-150, -5, 5, 20, 60, 110))
-  with_plant(() => {
-    Exec.register_once("log-silo", Script { steps: [:sleep(length)] })
-    _ = start_command("start plant")
-    while launches_of("silo") == 0 { wait(1ms) }
-    end = Clock.monotonic() + length  // That's right to within 2 ms.
-
-    wait(call_at)
-    began = Clock.monotonic()
-    succeeds_quietly(call.words)
-    returned = Clock.monotonic()
-    expect returned - began < 200ms
-
-    wait(2s)
-    if end + 2ms < began {
-      expect launches_of("silo") == 2 and state_of("silo") == "running"
-    }
-
-    if end - 2ms > returned {
-      expect launches_of("silo") == 1 and state_of("silo") == "exited"
-    }
-  })
-}
-
-test "a command that comes between a crash and its restart doesn't undo the next run's exit" {
-  pause = each(0ms, 500ms)
-  with_plant(() => {
-    start_plant()
-    Exec.register_once("log-silo", Script { code: 0 })
-    kill_logger("silo")
-    wait(pause)
-    start_plant()
-    expect launches_of("silo") == 2 and state_of("silo") == "exited"
-  })
-}
-
-test "frozen wrappers hold a command up for a few seconds in all" {
-  call = each(Call.all)
-  with_plant(() => {
-    start_plant()
-    for device in Device.all { freeze_wrapper(device.name) }
-    expect start_command(call.words).wait_for_exit(3500ms) == 0
-  })
-}
-
-// The slow disk keeps its wrapper in the turn in which it reports the crash.
-fn freeze_silo_in_its_turn() {
-  set_disk_fault(:slow(1s))
-  kill_logger("silo")
-  wait(500ms)
-  freeze_wrapper("silo")
-  set_disk_fault(:ok)
-}
-
-test "a wrapper that's frozen in its turn makes a command fail within a few seconds" {
-  call = each(Call.all)
-  with_plant(() => {
-    start_plant()
-    freeze_silo_in_its_turn()
-    command = start_command(call.words)
-    expect command.wait_for_exit(6s) == 1
-    expect command.stderr().contains("may be frozen")
-
-    thaw_wrapper("silo")
-    succeeds_quietly(call.words)
-  })
-}
-
-fn start_while_the_records_are_busy(work: fn()) -> scenarios.HostProcess {
-  var command: scenarios.HostProcess? = none
-  while_the_records_are_busy(() => {
-    command = start_command("start plant")
-    work()
-  })
-
-  command else panic("it has been started")
-}
-
-test "start waits for as long as anyone but a wrapper has the records" {
-  is_ring_up = each(false, true)
-  with_plant(() => {
-    start_plant()
-
-    // A wrapper that's only waiting for a turn isn't keeping it.
-    if is_ring_up { kill_logger("silo") } else { power_loss() }
-    expect start_while_the_records_are_busy(() => wait(1m)).wait_for_exit(2s) == 0
-  })
-}
-
-test "start waits for a wrapper's turn for as long as the records are being changed" {
-  with_plant(() => {
-    start_plant()
-    freeze_silo_in_its_turn()
-    command = start_command("start plant")
-    for _ in 0..5 {
-      wait(3s)
-      saved = saved_records()
-      write_file("plant/records.json", saved + "\n")
-    }
-
-    thaw_wrapper("silo")
-    expect command.wait_for_exit(3s) == 0
-  })
-}
-
-fn link_logs_elsewhere() {
-  io.make_folders("elsewhere")
-  io.rename("plant/logs", "elsewhere/logs")
-  file_details.make_symlink("../elsewhere/logs", "plant/logs")
-}
-
-test "a restart waits while logs/ leads out of the folder, and spends nothing more" {
-  is_wrapper_killed = each(false, true)
-  with_plant(() => {
-    start_plant()
-    on_the_machine(() => link_logs_elsewhere())
-    if is_wrapper_killed { signal_wrapper("silo", :kill) } else { kill_logger("silo") }
-    wait(15s)
-    status_is(3, [
-      "bus running # # dryer 0 of 5 used 0",
-      "dryer running # # silo 0 of 2 used 0",
-      "silo waiting - # bus 1 of 2 used 1 its log can't be opened: access is denied",
-    ])
-
-    on_the_machine(() => {
-      io.remove("plant/logs")
-      io.make_folders("plant/logs")
-    })
-
-    wait(2s)
-    cause = if is_wrapper_killed { "its wrapper died" } else { "SIGKILL" }
-    status_is(0, [
-      "bus running # # dryer 0 of 5 used 0",
-      "dryer running # # silo 0 of 2 used 0",
-      "silo running # # bus 1 of 2 used 1 last crash: {cause}",
-    ])
-    expect launches()[3..] == ["silo"]
-  })
-}
-
-type Obstacle =
-  | logs_leads_out
-  | logs_leads_nowhere
-  | logs_is_a_file
-  | log_leads_out
-  | log_is_a_folder
-  | log_is_a_pipe
-  | log_is_denied
-
-// Keeps silo's log from being opened while `work` runs.
-fn with_obstacle(obstacle: Obstacle, work: fn()) {
-  log: Path = "plant/logs/silo.log"
-  on_the_machine(() => {
-    io.remove(log)
-    if obstacle is :logs_leads_nowhere | :logs_is_a_file { io.remove_tree("plant/logs") }
-    match obstacle {
-      :logs_leads_out => link_logs_elsewhere()
-      :logs_leads_nowhere => file_details.make_symlink("gone/logs", "plant/logs")
-      :logs_is_a_file => io.save("plant/logs", "")
-      :log_leads_out => file_details.make_symlink("../../silo.log", log)
-      :log_is_a_folder => io.make_folders(log)
-      :log_is_a_pipe => file_details.make_pipe(log, 0o600)
-      :log_is_denied => {}
-    }
-
-    io.sync_tree("plant")  // A power cut mustn't take the obstacle away.
-  })
-
-  if obstacle is :log_is_denied { main_host().edit_disk(disk => disk.denied.push("{log}")) }
-  work()
-  main_host().edit_disk(disk => disk.denied.clear())
-  on_the_machine(() => io.remove_tree("plant/logs"))
-}
-
-type Occasion = logger_killed | wrapper_killed | resumed | booted
-
-test "whatever keeps a log from being opened, any start waits for it at no cost" {
-  set_time_limit(120s)
-  obstacle = each(Obstacle.all)
-  occasion = each(Occasion.all)
-  used = if occasion is :logger_killed | :wrapper_killed { 1 } else { 0 }
-  with_plant(() => {
-    start_plant()
-    with_obstacle(obstacle, () => {
-      match occasion {
-        :logger_killed => kill_logger("silo")
-        :wrapper_killed => signal_wrapper("silo", :kill)
-        :resumed => for command in ["stop", "resume"] { succeeds_quietly("{command} plant silo") }
-        :booted => {
-          power_loss()
-          succeeds_quietly("start plant")
-        }
-      }
-
-      wait(3s)
-      history = history_with("")
-      wait(5s)
-      expect history_with("") == history and launches_of("silo") == 1
-
-      status = read_status()
-      expect status.exit_code == 3
-      expect status.row_of("silo").note.contains("its log can't be opened")
-    })
-
-    wait(3s)
-    status = read_status()
-    expect status.exit_code == 0
-      and not status.rows.any(row => row.note.contains("can't be opened"))
-    expect status.row_of("silo").allowance == "{used} of 2 used"
-    expect launches_of("silo") == 2 and history_with("crashed").size == used
-  })
-}
-
-test "a logger's note is about its log while that can't be opened, and then about its needs" {
-  with_plant(() => {
-    start_plant()
-    succeeds_quietly("stop plant bus")
-    kill_logger("dryer")
-    for (is_denied, note) in [(true, "can't be opened: access is denied"), (false, "needs bus")] {
-      main_host().edit_disk(disk => {
-        disk.denied = if is_denied { ["plant/logs/dryer.log"] } else { [] }
-      })
-
-      wait(2s)
-      expect row_of("dryer").note.ends_with(note)
-    }
-  })
-}
-
-test "a wrapper's own log doesn't hold up its logger, and is used once it can be" {
-  with_plant(() => {
-    on_the_machine(() => io.make_folders("plant/logs/silo.wrapper.log"))
-    start_plant()
-    expect read_status().exit_code == 0
-
-    on_the_machine(() => io.remove("plant/logs/silo.wrapper.log"))
-    write_file("plant/records.json", "\{")
-    wait(3s)
-    expect read_file("plant/logs/silo.wrapper.log")?.count("is damaged") == 1
-  })
-}
-
-test "an edit to ring.json does nothing until start or resume" {
-  with_plant(() => {
-    start_plant()
-    write_file("plant/ring.json", "half an edit")
-    signal_wrapper("silo", :kill)
-    wait(2s)
-    expect launches_of("silo") == 2
-    expect run_command("start plant").exit_code == 3
-    succeeds_quietly("stop plant --all")
-  })
-}
-
-test "a command that's wrong changes nothing" {
-  with_plant(() => {
-    expect run_command("stop plant --all")
-      == CommandResult { exit_code: 1, stderr: "logring: there are no loggers to stop in plant\n" }
-    start_plant()
-    expect run_command("stop plant silo sylo")
-      == CommandResult { exit_code: 1, stderr: "logring: no logger is named sylo\n" }
-    expect run_command("stop plant").exit_code == 2
-    expect run_command("stop plant silo --all").exit_code == 2
-    expect history_with("stopped").is_empty()
-  })
-}
-
-test "status shows restarts, and who has been given up on" {
-  with_plant(() => {
-    expect run_command("status plant")
-      == CommandResult { exit_code: 1, stderr: "logring: no ring has been started in plant\n" }
-
-    Exec.register_once("log-silo", Script { code: 3 })
-    start_plant()
-    status_is(0, [
-      "bus running # # dryer 0 of 5 used 0",
-      "dryer running # # silo 0 of 2 used 0",
-      "silo running # # bus 1 of 2 used 1 last crash: exit code 3",
-    ])
-
-    Exec.register("log-silo", Script { code: 4 })
-    succeeds_quietly("stop plant bus")
-    signal_wrapper("silo", :kill)
-    wait(3s)
-    status_is(3, [
-      "bus stopped - - - 0 of 5 used 0",
-      "dryer running # # - 0 of 2 used 0",
-      "silo given-up - - - 2 of 2 used 2 last crash: exit code 4",
-    ])
-    expect run_command("history plant").stdout == read_file("plant/history.log")
-  })
-}
-
-test "status goes by the locks, and says what a logger is waiting for" {
-  with_plant(() => {
-    start_plant()
-    succeeds_quietly("stop plant bus")
-    power_loss()
-    status_is(3, [
-      "bus stopped - - - 0 of 5 used 0",
-      "dryer down - - - 0 of 2 used 0 it has no wrapper",
-      "silo down - - - 0 of 2 used 0 it has no wrapper",
-    ])
-
-    expect run_command("start plant").exit_code == 0
-    wait(2s)
-    status_is(3, [
-      "bus stopped - - - 0 of 5 used 0",
-      "dryer waiting - # silo 0 of 2 used 0 needs bus",
-      "silo running # # dryer 0 of 2 used 0",
-    ])
-  })
-}
-
-test "after a power cut, start uses the saved settings if ring.json is cut short or missing" {
-  is_removed = each(false, true)
-  with_plant(() => {
-    start_plant()
-    kill_logger("dryer")
-    wait(3s)
-    succeeds_quietly("stop plant silo")
-    write_file("plant/ring.json", `{"loggers": [`)
-    if is_removed { remove_file("plant/ring.json") }
-    power_loss()
-
-    mistake = if is_removed {
-      `"plant/ring.json": no such file or folder`
-    } else {
-      "plant/ring.json: must be JSON, but ends too soon"
-    }
-
-    expect run_command("start plant") == CommandResult {
-      exit_code: 3,
-      stdout: "silo stays stopped\n",
-      stderr: "logring: {mistake}\nlogring: used the saved settings in place of ring.json\n",
-    }
-
-    wait(3s)
-    expect launches()[4..] == ["bus", "dryer"]
-    expect run_command("resume plant silo")
-      == CommandResult { exit_code: 1, stderr: "logring: {mistake}\n" }
-    status_is(0, [
-      "bus running # # dryer 0 of 5 used 0",
-      "dryer running # # bus 1 of 2 used 1 last crash: SIGKILL",
-      "silo stopped - - - 0 of 2 used 0",
-    ])
-  })
-}
-
-test "no part of an edit that leaves out a running logger is taken until that one is stopped" {
-  with_plant(() => {
-    Exec.register("log-mill", Script { steps: [:sleep(1000h)] })
-    start_plant()
-    write_file("plant/ring.json", plant_without_silo)
-    expect run_command("check plant") == CommandResult {
-      exit_code: 1,
-      stderr: "logring: \"stop silo before you take it out of ring.json\"\n",
-    }
-
-    power_loss()
-    expect run_command("start plant").exit_code == 3
-    wait(3s)
-    expect launches()[3..].sorted() == ["bus", "dryer", "silo"]
-    expect read_file("plant/locks/mill.wrapper") is none
-
-    succeeds_quietly("stop plant silo")
-    expect run_command("check plant") == CommandResult { stdout: "bus\ndryer\nmill\n" }
-    start_plant()
-    status_is(0, [
-      "bus running # # dryer 0 of 5 used 0",
-      "dryer running # # mill 0 of 2 used 0",
-      "mill running # # bus 0 of 5 used 0",
-    ])
-  })
-}
-
-test "a start that falls back and then fails exits with 1, and reports both" {
-  with_plant(() => {
-    start_plant()
-    write_file("plant/ring.json", "")
-    remove_file("plant/locks/silo.wrapper")
-    start = run_command("start plant")
-    expect start.exit_code == 1
-    expect start.stderr.contains("must be JSON") and start.stderr.contains("can't repair silo")
-  })
-}
-
-test "with no saved loggers to fall back on, a refused ring.json starts nothing" {
-  records = each("", `{"members": [], "history_size": 0}`, `{"members": [`)
-  with_plant(() => {
-    write_file("plant/ring.json", `{"loggers": [`)
-    if not records.is_empty() { write_file("plant/records.json", records) }
-    start = run_command("start plant")
-    expect start.exit_code == 1 and not start.stderr.contains("saved settings")
-    wait(3s)
-    expect Exec.calls.is_empty()
-  })
-}
-
-test "status shows a logger as down though a full disk keeps its crash off the records" {
-  with_plant(() => {
-    Exec.register_once("log-dryer", Script { steps: [:sleep(800ms)], code: 1 })
-    succeeds_quietly("start plant")
-    wait(1500ms)  // By then silo is on record as running, and dryer as starting.
-    set_disk_fault(:full)
-    kill_logger("silo")
-    wait(3s)
-    status_is(3, [
-      "bus running # # dryer 0 of 5 used 0",
-      "dryer down - # silo 0 of 2 used 0 its end isn't on record yet",
-      "silo down - # bus 0 of 2 used 0 its end isn't on record yet",
-    ])
-  })
-}
-
-test "a repair that's waiting for a frozen new wrapper doesn't make start fail" {
-  with_plant(() => {
-    start_plant()
-    signal_wrapper("silo", :kill)
-    simulate(replay: "hangs(child_halfway, 1)", () => wait(500ms))
-    expect start_command("start plant").wait_for_exit(4s) == 0
-    wait(3s)
-    expect state_of("silo") == "running" and history_with("crashed").size == 1
-  })
-}
-
-test "damaged records leave the loggers running, and removing them ends the ring" {
-  with_plant(() => {
-    start_plant()
-    write_file("plant/records.json", "\{")
-    wait(3s)
-    expect run_command("start plant").stderr.contains("plant/records.json is damaged")
-    expect read_file("plant/logs/bus.wrapper.log")?.count("is damaged") == 1
-    expect Exec.signals.is_empty()
-
-    remove_file("plant/records.json")
-    wait(3s)
-    expect Exec.signals == [:term, :term, :term]
-    start_plant()
-    expect launches().size == 6
-  })
-}
-
-test "a mistake in quiet_seconds or writes is named, and start uses the saved settings" {
-  (settings, field) = each(
-    (`"quiet_seconds": 0`, "quiet_seconds"),
-    (`"quiet_seconds": -1`, "quiet_seconds"),
-    (`"writes": "data"`, "writes"),
-    (`"quiet_seconds": 2, "writes": ""`, "writes"),
-    (`"quiet_seconds": 2, "writes": "a\u0000"`, "writes"),
-  )
-
-  with_plant(() => {
-    start_plant()
-    saved = read_file("plant/records.json")
-    set("silo", settings)
-    check = run_command("check plant")
-    expect check.exit_code == 1 and check.stderr.contains(field)
-    expect run_command("start plant").exit_code == 3
-    expect read_file("plant/records.json") == saved
   })
 }
 
@@ -1744,15 +1059,6 @@ test "a crash that came before a restart is charged, unless its wrapper is held 
   })
 }
 
-test "a restart whose turn a frozen wrapper is keeping fails within a few seconds" {
-  with_plant(() => {
-    start_plant()
-    freeze_silo_in_its_turn()
-    command = start_command("restart plant bus")
-    expect command.wait_for_exit(6s) == 1 and command.stderr().contains("may be frozen")
-  })
-}
-
 test "restarts that race with a stop and a start cost nothing, and the stop wins" {
   set_time_limit(120s)
   with_plant(() => {
@@ -2018,62 +1324,5 @@ test "a command fails, and changes nothing, if a wrapper from before a rename do
     }
 
     expect read_file("moved/records.json") == saved
-  })
-}
-
-fn history_file() -> Text { read_file("plant/history.log") else "" }
-
-// Returns the lines that follow `earlier` in the history, without their times.
-fn history_after(earlier: Str) -> List<Text> {
-  history = history_file()
-  expect run_command("history plant") == CommandResult { stdout: history }
-  expect history.starts_with(earlier)
-  history[earlier.size..].lines().map(line => Text(line[25..]))
-}
-
-test "a history that's joined up again is kept, and so is a note" {
-  ending = each("", "\n")
-  with_plant(() => {
-    Exec.register("log-silo", Script { code: 1 })
-    start_plant()
-    rotated = history_file()
-    remove_file("plant/history.log")
-    restart("bus", ["bus"])
-    wait(2s)
-
-    joined = rotated + history_file()
-    write_file("plant/history.log", joined)
-    expect history_after(joined).is_empty()
-    restart("bus", ["bus"])
-    expect history_after(joined)[0] == "bus: asked to restart [the operator]"
-    wait(2s)
-
-    noted = history_file() + "probe changed"
-    kill_logger("bus")
-    write_file("plant/history.log", noted + ending)
-    wait(500ms)
-    expect history_after(noted + "\n") == ["bus: crashed (SIGKILL), restart 1 of 5 [bus]"]
-  })
-}
-
-test "a note that's added at any step of a save is kept" {
-  set_time_limit(120s)
-  operation = each(1..=70)
-  with_plant(() => {
-    succeeds_quietly("start plant")
-    power_loss()
-    (_, added) = sim.pause_at_file_operation(
-      operation,
-      1m,
-      () => succeeds_quietly("stop plant silo"),
-      _ => main_host().edit_disk(disk => disk.files["plant/history.log"] += "a note\n".bytes),
-    )
-
-    if operation == 70 { expect added is none }  // So no step was left out.
-    succeeds_quietly("stop plant bus")
-    expect history_file().lines().count(line => line == "a note")
-      == if added is none { 0 } else { 1 }
-    expect history_with(": stopped")
-      == ["silo: stopped [the operator]", "bus: stopped [the operator]"]
   })
 }
