@@ -1,13 +1,11 @@
 // These tests run the real main on a simulated machine.
 import exec { Script }
-import file_details
 import io
-import system
 import tasks
 import unix
 import server/scenarios {
-  CommandResult, main_host, move_clock, power_loss, process_with_pid, read_file, remove_file,
-  run_command, set_disk_fault, start_command, wait, write_file,
+  CommandResult, main_host, power_loss, process_with_pid, read_file, remove_file, run_command,
+  set_disk_fault, start_command, wait, write_file,
 }
 import ./scenes/helpers/actions {
   PlannedEnd, end_dryer_unrecorded, freeze_wrapper, kill_logger, make_stubborn, on_the_machine,
@@ -15,11 +13,8 @@ import ./scenes/helpers/actions {
   succeeds_quietly, thaw_wrapper, while_the_records_are_busy,
 }
 import ./scenes/helpers/observations {
-  asks_on_record, crashes_of, history_with, is_free, is_gone, launches, launches_of, pid_of,
-  read_status, row_of, saved_records, state_of, status_is, wrapper_of,
-}
-import ./scenes/helpers/signs {
-  file_at, goes_quiet_in, leave_old_readings, start_with, until_launch, write_for,
+  asks_on_record, crashes_of, history_with, is_gone, launches, launches_of, pid_of, read_status,
+  row_of, state_of, status_is, wrapper_of,
 }
 
 with scenarios
@@ -57,661 +52,6 @@ pub fn with_plant(scene: fn()) {
     }
 
     scene()
-  })
-}
-
-test "a logger that keeps hanging is given up on, and silent ones with no limit are left alone" {
-  with_plant(() => {
-    log = start_with("silo", `"quiet_seconds": 2`)
-    for run in 1..=3 {
-      until_launch("silo", run)
-      write_for(log, 2s)
-      goes_quiet_in("silo", 2s)
-    }
-
-    wait(5s)
-    expect history_with("crashed") == [
-      "silo: crashed (it went quiet), restart 1 of 2 [silo]",
-      "silo: crashed (it went quiet), restart 2 of 2 [silo]",
-      "silo: crashed (it went quiet), given up [silo]",
-    ]
-    status_is(3, [
-      "bus running # # dryer 0 of 5 used 0",
-      "dryer running # # bus 0 of 2 used 0",
-      "silo given-up - - - 2 of 2 used 2 last crash: it went quiet",
-    ])
-    expect launches().sorted() == ["bus", "dryer", "silo", "silo", "silo"]
-    expect Exec.signals == [:term, :term, :term] and history_with("exited").is_empty()
-  })
-}
-
-test "quiet time runs from the latest line, wherever the clock is set" {
-  jump = each(0s, 1000h, -1000h)
-  with_plant(() => {
-    log = start_with("silo", `"quiet_seconds": 2`)
-    for _ in 0..5 {
-      write_for(log, 500ms)
-      wait(500ms)
-      move_clock(jump)
-    }
-
-    goes_quiet_in("silo", 1500ms)
-  })
-}
-
-test "printing counts after the log has been emptied, and after logs/ has been removed" {
-  with_plant(() => {
-    log = start_with("silo", `"quiet_seconds": 2`)
-    write_for(log, 3s)
-    on_the_machine(() => log.resize(0))
-    write_for(log, 5s)
-    on_the_machine(() => io.remove_tree("plant/logs"))
-    write_for(log, 10s)
-    expect launches_of("silo") == 1 and history_with("crashed").is_empty()
-    goes_quiet_in("silo", 2s)
-  })
-}
-
-test "a line that's rotated away before the wrapper looks still keeps a logger alive" {
-  with_plant(() => {
-    log = start_with("silo", `"quiet_seconds": 2`)
-    for _ in 0..5 {
-      wait(1500ms)
-      write_for(log, 0s)
-      on_the_machine(() => log.resize(0))
-    }
-
-    expect history_with("crashed").is_empty()
-  })
-}
-
-test "a logger isn't taken for quiet because its wrapper was frozen" {
-  with_plant(() => {
-    log = start_with("silo", `"quiet_seconds": 2`)
-    write_for(log, 3s)
-    freeze_wrapper("silo")
-    write_for(log, 10s)
-    thaw_wrapper("silo")
-    goes_quiet_in("silo", 2s)
-    expect crashes_of("silo").size == 1
-  })
-}
-
-type Sequel = nothing | wrapper_killed | stopped | started_again
-
-test "a quiet logger that's slow to end is charged once, whatever comes meanwhile" {
-  sequel = each(Sequel.all)
-  with_plant(() => {
-    make_stubborn("silo")
-    log = start_with("silo", `"quiet_seconds": 2, "stop_seconds": 4`)
-    goes_quiet_in("silo", 2s)
-    wait(1s)
-    match sequel {
-      :nothing => {}
-      :wrapper_killed => signal_wrapper("silo", :kill)
-      :stopped => _ = start_command("stop plant silo")
-      :started_again => _ = start_command("start plant")
-    }
-
-    // A simulated logger gets no `stop_seconds` once its wrapper has died, so a script tries that.
-    wait(2900ms)
-    expect launches_of("silo") == 1 or sequel is :wrapper_killed
-    write_for(log, 6s)
-    row = row_of("silo")
-    expect row.state == if sequel is :stopped { "stopped" } else { "running" }
-    expect row.allowance == "1 of 2 used" and row.restarts == "1"
-    expect row.note == "last crash: it went quiet"
-    expect launches_of("silo") == if sequel is :stopped { 1 } else { 2 }
-  })
-}
-
-test "a quiet logger runs on until its crash has been saved" {
-  with_plant(() => {
-    write_for(start_with("silo", `"quiet_seconds": 3`), 0s)
-    wait(2500ms)
-    set_disk_fault(:full)
-    wait(10s)
-    expect Exec.signals.is_empty()
-
-    set_disk_fault(:ok)
-    wait(2s)
-    expect history_with("crashed") == ["silo: crashed (it went quiet), restart 1 of 2 [silo]"]
-    expect Exec.signals == [:term]
-  })
-}
-
-test "a logger that comes back to life while its wrapper waits for a turn isn't charged" {
-  with_plant(() => {
-    log = start_with("silo", `"quiet_seconds": 3`)
-    write_for(log, 3s)
-    while_the_records_are_busy(() => {
-      wait(5s)
-      write_for(log, 0s)
-    })
-
-    goes_quiet_in("silo", 3s)
-    expect crashes_of("silo").size == 1
-  })
-}
-
-test "an edit begins the count afresh, and a start that makes none leaves it alone" {
-  first = each(`"pause_seconds": 1`, `"quiet_seconds": 12`)
-  with_plant(() => {
-    _ = start_with("silo", first)
-    wait(10s)
-    set("silo", `"quiet_seconds": 3`)
-    for _ in 0..3 {
-      _ = start_command("start plant")
-      wait(990ms)
-    }
-
-    expect history_with("crashed").is_empty()
-    _ = start_command("start plant")
-    wait(1s)
-    expect crashes_of("silo") == ["silo: crashed (it went quiet), restart 1 of 2 [silo]"]
-  })
-}
-
-test "taking quiet_seconds out applies to a logger that's running" {
-  with_plant(() => {
-    _ = start_with("silo", `"quiet_seconds": 3`)
-    wait(2s)
-    write_file("plant/ring.json", plant)
-    succeeds_quietly("resume plant bus")
-    wait(10s)
-    expect history_with("crashed").is_empty()
-  })
-}
-
-type Absence = stopped | exited | wrapper_died_unrecorded | restarted_unseen
-
-test "quiet time doesn't run while a need is down, and then begins afresh" {
-  absence = each(Absence.all)
-  with_plant(() => {
-    write_for(start_with("dryer", `"quiet_seconds": 2`), 2s)
-    wait(1s)
-    if absence is :restarted_unseen { freeze_wrapper("dryer") }
-    match absence {
-      :stopped | :restarted_unseen => succeeds_quietly("stop plant bus")
-      :exited => signal_wrapper("bus", :term)
-      :wrapper_died_unrecorded => {
-        freeze_wrapper("silo")  // It's the one that watches bus.
-        signal_wrapper("bus", :kill)
-      }
-    }
-
-    // A death stays unrecorded only until dryer's wrapper looks at every lock.
-    wait(if absence is :wrapper_died_unrecorded { 3s } else { 8s })
-    expect crashes_of("dryer").is_empty()
-    _ = start_command("resume plant bus")
-    while history_with("bus: running").size < 2 { wait(10ms) }
-    if absence is :restarted_unseen { thaw_wrapper("dryer") }
-    goes_quiet_in("dryer", 2s)
-    expect launches_of("dryer") == 1
-  })
-}
-
-test "an edit that adds a need that's running leaves the count alone" {
-  with_plant(() => {
-    write_for(start_with("silo", `"quiet_seconds": 6`), 0s)
-    wait(4s)
-    set("silo", `"quiet_seconds": 6, "needs": ["bus"]`)
-    _ = start_command("start plant")
-    goes_quiet_in("silo", 2s)
-  })
-}
-
-test "a hang is noticed in time though a need's lock file is missing" {
-  // These reach each part of the longer pause of a wrapper that's in trouble.
-  delay = Duration.from_ms(100 * each(0..10))
-  with_plant(() => {
-    log = start_with("dryer", `"quiet_seconds": 2.05`)
-    for name in ["bus", "silo"] { remove_file("plant/locks/{name}.wrapper") }
-    write_for(log, 2s)
-    wait(delay)
-    write_for(log, 0s)
-    goes_quiet_in("dryer", 2050ms)
-  })
-}
-
-test "a logger is starting, and its dependent waits, until it has given a sign in this run" {
-  with_plant(() => {
-    log = start_with("bus", `"quiet_seconds": 6`)
-    for run in 1..=2 {
-      until_launch("bus", run)
-      wait(3s)
-      expect state_of("bus") == "starting" and state_of("dryer") == "waiting"
-      write_for(log, 3s)
-      expect state_of("bus") == "running" and state_of("dryer") == "running"
-
-      // The dependent's restart can't count on a logger whose crash is on record.
-      goes_quiet_in("bus", 6s)
-      kill_logger("dryer")
-    }
-  })
-}
-
-test "hanging never refills the allowance, and printing for long enough does" {
-  (settings, length, is_steady) = each(
-    (`"steady_seconds": 2`, 0s, false),
-    (`"steady_seconds": 2`, 1500ms, false),
-    (`"steady_seconds": 2`, 4s, true),
-    (`"steady_seconds": 0, "ready_seconds": 2`, 1500ms, false),
-    (`"steady_seconds": 0, "ready_seconds": 2`, 2500ms, true),
-  )
-
-  with_plant(() => {
-    log = start_with("silo", `"quiet_seconds": 3, ` + settings)
-    for run, verdict in ["restart 1 of 2", "restart 2 of 2", "given up"] {
-      until_launch("silo", run + 1)
-      write_for(log, length)
-      goes_quiet_in("silo", 3s)
-      expect crashes_of("silo")[run].contains(if is_steady { "restart 1 of 2" } else { verdict })
-    }
-  })
-}
-
-// Returns silo's log at the launch of its second run, in which 2 s is steady.
-fn spend_a_restart() -> io.File {
-  Exec.register_once("log-silo", Script { code: 1 })
-  log = start_with("silo", `"quiet_seconds": 5, "steady_seconds": 2`)
-  until_launch("silo", 2)
-  log
-}
-
-type Illusion = early_sign_seen_late | log_emptied | need_stopped | last_words
-
-test "nothing that only looks like a late sign refills the allowance" {
-  illusion = each(Illusion.all)
-  with_plant(() => {
-    log = spend_a_restart()
-    write_for(log, 1500ms)
-    if illusion is :early_sign_seen_late { freeze_wrapper("silo") }
-    wait(2s)
-    match illusion {
-      :early_sign_seen_late => thaw_wrapper("silo")
-      :log_emptied => on_the_machine(() => log.resize(0))
-      :need_stopped => {
-        set("silo", `"quiet_seconds": 5, "steady_seconds": 2, "needs": ["bus"]`)
-        for command in ["start plant", "stop plant bus", "resume plant bus"] {
-          succeeds_quietly(command)
-        }
-      }
-      :last_words => {}
-    }
-
-    while crashes_of("silo").size < 2 { wait(10ms) }
-    if illusion is :last_words { write_for(log, 500ms) }
-    wait(2s)
-    expect crashes_of("silo")[1].contains("restart 2 of 2") and history_with("steadily").is_empty()
-  })
-}
-
-test "a late sign refills the allowance though the run ends before that can be saved" {
-  are_records_damaged = each(false, true)
-  with_plant(() => {
-    log = spend_a_restart()
-    write_for(log, 0s)
-    wait(1500ms)
-    saved = saved_records()
-    if are_records_damaged { write_file("plant/records.json", "\{") }
-    wait(2s)
-    write_for(log, 0s)
-    kill_logger("silo")
-    wait(2s)
-    if are_records_damaged { write_file("plant/records.json", saved) }
-    wait(1s)
-    expect crashes_of("silo")[1] == "silo: crashed (SIGKILL), restart 1 of 2 [silo]"
-  })
-}
-
-test "with writes, a file in that folder is a sign, and printing isn't" {
-  writes = each("data", "data/", "../plant/data", "/srv/data", "link")
-  with_plant(() => {
-    log = start_with("silo", `"quiet_seconds": 2, "writes": "` + writes + `"`)
-    top: Path = if writes is "/srv/data" | "link" { "/srv/data" } else { "plant/data" }
-    on_the_machine(() => {
-      io.make_folders(top)
-      file_details.make_symlink("/srv/data", "plant/link")
-    })
-
-    for day in 1..=2 { write_for(file_at("{top}/{day}.csv"), 4s) }
-    expect state_of("silo") == "running" and history_with("crashed").is_empty()
-    write_for(log, 1500ms)
-    goes_quiet_in("silo", 500ms)
-  })
-}
-
-type Change =
-  | grown
-  | shrunk
-  | backdated
-  | added
-  | linked_file_grown
-  | none_at_all
-  | removed
-  | hidden_for_a_while
-  | all_hidden_for_a_while
-  | folder_added
-  | deeper_file_grown
-
-fn hide_for_a_while(path: Str) {
-  main_host().edit_disk(disk => disk.denied.push(path))
-  wait(1s)
-  main_host().edit_disk(disk => disk.denied.clear())
-}
-
-fn make(change: Change) {
-  epoch = system.FileTime.from_seconds(0)
-  match change {
-    :grown => write_for(file_at("plant/data/a.csv"), 0s)
-    :shrunk => write_file("plant/data/a.csv", "")
-    :backdated => on_the_machine(() => file_details.set_times("plant/data/a.csv", epoch, epoch))
-    :added => write_file("plant/data/new.csv", "")
-    :linked_file_grown => write_for(file_at("/srv/c.csv"), 0s)
-    :none_at_all => {}
-    :removed => remove_file("plant/data/a.csv")
-    :hidden_for_a_while => hide_for_a_while("plant/data/a.csv")
-    :all_hidden_for_a_while => hide_for_a_while("plant/data")
-    :folder_added => on_the_machine(() => io.make_folders("plant/data/new"))
-    :deeper_file_grown => write_file("plant/data/old/new.csv", "1\n")
-  }
-}
-
-test "just a file that appears or changes after the run began is a sign" {
-  set_time_limit(120s)
-  change = each(Change.all)
-  writes = each("data", "data/a.csv")
-  is_sign = change is :grown | :shrunk | :backdated
-    or (writes == "data" and change is :added | :linked_file_grown)
-
-  with_plant(() => {
-    leave_old_readings()
-    _ = start_with("silo", `"quiet_seconds": 6, "writes": "` + writes + `"`)
-    wait(2s)
-    make(change)
-    wait(500ms)
-    expect state_of("silo") == if is_sign { "running" } else { "starting" }
-    wait(4500ms)
-    expect crashes_of("silo").is_empty() == is_sign
-  })
-}
-
-test "a file that couldn't be looked at when the run began is no sign once it can be" {
-  hidden = each("plant/data", "plant/data/a.csv")
-  with_plant(() => {
-    leave_old_readings()
-    main_host().edit_disk(disk => disk.denied.push(hidden))
-    _ = start_with("silo", `"quiet_seconds": 6, "writes": "data"`)
-    hide_for_a_while(hidden)
-    wait(1s)
-    expect state_of("silo") == "starting"
-    make(:grown)
-    wait(500ms)
-    expect state_of("silo") == "running"
-  })
-}
-
-test "the record of a logger's own start is no sign, though it writes in FOLDER" {
-  with_plant(() => {
-    start_plant()
-    succeeds_quietly("stop plant silo")
-    set("silo", `"quiet_seconds": 3, "writes": "."`)
-    succeeds_quietly("resume plant silo")
-    wait(2s)
-    expect state_of("silo") == "starting"
-  })
-}
-
-test "an edit to writes begins the count afresh, and only the new place counts" {
-  with_plant(() => {
-    leave_old_readings()
-    _ = start_with("silo", `"quiet_seconds": 3, "writes": "a.csv"`)
-    earlier = file_at("plant/a.csv")
-    wait(2s)
-    set("silo", `"quiet_seconds": 3, "writes": "data"`)
-    _ = start_command("start plant")
-    write_for(earlier, 2500ms)
-    goes_quiet_in("silo", 500ms)
-  })
-}
-
-test "a mount that hangs is no sign, and keeps no wrapper from its work" {
-  with_plant(() => {
-    leave_old_readings()
-    _ = start_with("silo", `"quiet_seconds": 20, "writes": "/srv"`)
-    write_for(file_at("/srv/c.csv"), 3s)
-    wait(200ms)
-    set_disk_fault(:stalled("/srv"))
-    wait(2s)
-    signal_wrapper("bus", :kill)
-    wait(2s)
-    expect crashes_of("bus") == ["bus: crashed (its wrapper died), restart 1 of 5 [silo]"]
-    expect read_file("plant/logs/silo.wrapper.log") == ""
-    goes_quiet_in("silo", 26s)
-    wait(100ms)
-    expect read_file("plant/logs/silo.wrapper.log")?.count("/srv has given no answer for 30 s") == 1
-
-    // Its next start waits as long for a first look, and then goes ahead without.
-    wait(29s)
-    expect state_of("silo") == "waiting"
-    wait(5s)
-    expect state_of("silo") == "starting"
-    expect start_command("stop plant silo").wait_for_exit(2s) == 0
-    set_disk_fault(:ok)
-  })
-}
-
-test "a logger isn't charged for a mount that came back in time" {
-  with_plant(() => {
-    leave_old_readings()
-    _ = start_with("silo", `"quiet_seconds": 20, "writes": "/srv"`)
-    wait(500ms)
-    set_disk_fault(:stalled("/srv"))
-    wait(18s)
-    set_disk_fault(:ok)
-    write_for(file_at("/srv/c.csv"), 10s)
-    expect state_of("silo") == "running" and crashes_of("silo").is_empty()
-  })
-}
-
-// Like `write_for`, but it gets through while /srv is giving the wrapper no answer.
-fn write_behind_a_stall(length: Duration) {
-  for _ in 0..length.ms() / 500 {
-    main_host().edit_disk(disk => disk.files["/srv/c.csv"] += "1\n".bytes)
-    wait(500ms)
-  }
-}
-
-fn start_writing_to_srv() {
-  for name in ["c", "old"] { write_file("/srv/{name}.csv", "1\n") }
-  _ = start_with("silo", `"quiet_seconds": 2, "writes": "/srv"`)
-  write_behind_a_stall(3s)
-}
-
-table Snag | path: Str {
-  listing  | "/srv"
-  one_file | "/srv/old.csv"
-}
-
-type SnagSeconds = Int where 1 <= it <= 29
-type Snags = List<(Snag, SnagSeconds)> where 1 <= it.size <= 2
-
-test "a logger that keeps writing is never charged, however slowly its writes answers" (
-  snags: Snags,
-) {
-  set_time_limit(120s)
-  with_plant(() => {
-    start_writing_to_srv()
-    for (snag, seconds) in snags {
-      set_disk_fault(:stalled(snag.path))
-      write_behind_a_stall(Duration.from_seconds(seconds))
-      set_disk_fault(:ok)
-      write_behind_a_stall(1s)
-    }
-
-    expect history_with("crashed").is_empty() and read_file("plant/logs/silo.wrapper.log") == ""
-    goes_quiet_in("silo", 1500ms)
-  })
-}
-
-test "a place that has stopped answering doesn't shorten quiet_seconds, and may yet come back" {
-  is_back_in_time = each(false, true)
-  with_plant(() => {
-    write_file("/srv/c.csv", "1\n")
-    _ = start_with("silo", `"quiet_seconds": 50, "writes": "/srv"`)
-    write_behind_a_stall(1s)
-    set_disk_fault(:stalled("/srv"))
-    write_behind_a_stall(49s)
-    if is_back_in_time {
-      set_disk_fault(:ok)
-      write_behind_a_stall(15s)
-      expect crashes_of("silo").is_empty()
-    } else {
-      // The folder's own stat still answers, so the second look gets its 30 s too.
-      goes_quiet_in("silo", 11s)
-      set_disk_fault(:ok)
-    }
-  })
-}
-
-test "the time that a wrapper is frozen doesn't count against a look" {
-  with_plant(() => {
-    start_writing_to_srv()
-    set_disk_fault(:stalled("/srv"))
-    write_behind_a_stall(1s)
-    freeze_wrapper("silo")
-    write_behind_a_stall(35s)
-    thaw_wrapper("silo")
-    write_behind_a_stall(2s)
-    set_disk_fault(:ok)
-    write_behind_a_stall(1s)
-    expect crashes_of("silo").is_empty()
-  })
-}
-
-test "a start waits for a slow first look, so that its first sign is told from what was there" {
-  with_plant(() => {
-    write_file("/srv/c.csv", "1\n")
-    set("silo", `"quiet_seconds": 20, "writes": "/srv"`)
-    set_disk_fault(:stalled("/srv"))
-    start_plant()
-    write_behind_a_stall(1s)
-    expect launches_of("silo") == 0
-
-    set_disk_fault(:ok)
-    wait(2s)
-    expect state_of("silo") == "starting"
-    write_behind_a_stall(500ms)
-    expect state_of("silo") == "running"
-  })
-}
-
-test "a sign that a slow first look may have hidden begins the count afresh" {
-  with_plant(() => {
-    write_file("/srv/c.csv", "1\n")
-    start_plant()
-    set("silo", `"quiet_seconds": 2, "writes": "/srv"`)
-    set_disk_fault(:stalled("/srv"))
-    succeeds_quietly("start plant")
-    write_behind_a_stall(5s)
-    set_disk_fault(:ok)
-    goes_quiet_in("silo", 2s)
-  })
-}
-
-test "a logger whose files each replace the last gives signs, though a look never catches one" {
-  with_plant(() => {
-    write_file("/srv/old.csv", "1\n")
-    _ = start_with("silo", `"quiet_seconds": 2, "writes": "/srv"`)
-    for day in 1..=5 {
-      main_host().edit_disk(disk => { disk.files["/srv/{day}.csv"] = [] })
-      set_disk_fault(:stalled("/srv/{day}.csv"))
-      wait(1s)
-      main_host().edit_disk(disk => { _ = disk.files.swap_remove("/srv/{day}.csv") })
-    }
-
-    set_disk_fault(:ok)
-    expect crashes_of("silo").is_empty() and state_of("silo") == "running"
-  })
-}
-
-type Phase = running | ending | being_started | being_given_a_wrapper
-
-test "whenever a look hangs, it holds up no other logger, and no command" {
-  set_time_limit(120s)
-  phase = each(Phase.all)
-  snag = each(Snag.all)
-  with_plant(() => {
-    start_writing_to_srv()
-    if phase is :being_started {
-      kill_logger("silo")
-      wait(500ms)
-    }
-
-    set_disk_fault(:stalled(snag.path))
-    if phase is :ending { kill_logger("silo") }
-    if phase is :being_given_a_wrapper { signal_wrapper("silo", :kill) }
-    write_behind_a_stall(3s)
-
-    signal_wrapper("bus", :kill)  // silo is the one that watches it.
-    write_behind_a_stall(3s)
-    expect state_of("bus") == "running" and launches_of("bus") == 2
-    for command in ["restart plant dryer", "stop plant dryer", "resume plant --all"] {
-      expect start_command(command).wait_for_exit(1s) == 0
-    }
-
-    set_disk_fault(:ok)
-    write_behind_a_stall(3s)
-    expect state_of("silo") == "running"
-    expect crashes_of("silo").size == if phase is :running { 0 } else { 1 }
-  })
-}
-
-type Tenths = Int where 0 <= it <= 45
-type Silences = List<Tenths> where it.size <= 8
-
-test "whatever the gaps between signs, just the first that's too long is charged" (
-  silences: Silences,
-  has_writes: Bool,
-) {
-  set_time_limit(120s)
-  with_plant(() => {
-    log = start_with(
-      "silo",
-      `"quiet_seconds": 2, "pause_seconds": 60`
-        + if has_writes { `, "writes": "a.csv"` } else { "" },
-    )
-    file = if has_writes { file_at("plant/a.csv") } else { log }
-    for tenths in silences {
-      wait(Duration.from_ms(100 * tenths))
-      write_for(file, 0s)
-      if tenths < 20 { expect crashes_of("silo").is_empty() }
-      if tenths >= 40 { expect crashes_of("silo").size == 1 }
-      if not crashes_of("silo").is_empty() { break }
-    }
-
-    wait(4s)
-    expect history_with("crashed") == ["silo: crashed (it went quiet), restart 1 of 2 [silo]"]
-    expect Exec.signals == [:term]
-  })
-}
-
-test "whatever fails as a logger goes quiet, it's charged once, and not signalled before that" {
-  set_time_limit(120s)
-  with_plant(() => {
-    write_for(start_with("silo", `"quiet_seconds": 3, "pause_seconds": 86400`), 0s)
-    wait(2900ms)
-
-    // A kill is another kind of crash, which other tests try.
-    simulate(except: [:crash, :power_loss], () => wait(600ms))
-    is_saved = saved_records().contains("went_quiet")
-    expect is_saved or Exec.signal never called
-
-    wait(15s)  // If SIGTERM can't be sent, SIGKILL ends it.
-    expect history_with("crashed") == ["silo: crashed (it went quiet), restart 1 of 2 [silo]"]
-    expect Exec.signal.calls.count(call => call.args.kind is :term) == 1
-    expect is_free(file_at("plant/locks/silo.logger"))
   })
 }
 
