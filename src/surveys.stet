@@ -1,5 +1,6 @@
 // One pass over the file or folder that a logger `writes`. It may take long, or hang, so it's made
-// on a thread of its own, and the wrapper only asks the desk how it's going.
+// on a thread of its own, and the wrapper only asks the desk how it's going. signs.stet describes
+// the whole path.
 import cores
 import io
 import system { FileTime }
@@ -19,23 +20,25 @@ pub fn seen(stat: io.Stat, at: MonotonicTime) -> Seen {
 }
 
 // The files that were there, by name. If `writes` is itself a file, that name is empty.
-pub type Survey { files: Map<Text, Seen>, at: MonotonicTime }
+pub type Snapshot { files: Map<Text, Seen>, at: MonotonicTime }
 
+// Asks a thread for one look.
 pub data Order {
   number: Int,
   top: Text,  // FOLDER. A Path can't be handed to another thread.
   writes: Text,
   began: MonotonicTime,
-  before: Frozen<Survey>?,
+  before: Frozen<Snapshot>?,
 }
 
-// `latest` is the earlier survey if the place couldn't be looked at.
-pub data Report { finding: Finding, latest: Frozen<Survey>? }
+// The answer to an order. `latest` is the earlier snapshot if the place couldn't be looked at.
+pub data Report { finding: Finding, latest: Frozen<Snapshot>? }
 
-// Only the latest order is wanted. A thread that's stuck on an earlier one drops it when it can.
-pub type Progress { wanted: Int = 0, answers: Int = 0, report: Report? = none }
+// All that the wrapper and its threads share. Only the latest order is wanted. A thread that's
+// stuck on an earlier one drops it when it can.
+pub type DeskState { wanted: Int = 0, answers: Int = 0, report: Report? = none }
 
-pub locked port Desk = Progress {
+pub locked port Desk = DeskState {
   next_number,
   note_answer,
   answer_count,
@@ -46,37 +49,37 @@ pub locked port Desk = Progress {
 
 pub locked port Surveyors = cores.Crew<Order>
 
-default Desk = Progress {}
+default Desk = DeskState {}
 
 // All but one would be stuck on looks that were dropped. A simulation starts them all at once.
 default Surveyors = cores.Crew<Order>.new(64)
 
 pub const handed_in = tasks.Notify.new()
 
-pub fn Progress.next_number(edit self) -> Int {
+pub fn DeskState.next_number(edit self) -> Int {
   @report = none
   @wanted += 1
   @wanted
 }
 
 // Returns whether that order is still wanted.
-pub fn Progress.note_answer(edit self, number: Int) -> Bool {
+pub fn DeskState.note_answer(edit self, number: Int) -> Bool {
   @answers += 1
   number == @wanted
 }
 
 // How many calls on files have returned, whichever order they were for.
-pub fn Progress.answer_count(self) -> Int { @answers }
+pub fn DeskState.answer_count(self) -> Int { @answers }
 
-pub fn Progress.hand_in(edit self, number: Int, take report: Report) {
+pub fn DeskState.hand_in(edit self, number: Int, take report: Report) {
   if not @note_answer(number) { return }
   @report = report
   handed_in.wake_all()
 }
 
-pub fn Progress.has_report(self) -> Bool { @report is not none }
+pub fn DeskState.has_report(self) -> Bool { @report is not none }
 
-pub fn Progress.take_report(edit self) -> Report? { @report.take() }
+pub fn DeskState.take_report(edit self) -> Report? { @report.take() }
 
 pub fn carry_out(take order: Order) {
   claim never uses files except [files.read]
@@ -106,7 +109,7 @@ fn Order.survey(self) -> Report {
 
   // A first survey only notes what's there, which may include a sign.
   finding = if @before is some(before) { news(before.value, files, fleeting) } else { :doubt }
-  Report { finding, latest: Frozen.of(Survey { files, at: @began }) }
+  Report { finding, latest: Frozen.of(Snapshot { files, at: @began }) }
 }
 
 // `fleeting` gets the files that were listed, and had gone by the time that they were looked at.
@@ -142,7 +145,7 @@ fn Order.survey_folder(self, place: Path, edit files: Map<Text, Seen>, edit flee
   }
 }
 
-fn news(before: Survey, files: Map<Text, Seen>, fleeting: [Text]) -> Finding {
+fn news(before: Snapshot, files: Map<Text, Seen>, fleeting: [Text]) -> Finding {
   var times = files.filter_map((name, now) => {
     mark = try now.mark
     was = before.files.get(name) else return before.at

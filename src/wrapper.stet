@@ -8,13 +8,12 @@ import ./locks
 import ./logs
 import ./member { Cause, Member }
 import ./problem
-import ./quiet { Count }
 import ./readings { Readings }
 import ./records { Turn, View }
 import ./repair { Repairer }
 import ./ring
 import ./run { CannotStart, Run }
-import ./signs { Lookout }
+import ./signs { Lookout, Signs }
 import ./summons { Summons }
 
 // A wait for a lock is a series of tries, so one tick serves for the lock, the records and the
@@ -23,11 +22,6 @@ const tick = 100ms
 const patrol_interval = 10s
 const turn_patience = 5s
 const retry_pause = 1s
-
-// How long a round waits for a look at `writes`, which then goes on without it. The one after a
-// run's end gets longer, as it's the last chance to find a sign that earns a refill.
-const look_patience = 100ms
-const last_look_patience = 1s
 
 type Wrapper {
   folder: Folder,
@@ -38,9 +32,7 @@ type Wrapper {
   // A run that this wrapper didn't start was an earlier wrapper's.
   last_end: Cause = :wrapper_died,
   last_seen_age: Duration? = none,
-  first_look: Readings? = none,  // The look that a launch is waiting for.
-  lookout: Lookout? = none,
-  count: Count,
+  signs: Signs,
   idle_since: MonotonicTime,
   is_told_to_exit: Bool = false,
   answered: Summons?,
@@ -80,7 +72,7 @@ pub fn serve(folder: Folder, name: Str, signals: sockets.SignalQueue) {
     lock,
     answered,
     heeded,
-    count: Count(now),
+    signs: Signs(),
     idle_since: now,
     next_patrol: now + patrol_interval,
   }
@@ -159,7 +151,7 @@ fn Wrapper.round(edit self) -> Duration {
   }
 
   has_failed = not problems.is_empty()
-  if @lookout?.problem() is some(stall) { problems.push(stall) }
+  if @signs.problem() is some(stall) { problems.push(stall) }
   for problem in problems {
     if not @known_problems.has(problem) {
       logs.complain(@folder, @name, "{time.format_ms(Clock.now())} {problem}")
@@ -170,7 +162,7 @@ fn Wrapper.round(edit self) -> Duration {
   if not has_failed { return tick }
 
   // A sign and the end of the count may each be seen a pause late, and both have to fit in 2 s.
-  if @count.is_on() { retry_pause / 2 } else { retry_pause }
+  if @signs.count.is_on() { retry_pause / 2 } else { retry_pause }
 }
 
 fn Wrapper.begin_turn(self) -> Turn {
@@ -243,19 +235,7 @@ fn Wrapper.stop_logger(edit self) {
 }
 
 fn Wrapper.look_for_signs(edit self, members: [Member]) {
-  if edit @lookout is some(lookout) and ring.position_of(members, @name) is some(at) {
-    logger = members[at].logger
-    if logger.quiet_seconds is none {
-      @count.switch_off()
-    } else {
-      is_urgent = @run is none or @count.is_look_urgent(logger, Clock.monotonic())
-      wait = if @run is none { last_look_patience } else { look_patience }
-      look = lookout.look(@folder, logger, is_urgent, wait)
-      @count.add(logger, look, signs.running_needs(@folder, members, logger))
-    }
-  }
-
-  if @run is none { @lookout = none }
+  @signs.look(@folder, members, @name, has_ended: @run is none)
 }
 
 // Most rounds find nothing to do, and so take no turn.
@@ -271,23 +251,17 @@ fn Wrapper.tend_logger(edit self) {
   }
 
   step = @next_step(@view.members)
-  if step is not :launch { @first_look = none }
+  if step is not :launch { @signs.drop_first_look() }
   match step {
     :wait => {}
     :stop_logger => @stop_logger()
     :leave if not io.exists(@folder.top) => @lock = none
     :record(_) | :leave => @take_turn(none)
-    :launch => if @has_had_first_look() { @take_turn(@first_look.take()) }
+    :launch => {
+      logger = @view.members[@own_position(@view.members)].logger
+      if @signs.has_had_first_look(@folder, logger) { @take_turn(@signs.take_first_look()) }
+    }
   }
-}
-
-// What's in `writes` before a run is no sign. Finding that out may be slow, so it's done before the
-// turn.
-fn Wrapper.has_had_first_look(edit self) -> Bool {
-  writes = @view.members[@own_position(@view.members)].logger.writes
-  if @first_look?.writes != writes { @first_look = writes.map(place => Readings(place)) }
-  edit first_look = @first_look else return true
-  first_look.look(@folder, look_patience) is not none
 }
 
 fn Wrapper.end_run(edit self, cause: Cause) {
@@ -301,15 +275,15 @@ fn Wrapper.next_step(self, members: [Member]) -> Step {
   }
 
   claim before duty.next_step(_, sight) {
-    sight.quiet_time == @count.quiet_time and sight.age_at_sign == @count.age_at_sign
+    sight.quiet_time == @signs.count.quiet_time and sight.age_at_sign == @signs.count.age_at_sign
   }
 
   process = @run?.process() else Process.absent(Clock.monotonic() - @idle_since, @last_end)
   var sight = Sight {
     process,
     last_seen_age: @last_seen_age,
-    age_at_sign: @count.age_at_sign,
-    quiet_time: @count.quiet_time,
+    age_at_sign: @signs.count.age_at_sign,
+    quiet_time: @signs.count.quiet_time,
     is_told_to_exit: @is_told_to_exit,
   }
 
@@ -346,7 +320,7 @@ fn Wrapper.take_turn(edit self, take first_look: Readings?) {
         if ring.record_of(turn.members, @name) is some(member) and member.state.is_started() {
           any Turn.save(saved) returned _ {
             ring.record_of(saved.members, @name) == member.after(
-              if duty.is_owed_a_refill(member, old @last_seen_age, old @count.age_at_sign) {
+              if duty.is_owed_a_refill(member, old @last_seen_age, old @signs.count.age_at_sign) {
                 :steady
               } else {
                 duty.report_of(old @last_end)
@@ -434,7 +408,7 @@ fn Wrapper.launch(edit self, edit turn: Turn, take first_look: Readings?) {
 
   // If the records changed before the turn began, the next round takes that look.
   at = @own_position(turn.members)
-  if first_look?.writes != turn.members[at].logger.writes { return }
+  if not readings.are_current(first_look, turn.members[at].logger) { return }
 
   lock = locks.acquire(@folder, @name, :logger)
   (log, output) = logs.open(@folder, @name)
@@ -450,6 +424,5 @@ fn Wrapper.launch(edit self, edit turn: Turn, take first_look: Readings?) {
     return @end_run(:cannot_start(why))
   }
 
-  @lookout = lookout
-  @count = Count(Clock.monotonic())
+  @signs.begin_run(lookout)
 }
