@@ -4,6 +4,7 @@ import file_details
 import io
 import net
 import system
+import time
 import unix { FileControl }
 import ./folder { Folder }
 
@@ -77,8 +78,23 @@ pub fn wrapper_output(folder: Folder, name: Str) -> exec.Stdio {
   :file(wrapper_log(folder, name), :append)
 }
 
+// The problems that a wrapper had in its latest round. Each is logged once for as long as it lasts.
+pub type Complaints { logged: List<Text> = [] }
+
+pub fn Complaints.new() -> Complaints { Complaints {} }
+
+pub fn Complaints.update(edit self, folder: Folder, name: Str, take problems: List<Text>) {
+  for problem in problems {
+    if not @logged.has(problem) {
+      complain(folder, name, "{time.format_ms(Clock.now())} {problem}")
+    }
+  }
+
+  @logged = problems
+}
+
 // This goes by the log's name, since the wrapper may have been started without it.
-pub fn complain(folder: Folder, name: Str, line: Str) {
+fn complain(folder: Folder, name: Str, line: Str) {
   claim before file_details.append(path, _, _) {
     path.display() == wrapper_log(folder, name).display()
   }

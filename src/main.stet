@@ -9,6 +9,7 @@ import ./history
 import ./locks
 import ./logs
 import ./operator
+import ./patrol
 import ./plan { Name }
 import ./records { Turn }
 import ./repair { Repairer }
@@ -71,7 +72,13 @@ claim never uses summons.send except [revival.bring_up]
 claim never uses revival.bring_up except [operator.start, operator.resume, operator.restart]
 
 // Only a turn replaces the records.
-claim never uses io.save except [Turn.save, summons.renew, summons.answer, logs.post]
+claim never uses io.save except [
+  Turn.save,
+  summons.send,
+  summons.answer,
+  patrol.call_for_repairs,
+  logs.post,
+]
 
 // Nothing shortens the history or writes over it, except to take out a change that was cut short.
 claim never uses io.File.resize except [history.take_back, locks.sign]
@@ -85,8 +92,9 @@ claim never uses files except [
   io.File.lock,
   io.Folder.lock,
   Turn.save,
-  summons.renew,
+  summons.send,
   summons.answer,
+  patrol.call_for_repairs,
   locks.create,
   locks.acquire,
   locks.sign,

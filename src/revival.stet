@@ -7,6 +7,7 @@ import tasks
 import ./folder { Folder }
 import ./member { Member }
 import ./opening
+import ./patrol
 import ./plan { Name }
 import ./problem
 import ./records { Turn, View }
@@ -145,7 +146,7 @@ fn wait_for_repairs(folder: Folder) -> EndOfWait {
 
     if fallen.is_empty() { return :repaired }
     if not repair.is_any_wrapper_alive(folder, view.members) { return :no_wrapper_alive }
-    if not awaited.has_all(fallen) { summons.call_for_repairs(folder) }
+    if not awaited.has_all(fallen) { patrol.call_for_repairs(folder) }
     if fallen != awaited { changed = Clock.monotonic() }
     if Clock.monotonic() - changed >= summons.patience { return :wrappers_held_up }
     awaited = fallen

@@ -31,32 +31,22 @@ fn read(folder: Folder, name: Str, slip: Slip) -> Summons? {
   })
 }
 
-pub fn send(folder: Folder, name: Str) { renew(folder, name) }
-
-fn renew(folder: Folder, name: Str) {
+pub fn send(folder: Folder, name: Str) {
   claim before io.save(path, _, _) { path.display() == path_of(folder, name, :summons).display() }
 
   io.save(path_of(folder, name, :summons), "{Random.below(Int.max_value())}\n", durable: false)
 }
 
-pub fn latest(folder: Folder, name: Str) -> Summons? { read(folder, name, :summons) }
+fn latest(folder: Folder, name: Str) -> Summons? { read(folder, name, :summons) }
 
 // If this fails, the command just waits out its patience.
-pub fn answer(folder: Folder, name: Str, summons: Summons) {
+fn answer(folder: Folder, name: Str, summons: Summons) {
   claim before io.save(path, _, _) { path.display() == path_of(folder, name, :answer).display() }
 
   io.save(path_of(folder, name, :answer), Text(summons), durable: false) catch e {
     Log.line("can't answer a command: {e}")
   }
 }
-
-// A call for repairs is a summons to the whole ring. Each wrapper looks at every lock at once, so
-// any that isn't held up will do, and none answers.
-const whole_ring = "whole.ring"  // No logger can have this name, since it has a dot.
-
-pub fn call_for_repairs(folder: Folder) { renew(folder, whole_ring) }
-
-pub fn latest_call(folder: Folder) -> Summons? { latest(folder, whole_ring) }
 
 // Call this outside a turn, since a wrapper may be waiting for one.
 pub fn wait_for_answers(folder: Folder, names: [Name], began: MonotonicTime) {
@@ -74,3 +64,33 @@ pub fn wait_for_answers(folder: Folder, names: [Name], began: MonotonicTime) {
 fn is_answer_due(folder: Folder, name: Str) -> Bool {
   latest(folder, name) != read(folder, name, :answer) and locks.is_held(folder, name, :wrapper)
 }
+
+// A wrapper's side of its summonses.
+pub type Inbox {
+  answered: Summons?,
+  // A summons has been answered since the wrapper's latest signal or run, and undoes that end.
+  pub readonly is_summoned: Bool = false,
+}
+
+// A summons that's there already is the one that this wrapper was started for.
+pub fn Inbox.new(folder: Folder, name: Str) -> Inbox { Inbox { answered: latest(folder, name) } }
+
+// Answers that one. Call this once the wrapper has its lock.
+pub fn Inbox.answer_first(self, folder: Folder, name: Str) {
+  if @answered is some(first) { answer(folder, name, first) }
+}
+
+pub fn Inbox.unanswered(self, folder: Folder, name: Str) -> Summons? {
+  found = latest(folder, name)
+  if found == @answered { none } else { found }
+}
+
+// A summons undoes an end that has come by now, and no later one.
+pub fn Inbox.answer(edit self, folder: Folder, name: Str, summons: Summons, has_ended: Bool) {
+  @is_summoned = has_ended
+  @answered = summons
+  answer(folder, name, summons)
+}
+
+// Call this at a signal or a new run, whose end no earlier summons may undo.
+pub fn Inbox.forget_summons(edit self) { @is_summoned = false }

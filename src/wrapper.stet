@@ -1,12 +1,12 @@
 // A wrapper holds its own lock, runs its logger, and waits on its neighbor's lock.
 import io
 import sockets
-import time
 import ./duty { Process, Sight, Step, Surroundings }
 import ./folder { Folder }
 import ./locks
-import ./logs
+import ./logs { Complaints }
 import ./member { Cause, Member }
+import ./patrol { Patrol }
 import ./problem
 import ./readings { Readings }
 import ./records { Turn, View }
@@ -14,12 +14,11 @@ import ./repair { Repairer }
 import ./ring
 import ./run { CannotStart, Run }
 import ./signs { Lookout, Signs }
-import ./summons { Summons }
+import ./summons { Inbox }
 
 // A wait for a lock is a series of tries, so one tick serves for the lock, the records and the
 // child.
 const tick = 100ms
-const patrol_interval = 10s
 const turn_patience = 5s
 const retry_pause = 1s
 
@@ -28,19 +27,23 @@ type Wrapper {
   name: Text,
   lock: io.File?,  // This is none once the wrapper has left.
   view: View = View(),
+
+  // Its own logger.
   run: Run? = none,
-  // A run that this wrapper didn't start was an earlier wrapper's.
-  last_end: Cause = :wrapper_died,
+  last_end: Cause = :wrapper_died,  // A run that this wrapper didn't start was an earlier one's.
   last_seen_age: Duration? = none,
-  signs: Signs,
   idle_since: MonotonicTime,
+  signs: Signs,
+
+  // What it has been told.
   is_told_to_exit: Bool = false,
-  answered: Summons?,
-  is_summoned: Bool = false,  // A summons has been answered since its latest signal or run.
+  inbox: Inbox,
+
+  // The rest of the ring.
+  patrol: Patrol,
   repairer: Repairer = Repairer(:this_process),
-  heeded: Summons?,  // The latest call for repairs.
-  next_patrol: MonotonicTime,
-  known_problems: List<Text> = [],  // These have been logged.
+
+  complaints: Complaints = Complaints(),
 }
   claim if @is_told_to_exit and @run is some(run) { run.is_stopping() }
 
@@ -60,21 +63,19 @@ pub fn serve(folder: Folder, name: Str, signals: sockets.SignalQueue) {
   claim if succeeds { Wrapper.leave called or io.exists returned false }
 
   // Whoever started this wrapper keeps its turn until the lock is taken, so no summons is missed.
-  answered = summons.latest(folder, name)
-  heeded = summons.latest_call(folder)
+  inbox = Inbox(folder, name)
+  patrol = Patrol(folder)
   lock = locks.acquire(folder, name, :wrapper)
   locks.sign(lock)
-  if answered is some(latest) { summons.answer(folder, name, latest) }
-  now = Clock.monotonic()
+  inbox.answer_first(folder, name)
   var wrapper = Wrapper {
     folder,
     name,
     lock,
-    answered,
-    heeded,
+    idle_since: Clock.monotonic(),
     signs: Signs(),
-    idle_since: now,
-    next_patrol: now + patrol_interval,
+    inbox,
+    patrol,
   }
 
   loop {
@@ -82,18 +83,20 @@ pub fn serve(folder: Folder, name: Str, signals: sockets.SignalQueue) {
 
     // The summons is read first, so that any signal or exit that came before it is seen before
     // it's answered. If it can't be read, the next round tries again.
-    unanswered = wrapper.unanswered_summons() catch _ { none }
+    unanswered = wrapper.inbox.unanswered(folder, name) catch _ { none }
     while unanswered is not none and signals.next(wait: 0s) is not none { wrapper.begin_exit() }
 
     // This comes before the records are read, since they say what the call is about.
-    wrapper.heed_call() catch _ {}
+    wrapper.patrol.heed_call(folder) catch _ {}
 
     pause = wrapper.round()
     if wrapper.lock is none { return }
-    if unanswered is some(latest) { wrapper.answer(latest) }
+    if unanswered is some(latest) {
+      wrapper.inbox.answer(folder, name, latest, has_ended: not wrapper.has_live_logger())
+    }
 
     // The round may have waited for a command's turn, and now that command is waiting for it.
-    if (wrapper.unanswered_summons() catch _ { none }) is not none { continue }
+    if (wrapper.inbox.unanswered(folder, name) catch _ { none }) is not none { continue }
     if signals.next(wait: pause) is not none { wrapper.begin_exit() }
   }
 }
@@ -152,13 +155,7 @@ fn Wrapper.round(edit self) -> Duration {
 
   has_failed = not problems.is_empty()
   if @signs.problem() is some(stall) { problems.push(stall) }
-  for problem in problems {
-    if not @known_problems.has(problem) {
-      logs.complain(@folder, @name, "{time.format_ms(Clock.now())} {problem}")
-    }
-  }
-
-  @known_problems = problems
+  @complaints.update(@folder, @name, problems)
   if not has_failed { return tick }
 
   // A sign and the end of the count may each be seen a pause late, and both have to fit in 2 s.
@@ -180,8 +177,7 @@ fn Wrapper.watch_ring(edit self) {
   @repairer.repair_ring(@folder, edit turn)
 }
 
-// Looks at the neighbor's lock, and now and then at all of them, because a wrapper that's frozen
-// keeps its lock but doesn't watch.
+// Looks at the neighbor's lock, and on a patrol at all of them.
 fn Wrapper.sees_a_fall(edit self) -> Bool {
   // All is well only if the neighbor, if there is one, was found not to have fallen.
   claim if succeeds
@@ -191,8 +187,7 @@ fn Wrapper.sees_a_fall(edit self) -> Bool {
     repair.has_fallen(@folder, @view.members[neighbor]) returned false
   }
 
-  if Clock.monotonic() >= @next_patrol {
-    @next_patrol = Clock.monotonic() + patrol_interval
+  if @patrol.begin_if_due() {
     for member in @view.members {
       if repair.has_fallen(@folder, member) { return true }
     }
@@ -203,31 +198,15 @@ fn Wrapper.sees_a_fall(edit self) -> Bool {
   repair.has_fallen(@folder, @view.members[neighbor])
 }
 
-fn Wrapper.heed_call(edit self) {
-  latest = summons.latest_call(@folder)
-  if latest != @heeded { @next_patrol = Clock.monotonic() }
-  @heeded = latest
-}
-
-fn Wrapper.unanswered_summons(self) -> Summons? {
-  latest = summons.latest(@folder, @name)
-  if latest == @answered { none } else { latest }
-}
-
-// A summons undoes an end that has come by now, and no later one.
-fn Wrapper.answer(edit self, latest: Summons) {
-  @is_summoned = @run?.process() is not some(:alive(_, _))
-  @answered = latest
-  summons.answer(@folder, @name, latest)
-}
+fn Wrapper.has_live_logger(self) -> Bool { @run?.process() is some(:alive(_, _)) }
 
 // The logger is stopped at once, even if the records can't be written.
 fn Wrapper.begin_exit(edit self) {
-  claim @is_told_to_exit and not @is_summoned
+  claim @is_told_to_exit and not @inbox.is_summoned
 
   @stop_logger()
   @is_told_to_exit = true
-  @is_summoned = false
+  @inbox.forget_summons()
 }
 
 fn Wrapper.stop_logger(edit self) {
@@ -302,7 +281,7 @@ fn Wrapper.next_step(self, members: [Member]) -> Step {
   }
 
   if members[at].state is :exited {
-    sight.is_summoned = @is_summoned or @unanswered_summons() is not none
+    sight.is_summoned = @inbox.is_summoned or @inbox.unanswered(@folder, @name) is not none
   }
 
   duty.next_step(members[at], sight)
@@ -404,7 +383,7 @@ fn Wrapper.launch(edit self, edit turn: Turn, take first_look: Readings?) {
   claim before Turn.record(_, _, _) { logs.open(_, old @name) returned _ }
 
   // The command that asked for this run doesn't undo its end.
-  claim Run.start never called or not @is_summoned
+  claim Run.start never called or not @inbox.is_summoned
 
   // If the records changed before the turn began, the next round takes that look.
   at = @own_position(turn.members)
@@ -417,7 +396,7 @@ fn Wrapper.launch(edit self, edit turn: Turn, take first_look: Readings?) {
   // A save that fails may still have been made.
   @last_end = :cannot_start("the records couldn't be saved")
   @last_seen_age = none
-  @is_summoned = false
+  @inbox.forget_summons()
   turn.save()
   lookout = Lookout(log, first_look)
   @run = Run.start(@folder, turn.members[at].logger, lock, output) catch CannotStart { why } {
