@@ -99,11 +99,6 @@ pub fn next_step(member: Member?, sight: Sight) -> Step {
     )
   }
 
-  // A wrapper that's told to exit puts that on record, so that nobody takes it for a crash.
-  claim if member is not none and sight.is_told_to_exit {
-    result == :record(:exit(:wrapper_signaled))
-  }
-
   // So is a live one that has been quiet for too long.
   claim if member is some(own)
       and own.state is :starting | :running(_)
@@ -113,6 +108,11 @@ pub fn next_step(member: Member?, sight: Sight) -> Step {
     result == :record(
       if is_owed_a_refill(own, age, sight.age_at_sign) { :steady } else { :crash(:went_quiet) }
     )
+  }
+
+  // A wrapper that's told to exit puts that on record, so that nobody takes it for a crash.
+  claim if member is not none and sight.is_told_to_exit {
+    result == :record(:exit(:wrapper_signaled))
   }
 
   // Nothing else is reported as an end, so no other live logger is charged or written off.

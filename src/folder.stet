@@ -22,7 +22,11 @@ pub fn Folder.history(self) -> Path { "{@top}/history.log" }
 
 // The names of those two. A start is saved after the first look at a logger's `writes`, and mustn't
 // pass for a sign if that's FOLDER itself.
-pub const changed_by_a_start: List<Text> = ["records.json", "history.log"]
+pub fn Folder.changed_by_a_start(self) -> List<Text> {
+  [@records(), @history()].map(path => (path.name() else panic("it's a file")).bytes.utf8_lossy())
+}
+
+expect Folder { top: "plant" }.changed_by_a_start() == ["records.json", "history.log"]
 
 pub fn Folder.pending_history(self) -> Path { "{@top}/history.pending" }
 

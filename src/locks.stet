@@ -64,9 +64,9 @@ pub fn is_replaced(folder: Folder, name: Str, lock: io.File) -> Bool {
   io.stat(path_of(folder, name, :wrapper)) is some(found) and not found.is_same_file(lock.stat())
 }
 
-// Writes this process's id in a lock that it holds. That's only for people, so a full disk mustn't
-// stop the wrapper.
-pub fn sign(lock: io.File) {
+// Writes this process's id in a wrapper's lock that it holds. `status` shows it, and strays.stet
+// needs it to know a wrapper from before a rename. But a full disk mustn't stop the wrapper.
+pub fn note_pid(lock: io.File) {
   _ = {
     lock.resize(0)
     lock.write_at(0, "{unix.Process.pid()}\n")
@@ -75,8 +75,8 @@ pub fn sign(lock: io.File) {
   }
 }
 
-// Returns the process id of the wrapper that last signed its lock.
-pub fn signer_of(folder: Folder, name: Str) -> Int? {
+// Returns the process id of the wrapper that last noted one in its lock.
+pub fn wrapper_pid(folder: Folder, name: Str) -> Int? {
   io.read_text(path_of(folder, name, :wrapper)).trim().to_int()
 }
 

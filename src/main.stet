@@ -81,8 +81,8 @@ claim never uses io.save except [
 ]
 
 // Nothing shortens the history or writes over it, except to take out a change that was cut short.
-claim never uses io.File.resize except [history.take_back, locks.sign]
-claim never uses io.File.write_at except [history.take_back, locks.sign]
+claim never uses io.File.resize except [history.take_back, locks.note_pid]
+claim never uses io.File.write_at except [history.take_back, locks.note_pid]
 claim never uses io.update except [history.take_back]
 
 // No other code changes a file, so none can remove the records or a lock. A spawn opens a log.
@@ -97,7 +97,7 @@ claim never uses files except [
   patrol.call_for_repairs,
   locks.create,
   locks.acquire,
-  locks.sign,
+  locks.note_pid,
   logs.open,
   logs.post,
   logs.wrapper_output,

@@ -7,7 +7,7 @@ import time
 // open.
 const max_name_size = 243
 
-// A name is also a folder's name and a command-line operand.
+// A name is also a command-line operand, and begins the names of its files in locks/ and logs/.
 pub type Name = Text where is_name(it), "must be letters, digits, - and _, and not begin with -"
 
 pub type Words = List<Text>

@@ -201,7 +201,8 @@ pub fn Turn.save(edit self) {
   history_size = if @has_news() { @extend_history() } else { @history_size }
   store(@folder, Saved { members: @members, history_size })
 
-  // Otherwise the next change does.
+  // The copy of its lines is no longer needed. If it can't be dropped now, the next change drops
+  // it.
   if @has_news() {
     history.drop_copy(@folder) catch _ {}
   }

@@ -62,7 +62,7 @@ fn row_of(folder: Folder, members: [Member], at: Size, fall: Fall?) -> List<Text
   var pid = "-", wrapper = "-", neighbor = "-"
   if fall is none and member.state is :running(running) { pid = "{running}" }
   if member.state.is_in_ring() and fall is not some(:no_wrapper) {
-    if locks.signer_of(folder, member.name()) is some(signer) { wrapper = "{signer}" }
+    if locks.wrapper_pid(folder, member.name()) is some(noted) { wrapper = "{noted}" }
     if ring.watched_by(members, at) is some(next) { neighbor = members[next].name() }
   }
 

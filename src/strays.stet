@@ -20,7 +20,7 @@ pub fn is_stray(folder: Folder, name: Str) -> Bool {
 
 // Wrappers of an earlier release leave no other trace of it.
 fn path_known_to(folder: Folder, name: Str) -> Path? {
-  pid = try locks.signer_of(folder, name)
+  pid = try locks.wrapper_pid(folder, name)
   words = io.read("/proc/{pid}/cmdline").split(0).map(word => system.decode_file_name(word))
   [_, "wrap", top, ..] = words else return none
   if top.starts_with("/") { system.any_path(top) } else { none }

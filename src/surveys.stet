@@ -6,7 +6,7 @@ import io
 import system { FileTime }
 import tasks
 import unix { FileInfo }
-import ./folder
+import ./folder { Folder }
 import ./quiet { Finding }
 
 // A time of modification is only compared for equality, so setting the clock doesn't matter.
@@ -115,7 +115,13 @@ fn Order.survey(self) -> Report {
 // `fleeting` gets the files that were listed, and had gone by the time that they were looked at.
 fn Order.survey_folder(self, place: Path, edit files: Map<Text, Seen>, edit fleeting: List<Text>) {
   listing = io.Folder.open_to_read(place)
-  is_rings_own = io.is_same_file(place, system.any_path(@top))
+  folder = Folder { top: system.any_path(@top) }
+  ignored: List<Text> = if io.is_same_file(place, folder.top) {
+    folder.changed_by_a_start()
+  } else {
+    []
+  }
+
   var is_first = true
   loop {
     @note_answer()
@@ -128,7 +134,7 @@ fn Order.survey_folder(self, place: Path, edit files: Map<Text, Seen>, edit flee
     for entry in entries {
       @note_answer()
       name = entry.text()
-      if is_rings_own and folder.changed_by_a_start.has(name) { continue }
+      if ignored.has(name) { continue }
 
       file: Path = "{place}/{name}"
       found = io.stat(file.any_links()) catch _ {

@@ -66,7 +66,7 @@ pub fn serve(folder: Folder, name: Str, signals: sockets.SignalQueue) {
   inbox = Inbox(folder, name)
   patrol = Patrol(folder)
   lock = locks.acquire(folder, name, :wrapper)
-  locks.sign(lock)
+  locks.note_pid(lock)
   inbox.answer_first(folder, name)
   var wrapper = Wrapper {
     folder,
