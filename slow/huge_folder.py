@@ -6,10 +6,9 @@ import sys
 import time
 
 sys.path.insert(0, os.path.join(os.path.dirname(os.path.abspath(__file__)), "..", "test"))
-from harness import Ring, logger, until
+from harness import WRITER, Ring, logger, until
 
 FILES = int(os.environ.get("FILES", 3_000_000))
-WRITER = "until test -e hang; do echo 1 >out/$(date +%s%N); sleep 0.5; done; exec sleep 300"
 
 loggers = [logger("a", WRITER, quiet_seconds=10, restarts=1, writes="out"), logger("b", needs=["a"])]
 with Ring("huge", loggers) as ring:
@@ -18,7 +17,7 @@ with Ring("huge", loggers) as ring:
         os.mknod(f"{ring.folder}/out/dryer-2027-{number:09}.csv")
     ring.run("start")
     time.sleep(120)
-    assert [(ring.state(name), ring.used(name)[0]) for name in "ab"] == [("running", "0")] * 2
+    assert [(ring.state(name), ring.counts(name)[0]) for name in "ab"] == [("running", "0")] * 2
 
     os.mknod(f"{ring.folder}/hang")
     hung = time.monotonic()

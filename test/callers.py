@@ -6,7 +6,7 @@ import shlex
 import signal
 import time
 
-from harness import PROGRAM, Ring, is_alive, kill, logger, side_by_side, until
+from harness import PROGRAM, Ring, is_alive, kill, kill_together, logger, side_by_side, until
 
 
 def outlives_the_logger_that_brought_it_back(command, end):
@@ -39,8 +39,7 @@ def outlives_the_logger_that_brought_it_back(command, end):
 
 def outlives_a_caller_in_another_ring():
     with Ring("called", [logger("a"), logger("b")]) as ring:
-        ring.run("start")
-        ring.until_running(2)
+        ring.start(2)
         ring.run("stop", "a")
 
         script = f"{shlex.join([PROGRAM, 'resume', ring.folder, 'a'])} && touch done; exec sleep 300"
@@ -58,13 +57,12 @@ def restarts_itself(selection, starts):
     script = "until test -e ok; do sleep 0.1; done; "
     script += f"mkdir once && {shlex.quote(PROGRAM)} restart . {selection}; exec sleep 300"
     with Ring(f"itself-{selection}", [logger("a"), logger("cal", script)]) as ring:
-        ring.run("start")
-        ring.until_running(2)
+        ring.start(2)
         os.mknod(f"{ring.folder}/ok")
         ring.until_running(len(starts))
         time.sleep(2)
         assert sorted(ring.lines("starts")) == starts
-        assert [(ring.state(name), ring.used(name)) for name in ("a", "cal")] == [("running", "0 of 5")] * 2
+        assert [(ring.state(name), ring.counts(name)) for name in ("a", "cal")] == [("running", "0 of 5 used 0")] * 2
 
 
 def environment_of(pid):
@@ -89,13 +87,9 @@ def has_one_environment():
         ring.run("resume", "c", env=south)
         ring.until_running(4)
 
-        wrappers = [ring.pid(name, "wrapper") for name in "ae"]
-        for pid in wrappers:
-            ring.freeze(pid)
-        for pid in wrappers:
-            kill(pid)
+        kill_together([ring.pid(name, "wrapper") for name in "ae"])
         ring.until_running(6)
-        assert (ring.used("a"), ring.used("e")) == ("1 of 5", "1 of 5")
+        assert (ring.counts("a"), ring.counts("e")) == ("1 of 5 used 1", "1 of 5 used 1")
 
         ring.run("stop", "a", "e")
         ring.run("resume", "a", "e", env=south)
@@ -113,13 +107,14 @@ def has_one_environment():
         assert "north" not in said and "south" not in said
 
 
-side_by_side([
-    (outlives_the_logger_that_brought_it_back, command, end)
-    for command in ("restart", "resume")
-    for end in ("restart", "stop", "SIGUSR1", "SIGKILL")
-] + [
-    (outlives_a_caller_in_another_ring,),
+side_by_side(
+    *[
+        (outlives_the_logger_that_brought_it_back, command, end)
+        for command in ("restart", "resume")
+        for end in ("restart", "stop", "SIGUSR1", "SIGKILL")
+    ],
+    outlives_a_caller_in_another_ring,
     (restarts_itself, "cal", ["a", "cal", "cal"]),
     (restarts_itself, "--all", ["a", "a", "cal", "cal"]),
-    (has_one_environment,),
-])
+    has_one_environment,
+)

@@ -6,15 +6,9 @@ import time
 
 from harness import Ring, is_alive, kill, logger, until
 
-
-def states(ring):
-    return {name: row["state"] for name, row in ring.status().items()}
-
-
 # After a power cut, start uses the saved settings in place of a file that it can't.
 with Ring("unfinished", [logger("a"), logger("b", needs=["a"]), logger("c")]) as ring:
-    ring.run("start")
-    ring.until_running(3)
+    ring.start(3)
     kill(ring.pid("b"))
     ring.until_running(4)
     ring.run("stop", "c")
@@ -25,7 +19,7 @@ with Ring("unfinished", [logger("a"), logger("b", needs=["a"]), logger("c")]) as
         starts = len(ring.lines("starts"))
         assert ring.run("start", codes=(3,)) == "c stays stopped\n"
         ring.until_running(starts + 2)
-        assert ring.lines("starts")[starts:] == ["a", "b"] and "1 of 5 used" in ring.status()["b"]["row"]
+        assert ring.lines("starts")[starts:] == ["a", "b"] and ring.counts("b") == "1 of 5 used 1"
         ring.run("resume", "c", codes=(1,))
         assert ring.state("c") == "stopped"
 
@@ -41,14 +35,13 @@ with Ring("linked", [logger("a")]) as ring:
 # Whichever of SIGTERM and start comes second stands.
 names = [f"n{at}" for at in range(10)]
 with Ring("signals", [logger(name) for name in names]) as ring:
-    ring.run("start")
-    ring.until_running(10)
+    ring.start(10)
     wrappers = [ring.pid(name, "wrapper") for name in names]
     ring.run("start")
     for pid in wrappers:
         kill(pid, signal.SIGTERM)
     until("nothing is left", lambda: not ring.processes(), 10)
-    assert set(states(ring).values()) == {"exited"} and sorted(ring.lines("starts")) == names
+    assert set(ring.states().values()) == {"exited"} and sorted(ring.lines("starts")) == names
 
     ring.run("start")
     ring.until_running(20)
@@ -56,12 +49,11 @@ with Ring("signals", [logger(name) for name in names]) as ring:
         kill(pid, signal.SIGTERM)
     ring.run("start")
     ring.until_running(30)
-    assert all("running" in row["row"] and "0 of 5 used" in row["row"] for row in ring.status().values())
+    assert all((row["state"], row["counts"]) == ("running", "0 of 5 used 0") for row in ring.status().values())
 
 # So does whichever of an exit with 0 and resume comes second.
 with Ring("exits", [logger("a", "trap 'exit 0' USR1; sleep 300 & wait"), logger("b")]) as ring:
-    ring.run("start")
-    ring.until_running(2)
+    ring.start(2)
     pid = ring.pid("a")
     kill(pid, signal.SIGUSR1)
     while is_alive(pid):
@@ -80,13 +72,12 @@ a = "a" * 243
 for victim in ("pid", "wrapper"):
     with Ring(f"moved-{victim}", [logger(a, "echo up; exec sleep 300", restarts=2), logger("b")]) as ring:
         ring.run("check")
-        ring.run("start")
-        ring.until_running(2)
+        ring.start(2)
         logs, elsewhere = f"{ring.folder}/logs", f"{ring.folder}-logs"
         os.rename(logs, elsewhere)
         os.symlink(elsewhere, logs)
         kill(ring.pid(a, victim))
-        until("status says why", lambda: "its log can't be opened" in ring.status()[a]["row"])
+        until("status says why", lambda: "its log can't be opened" in ring.note(a))
         history = ring.run("history")
         time.sleep(1.5)
         assert "1 of 2 used" in ring.run("status", codes=(3,)) and ring.run("history") == history
@@ -94,6 +85,6 @@ for victim in ("pid", "wrapper"):
         os.remove(logs)
         os.makedirs(logs, exist_ok=True)
         ring.until_running(3)
-        assert ring.status()[a]["row"].split()[5:10] == "1 of 2 used 1".split()
+        assert ring.counts(a) == "1 of 2 used 1"
         assert ring.lines("starts").count("b") == 1 and ring.lines(f"logs/{a}.log") == ["up"]
         assert os.stat(f"{logs}/{a}.log").st_mode & 0o777 == 0o600

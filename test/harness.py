@@ -1,4 +1,8 @@
-"""What the scripts share: a ring of real processes, run by the built program, $PROGRAM."""
+"""What the scripts share: a ring of real processes, run by the built program, $PROGRAM.
+
+Each script is named for what it tries, and is a list of named cases that run side by side. To try an
+upgrade, have $FIRST_PROGRAM name an earlier build, which then starts the rings.
+"""
 import contextlib
 import fcntl
 import glob
@@ -10,6 +14,10 @@ import time
 from concurrent.futures import ThreadPoolExecutor
 
 PROGRAM = os.path.abspath(os.environ["PROGRAM"])
+FIRST_PROGRAM = os.path.abspath(os.environ.get("FIRST_PROGRAM", PROGRAM))
+
+# A logger that adds a file to out/ every 0.5 s, until there's one named hang.
+WRITER = "until test -e hang; do echo 1 >out/$(date +%s%N); sleep 0.5; done; exec sleep 300"
 
 
 def until(what, condition, seconds=30):
@@ -19,16 +27,23 @@ def until(what, condition, seconds=30):
         time.sleep(0.05)
 
 
-def side_by_side(cases):
-    """Runs the cases at once. Each is a function and its arguments."""
+def side_by_side(*cases):
+    """Runs the cases at once. Each is a function, or a tuple of one and its arguments."""
     with ThreadPoolExecutor(len(cases)) as pool:
-        for job in [pool.submit(*case) for case in cases]:
+        for job in [pool.submit(case) if callable(case) else pool.submit(*case) for case in cases]:
             job.result()
 
 
 def kill(pid, kind=signal.SIGKILL):
     with contextlib.suppress(ProcessLookupError):
         os.kill(pid, kind)
+
+
+def kill_together(pids):
+    """All are frozen first, so that none sees another die, or begins a repair."""
+    for kind in (signal.SIGSTOP, signal.SIGKILL):
+        for pid in pids:
+            kill(pid, kind)
 
 
 def stat_of(pid):
@@ -55,6 +70,13 @@ def logger(name, script="exec sleep 300", **settings):
     prelude = f"exec 9>{name}.own; flock -n 9 || echo {name} >>overlaps; echo {name} >>starts; "
     quick = {"ready_seconds": 0.2, "pause_seconds": 0, "stop_seconds": 1}
     return {"name": name, "command": ["sh", "-c", prelude + script], **quick, **settings}
+
+
+def parse_row(row):
+    """Takes a row of the status table apart. `counts` is ALLOWANCE and RESTARTS, as in "1 of 5 used 1"."""
+    words = row.split()
+    name, state, pid, wrapper = words[:4]
+    return name, dict(state=state, pid=pid, wrapper=wrapper, counts=" ".join(words[5:10]), note=" ".join(words[10:]))
 
 
 class Ring:
@@ -84,6 +106,11 @@ class Ring:
             for pid in self.processes():
                 kill(pid)
         assert not overlaps, f"started twice at once: {overlaps}"
+
+    def start(self, starts):
+        """Brings the ring up for the first time, and waits for that many starts."""
+        subprocess.run([FIRST_PROGRAM, "start", self.folder], check=True)
+        self.until_running(starts)
 
     def run(self, command, *words, codes=(0,), env=None):
         done = subprocess.run(
@@ -118,10 +145,7 @@ class Ring:
             until("it's frozen", lambda: stat_of(wrapper)[0] == "T")
 
     def cut_the_power(self):
-        """Kills every process. All are frozen first, so that none sees another die."""
-        for kind in (signal.SIGSTOP, signal.SIGKILL):
-            for pid in self.processes():
-                kill(pid, kind)
+        kill_together(self.processes())
         until("they're dead", lambda: not self.processes())
 
         # A dying process loses its working folder a moment before it lets go of its locks.
@@ -130,14 +154,19 @@ class Ring:
                 fcntl.flock(lock, fcntl.LOCK_SH)
 
     def status(self):
-        heading, *rows = self.run("status", codes=(0, 3)).splitlines()
-        return {row.split()[0]: dict(zip(heading.lower().split()[:5], row.split()), row=row) for row in rows}
+        return dict(map(parse_row, self.run("status", codes=(0, 3)).splitlines()[1:]))
+
+    def states(self):
+        return {name: row["state"] for name, row in self.status().items()}
 
     def state(self, name):
         return self.status()[name]["state"]
 
-    def used(self, name):
-        return " ".join(self.status()[name]["row"].split()[5:8])
+    def counts(self, name):
+        return self.status()[name]["counts"]
+
+    def note(self, name):
+        return self.status()[name]["note"]
 
     def pid(self, name, column="pid"):
         return int(self.status()[name][column])
@@ -160,8 +189,7 @@ class Ring:
         """Waits until there have been that many starts, and every logger in the ring is running."""
 
         def is_settled():
-            states = {row["state"] for row in self.status().values()}
-            return not states & {"waiting", "starting", "down"}
+            return not set(self.states().values()) & {"waiting", "starting", "down"}
 
         until(f"there are {starts} starts", lambda: len(self.lines("starts")) >= starts, seconds)
         until("the loggers are running", is_settled, seconds)

@@ -4,7 +4,7 @@ import os
 import signal
 import time
 
-from harness import Ring, kill, logger, until
+from harness import Ring, kill, kill_together, logger, until
 
 SIZE = int(os.environ.get("RING_SIZE", 100))
 
@@ -19,12 +19,9 @@ with Ring("large", loggers) as ring:
     ring.run("start")
     print(f"repeated the start in {time.monotonic() - began:.1f} s")
 
-    # All are frozen first, or a wrapper would begin repairs while others were still dying.
     *doomed, survivor = [int(row["wrapper"]) for row in ring.status().values()]
-    for pid in doomed + [survivor]:
-        kill(pid, signal.SIGSTOP)
-    for pid in doomed:
-        kill(pid)
+    kill(survivor, signal.SIGSTOP)  # Or it would begin repairs while others were still dying.
+    kill_together(doomed)
     until("they're dead", lambda: sum(row["state"] == "down" for row in ring.status().values()) == SIZE - 1)
 
     began = time.monotonic()

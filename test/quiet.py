@@ -1,5 +1,5 @@
 #!/usr/bin/env python3
-"""Loggers that go quiet, with real output and real signals. The cases run side by side."""
+"""Loggers that go quiet, with real output and real signals."""
 import os
 import shutil
 import time
@@ -18,12 +18,12 @@ def exits_with_0_when_ended():
     script = "trap 'exit 0' TERM; " + repeat("echo reading", 2) + HANG
     with Ring("hangs", [logger("a", script, quiet_seconds=2, restarts=1), logger("b")]) as ring:
         ring.run("start")
-        until("a is given up on", lambda: ring.status()["a"]["row"].endswith("it went quiet") and ring.state("a") == "given-up", 20)
+        until("a is given up on", lambda: ring.note("a").endswith("it went quiet") and ring.state("a") == "given-up", 20)
         assert ring.history_with("crashed") == [
             "a: crashed (it went quiet), restart 1 of 1 [a]",
             "a: crashed (it went quiet), given up [a]",
         ]
-        assert ring.used("a") == "1 of 1" and not ring.history_with("exited")
+        assert ring.counts("a") == "1 of 1 used 1" and not ring.history_with("exited")
         assert sorted(ring.lines("starts")) == ["a", "a", "b"] and ring.state("b") == "running"
         ring.run("status", codes=(3,))
 
@@ -44,23 +44,22 @@ def ignores_sigterm(sequel):
             kill(ring.pid("a", "wrapper"))
             ring.until_running(3)  # The harness would notice an overlap.
         assert not is_alive(first)
-        assert ring.status()["a"]["row"].split()[5:10] == "1 of 5 used 1".split()
+        assert ring.counts("a") == "1 of 5 used 1"
 
 
 def log_is_rotated_and_removed():
     script = "until test -e hang; do echo reading >&2; sleep 0.5; done; " + HANG
     with Ring("rotated", [logger("a", script, quiet_seconds=2)]) as ring:
-        ring.run("start")
-        ring.until_running(1)
+        ring.start(1)
         pid, log = ring.pid("a"), f"{ring.folder}/logs/a.log"
         shutil.copy(log, log + ".1")
         os.truncate(log, 0)
         time.sleep(5)
         shutil.rmtree(f"{ring.folder}/logs")
         time.sleep(10)
-        assert ring.pid("a") == pid and ring.used("a") == "0 of 5"
+        assert ring.pid("a") == pid and ring.counts("a") == "0 of 5 used 0"
         os.mkdir(f"{ring.folder}/hang")
-        until("it's charged", lambda: ring.used("a") == "1 of 5", 5)
+        until("it's charged", lambda: ring.counts("a") == "1 of 5 used 1", 5)
 
 
 def writes_to_a_folder(case, writes):
@@ -73,8 +72,8 @@ def writes_to_a_folder(case, writes):
         os.symlink(f"{ring.folder}-data", f"{ring.folder}/link")
         ring.run("start")
         time.sleep(8)
-        assert ring.state("a") == "running" and ring.used("a") == "0 of 5"
-        until("it's charged", lambda: ring.used("a") == "1 of 5", 5)
+        assert ring.state("a") == "running" and ring.counts("a") == "0 of 5 used 0"
+        until("it's charged", lambda: ring.counts("a") == "1 of 5 used 1", 5)
 
 
 def waits_for_a_first_reading():
@@ -107,14 +106,14 @@ def has_a_large_folder():
         assert 0 < late < 2
 
 
-side_by_side([
-    (exits_with_0_when_ended,),
+side_by_side(
+    exits_with_0_when_ended,
     (ignores_sigterm, "kill"),
     (ignores_sigterm, "stop"),
-    (log_is_rotated_and_removed,),
+    log_is_rotated_and_removed,
     (writes_to_a_folder, os.fsdecode(b"relative-\xff"), "data"),
     (writes_to_a_folder, "absolute", os.path.abspath("absolute-data")),
     (writes_to_a_folder, "linked", "link"),
-    (waits_for_a_first_reading,),
-    (has_a_large_folder,),
-])
+    waits_for_a_first_reading,
+    has_a_large_folder,
+)

@@ -1,5 +1,5 @@
 #!/usr/bin/env python3
-"""Commands just after FOLDER is renamed. $FIRST_PROGRAM may name an earlier build to start the rings."""
+"""Commands just after FOLDER is renamed."""
 import os
 import subprocess
 import time
@@ -9,14 +9,17 @@ from harness import PROGRAM, Ring, is_alive, logger, side_by_side, until
 SLOW_TO_END = "trap 'sleep 5; exit 0' TERM; sleep 300 & wait"
 
 
-def start_and_rename(ring):
-    """Returns the processes of a and b."""
-    subprocess.run([os.environ.get("FIRST_PROGRAM", PROGRAM), "start", ring.folder], check=True)
-    ring.until_running(3)
-    ring.run("stop", "c")
-    earlier = [ring.pid(name) for name in "ab"]
+def rename(ring):
     os.rename(ring.folder, f"{ring.folder}-new")
     ring.folder += "-new"
+
+
+def start_and_rename(ring):
+    """Returns the processes of a and b."""
+    ring.start(3)
+    ring.run("stop", "c")
+    earlier = [ring.pid(name) for name in "ab"]
+    rename(ring)
     return earlier
 
 
@@ -32,7 +35,7 @@ def comes_back(command, pause):
         ring.until_running(5, seconds=15)
         time.sleep(2)
         assert [ring.state(name) for name in "abc"] == ["running", "running", "stopped"]
-        assert ring.used("a") == ring.used("b") == "0 of 5" and len(ring.lines("starts")) == 5
+        assert ring.counts("a") == ring.counts("b") == "0 of 5 used 0" and len(ring.lines("starts")) == 5
         assert not any(map(is_alive, earlier))
 
 
@@ -46,23 +49,20 @@ def ends_if_nothing_follows():
 def stop_waits_for_the_old_process():
     a = logger("a", "trap 'sleep 2; exit 0' TERM; sleep 300 & wait", stop_seconds=10)
     with Ring("stopped", [a, logger("b")]) as ring:
-        ring.run("start")
-        ring.until_running(2)
+        ring.start(2)
         earlier = ring.pid("a")
-        os.rename(ring.folder, f"{ring.folder}-new")
-        ring.folder += "-new"
+        rename(ring)
         ring.run("stop", "a")
         assert not is_alive(earlier)
 
         assert ring.run("start") == "a stays stopped\n"
         ring.until_running(3)
-        assert (ring.state("a"), ring.state("b"), ring.used("b")) == ("stopped", "running", "0 of 5")
+        assert (ring.state("a"), ring.state("b"), ring.counts("b")) == ("stopped", "running", "0 of 5 used 0")
 
 
 def a_link_or_a_copy_is_no_rename():
     with Ring("original", [logger("a"), logger("b")]) as ring:
-        ring.run("start")
-        ring.until_running(2)
+        ring.start(2)
         pids = ring.pids()
         os.symlink(ring.folder, "link")
         subprocess.run([PROGRAM, "start", "link"], check=True, timeout=2)
@@ -72,12 +72,17 @@ def a_link_or_a_copy_is_no_rename():
         with Ring("copy") as copy:
             subprocess.run([PROGRAM, "start", "copy"], check=True, timeout=2)
             copy.until_running(4)  # It has the original's two starts as well.
-            assert [(copy.state(name), copy.used(name)) for name in "ab"] == [("running", "0 of 5")] * 2
+            assert [(copy.state(name), copy.counts(name)) for name in "ab"] == [("running", "0 of 5 used 0")] * 2
             assert ring.pids() == pids
 
 
-side_by_side([
-    (comes_back, command, pause)
-    for command in (["start"], ["restart", "--all"], ["resume", "a", "b"])
-    for pause in (0, 2)
-] + [(ends_if_nothing_follows,), (stop_waits_for_the_old_process,), (a_link_or_a_copy_is_no_rename,)])
+side_by_side(
+    *[
+        (comes_back, command, pause)
+        for command in (["start"], ["restart", "--all"], ["resume", "a", "b"])
+        for pause in (0, 2)
+    ],
+    ends_if_nothing_follows,
+    stop_waits_for_the_old_process,
+    a_link_or_a_copy_is_no_rename,
+)

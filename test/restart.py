@@ -1,21 +1,11 @@
 #!/usr/bin/env python3
-"""Restarts on request, with real processes. $FIRST_PROGRAM may name an earlier build to start the rings."""
+"""Restarts on request, with real processes."""
 import os
 import signal
 import subprocess
 import time
 
 from harness import PROGRAM, Ring, is_alive, kill, logger, until
-
-
-def start(ring, starts):
-    subprocess.run([os.environ.get("FIRST_PROGRAM", PROGRAM), "start", ring.folder], check=True)
-    ring.until_running(starts)
-
-
-def counts(ring, name):
-    return " ".join(ring.status()[name]["row"].split()[5:10])
-
 
 # However the old process ends, it's gone when the command returns, and nothing is charged.
 scripts = {
@@ -25,7 +15,7 @@ scripts = {
 }
 loggers = [logger(name, script, restarts=0, stop_seconds=2) for name, script in scripts.items()]
 with Ring("ends", loggers + [logger("dependent", needs=list(scripts))]) as ring:
-    start(ring, 4)
+    ring.start(4)
     dependent = ring.pid("dependent")
     for starts, name in enumerate(scripts, 5):
         earlier, began = ring.pid(name), time.monotonic()
@@ -33,7 +23,7 @@ with Ring("ends", loggers + [logger("dependent", needs=list(scripts))]) as ring:
         assert not is_alive(earlier)
         assert name != "stubborn" or time.monotonic() - began >= 2
         ring.until_running(starts)
-        assert counts(ring, name) == "0 of 0 used 0"
+        assert ring.counts(name) == "0 of 0 used 0"
     assert ring.pid("dependent") == dependent
     assert not ring.history_with("crashed") and not ring.history_with("exited")
 
@@ -43,18 +33,18 @@ with Ring("ends", loggers + [logger("dependent", needs=list(scripts))]) as ring:
     command.kill()
     command.wait()
     ring.until_running(8)
-    assert counts(ring, "stubborn") == "0 of 0 used 0"
+    assert ring.counts("stubborn") == "0 of 0 used 0"
 
 # A crash just before the command is charged, and the restart adds nothing to it.
 with Ring("counts", [logger("b", needs=["a"]), logger("a", restarts=1)]) as ring:
-    start(ring, 2)
+    ring.start(2)
     pid = ring.pid("a")
     kill(pid)
     until("it's gone", lambda: not os.path.exists(f"/proc/{pid}"))
     assert ring.run("restart", "--all") == "a restarted\nb restarted\n"
     ring.until_running(4)
     assert ring.lines("starts")[-2:] == ["a", "b"]
-    assert (counts(ring, "a"), counts(ring, "b")) == ("1 of 1 used 1", "0 of 5 used 0")
+    assert (ring.counts("a"), ring.counts("b")) == ("1 of 1 used 1", "0 of 5 used 0")
 
     # With one given up on and the other exited, there's no wrapper left.
     kill(ring.pid("a"))
@@ -63,13 +53,13 @@ with Ring("counts", [logger("b", needs=["a"]), logger("a", restarts=1)]) as ring
     starts = len(ring.lines("starts"))
     assert ring.run("restart", "b", "a") == "a restarted\nb restarted\n"
     ring.until_running(starts + 2)
-    assert counts(ring, "a") == "1 of 1 used 1"
+    assert ring.counts("a") == "1 of 1 used 1"
     kill(ring.pid("a"))
     until("it's given up on again", lambda: ring.state("a") == "given-up")
 
 # The only wrapper is killed while the command waits for the old process.
 with Ring("alone", [logger("a", scripts["stubborn"], stop_seconds=3)]) as ring:
-    start(ring, 1)
+    ring.start(1)
     earlier, wrapper = ring.pid("a"), ring.pid("a", "wrapper")
     command = subprocess.Popen([PROGRAM, "restart", ring.folder, "a"], stdout=subprocess.PIPE, text=True)
     until("it's on record", lambda: ring.history_with("a: asked"))
@@ -77,4 +67,4 @@ with Ring("alone", [logger("a", scripts["stubborn"], stop_seconds=3)]) as ring:
     kill(wrapper)
     assert command.communicate()[0] == "a restarted\n" and command.returncode == 0
     ring.until_running(2, seconds=5)
-    assert not is_alive(earlier) and counts(ring, "a") == "0 of 5 used 0"
+    assert not is_alive(earlier) and ring.counts("a") == "0 of 5 used 0"

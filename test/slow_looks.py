@@ -7,9 +7,7 @@ import subprocess
 import sys
 import time
 
-from harness import Ring, kill, logger, side_by_side, until
-
-WRITER = "until test -e hang; do echo 1 >out/$(date +%s%N); sleep 0.5; done; exec sleep 300"
+from harness import WRITER, Ring, kill, logger, side_by_side, until
 
 if not shutil.which("strace") or subprocess.run(["strace", "-qo", "/dev/null", "true"]).returncode:
     with open(os.environ["SKIP_FILE"], "w") as reason:
@@ -40,7 +38,7 @@ def is_slow_to_list():
         ring.run("start")
         with delayed(ring, "getdents64", ["out"], 1.5):  # A listing takes two calls.
             time.sleep(int(os.environ.get("SECONDS_SLOW", 20)))
-            assert [(ring.state(name), ring.used(name)[0]) for name in "ab"] == [("running", "0")] * 2
+            assert [(ring.state(name), ring.counts(name)[0]) for name in "ab"] == [("running", "0")] * 2
             os.mknod(f"{ring.folder}/hang")
             until("it's charged", lambda: ring.history_with("crashed"), 20)
         assert ring.history_with("crashed") == ["a: crashed (it went quiet), restart 1 of 1 [a]"]
@@ -53,11 +51,10 @@ def a_look_takes_40_s(seconds):
         os.mkdir(f"{ring.folder}/out")
         for path in others:
             os.mknod(f"{ring.folder}/{path}")
-        ring.run("start")
-        ring.until_running(1)
+        ring.start(1)
         with delayed(ring, "%file", others, 5):
             time.sleep(seconds)
-            assert (ring.state("a"), ring.used("a")) == ("running", "0 of 0")
+            assert (ring.state("a"), ring.counts("a")) == ("running", "0 of 0 used 0")
             assert ring.lines("logs/a.wrapper.log") == []
 
 
@@ -66,8 +63,7 @@ def holds_up_nobody_else():
     with Ring("others", [a, logger("b"), logger("c")]) as ring:
         os.mkdir(f"{ring.folder}/out")
         os.mknod(f"{ring.folder}/out/old")
-        ring.run("start")
-        ring.until_running(3)
+        ring.start(3)
         kill(ring.pid("a"))
         until("it has crashed", lambda: ring.history_with("crashed"))
         with delayed(ring, "%file", ["out/old"], 20):
@@ -83,8 +79,8 @@ def holds_up_nobody_else():
                 assert time.monotonic() - began < 5
             time.sleep(max(answered - time.monotonic(), 0))
         until("a is running", lambda: ring.state("a") == "running")
-        assert ring.used("a") == "1 of 5"
+        assert ring.counts("a") == "1 of 5 used 1"
 
 
 if __name__ == "__main__":
-    side_by_side([(is_slow_to_list,), (a_look_takes_40_s, 45), (holds_up_nobody_else,)])
+    side_by_side(is_slow_to_list, (a_look_takes_40_s, 45), holds_up_nobody_else)

@@ -63,14 +63,12 @@ def restart_some(ring):
 
 def is_whole(ring):
     expected = {each["name"]: "running" for each in loggers} | {"parked": "stopped", "doomed": "given-up"}
-    states = {name: row["state"] for name, row in ring.status().items()}
     copies = sum(words_of(pid)[:1] == ["sleep"] for pid in ring.processes())
-    return states == expected and copies == len(loggers) - 2
+    return ring.states() == expected and copies == len(loggers) - 2
 
 
 with Ring("storm", loggers) as ring:
-    ring.run("start")
-    ring.until_running(len(loggers))
+    ring.start(len(loggers))
     ring.run("stop", "parked")
 
     # doomed gets a new allowance to spend during the storm.
