@@ -4,6 +4,7 @@ import os
 import sys
 
 sys.path.insert(0, os.path.join(os.path.dirname(os.path.abspath(__file__)), "..", "test"))
+from harness import side_by_side
 from slow_looks import a_look_takes_40_s
 
-a_look_takes_40_s(90)
+side_by_side((a_look_takes_40_s, 90))

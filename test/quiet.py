@@ -18,7 +18,8 @@ def exits_with_0_when_ended():
     script = "trap 'exit 0' TERM; " + repeat("echo reading", 2) + HANG
     with Ring("hangs", [logger("a", script, quiet_seconds=2, restarts=1), logger("b")]) as ring:
         ring.run("start")
-        until("a is given up on", lambda: ring.note("a").endswith("it went quiet") and ring.state("a") == "given-up", 20)
+        until("a is given up on", lambda: ring.state("a") == "given-up", 15)
+        until("it has ended", lambda: ring.note("a").endswith("it went quiet"), 5)
         assert ring.history_with("crashed") == [
             "a: crashed (it went quiet), restart 1 of 1 [a]",
             "a: crashed (it went quiet), given up [a]",

@@ -46,7 +46,8 @@ def is_slow_to_list():
 
 def a_look_takes_40_s(seconds):
     """Each file answers in 5 s, so the look is never silent for 30 s."""
-    with Ring("long", [logger("a", "while echo 1 >>out/new; do sleep 0.5; done", quiet_seconds=2, restarts=0, writes="out")]) as ring:
+    a = logger("a", "while echo 1 >>out/new; do sleep 0.5; done", quiet_seconds=2, restarts=0, writes="out")
+    with Ring("long", [a]) as ring:
         others = [f"out/old-{number}" for number in range(8)]
         os.mkdir(f"{ring.folder}/out")
         for path in others:

@@ -3,9 +3,8 @@
 import json
 import random
 import time
-from concurrent.futures import ThreadPoolExecutor
 
-from harness import Ring, kill, logger, until
+from harness import Ring, kill, logger, side_by_side, until
 
 STORM_SECONDS = 12
 seed = random.randrange(1 << 32)
@@ -31,7 +30,7 @@ def is_target(words):
     return words[:1] == ["sleep"] or (words[:2] == ["logring", "wrap"] and words[-1] != "survivor")
 
 
-def kill_at_random(ring):
+def kill_at_random(ring, end):
     while time.monotonic() < end:
         targets = [pid for pid in ring.processes() if is_target(words_of(pid))]
         for pid in rng.sample(targets, min(len(targets), rng.choice([1, 1, 2, 5, 99]))):
@@ -39,7 +38,7 @@ def kill_at_random(ring):
         time.sleep(rng.random() * 0.3)
 
 
-def toggle(ring):
+def toggle(ring, end):
     while time.monotonic() < end:
         ring.run("stop", "toggled")
         starts = ring.lines("starts").count("toggled")
@@ -49,13 +48,13 @@ def toggle(ring):
         time.sleep(0.3)
 
 
-def start_again(ring):
+def start_again(ring, end):
     while time.monotonic() < end - 3:  # The wrappers have to manage the last of it by themselves.
         ring.run("start", codes=(0, 1))
         time.sleep(0.5)
 
 
-def restart_some(ring):
+def restart_some(ring, end):
     while time.monotonic() < end - 3:
         ring.run("restart", "parked", "toggled", rng.choice(names), codes=(0, 1))  # As for `resume`.
         time.sleep(0.5)
@@ -67,28 +66,30 @@ def is_whole(ring):
     return ring.states() == expected and copies == len(loggers) - 2
 
 
-with Ring("storm", loggers) as ring:
-    ring.start(len(loggers))
-    ring.run("stop", "parked")
+def comes_through_whole():
+    with Ring("storm", loggers) as ring:
+        ring.start(len(loggers))
+        ring.run("stop", "parked")
 
-    # doomed gets a new allowance to spend during the storm.
-    until("doomed is given up on", lambda: ring.state("doomed") == "given-up")
-    assert ring.lines("starts").count("doomed") == 8
-    ring.run("resume", "doomed")
+        # doomed gets a new allowance to spend during the storm.
+        until("doomed is given up on", lambda: ring.state("doomed") == "given-up")
+        assert ring.lines("starts").count("doomed") == 8
+        ring.run("resume", "doomed")
 
-    end = time.monotonic() + STORM_SECONDS
-    with ThreadPoolExecutor() as pool:
-        for job in [pool.submit(work, ring) for work in (kill_at_random, toggle, start_again, restart_some)]:
-            job.result()
+        end = time.monotonic() + STORM_SECONDS
+        side_by_side(*[(work, ring, end) for work in (kill_at_random, toggle, start_again, restart_some)])
 
-    until("the ring is whole", lambda: is_whole(ring))
+        until("the ring is whole", lambda: is_whole(ring))
 
-    starts = ring.lines("starts")
-    assert starts.count("parked") == 1
-    assert len(ring.history_with("doomed: starting")) == 16
-    for member in json.loads("".join(ring.lines("records.json")))["members"]:
-        name = member["logger"]["name"]
-        crashes = ring.history_with(f"{name}: crashed")
-        assert member["restarts_ever"] == sum("), restart " in line for line in crashes)
-        assert starts.count(name) <= len(ring.history_with(f"{name}: starting"))
-    print(len(starts), "starts")
+        starts = ring.lines("starts")
+        assert starts.count("parked") == 1
+        assert len(ring.history_with("doomed: starting")) == 16
+        for member in json.loads("".join(ring.lines("records.json")))["members"]:
+            name = member["logger"]["name"]
+            crashes = ring.history_with(f"{name}: crashed")
+            assert member["restarts_ever"] == sum("), restart " in line for line in crashes)
+            assert starts.count(name) <= len(ring.history_with(f"{name}: starting"))
+        print(len(starts), "starts")
+
+
+side_by_side(comes_through_whole)
