@@ -65,6 +65,11 @@ fn finish_turn(folder: Folder, take turn: Turn, summoned: [Name], to_restart: [N
 
   claim before Turn.save(_) { Turn.save never failed }
 
+  // A restart's wrapper is left to the others only if one of them was found alive.
+  claim before restarts.ask(_, _, repairer, _) {
+    repairer.starter is :this_process or repair.is_any_wrapper_alive returned true
+  }
+
   for name in summoned { summons.send(folder, name) }
 
   // An outage is saved before there's a wrapper, which would take it for a crash. The repair comes
@@ -111,6 +116,8 @@ fn wait_for_wrappers_and_answers(folder: Folder, summoned: [Name]) {
 // Returns once every member of the ring has a wrapper. If the live wrappers don't start those that
 // are missing, this command does.
 fn ensure_every_wrapper(folder: Folder) {
+  claim before Repairer.repair_ring(repairer, _, _) { repairer.starter is :this_process }
+
   loop {
     waited = wait_for_repairs(folder)
     if waited is :repaired { return }

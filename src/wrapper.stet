@@ -57,6 +57,7 @@ spec fn is_started(members: [Member], name: Str) -> Bool {
 
 pub fn serve(folder: Folder, name: Str, signals: sockets.SignalQueue) {
   claim before Turn.record(_, _, event) { event is not :resume | :restart | :outage | :stop }
+  claim before Repairer.repair_ring(repairer, _, _) { repairer.starter is :this_process }
   claim never uses Turn.adopt
   claim never uses Run.start except [Wrapper.launch]
   claim never uses Turn.record except [Wrapper.take_turn, Repairer.repair_ring]
