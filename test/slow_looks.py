@@ -59,6 +59,17 @@ def a_look_takes_40_s(seconds):
             assert ring.lines("logs/a.wrapper.log") == []
 
 
+def never_catches_a_file():
+    """Each file replaces the last, and has gone by the time that it answers. The listing is the sign."""
+    script = "for n in $(seq 600); do touch out/$n; rm -f out/$((n - 1)); sleep 0.5; done"
+    with Ring("fleeting", [logger("a", script, quiet_seconds=2, writes="out")]) as ring:
+        os.mkdir(f"{ring.folder}/out")
+        ring.start(1)
+        with delayed(ring, "%file", [f"out/{number}" for number in range(100)], 1.5):
+            time.sleep(10)
+            assert (ring.state("a"), ring.counts("a")) == ("running", "0 of 5 used 0")
+
+
 def holds_up_nobody_else():
     a = logger("a", WRITER, quiet_seconds=5, writes="out", pause_seconds=2)
     with Ring("others", [a, logger("b"), logger("c")]) as ring:
@@ -84,4 +95,4 @@ def holds_up_nobody_else():
 
 
 if __name__ == "__main__":
-    side_by_side(is_slow_to_list, (a_look_takes_40_s, 45), holds_up_nobody_else)
+    side_by_side(is_slow_to_list, (a_look_takes_40_s, 45), never_catches_a_file, holds_up_nobody_else)
